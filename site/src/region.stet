@@ -1,0 +1,133 @@
+import ./grid { Grid }
+import ./lattice { Direction, Point, are_neighbors, row_count, row_size }
+
+part proofs/walks
+
+// A set of points in the wedge.
+pub type Region { members: Grid<Bool> }
+
+pub fn Region.of(is_member: pure fn(Point) -> Bool) -> Region {
+  claim every point: Point {
+    result.has(point) == (point.is_in_wedge() and is_member(point))
+  }
+
+  Region { members: Grid.of(is_member) }
+}
+
+pub fn Region.has(self, point: Point) -> Bool { point.is_in_wedge() and @members.at(point) }
+
+fn Region.add(edit self, point: Point) {
+  require point.is_in_wedge()
+  claim every other: Point { @has(other) == (other == point or (old self).has(other)) }
+
+  @members.set(point, true)
+}
+
+pub fn Region.points(self) -> List<Point> {
+  claim every point: Point { result.has(point) == @has(point) }
+
+  var points = List<Point>()
+  for side in 0..row_count {
+    invariant every point: Point { points.has(point) == (@has(point) and point.side < side) }
+
+    for main in 0..row_size(side) {
+      invariant every point: Point {
+        points.has(point) == (@has(point) and point.is_before(main, side))
+      }
+
+      point = Point { main, side }
+      if @has(point) { points.push(point) }
+    }
+  }
+
+  points
+}
+
+// Whether there's a walk of at most so many steps from a point to a goal, all within the region.
+pub spec fn Region.leads_within(self, from: Point, goals: Region, steps: Int) -> Bool {
+  decreases steps
+
+  if not @has(from) { return false }
+  if goals.has(from) { return true }
+  steps > 0 and any next: Point {
+    are_neighbors(from, next) and @leads_within(next, goals, steps - 1)
+  }
+}
+
+pub spec data Steps { count: Int }
+
+// Whether there's such a walk of any length.
+pub spec fn Region.leads(self, from: Point, goals: Region) -> Bool {
+  any steps: Steps { @leads_within(from, goals, steps.count) }
+}
+
+// Whether a part of the region has everything in the region that's next to this point.
+pub spec fn Region.surrounds(self, part: Region, point: Point) -> Bool {
+  every next: Point {
+    if are_neighbors(point, next) and @has(next) { part.has(next) }
+  }
+}
+
+// The part of the region from which one can walk to a goal.
+pub fn Region.joined_to(self, goals: Region) -> Region {
+  claim every point: Point { result.has(point) == @leads(point, goals) }
+
+  var joined = Region.of(point => @has(point) and goals.has(point))
+  var pending = joined.points()
+  prove every point: Point {
+    if joined.has(point) { @leads(point, goals) }
+  } by {
+    goal_leads(self, point, goals)
+  }
+
+  while pending.pop() is some(from) {
+    invariant every point: Point {
+      if @has(point) and goals.has(point) { joined.has(point) }
+    }
+
+    invariant every point: Point {
+      if joined.has(point) { @leads(point, goals) }
+    }
+
+    invariant every point in pending { joined.has(point) }
+    invariant every point: Point {
+      if joined.has(point) { pending.has(point) or @surrounds(joined, point) }
+    }
+
+    @spread(from, edit joined, edit pending)
+    prove every point: Point {
+      if joined.has(point) { @leads(point, goals) }
+    } by {
+      neighbor_leads(self, point, from, goals)
+    }
+  }
+
+  prove every point: Point {
+    if @leads(point, goals) { joined.has(point) }
+  } by {
+    walks_stay_inside(self, joined, point, goals)
+  }
+
+  joined
+}
+
+// Adds a point's neighbors to the part that's joined, and queues those that are new.
+fn Region.spread(self, from: Point, edit joined: Region, edit pending: List<Point>) {
+  require from.is_in_wedge()
+  claim every point: Point {
+    joined.has(point) == ((old joined).has(point) or (@has(point) and are_neighbors(from, point)))
+  }
+
+  claim every point: Point {
+    pending.has(point)
+      == ((old pending).has(point) or (joined.has(point) and not (old joined).has(point)))
+  }
+
+  for direction in Direction.all {
+    next = from.step(direction)
+    if @has(next) and not joined.has(next) {
+      joined.add(next)
+      pending.push(next)
+    }
+  }
+}

@@ -1,0 +1,16 @@
+test "a region has the points of the wedge that pass its test" {
+  expect Region.of(_ => true).points().size == 101 * 101
+  expect Region.of(point => point.main + point.side == 1).points()
+    == [Point { main: 1, side: 0 }, Point { main: 0, side: 1 }]
+}
+
+test "a row that's missing parts a region, and one point in that row joins it" {
+  goals = Region.of(point => point == lattice.center)
+  far = Point { main: 3, side: 60 }
+
+  parted = Region.of(point => point.side != 10).joined_to(goals)
+  expect parted.has(Point { main: 150, side: 9 }) and not parted.has(far)
+
+  joined = Region.of(point => point.side != 10 or point.main == 100).joined_to(goals)
+  expect joined.has(far)
+}
