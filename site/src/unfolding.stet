@@ -1,5 +1,5 @@
 // What the wedge becomes when the paper is opened.
-import ./lattice { Point, are_neighbors, center }
+import ./lattice { Point, are_neighbors, center, squared_distance }
 import ./region { Region, Steps }
 
 part proofs/unfolding
@@ -76,4 +76,11 @@ pub proof fn layers_do_not_overlap(a: Layer, in_a: Point, b: Layer, in_b: Point)
   require in_a.is_in_wedge(), in_b.is_in_wedge(), a.place(in_a) == b.place(in_b)
   claim in_a == in_b
   claim a == b or in_a.main == 0 or in_a.side == 0
+}
+
+// Nothing in another layer is nearer than its copy in this one. So the shortest way between two
+// pieces of the wedge is also the shortest on the opened sheet.
+pub proof fn no_shortcut_across_a_fold(from: Point, to: Point, layer: Layer) {
+  require from.is_in_wedge(), to.is_in_wedge()
+  claim squared_distance(from, layer.place(to)) >= squared_distance(from, to) by { cases layer }
 }

@@ -1,5 +1,3 @@
-import ./lattice { squared_distance }
-
 test "the twelve layers cover the whole hexagon" {
   wedge = Region.of(_ => true).points()
   var sheet = Set<Point>()
