@@ -16,6 +16,13 @@ pub fn Region.of(is_member: pure fn(Point) -> Bool) -> Region {
 
 pub fn Region.has(self, point: Point) -> Bool { point.is_in_wedge() and @members.at(point) }
 
+// All of the wedge that's not in this region.
+pub fn Region.rest(self) -> Region { Region.of(point => not @has(point)) }
+
+pub fn Region.without(self, other: Region) -> Region {
+  Region.of(point => @has(point) and not other.has(point))
+}
+
 fn Region.add(edit self, point: Point) {
   require point.is_in_wedge()
   claim every other: Point { @has(other) == (other == point or (old self).has(other)) }
@@ -43,22 +50,32 @@ pub fn Region.points(self) -> List<Point> {
   points
 }
 
+// Where a walk through a region has to end.
+pub type Goal = center | edge
+
+pub fn Goal.has(self, point: Point) -> Bool {
+  match self {
+    :center => point == lattice.center
+    :edge => point.is_on_edge()
+  }
+}
+
 // Whether there's a walk of at most so many steps from a point to a goal, all within the region.
-pub spec fn Region.leads_within(self, from: Point, goals: Region, steps: Int) -> Bool {
+pub spec fn Region.leads_within(self, from: Point, goal: Goal, steps: Int) -> Bool {
   decreases steps
 
   if not @has(from) { return false }
-  if goals.has(from) { return true }
+  if goal.has(from) { return true }
   steps > 0 and any next: Point {
-    are_neighbors(from, next) and @leads_within(next, goals, steps - 1)
+    are_neighbors(from, next) and @leads_within(next, goal, steps - 1)
   }
 }
 
 pub spec data Steps { count: Int }
 
 // Whether there's such a walk of any length.
-pub spec fn Region.leads(self, from: Point, goals: Region) -> Bool {
-  any steps: Steps { @leads_within(from, goals, steps.count) }
+pub spec fn Region.leads(self, from: Point, goal: Goal) -> Bool {
+  any steps: Steps { @leads_within(from, goal, steps.count) }
 }
 
 // Whether a part of the region has everything in the region that's next to this point.
@@ -69,24 +86,24 @@ pub spec fn Region.surrounds(self, part: Region, point: Point) -> Bool {
 }
 
 // The part of the region from which one can walk to a goal.
-pub fn Region.joined_to(self, goals: Region) -> Region {
-  claim every point: Point { result.has(point) == @leads(point, goals) }
+pub fn Region.joined_to(self, goal: Goal) -> Region {
+  claim every point: Point { result.has(point) == @leads(point, goal) }
 
-  var joined = Region.of(point => @has(point) and goals.has(point))
+  var joined = Region.of(point => @has(point) and goal.has(point))
   var pending = joined.points()
   prove every point: Point {
-    if joined.has(point) { @leads(point, goals) }
+    if joined.has(point) { @leads(point, goal) }
   } by {
-    goal_leads(self, point, goals)
+    goal_leads(self, point, goal)
   }
 
   while pending.pop() is some(from) {
     invariant every point: Point {
-      if @has(point) and goals.has(point) { joined.has(point) }
+      if @has(point) and goal.has(point) { joined.has(point) }
     }
 
     invariant every point: Point {
-      if joined.has(point) { @leads(point, goals) }
+      if joined.has(point) { @leads(point, goal) }
     }
 
     invariant every point in pending { joined.has(point) }
@@ -96,16 +113,16 @@ pub fn Region.joined_to(self, goals: Region) -> Region {
 
     @spread(from, edit joined, edit pending)
     prove every point: Point {
-      if joined.has(point) { @leads(point, goals) }
+      if joined.has(point) { @leads(point, goal) }
     } by {
-      neighbor_leads(self, point, from, goals)
+      neighbor_leads(self, point, from, goal)
     }
   }
 
   prove every point: Point {
-    if @leads(point, goals) { joined.has(point) }
+    if @leads(point, goal) { joined.has(point) }
   } by {
-    walks_stay_inside(self, joined, point, goals)
+    walks_stay_inside(self, joined, point, goal)
   }
 
   joined

@@ -5,12 +5,11 @@ test "a region has the points of the wedge that pass its test" {
 }
 
 test "a row that's missing parts a region, and one point in that row joins it" {
-  goals = Region.of(point => point == lattice.center)
   far = Point { main: 3, side: 60 }
 
-  parted = Region.of(point => point.side != 10).joined_to(goals)
+  parted = Region.of(point => point.side != 10).joined_to(:center)
   expect parted.has(Point { main: 150, side: 9 }) and not parted.has(far)
 
-  joined = Region.of(point => point.side != 10 or point.main == 100).joined_to(goals)
+  joined = Region.of(point => point.side != 10 or point.main == 100).joined_to(:center)
   expect joined.has(far)
 }

@@ -1,11 +1,10 @@
 part of unfolding
 
 // If the folded paper all hangs from the center, so does each of its twelve copies.
-pub proof fn joined_wedge_opens_in_one_piece(paper: Region, hub: Region) {
+pub proof fn joined_wedge_opens_in_one_piece(paper: Region) {
   require paper.has(center)
-  require every point: Point { hub.has(point) == (point == center) }
   require every point: Point {
-    if paper.has(point) { paper.leads(point, hub) }
+    if paper.has(point) { paper.leads(point, :center) }
   }
 
   claim opens_in_one_piece(paper)
@@ -18,30 +17,31 @@ pub proof fn joined_wedge_opens_in_one_piece(paper: Region, hub: Region) {
     }
   } by {
     prove every steps: Steps {
-      if paper.leads_within(folded, hub, steps.count) {
+      if paper.leads_within(folded, :center, steps.count) {
         reaches_center(paper, layer.place(folded), steps.count)
       }
     } by {
-      walk_unfolds(paper, hub, layer, folded, steps.count)
+      walk_unfolds(paper, layer, folded, steps.count)
     }
   }
 }
 
-proof fn walk_unfolds(paper: Region, hub: Region, layer: Layer, from: Point, steps: Int) {
-  require every point: Point { hub.has(point) == (point == center) }
+proof fn walk_unfolds(paper: Region, layer: Layer, from: Point, steps: Int) {
   decreases steps
-  claim if paper.leads_within(from, hub, steps) { reaches_center(paper, layer.place(from), steps) }
+  claim if paper.leads_within(from, :center, steps) {
+    reaches_center(paper, layer.place(from), steps)
+  }
 
   if paper.has(from) {
     prove has_when_opened(paper, layer.place(from))
     if steps > 0 {
       prove every next: Point {
-        if are_neighbors(from, next) and paper.leads_within(next, hub, steps - 1) {
+        if are_neighbors(from, next) and paper.leads_within(next, :center, steps - 1) {
           are_neighbors(layer.place(from), layer.place(next))
             and reaches_center(paper, layer.place(next), steps - 1)
         }
       } by {
-        walk_unfolds(paper, hub, layer, next, steps - 1)
+        walk_unfolds(paper, layer, next, steps - 1)
         neighbors_stay_neighbors(layer, from, next)
       }
     }

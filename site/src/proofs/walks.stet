@@ -2,51 +2,51 @@ part of region
 
 // Facts about walks through a region.
 
-pub proof fn goal_leads(region: Region, from: Point, goals: Region) {
-  claim if region.has(from) and goals.has(from) { region.leads(from, goals) }
+pub proof fn goal_leads(region: Region, from: Point, goal: Goal) {
+  claim if region.has(from) and goal.has(from) { region.leads(from, goal) }
 
-  if region.has(from) and goals.has(from) { walk_leads(region, from, goals, Steps { count: 0 }) }
+  if region.has(from) and goal.has(from) { walk_leads(region, from, goal, Steps { count: 0 }) }
 }
 
-pub proof fn neighbor_leads(region: Region, from: Point, next: Point, goals: Region) {
-  claim if region.has(from) and are_neighbors(next, from) and region.leads(next, goals) {
-    region.leads(from, goals)
+pub proof fn neighbor_leads(region: Region, from: Point, next: Point, goal: Goal) {
+  claim if region.has(from) and are_neighbors(next, from) and region.leads(next, goal) {
+    region.leads(from, goal)
   }
 
   prove every steps: Steps {
     if region.has(from)
         and are_neighbors(next, from)
-        and region.leads_within(next, goals, steps.count) {
-      region.leads(from, goals)
+        and region.leads_within(next, goal, steps.count) {
+      region.leads(from, goal)
     }
   } by {
-    if goals.has(next) { prove region.leads_within(next, goals, 0) }
+    if goal.has(next) { prove region.leads_within(next, goal, 0) }
     prove are_neighbors(from, next)
-    walk_leads(region, from, goals, Steps { count: max(steps.count, 0) + 1 })
+    walk_leads(region, from, goal, Steps { count: max(steps.count, 0) + 1 })
   }
 }
 
-proof fn walk_leads(region: Region, from: Point, goals: Region, steps: Steps) {
-  require region.leads_within(from, goals, steps.count)
-  claim region.leads(from, goals)
+proof fn walk_leads(region: Region, from: Point, goal: Goal, steps: Steps) {
+  require region.leads_within(from, goal, steps.count)
+  claim region.leads(from, goal)
 }
 
-// A part that has the goals, and all that's next to it, has everything that leads to a goal.
-proof fn walks_stay_inside(region: Region, part: Region, from: Point, goals: Region) {
+// A part that has the goal, and all that's next to it, has everything that leads to a goal.
+proof fn walks_stay_inside(region: Region, part: Region, from: Point, goal: Goal) {
   require every point: Point {
-    if region.has(point) and goals.has(point) { part.has(point) }
+    if region.has(point) and goal.has(point) { part.has(point) }
   }
 
   require every point: Point {
     if part.has(point) { region.surrounds(part, point) }
   }
 
-  claim if region.leads(from, goals) { part.has(from) }
+  claim if region.leads(from, goal) { part.has(from) }
 
   prove every steps: Steps {
-    if region.leads_within(from, goals, steps.count) { part.has(from) }
+    if region.leads_within(from, goal, steps.count) { part.has(from) }
   } by {
-    short_walks_stay_inside(region, part, from, goals, steps.count)
+    short_walks_stay_inside(region, part, from, goal, steps.count)
   }
 }
 
@@ -54,11 +54,11 @@ proof fn short_walks_stay_inside(
   region: Region,
   part: Region,
   from: Point,
-  goals: Region,
+  goal: Goal,
   steps: Int,
 ) {
   require every point: Point {
-    if region.has(point) and goals.has(point) { part.has(point) }
+    if region.has(point) and goal.has(point) { part.has(point) }
   }
 
   require every point: Point {
@@ -66,15 +66,15 @@ proof fn short_walks_stay_inside(
   }
 
   decreases steps
-  claim if region.leads_within(from, goals, steps) { part.has(from) }
+  claim if region.leads_within(from, goal, steps) { part.has(from) }
 
   if steps > 0 {
     prove every next: Point {
-      if are_neighbors(from, next) and region.leads_within(next, goals, steps - 1) {
+      if are_neighbors(from, next) and region.leads_within(next, goal, steps - 1) {
         part.has(next) and are_neighbors(next, from)
       }
     } by {
-      short_walks_stay_inside(region, part, next, goals, steps - 1)
+      short_walks_stay_inside(region, part, next, goal, steps - 1)
     }
   }
 }

@@ -1,0 +1,29 @@
+import ./lattice { Point }
+
+// A place on the paper, in steps from its center. The main fold is the x axis, and y points up.
+pub data Vector { x: F64, y: F64 }
+pub Vector is vector
+
+// How far apart the lattice's rows are, which is half of √3.
+pub const row_height = 0.8660254037844386
+
+pub fn vector(x: F64, y: F64) -> Vector { Vector { x, y } }
+
+pub fn Vector.of(point: Point) -> Vector {
+  vector(F64(point.main) + 1.5 * F64(point.side), row_height * F64(point.side))
+}
+
+pub fn Vector.dot(self, other: Vector) -> F64 { @x * other.x + @y * other.y }
+pub fn Vector.length(self) -> F64 { @dot(self).sqrt() }
+
+pub fn Vector.distance_to_segment(self, start: Vector, end: Vector) -> F64 {
+  (along, offset) = (end - start, self - start)
+  squared_length = along.dot(along)
+  share = if squared_length == 0.0 {
+    0.0
+  } else {
+    (offset.dot(along) / squared_length).clamp(0.0, 1.0)
+  }
+
+  (offset - along * share).length()
+}
