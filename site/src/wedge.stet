@@ -33,9 +33,13 @@ pub fn Wedge.depth(self, point: Point) -> Int {
 
 pub fn Wedge.paper(self) -> Region { Region.of(point => @depth(point) > 0) }
 
-// The paper that has room round it for a disc of this width. A walk through it never passes a
-// neck that's narrower.
-pub fn Wedge.firm(self, width: Width) -> Region { Region.of(point => 2 * @depth(point) >= width) }
+// Paper is firm where it has room round it for a disc of this width. So a walk over firm paper
+// never passes a neck that's narrower.
+pub fn Wedge.is_firm(self, point: Point, width: Width) -> Bool {
+  @depth(point) >= width.ceil_div(2)
+}
+
+pub fn Wedge.firm(self, width: Width) -> Region { Region.of(point => @is_firm(point, width)) }
 
 pub fn Wedge.add(edit self, shape: Shape) {
   claim every point: Point { @depth(point) >= (old self).depth(point) }

@@ -78,3 +78,51 @@ proof fn short_walks_stay_inside(
     }
   }
 }
+
+// A walk through one region is a walk through any other that has all the points it could pass.
+pub proof fn walks_carry_over(region: Region, other: Region, goal: Goal) {
+  require every point: Point {
+    if region.leads(point, goal) { other.has(point) }
+  }
+
+  claim every point: Point {
+    if region.leads(point, goal) { other.leads(point, goal) }
+  }
+
+  prove every point: Point {
+    every steps: Steps {
+      if region.leads_within(point, goal, steps.count) {
+        other.leads_within(point, goal, steps.count)
+      }
+    }
+  } by {
+    short_walk_carries_over(region, other, point, goal, steps.count)
+  }
+}
+
+proof fn short_walk_carries_over(
+  region: Region,
+  other: Region,
+  from: Point,
+  goal: Goal,
+  steps: Int,
+) {
+  require every point: Point {
+    if region.leads(point, goal) { other.has(point) }
+  }
+
+  decreases steps
+  claim if region.leads_within(from, goal, steps) { other.leads_within(from, goal, steps) }
+
+  if region.leads_within(from, goal, steps) {
+    walk_leads(region, from, goal, Steps { count: steps })
+  }
+
+  if steps > 0 {
+    prove every next: Point {
+      if region.leads_within(next, goal, steps - 1) { other.leads_within(next, goal, steps - 1) }
+    } by {
+      short_walk_carries_over(region, other, next, goal, steps - 1)
+    }
+  }
+}

@@ -1,0 +1,87 @@
+// Turns any design into one that can be cut. The page draws nothing but a Cutout, so the claims on
+// that type are the rules of the page.
+import ./bridges { is_all_held, is_under }
+import ./gap { Gap }
+import ./lattice { Point, center }
+import ./region { Region }
+import ./slits
+import ./unfolding { opens_in_one_piece }
+import ./wedge { Wedge, Width }
+
+part proofs/cutout
+
+pub type Tool = scissors | knife
+
+// From every cut, a way leads through other cuts to a fold or the rim.
+pub spec fn are_all_reachable(cuts: Region) -> Bool {
+  every point: Point {
+    if cuts.has(point) { cuts.leads(point, :edge) }
+  }
+}
+
+pub type Cutout {
+  pub readonly tool: Tool,
+  pub readonly width: Width,
+  // What's left when the cutting is done.
+  pub readonly paper: Region,
+  // The design with its slits and bridges, which says where an edge lies between two points.
+  pub readonly wedge: Wedge,
+  pub readonly slits: List<Gap>,
+  pub readonly bridges: List<Gap>,
+}
+  claim opens_in_one_piece(@paper)
+  claim if @tool == :scissors { are_all_reachable(@paper.rest()) }
+  // Nothing firm hangs by a thread, and none of it is thrown away to get one piece.
+  claim is_all_held(@wedge.firm(@width))
+  claim every point: Point {
+    if @wedge.is_firm(point, @width) { @paper.has(point) }
+  }
+  claim have_full_width(@bridges, @width, @paper)
+
+pub fn Cutout.of(design: Wedge, width: Width, tool: Tool) -> Cutout {
+  claim result.width == width and result.tool == tool
+  claim every point: Point {
+    if tool == :knife and design.is_firm(point, width) { result.paper.has(point) }
+  }
+
+  var wedge = design
+  slits = if tool == :scissors { slits.open_holes(edit wedge) } else { [] }
+  bridges = bridges.join_loose_parts(edit wedge, width)
+  paper = paper_left(wedge, tool)
+  if not have_full_width(bridges, width, paper) { panic("a bridge is too narrow") }
+
+  proof firm_paper_is_left(wedge, width, tool)
+  Cutout { tool, width, paper, wedge, slits, bridges }
+}
+
+// The paper that isn't cut out. Scissors leave any pinprick that they can't get to.
+fn uncut(wedge: Wedge, tool: Tool) -> Region {
+  claim every point: Point {
+    if wedge.paper().has(point) { result.has(point) }
+  }
+
+  if tool == :scissors { slits.reachable_cuts(wedge).rest() } else { wedge.paper() }
+}
+
+// Crumbs that are too thin to take a bridge go with the scraps.
+fn paper_left(wedge: Wedge, tool: Tool) -> Region {
+  claim every point: Point {
+    result.has(point) == uncut(wedge, tool).leads(point, :center)
+  }
+
+  claim opens_in_one_piece(result)
+  claim if tool == :scissors { are_all_reachable(result.rest()) }
+
+  standing = uncut(wedge, tool)
+  paper = standing.joined_to(:center)
+  proof {
+    joined_part_is_one_piece(standing, paper)
+    if tool == :scissors { scraps_are_reachable(wedge.paper().rest(), standing, paper) }
+  }
+
+  paper
+}
+
+fn have_full_width(bridges: [Gap], width: Width, paper: Region) -> Bool {
+  not paper.rest().points().any(cut => bridges.any(bridge => is_under(bridge, width, cut)))
+}

@@ -1,0 +1,44 @@
+import ./samples { Scribble, disc, hub_with, point, scribbled }
+
+const four_steps = 400
+
+// A ring that floats clear of both folds, with a hole in its middle.
+fn floating_ring(hole_radius: F64) -> Wedge {
+  var wedge = hub_with([disc(point(50, 22), 14.0)])
+  wedge.cut(disc(point(50, 22), hole_radius))
+  wedge
+}
+
+test "a knife cuts a hole where it is" {
+  cutout = Cutout.of(floating_ring(6.0), four_steps, :knife)
+  expect cutout.slits.is_empty() and cutout.bridges.size == 1
+  expect not cutout.paper.has(point(50, 22))
+  expect not cutout.paper.rest().joined_to(:edge).has(point(50, 22))
+}
+
+test "scissors get into a hole by one slit, and the ring is kept" {
+  cutout = Cutout.of(floating_ring(6.0), four_steps, :scissors)
+  expect cutout.slits.size == 1 and cutout.bridges.size == 1
+  expect cutout.paper.rest().joined_to(:edge).has(point(50, 22))
+
+  // The ring is 8 steps thick, and all that it loses is the slit.
+  lost = floating_ring(6.0).paper().without(cutout.paper).points()
+  expect 8 <= lost.size <= 16
+}
+
+test "scissors leave a pinprick uncut" {
+  expect not Cutout.of(floating_ring(0.3), four_steps, :knife).paper.has(point(50, 22))
+  cutout = Cutout.of(floating_ring(0.3), four_steps, :scissors)
+  expect cutout.slits.is_empty() and cutout.paper.has(point(50, 22))
+}
+
+test "a crumb that's too thin for a bridge goes with the scraps" {
+  cutout = Cutout.of(hub_with([disc(point(60, 10), 1.5)]), four_steps, :knife)
+  expect cutout.bridges.is_empty() and not cutout.paper.has(point(60, 10))
+}
+
+test "any design can be made into a cutout" (scribbles: [Scribble; 10], width: Width, tool: Tool) {
+  set_time_limit(120s)
+  cutout = Cutout.of(scribbled(scribbles), width, tool)
+  expect cutout.paper.has(center)
+}

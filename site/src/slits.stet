@@ -1,0 +1,35 @@
+// Scissors have to start at an edge. So each hole gets a slit, by which they can get in.
+import ./gap { Gap }
+import ./region { Region }
+import ./vector { Vector }
+import ./wedge { Wedge, per_step }
+
+// This is about the thinnest line that the lattice can't miss, and stands for a single snip.
+pub const slit_steps = 1.4
+
+// A hole that's nowhere deeper than this is a pinprick, and isn't worth a slit.
+const least_hole_depth = per_step / 2
+
+// No name comes near this. It ends the search if a slit can't be cut, as through the center.
+const most_slits = 60
+
+// The cuts that scissors can get to.
+pub fn reachable_cuts(wedge: Wedge) -> Region { wedge.paper().rest().joined_to(:edge) }
+
+fn next_slit(wedge: Wedge) -> Gap? {
+  reachable = reachable_cuts(wedge)
+  outside = Region.of(point => point.is_on_edge() or reachable.has(point))
+  holes = Region.of(point => -wedge.depth(point) >= least_hole_depth and not outside.has(point))
+  gap.narrowest(outside, holes)
+}
+
+// Cuts the shortest slit into each hole, and returns those slits.
+pub fn open_holes(edit wedge: Wedge) -> List<Gap> {
+  var slits = List<Gap>()
+  while slits.size < most_slits and next_slit(wedge) is some(slit) {
+    wedge.cut(:line(Vector.of(slit.from), Vector.of(slit.to), slit_steps))
+    slits.push(slit)
+  }
+
+  slits
+}
