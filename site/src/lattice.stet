@@ -37,6 +37,10 @@ pub table Direction | main: Int | side: Int {
   southeast         | 2         | -1
 }
 
+pub fn Direction.turned(self, sixths: Int) -> Direction {
+  Direction.all[(Int(self) + sixths).floor_mod(6)]
+}
+
 pub fn Point.step(self, direction: Direction) -> Point {
   Point { main: @main + direction.main, side: @side + direction.side }
 }

@@ -7,6 +7,9 @@ pub Vector is vector
 // How far apart the lattice's rows are, which is half of √3.
 pub const row_height = 0.8660254037844386
 
+// This is one step long, and runs along the side fold.
+pub const side_fold = Vector { x: row_height, y: 0.5 }
+
 pub fn vector(x: F64, y: F64) -> Vector { Vector { x, y } }
 
 pub fn Vector.of(point: Point) -> Vector {
