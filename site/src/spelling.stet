@@ -1,0 +1,60 @@
+// Works out which letters of the alphabet spell a name.
+import unicode
+import ./alphabet { Glyph, Mark }
+
+// `text` is what this will show once it's cut, as in "É".
+pub data Letter { text: Text, glyph: Glyph, above: Mark? = none, below: Mark? = none }
+
+// A letter that the alphabet lacks is left out, and so is an accent that there's no room for.
+pub fn spell(name: Str) -> List<Letter> {
+  var letters = List<Letter>()
+  for grapheme in unicode.graphemes(unicode.nfkd(unicode.upper(name))) {
+    letter = letter_for(grapheme) else continue
+    is_needless = letter.is_space() and (letters.last()?.is_space() else true)
+    if not is_needless { letters.push(letter) }
+  }
+
+  without_last_break(letters)
+}
+
+fn letter_for(grapheme: Str) -> Letter? {
+  chars = grapheme.chars.list()
+  base = try chars.first()
+  var letter = Letter { text: "{base}", glyph: try alphabet.glyph_of(base) }
+  for combining in chars[1..] {
+    mark = alphabet.mark_of(combining) else continue
+    edit place = if mark.is_below { letter.below } else { letter.above }
+    if place is none {
+      place = mark
+      letter.text.push_char(combining)
+    }
+  }
+
+  letter
+}
+
+fn Letter.is_space(self) -> Bool { @text == " " }
+fn Letter.is_break(self) -> Bool { @is_space() or @text == "-" }
+
+fn without_last_break(letters: [Letter]) -> List<Letter> {
+  letters[..letters.find_last_where(letter => not letter.is_break()).map(at => at + 1) else 0]
+}
+
+// At most so many letters, ending with a whole word if one fits.
+pub fn shortened(letters: [Letter], most: Size) -> List<Letter> {
+  claim result.is_prefix_of(letters) and result.size <= most
+
+  if letters.size <= most { return letters }
+  without_last_break(
+    letters[..letters[..most + 1].find_last_where(letter => letter.is_break()) else most]
+  )
+}
+
+pub fn text_of(letters: [Letter]) -> Text {
+  unicode.nfc(letters.map(letter => letter.text).join(""))
+}
+
+// Whether these letters show all of the name.
+pub fn is_complete(letters: [Letter], name: Str) -> Bool {
+  text_of(letters) == unicode.nfkc(unicode.upper(name))
+}
