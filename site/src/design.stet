@@ -1,0 +1,53 @@
+// Composes a snowflake for a name. Nothing here has to keep the page's rules, since a Cutout can be
+// made of any design.
+import random
+import ./arm { Arm }
+import ./chance { between }
+import ./dials { Dials }
+import ./lettering { Band, tip }
+import ./notches
+import ./ornaments { Growth, Habit }
+import ./shape { Shape }
+import ./spelling { Letter }
+import ./vector { slope, vector }
+import ./wedge { Wedge }
+
+pub data Design { wedge: Wedge, notch_count: Int }
+
+// Each part has its own stream of chance, so turning a dial changes a flake without replacing it.
+pub fn Design.of(letters: [Letter], dials: Dials, seed: u64) -> Design {
+  var (arm_rng, growth_rng, notch_rng) =
+    (random.stream(seed, 0), random.stream(seed, 1), random.stream(seed, 2))
+  (arm, habit) = choose_arm(letters, dials, edit arm_rng)
+  growth = Growth { arm, spacing: dials.pen().gap + 2.0 + 8.0 * (1.0 - dials.lace()) }
+
+  var wedge = Wedge()
+  for shape in arm.shapes() + growth.shapes(habit, edit growth_rng) { wedge.add(shape) }
+  wedge.cut(arm.window())
+  wedge.cut(beyond_tip())
+  notch_count = notches.cut_notches(edit wedge, dials, arm.web, edit notch_rng)
+  for stroke in arm.band.strokes() { wedge.add(stroke) }
+  Design { wedge, notch_count }
+}
+
+// A design that's less lacy is more likely to have a frame.
+fn choose_arm(letters: [Letter], dials: Dials, edit rng: random.Rng) -> (Arm, Habit) {
+  pen = dials.pen()
+  band = Band.of(letters, pen, between(edit rng, 1.0, 6.0), between(edit rng, 0.02, 0.16))
+  bare = Arm { band, web: pen.stroke + 3.0 * (1.0 - dials.lace()), is_framed: false }
+  is_plain = dials.lace() < between(edit rng, 0.15, 0.55)
+  can_frame = bare.has_room_for_frame() and not letters.is_empty()
+  habit = ornaments.choose_habit(edit rng, can_frame)
+  (Arm { ..bare, is_framed: can_frame and (is_plain or habit.needs_frame) }, habit)
+}
+
+// All that's outside the hexagon through the arm's tip.
+fn beyond_tip() -> Shape {
+  (low, high) = (-tip, tip)
+  :polygon([
+    vector(tip - low * slope, low),
+    vector(tip - high * slope, high),
+    vector(2.0 * tip, high),
+    vector(2.0 * tip, low),
+  ])
+}

@@ -1,0 +1,48 @@
+// What the teacher chooses, and what that means in steps of the lattice.
+import ./bridges
+import ./cutout { Tool }
+import ./lattice { arm_steps }
+import ./wedge { Width, per_step }
+
+// `paper_mm` is the minimum width of a bridge, and `cut_mm` is the room left between two strokes.
+pub table Skill | label: Str | paper_mm: F64 | cut_mm: F64 {
+  beginner      | "Beginner" | 2.5           | 2.0
+  steady        | "Steady"   | 2.0           | 1.6
+  nimble        | "Nimble"   | 1.5           | 1.3
+  expert        | "Expert"   | 1.0           | 1.0
+}
+
+// Each flake fits a square cut from the smaller of the two sheets that are named.
+pub table Sheet | label: Str      | radius_mm: F64 {
+  standard      | "A4 or Letter"  | 100.0
+  large         | "A3 or Tabloid" | 135.0
+}
+
+pub fn Sheet.mm_per_step(self) -> F64 { @radius_mm / F64(arm_steps) }
+
+pub type Laciness = Int where 0 <= it <= 10
+
+pub data Dials {
+  laciness: Laciness = 6,
+  skill: Skill = :nimble,
+  tool: Tool = :scissors,
+  sheet: Sheet = :standard,
+}
+
+// The laciness, from 0 to 1.
+pub fn Dials.lace(self) -> F64 { F64(@laciness) / 10.0 }
+
+pub fn Dials.min_width(self) -> Width {
+  steps = @skill.paper_mm / @sheet.mm_per_step()
+  (steps * F64(per_step)).ceil().to_int_clamped()
+}
+
+// The narrowest paper and the narrowest cut that a design should ask for, in steps.
+pub data Pen { stroke: F64, gap: F64 }
+
+pub fn Pen.pitch(self) -> F64 { @stroke + @gap }
+pub fn Pen.scaled(self, by: F64) -> Pen { Pen { stroke: @stroke * by, gap: @gap * by } }
+
+pub fn Dials.pen(self) -> Pen {
+  Pen { stroke: bridges.firm_strip(@min_width()), gap: @skill.cut_mm / @sheet.mm_per_step() }
+}

@@ -1,0 +1,148 @@
+// Bends a name into the wedge. Its letters stand in a row above the main fold, and each is
+// stretched up to a line that rises with the side fold and then tapers toward the tip.
+import ./alphabet
+import ./dials { Pen }
+import ./lattice { arm_steps }
+import ./shape { Shape }
+import ./spelling { Letter }
+import ./vector { Vector, slope, vector }
+
+// A design stays a little inside the rim, so that a bridge has room beside it.
+pub const tip: F64 = F64(arm_steps) - 3.0
+
+// Even the finest letters leave this much of the arm to the hub.
+const least_hub = 40.0
+
+// A short name is made bolder and then broader, until it's about this long.
+const pleasing_length = 100.0
+const boldest_stroke = 5.6
+const most_stretch = 2.2
+
+// The part of the wedge that a name takes up, from `start` to `end` along the main fold.
+pub type Band {
+  letters: List<Letter>,
+  pub readonly pen: Pen,
+  pub readonly start: F64,
+  pub readonly end: F64,
+  stretch: F64,
+  rise: F64,
+  taper: F64,
+}
+
+// As much of a name as there's room for.
+pub fn fitting(letters: [Letter], pen: Pen) -> List<Letter> {
+  claim result.is_prefix_of(letters)
+
+  var count: Size = 0
+  while count < letters.size and spare_room(letters[..count + 1], pen, 1.0) >= 0.0 { count += 1 }
+  spelling.shortened(letters, count)
+}
+
+// `rise` is how much taller than they need be the last letters are, and `taper` is how fast the
+// ones before them get taller still.
+pub fn Band.of(letters: [Letter], finest: Pen, rise: F64, taper: F64) -> Band {
+  boldness = min(pleasing_length / length(letters, finest, 1.3), boldest_stroke / finest.stroke)
+  pen = finest.scaled(max(boldness, 1.0))
+  (narrowest, strokes_alone) = (length(letters, pen, 1.0), length(letters, pen, 0.0))
+  stretch = ((pleasing_length - strokes_alone) / max(narrowest - strokes_alone, 1.0)).clamp(
+    1.0,
+    most_stretch,
+  )
+
+  // Any room to spare goes first to keeping the name clear of the side fold.
+  spare = spare_room(letters, pen, stretch)
+  clear_start = (least_height(letters.first(), pen) + headroom(pen)) / slope - pen.stroke
+  first = first_room(letters, pen)
+  start = min(max(first + 0.4 * spare, clear_start), first + spare)
+  Band { letters, pen, start, end: start + length(letters, pen, stretch), stretch, rise, taper }
+}
+
+fn length(letters: [Letter], pen: Pen, stretch: F64) -> F64 {
+  max(
+    letters.sum(letter => (letter.glyph.breadth * stretch + 1.0) * pen.pitch()) - pen.gap,
+    pen.stroke,
+  )
+}
+
+// The height that an E needs, with the spine below it. An accent needs another row.
+fn least_height(letter: Letter?, pen: Pen) -> F64 {
+  has_mark = letter is some(it) and (it.above is not none or it.below is not none)
+  pen.stroke / 2.0 + pen.pitch() * if has_mark { 4.0 } else { 3.0 }
+}
+
+// This much height above a letter leaves a cut and then a rib along the side fold.
+fn headroom(pen: Pen) -> F64 { 0.7 * pen.stroke + 1.3 * pen.gap }
+
+fn first_room(letters: [Letter], pen: Pen) -> F64 {
+  max(least_height(letters.first(), pen) / slope - pen.stroke, least_hub)
+}
+
+fn spare_room(letters: [Letter], pen: Pen, stretch: F64) -> F64 {
+  last_room = tip - least_height(letters.last(), pen) * slope
+  last_room - first_room(letters, pen) - length(letters, pen, stretch)
+}
+
+// How high the letters reach. Where there's room, they keep clear of the side fold and the rim.
+pub fn Band.top(self, x: F64) -> F64 {
+  (first, last) = (least_height(@letters.first(), @pen), least_height(@letters.last(), @pen))
+  inner = max(x * slope - headroom(@pen), first + (x - @start - @pen.stroke) * slope)
+  outer = max((tip - x) / slope - 3.0 * @pen.pitch(), last + (@end - x) / slope)
+  tallest = @letters.map(letter => least_height(letter, @pen)).max() else last
+  min(tallest + @rise + @taper * (@end - x), min(inner, outer))
+}
+
+// The box that one letter or accent is stretched to fill. Its floor and its ceiling each follow the
+// base or the top of the band, at some distance inside.
+data Slot { left: F64, breadth: F64, floor: Edge, ceiling: Edge }
+type Edge = from_base(F64) | from_top(F64)
+
+pub fn Band.strokes(self) -> List<Shape> {
+  var shapes = List<Shape>(), left = @start + @pen.stroke / 2.0
+  for letter in @letters {
+    breadth = letter.glyph.breadth * @stretch * @pen.pitch()
+    shapes.append(@letter_strokes(letter, left, breadth))
+    left += breadth + @pen.pitch()
+  }
+
+  shapes
+}
+
+fn Band.letter_strokes(self, letter: Letter, left: F64, breadth: F64) -> List<Shape> {
+  mark_height = 0.45 * @pen.pitch()
+  mark_room = mark_height + 0.9 * @pen.pitch()
+  var body = Slot { left, breadth, floor: :from_base(0.0), ceiling: :from_top(0.0) }
+  mark_breadth = breadth.clamp(0.5 * @pen.pitch(), 1.3 * @pen.pitch())
+  mark = Slot { ..body, left: left + (breadth - mark_breadth) / 2.0, breadth: mark_breadth }
+
+  var shapes = List<Shape>()
+  if letter.above is some(above) {
+    shapes.append(@drawn(above.strokes, Slot { ..mark, floor: :from_top(mark_height) }))
+    body.ceiling = :from_top(mark_room)
+  }
+
+  if letter.below is some(below) {
+    shapes.append(@drawn(below.strokes, Slot { ..mark, ceiling: :from_base(mark_height) }))
+    body.floor = :from_base(mark_room)
+  }
+
+  shapes + @drawn(letter.glyph.strokes, body)
+}
+
+fn Band.drawn(self, strokes: Str, slot: Slot) -> List<Shape> {
+  alphabet.segments(strokes)
+    .map(((from, to)) => :line(@place(slot, from), @place(slot, to), @pen.stroke))
+}
+
+fn Band.place(self, slot: Slot, at: Vector) -> Vector {
+  x = slot.left + at.x * slot.breadth
+  vector(x, @height_of(slot.floor, x) * (1.0 - at.y) + @height_of(slot.ceiling, x) * at.y)
+}
+
+// The letters stand a little nearer to the spine than to each other. So their bridges mostly go
+// down, where they don't spoil the reading.
+fn Band.height_of(self, edge: Edge, x: F64) -> F64 {
+  match edge {
+    :from_base(lift) => @pen.stroke + min(0.75 * @pen.gap, 2.4) + lift
+    :from_top(drop) => @top(x) - @pen.stroke / 2.0 - drop
+  }
+}

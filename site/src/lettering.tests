@@ -1,0 +1,37 @@
+import ./dials { Dials, Skill }
+import ./spelling { spell, text_of }
+
+fn fitted(name: Str, dials: Dials) -> Text { text_of(fitting(spell(name), dials.pen())) }
+
+fn ends_of(name: Str, pen: Pen) -> List<Vector> {
+  Band.of(fitting(spell(name), pen), pen, 6.0, 0.16).strokes().flat_map(stroke => match stroke {
+    :line(start, end, _) => [start, end]
+    :polygon(_) => panic("a stroke should be a line")
+  })
+}
+
+test "finer scissors and larger paper each make room for more letters" {
+  expect Skill.all.map(skill => fitted("Christopher", Dials { skill }))
+    == ["CHRIST", "CHRISTOP", "CHRISTOPHER", "CHRISTOPHER"]
+  expect fitted("Christopher", Dials { sheet: :large }) == "CHRISTOPHER"
+}
+
+test "every stroke is above the spine and inside the wedge" {
+  name = each("I", "Jo", "Émile", "Zoë", "François", "WWWWWWWWWWWW", "Alexandria-Rose")
+  pen = Dials { skill: each(Skill.all) }.pen()
+  for end in ends_of(name, pen) {
+    expect pen.stroke < end.y <= end.x * slope + pen.stroke / 2.0
+    expect end.x + end.y * slope <= tip
+  }
+}
+
+test "letters read outward from the hub, and stand upright" {
+  // An L is drawn from its top to its corner, and on to its toe. A T starts with its bar.
+  [top, corner, _, toe, bar_left, bar_right, _, foot] =
+    ends_of("LT", Dials {}.pen()) else panic("LT has four strokes")
+  expect top.x == corner.x < toe.x < bar_left.x < foot.x < bar_right.x
+  expect corner.y == toe.y
+    and toe.y == foot.y
+    and top.y > corner.y + 15.0
+    and bar_left.y > foot.y + 15.0
+}
