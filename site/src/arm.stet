@@ -15,26 +15,21 @@ pub data Arm {
 }
 
 pub fn Arm.shapes(self) -> List<Shape> {
-  [if @is_framed { @frame() } else { @hub() }, @spine(), @rib()]
+  var shapes: List<Shape> = [if @is_framed { @frame() } else { @hub() }, @spine()]
+  if not @band.is_crowded { shapes.push(@rib()) }
+  shapes
 }
 
 // The opening that the name stands in.
 pub fn Arm.window(self) -> Shape {
   (left, right, floor) = (@window_start(), @window_end(), @band.pen.stroke / 2.0)
-  ceiling = @over_name(left, right, 0.0).map(corner => @leaving_no_sliver(corner))
-  :polygon([vector(right, floor), vector(left, floor)] + ceiling)
+  :polygon([vector(right, floor), vector(left, floor)] + @over_name(left, right, 0.0))
 }
 
-// Where a long name comes close to the side fold, its window goes right through that.
-fn Arm.leaving_no_sliver(self, corner: Vector) -> Vector {
-  fold = corner.x * slope
-  if fold - corner.y < 0.6 * @band.pen.stroke { vector(corner.x, fold + overlap) } else { corner }
-}
-
-// Whether a frame would get round the end of the name without running into the rim.
+// Whether a frame would get round the name without running into the side fold or the rim.
 pub fn Arm.has_room_for_frame(self) -> Bool {
   corner = @above(@window_end(), 0.0)
-  corner.x + corner.y * slope + 1.15 * @band.pen.stroke <= tip
+  not @band.is_crowded and corner.x + corner.y * slope + 1.15 * @band.pen.stroke <= tip
 }
 
 fn Arm.clearance(self) -> F64 { 1.3 * @band.pen.gap }
@@ -61,7 +56,7 @@ pub fn Arm.valley(self) -> F64 {
 }
 
 fn Arm.over_name(self, left: F64, right: F64, height: F64) -> List<Vector> {
-  pieces = 12
+  pieces = 32
   List.filled_by(pieces + 1, i => @above(left + (right - left) * F64(i) / F64(pieces), height))
 }
 

@@ -1,14 +1,16 @@
 // Turns any design into one that can be cut. The page draws nothing but a Cutout, so the claims on
 // that type are the rules of the page.
-import ./bridges { is_all_held, is_under }
+import ./bridges { is_all_held, is_under, join_loose_parts }
 import ./gap { Gap }
 import ./lattice { Point, center }
 import ./region { Region }
-import ./slits
+import ./slits { cut_slit }
 import ./unfolding { opens_in_one_piece }
 import ./wedge { Wedge, Width }
 
 part proofs/cutout
+
+const most_redrafts = 3
 
 pub type Tool = scissors | knife
 
@@ -44,14 +46,48 @@ pub fn Cutout.of(design: Wedge, width: Width, tool: Tool) -> Cutout {
     if tool == :knife and design.is_firm(point, width) { result.paper.has(point) }
   }
 
-  var wedge = design
-  slits = if tool == :scissors { slits.open_holes(edit wedge) } else { [] }
-  bridges = bridges.join_loose_parts(edit wedge, width)
+  draft = if tool == :scissors {
+    draft_for_scissors(design, width)
+  } else {
+    Draft.of(design, [], width)
+  }
+
+  Draft { wedge, slits, bridges } = take draft
   paper = paper_left(wedge, tool)
   if not have_full_width(bridges, width, paper) { panic("a bridge is too narrow") }
 
   proof firm_paper_is_left(wedge, width, tool)
   Cutout { tool, width, paper, wedge, slits, bridges }
+}
+
+data Draft { wedge: Wedge, slits: List<Gap>, bridges: List<Gap> }
+
+// The slits come first, so that none of them can narrow a bridge.
+fn Draft.of(design: Wedge, take slits: List<Gap>, width: Width) -> Draft {
+  claim is_all_held(result.wedge.firm(width))
+  claim every point: Point {
+    if slits.is_empty() { result.wedge.depth(point) >= design.depth(point) }
+  }
+
+  var wedge = design
+  for slit in slits { cut_slit(edit wedge, slit) }
+  bridges = join_loose_parts(edit wedge, width)
+  Draft { wedge, slits, bridges }
+}
+
+// A bridge beside a thread of paper can wall in a cut that was open. Then it starts again, with a
+// slit for that one too.
+fn draft_for_scissors(design: Wedge, width: Width) -> Draft {
+  claim is_all_held(result.wedge.firm(width))
+
+  var draft = Draft.of(design, slits.needed_for(design), width)
+  for _ in 0..most_redrafts {
+    more = slits.needed_for(draft.wedge)
+    if more.is_empty() { break }
+    draft = Draft.of(design, draft.slits + more, width)
+  }
+
+  draft
 }
 
 // The paper that isn't cut out. Scissors leave any pinprick that they can't get to.

@@ -1,4 +1,6 @@
 import ./samples { Scribble, disc, hub_with, point, scribbled }
+import ./shape { Shape }
+import ./vector { Vector }
 
 const four_steps = 400
 
@@ -24,6 +26,15 @@ test "scissors get into a hole by one slit, and the ring is kept" {
   // The ring is 8 steps thick, and all that it loses is the slit.
   lost = floating_ring(6.0).paper().without(cutout.paper).points()
   expect 8 <= lost.size <= 16
+}
+
+test "a cut that a bridge walls in gets a slit, and isn't filled" {
+  // A thread makes a detour from the hub to the island, so the bridge between them closes a ring.
+  corners = [point(5, 6), point(15, 18), point(32, 10)].map(corner => Vector.of(corner))
+  thread: List<Shape> = [:line(corners[0], corners[1], 1.4), :line(corners[1], corners[2], 1.4)]
+  cutout = Cutout.of(hub_with(thread + [disc(point(32, 10), 7.0)]), four_steps, :scissors)
+  expect cutout.bridges.size == 1 and cutout.slits.size == 1
+  expect not cutout.paper.has(point(17, 13))
 }
 
 test "scissors leave a pinprick uncut" {

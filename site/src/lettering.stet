@@ -24,6 +24,8 @@ pub type Band {
   pub readonly pen: Pen,
   pub readonly start: F64,
   pub readonly end: F64,
+  // Whether the name is so long that it starts right under the side fold.
+  pub readonly is_crowded: Bool,
   stretch: F64,
   rise: F64,
   taper: F64,
@@ -54,7 +56,20 @@ pub fn Band.of(letters: [Letter], finest: Pen, rise: F64, taper: F64) -> Band {
   clear_start = (least_height(letters.first(), pen) + headroom(pen)) / slope - pen.stroke
   first = first_room(letters, pen)
   start = min(max(first + 0.4 * spare, clear_start), first + spare)
-  Band { letters, pen, start, end: start + length(letters, pen, stretch), stretch, rise, taper }
+  end = start + length(letters, pen, stretch)
+
+  // Nothing grows between crowded arms, so their letters fan out to fill that room.
+  is_crowded = start < clear_start
+  Band {
+    letters,
+    pen,
+    start,
+    end,
+    is_crowded,
+    stretch,
+    rise,
+    taper: if is_crowded { taper + 0.16 } else { taper },
+  }
 }
 
 fn length(letters: [Letter], pen: Pen, stretch: F64) -> F64 {
@@ -142,7 +157,7 @@ fn Band.place(self, slot: Slot, at: Vector) -> Vector {
 // down, where they don't spoil the reading.
 fn Band.height_of(self, edge: Edge, x: F64) -> F64 {
   match edge {
-    :from_base(lift) => @pen.stroke + min(0.75 * @pen.gap, 2.4) + lift
+    :from_base(lift) => @pen.stroke + (0.6 * @pen.gap).clamp(1.3, 2.4) + lift
     :from_top(drop) => @top(x) - @pen.stroke / 2.0 - drop
   }
 }

@@ -29,16 +29,23 @@ const side_tip: F64 = tip * side_fold.x
 pub data Growth { arm: Arm, spacing: F64 }
 
 pub fn Growth.shapes(self, habit: Habit, edit rng: Rng) -> List<Shape> {
-  between_arms: List<Shape> = match habit {
+  @between_arms(habit, edit rng) + @at_tip(habit, edit rng)
+}
+
+fn Growth.between_arms(self, habit: Habit, edit rng: Rng) -> List<Shape> {
+  if @arm.band.is_crowded { return [] }
+  match habit {
     :plate => [@plate(edit rng)]
     :fern => @barbs(edit rng)
     :star => [@spear(edit rng)]
     :dendrite => @sprig(edit rng)
     :pendant => @beads(edit rng)
   }
+}
 
-  if @arm.is_framed { return between_arms }
-  between_arms + if habit == :dendrite { @tip_twigs(edit rng) } else { [@spearhead(edit rng)] }
+fn Growth.at_tip(self, habit: Habit, edit rng: Rng) -> List<Shape> {
+  if @arm.is_framed { return [] }
+  if habit == :dendrite { @tip_twigs(edit rng) } else { [@spearhead(edit rng)] }
 }
 
 fn Growth.plate(self, edit rng: Rng) -> Shape {

@@ -23,11 +23,15 @@ fn next_slit(wedge: Wedge) -> Gap? {
   gap.narrowest(outside, holes)
 }
 
-// Cuts the shortest slit into each hole, and returns those slits.
-pub fn open_holes(edit wedge: Wedge) -> List<Gap> {
+pub fn cut_slit(edit wedge: Wedge, slit: Gap) {
+  wedge.cut(:line(Vector.of(slit.from), Vector.of(slit.to), slit_steps))
+}
+
+// The shortest slit into each hole. One may start from a hole that an earlier one opens.
+pub fn needed_for(take wedge: Wedge) -> List<Gap> {
   var slits = List<Gap>()
   while slits.size < most_slits and next_slit(wedge) is some(slit) {
-    wedge.cut(:line(Vector.of(slit.from), Vector.of(slit.to), slit_steps))
+    cut_slit(edit wedge, slit)
     slits.push(slit)
   }
 
