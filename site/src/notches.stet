@@ -1,10 +1,10 @@
 // Packs decorative notches into the paper, the largest first.
 import random { Rng }
 import ./dials { Dials }
-import ./lattice { arm_steps }
+import ./lattice { Point, arm_steps }
 import ./shape { Shape }
 import ./vector { Vector, main_fold, side_fold }
-import ./wedge { Wedge }
+import ./wedge { Wedge, per_step }
 
 // Each is named for what it looks like once the paper is opened.
 type Motif = petal | diamond | drop | chevron | dart | hexagon | star | heart
@@ -67,14 +67,21 @@ fn spots_along(ray: Vector, motifs: [Motif]) -> List<Spot> {
   })
 }
 
-fn Spot.notch(self, size: F64) -> Shape {
+fn Spot.notch(self, size: F64) -> Shape { :polygon(@corners(size)) }
+
+fn Spot.corners(self, size: F64) -> List<Vector> {
   half = half_of(@motif)
   other_half = half[1..half.size - 1].reversed().map(((along, across)) => (along, -across))
-  :polygon(
-    (half + other_half).map(
-      ((along, across)) => @ray * (@distance + along * size) + @ray.turned_left() * (across * size)
-    )
-  )
+  (middle, left) = (@ray * @distance, @ray.turned_left())
+  (half + other_half).map(((along, across)) => middle + (@ray * along + left * across) * size)
+}
+
+// A notch that comes close to another fold comes close to its own mirror image.
+fn Spot.clears_other_folds(self, size: F64, web: F64) -> Bool {
+  @corners(size).all(corner => {
+    (@ray == main_fold or corner.y > web / 2.0)
+      and (@ray == side_fold or -corner.dot(side_fold.turned_left()) > web / 2.0)
+  })
 }
 
 fn Spot.has_room(self, wedge: Wedge, size: F64, web: F64) -> Bool {
@@ -82,7 +89,13 @@ fn Spot.has_room(self, wedge: Wedge, size: F64, web: F64) -> Bool {
 
   // Most spots are in the open air, which is quick to see from their middles.
   if wedge.depth((@ray * @distance).nearest_point()) <= 0 { return false }
+  if not @clears_other_folds(size, web) { return false }
   notch = @notch(size)
-  notch.points_near(web)
-    .all(point => wedge.depth(point) > 0 or notch.depth_at(Vector.of(point)) < -web)
+  notch.points_near(web).all(point => is_clear_of(notch, wedge, point, web))
+}
+
+// The tip of a cut may lie between two points, so this looks at those just beside a cut too.
+fn is_clear_of(notch: Shape, wedge: Wedge, point: Point, web: F64) -> Bool {
+  to_cut = F64(wedge.depth(point)) / F64(per_step)
+  to_cut > 1.0 or max(to_cut, 0.0) - notch.depth_at(Vector.of(point)) > web
 }

@@ -1,0 +1,66 @@
+// Grows one child's snowflake, all the way from a name to lines that can be drawn.
+import fnv
+import ./cutout { Cutout }
+import ./design { Design }
+import ./dials { Dials }
+import ./gap { Gap }
+import ./lettering
+import ./outline { Loop, trace_loops }
+import ./roster { Child }
+import ./slits
+import ./spelling { Letter }
+import ./wedge { Wedge }
+
+// The same recipe always gives the same flake. `variation` counts the times it's been regrown.
+pub data Recipe { child: Child, variation: Int, dials: Dials }
+
+// How much of the name the flake shows.
+pub type Fit = whole | too_long | missing_letters | no_letters
+
+// Everything here describes the wedge, and so one twelfth of the opened flake.
+pub data Flake {
+  recipe: Recipe,
+  lettering: Text,
+  fit: Fit,
+  loops: List<Loop>,
+  bridges: List<Gap>,
+  slits: List<Gap>,
+  notch_count: Int,
+  unbridged: Unbridged,
+}
+
+// What would stay and what would fall if there were no bridges.
+pub data Unbridged { held: List<Loop>, loose: List<Loop> }
+
+pub fn Unbridged.loose_count(self) -> Int { @loose.count(corners => outline.area(corners) >= 0.0) }
+
+pub fn Flake.grow(recipe: Recipe) -> Flake {
+  (name, dials) = (recipe.child.name, recipe.dials)
+  spelled = spelling.spell(name)
+  letters = lettering.fitting(spelled, dials.pen())
+  design = Design.of(letters, dials, fnv.hash_64("{recipe.child.id()}#{recipe.variation}".bytes))
+  cutout = Cutout.of(design.wedge, dials.min_width(), dials.tool)
+  Flake {
+    recipe,
+    lettering: spelling.text_of(letters),
+    fit: fit_of(name, spelled, letters),
+    loops: trace_loops(cutout.paper, cutout.wedge),
+    bridges: cutout.bridges,
+    slits: cutout.slits,
+    notch_count: design.notch_count,
+    unbridged: Unbridged.of(design.wedge, cutout.slits),
+  }
+}
+
+fn fit_of(name: Str, spelled: [Letter], letters: [Letter]) -> Fit {
+  if spelled.is_empty() { return :no_letters }
+  if letters.size < spelled.size { return :too_long }
+  if spelling.is_complete(letters, name) { :whole } else { :missing_letters }
+}
+
+fn Unbridged.of(take wedge: Wedge, cut_slits: [Gap]) -> Unbridged {
+  for slit in cut_slits { slits.cut_slit(edit wedge, slit) }
+  paper = wedge.paper()
+  held = paper.joined_to(:center)
+  Unbridged { held: trace_loops(held, wedge), loose: trace_loops(paper.without(held), wedge) }
+}

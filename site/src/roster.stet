@@ -1,0 +1,50 @@
+// Reads the list of names that a teacher types or pastes.
+import unicode
+
+// `key` is the name without its case, and `namesakes` counts those with the same key who are
+// earlier in the list.
+pub data Child { name: Text, key: Text, namesakes: Int }
+
+// What tells this child from the others. Adding or moving other names leaves it as it is.
+pub fn Child.id(self) -> Text { "{@key}#{@namesakes}" }
+
+pub fn Child.label(self) -> Text {
+  if @namesakes == 0 { copy @name } else { "{@name} ({@namesakes + 1})" }
+}
+
+// Names may be on lines of their own, or have commas or semicolons between them.
+fn names_in(text: Str) -> List<Text> {
+  lines = text.replace(",", "\n").replace(";", "\n").lines()
+  lines.map(line => unicode.trim(line).words().list().join(" ")).filter(name => not name.is_empty())
+}
+
+pub fn children_in(text: Str) -> List<Child> { number_namesakes(names_in(text)) }
+
+fn number_namesakes(names: [Text]) -> List<Child> {
+  claim result.map(child => child.name) == names
+  claim every later in 0..result.size {
+    every earlier in 0..later {
+      result[earlier].key != result[later].key
+        or result[earlier].namesakes < result[later].namesakes
+    }
+  }
+
+  var children = List<Child>(), counts = Map<Text, Int>()
+  for name in names {
+    key = unicode.name_key(name)
+    namesakes = counts.get(key) else 0
+    counts[key] = namesakes + 1
+    children.push(Child { name, key, namesakes })
+  }
+
+  children
+}
+
+// The position of the first name that an edit added or changed.
+pub fn first_change(before: [Child], after: [Child]) -> Int? {
+  for i, child in after {
+    if before.get(i) != child { return i }
+  }
+
+  none
+}

@@ -1,0 +1,22 @@
+fn labels(text: Str) -> List<Text> { children_in(text).map(child => child.label()) }
+
+test "names can be on lines, or between commas, with any spacing" {
+  expect labels(" Ada \r\n\nBen,Cy ;  Mary \t Jane,\n") == ["Ada", "Ben", "Cy", "Mary Jane"]
+  expect labels(" \n, ").is_empty()
+}
+
+test "children who share a name are told apart, however it's typed" {
+  expect labels("Emma\nLeo\nEMMA\nemma") == ["Emma", "Leo", "EMMA (2)", "emma (3)"]
+  expect Set.of(children_in("Emma\nLeo\nEMMA\nemma").map(child => child.id())).size == 4
+}
+
+test "a child's id doesn't depend on who else is in the class" {
+  expect children_in("Ada\nBen")[1].id() == children_in("Ben")[0].id()
+}
+
+test "an edit is traced to the name that it touched" {
+  before = children_in("Ada\nBen\nCy")
+  expect first_change(before, children_in("Ada\nBenny\nCy")) == 1
+  expect first_change(before, children_in("Ada\nBen\nCy\nD")) == 3
+  expect first_change(before, children_in("Ada\nBen\nCy\n")) is none
+}
