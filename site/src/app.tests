@@ -1,7 +1,122 @@
-import test_tabs { css, open_tab }
+import test_tabs { css, open_tab, wait }
+import ./reading {
+  attribute_of, loops_in, open_class, paste_names, settle, shown_name, template_path,
+}
 
-test "a name is drawn twelve times" with test_tabs {
+with test_tabs
+
+test "the page opens on a sample class" {
   tab = open_tab("/")
-  tab.type("Name", "Ada")
-  expect tab.count(css("path")) == 12
+  settle()
+  expect shown_name(tab) == "Freya" and tab.is_visible("8 children")
+}
+
+test "the opened flake is twelve copies of the template, every other one mirrored" {
+  tab = open_class("Ada")
+  var placings = List<Text>()
+  for i in 1..=tab.count(css("#workbench .layer")) {
+    layer = "#workbench .layer:nth-child({i})"
+    expect attribute_of(tab, "{layer} path", "d") == template_path(tab)
+    placings.push(
+      "{attribute_of(tab, layer, "transform")} {attribute_of(tab, "{layer} .side", "transform")}"
+    )
+  }
+
+  expected = [0, -60, -120, -180, -240, -300].flat_map(turn => [
+    "rotate({turn}) scale(1 1)",
+    "rotate({turn}) scale(1 -1)",
+  ])
+  expect placings.sorted() == expected.sorted()
+}
+
+test "the name that's being typed is the one that's shown" {
+  tab = open_class("Ada\nBen\nCy")
+  paste_names(tab, "Ada\nBenny\nCy")
+
+  // The last flake stays up until the new one has grown.
+  expect shown_name(tab) == "Cy"
+  settle()
+  expect shown_name(tab) == "Benny" and tab.is_visible("3 children")
+}
+
+test "an empty list asks for a name, and taking the last name off shows the one before" {
+  tab = open_class("Ada")
+  tab.type("Names", "Ada\nBen")
+  settle()
+  tab.type("Names", "Ada")
+  expect shown_name(tab) == "Ada" and tab.is_visible("1 child")
+  tab.type("Names", " , ")
+  expect tab.is_visible("Type a name, and a snowflake will grow round it.")
+}
+
+test "each dial regrows the flake, and turning it back brings the old one back" {
+  (dial, turned, usual) =
+    each(("Laciness", "1", "6"), ("Scissor skill", "0", "2"), ("Paper", "large", "standard"))
+  tab = open_class("Isabel")
+  before = template_path(tab)
+  tab.type(dial, turned)
+  settle()
+  expect template_path(tab) != before
+  tab.type(dial, usual)
+  settle()
+  expect template_path(tab) == before
+}
+
+test "the dials say what they're set to" {
+  tab = open_class("Ada")
+  expect tab.is_visible("No bridge is narrower than 1.5 mm.")
+  tab.type("Scissor skill", "0")
+  tab.type("Laciness", "10")
+  tab.type("Paper", "large")
+  expect tab.texts(css(".dial .caption span")) == ["Gossamer", "Beginner"]
+  expect tab.is_visible("No bridge is narrower than 2.5 mm.")
+  expect tab.is_visible("Each flake opens to about 27 cm across.")
+}
+
+test "a template has closed holes only when a knife is allowed" {
+  tab = open_class("Bob")
+  expect tab.is_checked("Scissors only") and loops_in(template_path(tab)).size == 1
+  tab.click("Scissors only")
+  settle()
+
+  // The outside, two holes in each B, and one in the O.
+  expect loops_in(template_path(tab)).size >= 6
+}
+
+test "dials that are turned while a flake is growing aren't lost" {
+  tab = open_class("Ada")
+  tab.type("Laciness", "9")
+  settle()
+  expected = template_path(tab)
+  for laciness in ["0", "3", "9"] {
+    tab.type("Laciness", laciness)
+    wait(4ms)
+  }
+
+  settle()
+  expect template_path(tab) == expected
+}
+
+test "the names, the dials and a regrown flake are all there after a reload" {
+  tab = open_class("Ada")
+  tab.type("Laciness", "3")
+  settle()
+  first = template_path(tab)
+  tab.click("Regrow")
+  settle()
+  regrown = template_path(tab)
+  expect regrown != first
+
+  tab.reload()
+  settle()
+  expect tab.value("Names") == "Ada" and template_path(tab) == regrown
+}
+
+test "a second tab follows the first" {
+  first = open_class("Ada")
+  second = open_tab("/")
+  first.type("Names", "Ben")
+  second.type("Laciness", "2")
+  settle()
+  expect shown_name(second) == "Ben" and template_path(first) == template_path(second)
 }

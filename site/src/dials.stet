@@ -1,4 +1,5 @@
 // What the teacher chooses, and what that means in steps of the lattice.
+import json { Json }
 import ./bridges
 import ./cutout { Tool }
 import ./lattice { arm_steps }
@@ -28,6 +29,8 @@ pub data Dials {
   tool: Tool = :scissors,
   sheet: Sheet = :standard,
 }
+
+pub Dials is Json
 
 // The laciness, from 0 to 1.
 pub fn Dials.lace(self) -> F64 { F64(@laciness) / 10.0 }

@@ -1,0 +1,118 @@
+// The names and the dials.
+import ./classroom
+import ./dials { Dials, Laciness, Sheet, Skill }
+
+pub view Names() {
+  <div class="field">
+    <div class="caption">
+      <label for="names">"Names"</label>
+      <span id="name-count">{classroom.recipes.size.with_noun("child", "children")}</span>
+    </div>
+    <textarea
+      id="names"
+      placeholder="One name on each line"
+      spellcheck="false"
+      autocapitalize="words"
+      value={classroom.names}
+      on.input={classroom.set_names(value)}
+    ></textarea>
+  </div>
+}
+
+table lace_word(laciness: Laciness) -> Str {
+  0..=1 => "Plain"
+  2..=4 => "Frosted"
+  5..=7 => "Lacy"
+  else  => "Gossamer"
+}
+
+pub view DialPanel() {
+  live dials = classroom.dials
+
+  <Dial
+    id="laciness"
+    label="Laciness"
+    reading={lace_word(@dials.laciness)}
+    position={@dials.laciness}
+    last={10}
+    on.turn={classroom.set_dials(Dials { ..@dials, laciness: value })}
+  >
+    "Lacier flakes have more notches and thinner branches."
+  </Dial>
+  <Dial
+    id="skill"
+    label="Scissor skill"
+    reading={@dials.skill.label}
+    position={Int(@dials.skill)}
+    last={Skill.all.size - 1}
+    on.turn={classroom.set_dials(Dials { ..@dials, skill: Skill.all[value] })}
+  >
+    "No bridge is narrower than {@dials.skill.paper_mm} mm."
+  </Dial>
+  <div class="field">
+    <label class="caption">
+      "Scissors only"
+      <input
+        type="checkbox"
+        role="switch"
+        aria-describedby="tool-hint"
+        checked={@dials.tool == :scissors}
+        on.change={classroom.set_dials(Dials {
+          ..@dials,
+          tool: if checked { :scissors } else { :knife },
+        })}
+      />
+    </label>
+    <small id="tool-hint">
+      if @dials.tool == :scissors {
+        "Every cut starts from an edge."
+      } else {
+        "An adult cuts the closed holes with a craft knife."
+      }
+    </small>
+  </div>
+  <div class="field">
+    <div class="caption">
+      <label for="sheet">"Paper"</label>
+      <select
+        id="sheet"
+        value={@dials.sheet}
+        on.change={classroom.set_dials(Dials { ..@dials, sheet: value })}
+      >
+        for sheet in Sheet.all {
+          <option value={sheet.name}>{sheet.label}</option>
+        }
+      </select>
+    </div>
+    <small id="sheet-hint">
+      "Each flake opens to about {@dials.sheet.radius_mm / 5.0} cm across."
+    </small>
+  </div>
+}
+
+view Dial(
+  id: HtmlName,
+  label: Str,
+  reading: Str,
+  position: Int,
+  last: Int,
+  on.turn: Int,
+  children: view(),
+) {
+  <div class="field dial">
+    <div class="caption">
+      <label for={id}>{label}</label>
+      <span aria-hidden="true">{reading}</span>
+    </div>
+    <input
+      type="range"
+      id={id}
+      min="0"
+      max={last}
+      aria-valuetext={reading}
+      value={position}
+      on.input={on.turn(value)}
+    />
+    <small>children()</small>
+  </div>
+}

@@ -1,0 +1,54 @@
+// The whole class, hung in a window.
+import icons { Icon }
+import ./classroom
+import ./drawing { Opened }
+import ./flake { Recipe }
+import ./nursery
+
+pub view ClassWindow() {
+  <section class="window" aria-labelledby="window-title">
+    <header>
+      <h2 id="window-title">"The classroom window"</h2>
+      <p id="progress">{progress()}</p>
+    </header>
+    <ul class="panes">
+      for position, recipe in classroom.recipes key recipe.child.id() {
+        <li><Pane recipe={recipe} on.choose={choose(position)}/></li>
+      }
+    </ul>
+  </section>
+}
+
+fn progress() -> Text {
+  (total, waiting) = (classroom.recipes.size, nursery.waiting.size)
+  if total == 0 { return "It’s empty until there are some names." }
+  if waiting > 0 {
+    "{total - waiting} of {total} grown…"
+  } else {
+    "Choose a snowflake to see it up close."
+  }
+}
+
+fn choose(position: Int) {
+  classroom.select(position)
+  Window.scroll_into_view("workbench")
+}
+
+view Pane(recipe: Recipe, on.choose) {
+  <button
+    class="plain pane"
+    class.growing={not nursery.is_ready(recipe)}
+    aria-label="Show {recipe.child.label()}’s snowflake"
+    aria-pressed={classroom.selected == recipe}
+    on.click={on.choose()}
+  >
+    <span class="hanger">
+      if nursery.latest(recipe) is some(flake) {
+        <Opened flake={flake}/>
+      } else {
+        <Icon name={icons.snowflake}/>
+      }
+    </span>
+    <span class="name">{recipe.child.label()}</span>
+  </button>
+}
