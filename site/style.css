@@ -6,6 +6,7 @@
   --font-heading: "Iowan Old Style", "Palatino Linotype", Palatino, Georgia, serif;
   --snow: #f6faff;
   --candle: #ffdf94;
+  --ember: #ff7a45;
   --page: #fffdf8;
 }
 

@@ -17,7 +17,7 @@ data Saved {
 Saved is Json
 
 live saved = storage.slot("paper-snowflakes", Saved {})
-var chosen = 0
+pub var chosen = 0
 
 pub live names = @saved.value.names
 pub live dials = @saved.value.dials

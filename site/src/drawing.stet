@@ -1,6 +1,8 @@
 // The pictures of a flake. Their units are steps of the lattice, and their colors are in
 // drawing.css.
+import ./bridges
 import ./flake { Flake }
+import ./gap { Gap }
 import ./outline { Loop }
 import ./unfolding { Layer }
 import ./vector { Vector, main_fold, side_fold }
@@ -12,6 +14,10 @@ fn path_of(loops: [Loop]) -> Text {
   loops.map(corners => "M{corners.map(coordinates).join(" ")}Z").join("")
 }
 
+fn lines_of(gaps: [Gap]) -> Text {
+  gaps.map(gap => "M{coordinates(Vector.of(gap.from))} {coordinates(Vector.of(gap.to))}").join("")
+}
+
 // Draws its children where a layer ends up. The two groups let it turn and flip as it opens.
 view InLayer(layer: Layer, children: view()) {
   <g class="layer" transform="rotate({-60 * layer.sixths})">
@@ -19,23 +25,60 @@ view InLayer(layer: Layer, children: view()) {
   </g>
 }
 
-pub view Opened(flake: Flake, ...svg) {
+view Sheet(label: Str, children: view(), ...svg) {
+  <svg viewBox="-200 -178 400 356" role="img" aria-label={label} ...>children()</svg>
+}
+
+pub view Opened(flake: Flake, is_unfolding: Bool = false) {
   live path = path_of(flake.loops)
 
-  <svg
-    class="opened"
-    viewBox="-200 -178 400 356"
-    role="img"
-    aria-label="{flake.recipe.child.label()}’s snowflake, opened"
-    ...
-  >
+  <Sheet label="{flake.recipe.child.label()}’s snowflake, opened" class.unfolding={is_unfolding}>
     // The layer that reads the right way round is drawn last, and tinted.
     for layer in Layer.all.reversed() {
       <InLayer layer={layer}>
         <path class="paper" class.readable={layer == :first} d={@path}/>
       </InLayer>
     }
-  </svg>
+  </Sheet>
+}
+
+pub view WithBridgesMarked(flake: Flake) {
+  live path = path_of(flake.loops)
+
+  <Sheet label="{flake.recipe.child.label()}’s snowflake, with its bridges marked">
+    for layer in Layer.all {
+      <InLayer layer={layer}><path class="paper" d={@path}/></InLayer>
+    }
+    for layer in Layer.all {
+      <InLayer layer={layer}><Bridges flake={flake}/></InLayer>
+    }
+  </Sheet>
+}
+
+// The loose pieces drop out, a layer at a time, and leave their ghosts behind.
+pub view WithoutBridges(flake: Flake) {
+  live held = path_of(flake.unbridged.held)
+  live loose = path_of(flake.unbridged.loose)
+
+  <Sheet label="{flake.recipe.child.label()}’s snowflake, falling apart without its bridges">
+    for layer in Layer.all {
+      <InLayer layer={layer}>
+        <path class="paper" d={@held}/>
+        <path class="ghost" d={@loose}/>
+      </InLayer>
+    }
+    for layer in Layer.all {
+      <g class="falling" style.animation-delay="{600 + Int(layer) * 5 % 12 * 110}ms">
+        <InLayer layer={layer}><path class="loose" d={@loose}/></InLayer>
+      </g>
+    }
+  </Sheet>
+}
+
+view Bridges(flake: Flake) {
+  width = bridges.firm_strip(flake.recipe.dials.min_width())
+
+  <path class="bridges" stroke-width={width} d={lines_of(flake.bridges)}/>
 }
 
 // The folded paper reaches at least this far, on the smallest sheet.
@@ -43,7 +86,7 @@ const folded_reach = 206.0
 
 const template_width = 214.0
 
-pub view Template(flake: Flake) {
+pub view Template(flake: Flake, is_marked: Bool = false) {
   live scrap = "M0 0L{coordinates(main_fold * folded_reach)}A{folded_reach} {folded_reach} 0 0 0 {coordinates(side_fold * folded_reach)}Z"
 
   <svg
@@ -54,6 +97,10 @@ pub view Template(flake: Flake) {
   >
     <path class="scrap" d={@scrap}/>
     <path class="keep" d={path_of(flake.loops)}/>
+    if is_marked {
+      <Bridges flake={flake}/>
+      <path class="slits" d={lines_of(flake.slits)}/>
+    }
     <text x="100" y="9">"fold"</text>
     <text x="100" y="-4" transform="rotate(-30)">"fold"</text>
   </svg>

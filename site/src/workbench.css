@@ -3,6 +3,8 @@
 
 .stage { background: radial-gradient(closest-side, #4a7bd055, transparent); }
 
+.stage :global([role=tablist]) { justify-content: center; width: fit-content; margin: 0.5rem auto 0; }
+
 .details { display: grid; gap: 1rem; }
 header { display: flex; align-items: center; justify-content: space-between; gap: 1rem; }
 header button { flex: none; }
@@ -10,6 +12,12 @@ h2 { margin: 0; font: 500 2.2rem/1.1 var(--font-heading); color: var(--candle); 
 
 figure { margin: 0; padding: 1rem 1rem 0.7rem; border-radius: 4px; background: var(--page); box-shadow: 0 10px 30px #0006; }
 figcaption { margin-top: 0.2rem; color: #55647e; font-size: 0.85rem; text-align: center; }
+
+h3 { margin: 0 0 0.5rem; font-size: 0.85rem; font-weight: 400; color: var(--muted-foreground); }
+dl { display: flex; justify-content: space-between; gap: 0.75rem; margin: 0; }
+dl div { display: flex; flex-direction: column-reverse; }
+dt { font-size: 0.85rem; font-weight: 400; color: var(--muted-foreground); }
+dd { margin: 0; font: 1.7rem/1.2 var(--font-heading); font-variant-numeric: lining-nums; }
 
 @media (max-width: 70rem) {
   .workbench { grid-template-columns: minmax(0, 1fr); gap: 1.25rem; min-height: 12rem; }

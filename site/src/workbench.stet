@@ -1,9 +1,16 @@
 // One child's flake, opened beside its template.
 import icons { Icon }
+import widgets/tabs
 import ./classroom
-import ./drawing { Opened, Template }
+import ./drawing { Opened, Template, WithBridgesMarked, WithoutBridges }
 import ./flake { Flake }
 import ./nursery
+
+table Picture | label: Str {
+  opened      | "Opened"
+  bridges     | "Bridges"
+  unbridged   | "Without bridges"
+}
 
 pub view Workbench() {
   <section id="workbench" class="workbench" aria-label="The chosen snowflake">
@@ -18,7 +25,32 @@ pub view Workbench() {
 }
 
 view Bench(flake: Flake) {
-  <div class="stage"><Opened flake={flake}/></div>
+  var picture = Picture.opened
+
+  <div class="stage">
+    <tabs.Panel id="picture">
+      match @picture {
+        // It unfolds afresh for another child or a regrowth, but not at each letter or turn of a
+        // dial.
+        :opened => <Opened
+          key={(classroom.chosen, flake.recipe.variation)}
+          flake={flake}
+          is_unfolding
+        />
+        :bridges => <WithBridgesMarked flake={flake}/>
+        :unbridged => <WithoutBridges key={flake.recipe} flake={flake}/>
+      }
+    </tabs.Panel>
+    <tabs.Tabs
+      id="picture"
+      aria-label="Picture"
+      items={Picture.all}
+      selected={@picture}
+      on.select={@picture = value}
+    >
+      view label(tab) { {tab.label} }
+    </tabs.Tabs>
+  </div>
   <div class="details">
     <header>
       <h2>{flake.recipe.child.label()}</h2>
@@ -26,9 +58,28 @@ view Bench(flake: Flake) {
         <Icon name={icons.refresh_cw}/>"Regrow"
       </button>
     </header>
-    <figure class="light">
-      <Template flake={flake}/>
-      <figcaption>"Keep the white, and cut away the gray."</figcaption>
+    <figure>
+      <Template flake={flake} is_marked={@picture == :bridges}/>
+      <figcaption>
+        if @picture == :bridges {
+          "Bridges are orange, and slits are blue."
+        } else {
+          "Keep the white, and cut away the gray."
+        }
+      </figcaption>
     </figure>
+    <Figures flake={flake}/>
+  </div>
+}
+
+view Figures(flake: Flake) {
+  <div>
+    <h3>"In each of its twelve wedges"</h3>
+    <dl>
+      <div><dt>"Loose pieces"</dt><dd>{flake.unbridged.loose_count()}</dd></div>
+      <div><dt>"Bridges"</dt><dd>{flake.bridges.size}</dd></div>
+      <div><dt>"Notches"</dt><dd>{flake.notch_count}</dd></div>
+      <div><dt>"Slits"</dt><dd>{flake.slits.size}</dd></div>
+    </dl>
   </div>
 }

@@ -1,0 +1,88 @@
+import test_tabs { BrowserTab, css }
+import ./outline
+import ./reading { attribute_of, loops_in, number, open_class, settle, template_path }
+import ./shape
+import ./vector { Vector, slope, vector }
+
+with test_tabs
+
+fn figures(tab: BrowserTab) -> List<Text> { tab.texts(css("#workbench dd")) }
+
+// The two ends of each bridge or slit that's marked on the template.
+fn marks(tab: BrowserTab, kind: Str) -> List<List<Vector>> {
+  loops_in(attribute_of(tab, "#workbench .template .{kind}", "d").replace("M", "Z"))
+}
+
+// An edge that lies along a fold isn't cut, since the paper goes on into the next layer.
+fn distance_to_cut(place: Vector, loops: [List<Vector>]) -> F64 {
+  var nearest = F64.infinity()
+  for corners in loops {
+    for i, start in corners {
+      end = corners[(i + 1) % corners.size]
+      is_fold =
+        [start, end].all(it => it.y < 0.1) or [start, end].all(it => it.x * slope - it.y < 0.1)
+      if not is_fold {
+        nearest = min(nearest, place.distance_to_segment(start, end))
+      }
+    }
+  }
+
+  nearest
+}
+
+test "the figures count what's in the wedge" {
+  // F, R, E, Y and A are loose, and R and A each have a hole.
+  tab = open_class("Freya")
+  expect tab.texts(css("#workbench dt")) == ["Loose pieces", "Bridges", "Notches", "Slits"]
+  expect figures(tab)[..2] == ["5", "5"] and figures(tab)[3] == "2"
+
+  // The plainest flake has two notches.
+  tab.type("Laciness", "0")
+  tab.click("Scissors only")
+  settle()
+  expect figures(tab) == ["5", "5", "2", "0"]
+}
+
+test "each marked bridge is paper, and measures at least the width on the dial" {
+  set_time_limit(120s)
+  (skill, width_mm) = each(("0", 2.5), ("3", 1.0))
+  (sheet, mm_per_unit) = each(("standard", 0.5), ("large", 0.675))
+  tab = open_class("Zoë")
+  tab.type("Scissor skill", skill)
+  tab.type("Paper", sheet)
+  settle()
+  tab.click(test_tabs.role(:tab, "Bridges"))
+
+  loops = loops_in(template_path(tab))
+  expect marks(tab, "bridges").size == Int.parse_radix(figures(tab)[1], 10)
+  for ends in marks(tab, "bridges") {
+    for share in [0.0, 0.25, 0.5, 0.75, 1.0] {
+      place = ends[0] * (1.0 - share) + ends[1] * share
+      expect 2.0 * distance_to_cut(place, loops) * mm_per_unit >= width_mm
+    }
+
+    expect shape.depth_in_polygon(loops[0], (ends[0] + ends[1]) / 2.0) > -0.1
+  }
+}
+
+test "each marked slit is a cut" {
+  tab = open_class("Freya")
+  tab.click(test_tabs.role(:tab, "Bridges"))
+  outside = loops_in(template_path(tab))[0]
+  expect marks(tab, "slits").size == 2
+  expect marks(tab, "slits")
+    .all(ends => shape.depth_in_polygon(outside, (ends[0] + ends[1]) / 2.0) < 0.0)
+}
+
+test "without bridges, the letters fall and the rest stays" {
+  tab = open_class("Freya")
+  tab.click("Without bridges")
+  loose = loops_in(attribute_of(tab, "#workbench .falling:last-child path", "d"))
+  held = loops_in(attribute_of(tab, "#workbench svg > .layer:first-child .paper", "d"))
+  expect loose.size == 5 and held.size == 1 and held[0].has(vector(0.0, 0.0))
+  expect tab.count(css("#workbench .falling")) == 12
+
+  // Five small bridges are all that the finished flake has besides.
+  added = loops_in(template_path(tab)).sum(outline.area) - (loose + held).sum(outline.area)
+  expect 20.0 < added < 120.0
+}
