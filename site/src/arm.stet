@@ -22,7 +22,7 @@ pub fn Arm.shapes(self) -> List<Shape> {
 
 // The opening that the name stands in.
 pub fn Arm.window(self) -> Shape {
-  (left, right, floor) = (@window_start(), @window_end(), @band.pen.stroke / 2.0)
+  (left, right, floor) = (@window_start(), @window_end(), @band.pen.half_spine())
   :polygon([vector(right, floor), vector(left, floor)] + @over_name(left, right, 0.0))
 }
 
@@ -60,13 +60,13 @@ fn Arm.over_name(self, left: F64, right: F64, height: F64) -> List<Vector> {
   List.filled_by(pieces + 1, i => @above(left + (right - left) * F64(i) / F64(pieces), height))
 }
 
+// It goes a little way into whatever is at the tip.
 fn Arm.spine(self) -> Shape {
-  width = @band.pen.stroke
-  :line(vector(0.0, 0.0), main_fold * (tip - 2.0 * width), width)
+  :line(vector(0.0, 0.0), main_fold * (@window_end() + 2.0), 2.0 * @band.pen.half_spine())
 }
 
 fn Arm.rib(self) -> Shape {
-  :line(vector(0.0, 0.0), side_fold * (@valley() + 4.0), 1.25 * @web)
+  :line(vector(0.0, 0.0), side_fold * (@valley() + 4.0), 1.5 * @web)
 }
 
 fn Arm.hub(self) -> Shape {

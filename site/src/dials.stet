@@ -44,6 +44,11 @@ pub fn Dials.min_width(self) -> Width {
 pub data Pen { stroke: F64, gap: F64 }
 
 pub fn Pen.pitch(self) -> F64 { @stroke + @gap }
+
+// How far the spine reaches from the main fold. Only that half is there while it's being cut, so
+// it's wider than the other strokes once it's opened.
+pub fn Pen.half_spine(self) -> F64 { 0.8 * @stroke }
+
 pub fn Pen.scaled(self, by: F64) -> Pen { Pen { stroke: @stroke * by, gap: @gap * by } }
 
 pub fn Dials.pen(self) -> Pen {

@@ -11,7 +11,7 @@ import ./vector { Vector, slope, vector }
 pub const tip: F64 = F64(arm_steps) - 3.0
 
 // Even the finest letters leave this much of the arm to the hub.
-const least_hub = 40.0
+const least_hub = 38.0
 
 // A short name is made bolder and then broader, until it's about this long.
 const pleasing_length = 100.0
@@ -82,11 +82,11 @@ fn length(letters: [Letter], pen: Pen, stretch: F64) -> F64 {
 // The height that an E needs, with the spine below it. An accent needs another row.
 fn least_height(letter: Letter?, pen: Pen) -> F64 {
   has_mark = letter is some(it) and (it.above is not none or it.below is not none)
-  pen.stroke / 2.0 + pen.pitch() * if has_mark { 4.0 } else { 3.0 }
+  pen.half_spine() + pen.pitch() * if has_mark { 4.0 } else { 3.0 }
 }
 
 // This much height above a letter leaves a cut and then a rib along the side fold.
-fn headroom(pen: Pen) -> F64 { 0.7 * pen.stroke + 1.3 * pen.gap }
+fn headroom(pen: Pen) -> F64 { 0.85 * pen.stroke + 1.3 * pen.gap }
 
 fn first_room(letters: [Letter], pen: Pen) -> F64 {
   max(least_height(letters.first(), pen) / slope - pen.stroke, least_hub)
@@ -157,7 +157,8 @@ fn Band.place(self, slot: Slot, at: Vector) -> Vector {
 // down, where they don't spoil the reading.
 fn Band.height_of(self, edge: Edge, x: F64) -> F64 {
   match edge {
-    :from_base(lift) => @pen.stroke + (0.6 * @pen.gap).clamp(1.3, 2.4) + lift
+    :from_base(lift) =>
+      @pen.half_spine() + (0.6 * @pen.gap).clamp(1.3, 2.4) + @pen.stroke / 2.0 + lift
     :from_top(drop) => @top(x) - @pen.stroke / 2.0 - drop
   }
 }

@@ -83,7 +83,7 @@ fn Growth.spear(self, edit rng: Rng) -> Shape {
 
 fn Growth.sprig(self, edit rng: Rng) -> List<Shape> {
   (root, end) = (@arm.valley() - overlap, side_tip - between(edit rng, 0.0, 10.0))
-  var shapes: List<Shape> = [@twig(side_fold * root, side_fold, end - root)]
+  var shapes: List<Shape> = [@stem(side_fold * root, side_fold, end - root)]
   var at = end - between(edit rng, 17.0, 22.0)
   while at > root + 30.0 {
     fork = side_fold * at
@@ -110,7 +110,7 @@ fn Growth.beads(self, edit rng: Rng) -> List<Shape> {
     length *= 0.6
   }
 
-  shapes + [@twig(side_fold * root, side_fold, max(end - root, overlap))]
+  shapes + [@stem(side_fold * root, side_fold, max(end - root, overlap))]
 }
 
 fn Growth.spearhead(self, edit rng: Rng) -> Shape {
@@ -119,13 +119,13 @@ fn Growth.spearhead(self, edit rng: Rng) -> Shape {
     length,
     width: length * between(edit rng, 0.6, 0.85),
     widest_at: between(edit rng, 0.4, 0.55),
-    root_width: @arm.web,
+    root_width: 2.0 * @arm.band.pen.half_spine(),
   }.placed(main_fold * @arm.window_end(), main_fold)
 }
 
 fn Growth.tip_twigs(self, edit rng: Rng) -> List<Shape> {
   root = @arm.window_end()
-  var shapes: List<Shape> = [@twig(main_fold * root, main_fold, tip - root)]
+  var shapes: List<Shape> = [@stem(main_fold * root, main_fold, tip - root)]
   var at = tip - between(edit rng, 18.0, 22.0)
   while at > root + @arm.web / 2.0 {
     shapes.push(@twig(main_fold * at, branch, min(0.75 * (tip - at), 30.0)))
@@ -139,14 +139,20 @@ fn Growth.twig_width(self) -> F64 { 1.25 * @arm.web }
 fn Growth.twig_pitch(self) -> F64 { (@twig_width() + @spacing) / branch.y }
 
 fn Growth.twig(self, root: Vector, along: Vector, length: F64) -> Shape {
-  width = @twig_width()
-  Blade { length, width, widest_at: max(0.5, 1.0 - width / length), root_width: width }.placed(
-    root, along,
-  )
+  Blade.straight(length, @twig_width()).placed(root, along)
+}
+
+// A stem lies along a fold, and is as wide as the spine.
+fn Growth.stem(self, root: Vector, along: Vector, length: F64) -> Shape {
+  Blade.straight(length, 2.0 * @arm.band.pen.half_spine()).placed(root, along)
 }
 
 // A pointed shape, which swells from its root to be widest at a share of its length.
 data Blade { length: F64, width: F64, widest_at: F64, root_width: F64 }
+
+fn Blade.straight(length: F64, width: F64) -> Blade {
+  Blade { length, width, widest_at: max(0.5, 1.0 - width / length), root_width: width }
+}
 
 fn Blade.placed(self, root: Vector, along: Vector) -> Shape {
   (left, waist) = (along.turned_left() / 2.0, root + along * (@length * @widest_at))
