@@ -12,6 +12,8 @@ data Saved {
   dials: Dials = Dials {},
   // How often each child's flake has been regrown, by the child's id.
   variations: Map<Text, u32> = Map(),
+  // The ids of children who may have finer cuts than the dial says, if their names need that.
+  finer: List<Text> = [],
 }
 
 Saved is Json
@@ -23,13 +25,24 @@ pub live names = @saved.value.names
 pub live dials = @saved.value.dials
 live children = roster.children_in(@names)
 
-pub live recipes =
-  @children.map(child => Recipe { child, variation: variation_of(child), dials: @dials })
+pub live recipes = @children.map(child => recipe_for(child))
 
 // The list may have got shorter since the choice was made, perhaps in another tab.
 pub live selected: Recipe? = @recipes.get(@chosen) else @recipes.last()
 
-fn variation_of(child: Child) -> Int { @saved.value.variations.get(child.id()) else 0 }
+fn recipe_for(child: Child) -> Recipe {
+  needed = if @saved.value.finer.has(child.id()) {
+    flake.skill_to_fit(child.name, @dials)
+  } else {
+    none
+  }
+
+  Recipe {
+    child,
+    variation: @saved.value.variations.get(child.id()) else 0,
+    dials: Dials { ..@dials, skill: needed else @dials.skill },
+  }
+}
 
 pub fn select(position: Int) { @chosen = position }
 
@@ -43,4 +56,11 @@ pub fn set_dials(turned: Dials) { @saved.change(it => it.dials = turned) }
 
 pub fn regrow(child: Child) {
   @saved.change(it => it.variations.get_or_insert(child.id(), 0) +%= 1)
+}
+
+pub fn allow_finer_cuts(child: Child, is_allowed: Bool) {
+  @saved.change(it => {
+    it.finer.retain(id => id != child.id())
+    if is_allowed { it.finer.push(child.id()) }
+  })
 }

@@ -2,7 +2,7 @@
 import fnv
 import ./cutout { Cutout }
 import ./design { Design }
-import ./dials { Dials }
+import ./dials { Dials, Skill }
 import ./gap { Gap }
 import ./lettering
 import ./outline { Loop, trace_loops }
@@ -50,6 +50,17 @@ pub fn Flake.grow(recipe: Recipe) -> Flake {
     notch_count: design.notch_count,
     unbridged: Unbridged.of(design.wedge, cutout.slits),
   }
+}
+
+// The least skill, from the one on the dial upward, that has room for all of a name.
+pub fn skill_to_fit(name: Str, dials: Dials) -> Skill? {
+  claim if result is some(skill) { Int(skill) >= Int(dials.skill) }
+
+  spelled = spelling.spell(name)
+  Skill.all.first_where(skill => {
+    Int(skill) >= Int(dials.skill)
+      and lettering.fitting(spelled, Dials { ..dials, skill }.pen()).size == spelled.size
+  })
 }
 
 fn fit_of(name: Str, spelled: [Letter], letters: [Letter]) -> Fit {

@@ -10,10 +10,13 @@ fn ends_of(name: Str, pen: Pen) -> List<Vector> {
   })
 }
 
-test "finer scissors and larger paper each make room for more letters" {
-  expect Skill.all.map(skill => fitted("Christopher", Dials { skill }))
-    == ["CHRIST", "CHRISTOP", "CHRISTOPHER", "CHRISTOPHER"]
-  expect fitted("Christopher", Dials { sheet: :large }) == "CHRISTOPHER"
+test "finer scissors and larger paper each make room for longer names" {
+  names = ["Oliver", "Isabella", "Christopher", "Bartholomew"]
+  expect Skill.all.map(
+    skill => names.count(name => fitted(name, Dials { skill }).size == name.size)
+  ) == [1, 2, 3, 4]
+  expect fitted("Bartholomew", Dials {}) == "B"
+  expect fitted("Bartholomew", Dials { sheet: :large }) == "BARTHOLOMEW"
 }
 
 test "every stroke is above the spine and inside the wedge" {

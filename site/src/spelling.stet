@@ -40,14 +40,15 @@ fn without_last_break(letters: [Letter]) -> List<Letter> {
   letters[..letters.find_last_where(letter => not letter.is_break()).map(at => at + 1) else 0]
 }
 
-// At most so many letters, ending with a whole word if one fits.
+// As many whole words as fit in so many letters, or else the initial. Part of a word could spell
+// something that no child would want in a window.
 pub fn shortened(letters: [Letter], most: Size) -> List<Letter> {
   claim result.is_prefix_of(letters) and result.size <= most
+  claim if letters.size <= most { result.size == letters.size }
 
   if letters.size <= most { return letters }
-  without_last_break(
-    letters[..letters[..most + 1].find_last_where(letter => letter.is_break()) else most]
-  )
+  end = letters[..most + 1].find_last_where(letter => letter.is_break()) else min(most, 1)
+  without_last_break(letters[..end])
 }
 
 pub fn text_of(letters: [Letter]) -> Text {

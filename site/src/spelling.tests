@@ -24,8 +24,8 @@ test "what can't be cut is left out, and that can be told" {
   expect spell("小明").is_empty()
 }
 
-test "a long name is shortened to whole words if it can be" {
+test "a long name is shortened to whole words, or else to its initial" {
   letters = spell("Mary-Jane Lee")
   expect [13, 12, 9, 8, 4, 3, 0].map(most => text_of(shortened(letters, Size(most))))
-    == ["MARY-JANE LEE", "MARY-JANE", "MARY-JANE", "MARY", "MARY", "MAR", ""]
+    == ["MARY-JANE LEE", "MARY-JANE", "MARY-JANE", "MARY", "MARY", "M", ""]
 }

@@ -26,7 +26,7 @@ header p { margin: 0; color: var(--muted-foreground); }
 
 li { margin: 0; box-shadow: 3px 3px 0 3px var(--wood), inset 0 0 24px #0004; }
 
-.pane { display: grid; gap: 0.4rem; justify-items: center; width: 100%; height: 100%; padding: 1.25rem 1rem 0.9rem; border-radius: 0; outline-offset: -8px; }
+.pane { display: grid; gap: 0.4rem; justify-items: center; align-content: start; width: 100%; height: 100%; padding: 1.25rem 1rem 0.9rem; border-radius: 0; outline-offset: -8px; }
 .pane:hover { background: #ffffff12; }
 
 .hanger { display: grid; place-items: center; width: 100%; aspect-ratio: 400 / 356; transition: opacity 0.2s, rotate 0.6s; }
@@ -35,6 +35,8 @@ li { margin: 0; box-shadow: 3px 3px 0 3px var(--wood), inset 0 0 24px #0004; }
 
 .name { padding: 0.1rem 0.8rem; border-radius: 1rem; font: 1.1rem var(--font-heading); overflow-wrap: anywhere; }
 [aria-pressed=true] .name { background: var(--candle); color: #14233f; }
+
+.shortfall { color: #ffc4a8; }
 
 @media (prefers-reduced-motion: reduce) {
   .pane:hover .hanger { rotate: none; }

@@ -50,5 +50,10 @@ view Pane(recipe: Recipe, on.choose) {
       }
     </span>
     <span class="name">{recipe.child.label()}</span>
+    if nursery.latest(recipe) is some(flake) and flake.fit != :whole {
+      <small class="shortfall">
+        if flake.fit == :no_letters { "has no letters" } else { "is cut as {flake.lettering}" }
+      </small>
+    }
   </button>
 }

@@ -3,6 +3,7 @@ import icons { Icon }
 import widgets/tabs
 import ./classroom
 import ./drawing { Opened, Template, WithBridgesMarked, WithoutBridges }
+import ./fit_note { FitNote }
 import ./flake { Flake }
 import ./nursery
 
@@ -58,6 +59,7 @@ view Bench(flake: Flake) {
         <Icon name={icons.refresh_cw}/>"Regrow"
       </button>
     </header>
+    <FitNote flake={flake}/>
     <figure>
       <Template flake={flake} is_marked={@picture == :bridges}/>
       <figcaption>

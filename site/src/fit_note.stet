@@ -1,0 +1,47 @@
+// Says when a flake doesn't show a child's whole name, and what can be done about it.
+import ./classroom
+import ./flake { Flake, skill_to_fit }
+
+pub view FitNote(flake: Flake) {
+  live child = flake.recipe.child
+  live skill = flake.recipe.dials.skill
+
+  // Right after the dial is turned, the flake on show is still from before.
+  live is_finer = classroom.selected == flake.recipe and @skill != classroom.dials.skill
+
+  <div id="fit-note" role="status">
+    match flake.fit {
+      :whole => {}
+      :too_long => <TooLong flake={flake}/>
+      :missing_letters => <p>
+        "Some of this name isn’t in the page’s alphabet, so it’s cut as {flake.lettering}."
+      </p>
+      :no_letters => <p>
+        "This flake has no name in it. The page can cut Latin, Greek and Cyrillic letters."
+      </p>
+    }
+    if @is_finer {
+      <p>
+        "To fit the whole name, this one is cut at {@skill.label}, with bridges of {@skill.paper_mm} mm or more."
+      </p>
+      <button class="small" on.click={classroom.allow_finer_cuts(@child, false)}>
+        "Match the class"
+      </button>
+    }
+  </div>
+}
+
+view TooLong(flake: Flake) {
+  live child = flake.recipe.child
+
+  <p>"The whole name doesn’t fit, so it’s cut as {flake.lettering}."</p>
+  if skill_to_fit(@child.name, flake.recipe.dials) is some(skill) {
+    <button class="small" on.click={classroom.allow_finer_cuts(@child, true)}>
+      "Cut just this one at {skill.label}"
+    </button>
+  } else if flake.recipe.dials.sheet == :standard {
+    <p>"Try a shorter name, or larger paper."</p>
+  } else {
+    <p>"Try a shorter name."</p>
+  }
+}

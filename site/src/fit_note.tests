@@ -1,0 +1,51 @@
+import test_tabs { BrowserTab, css }
+import ./reading { open_class, settle, template_path }
+
+with test_tabs
+
+fn notes(tab: BrowserTab) -> List<Text> { tab.texts(css("#fit-note p")) }
+
+test "a name that's too long gets its initial, until it's allowed finer cuts" {
+  tab = open_class("Ada\nIsabella")
+  expect notes(tab).is_empty()
+  whole_at_nimble = template_path(tab)
+  tab.type("Scissor skill", "0")
+  settle()
+  expect notes(tab) == ["The whole name doesn’t fit, so it’s cut as I."]
+  expect tab.texts(css(".shortfall")) == ["is cut as I"]
+
+  tab.click("Cut just this one at Steady")
+  settle()
+  expect notes(tab)
+    == ["To fit the whole name, this one is cut at Steady, with bridges of 2 mm or more."]
+  expect tab.count(css(".shortfall")) == 0
+
+  // Once the class's own skill has room for the name, that's what it's cut at.
+  tab.type("Scissor skill", "2")
+  settle()
+  expect notes(tab).is_empty() and template_path(tab) == whole_at_nimble
+
+  tab.type("Scissor skill", "0")
+  settle()
+  tab.click("Match the class")
+  settle()
+  expect tab.texts(css(".shortfall")) == ["is cut as I"]
+}
+
+test "a name that no skill has room for keeps its first words" {
+  tab = open_class("Mary Wollstonecraft Shelley")
+  expect notes(tab)
+    == ["The whole name doesn’t fit, so it’s cut as MARY.", "Try a shorter name, or larger paper."]
+  tab.type("Paper", "large")
+  settle()
+  expect notes(tab)[1] == "Try a shorter name."
+}
+
+test "letters that can't be cut are owned up to" {
+  tab = open_class("小明\nMia ❄")
+  expect notes(tab) == ["Some of this name isn’t in the page’s alphabet, so it’s cut as MIA."]
+  expect tab.texts(css(".shortfall")) == ["has no letters", "is cut as MIA"]
+  tab.click("Show 小明’s snowflake")
+  expect notes(tab)
+    == ["This flake has no name in it. The page can cut Latin, Greek and Cyrillic letters."]
+}
