@@ -48,6 +48,15 @@ main { max-width: 88rem; margin: 0 auto; padding: 1.5rem clamp(1rem, 3vw, 2.5rem
   background: #ffffff0d;
 }
 
+.how-to { margin-top: 4rem; }
+.how-to h2 { margin: 0 0 1.25rem; font: 500 1.5rem var(--font-heading); }
+
+@page { margin: 12mm; }
+
+@media print {
+  main { display: none; }
+}
+
 @media (max-width: 46rem) {
   .studio { grid-template: "title" "bench" "panel" / minmax(0, 1fr); }
 }

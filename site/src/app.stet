@@ -1,4 +1,6 @@
 import ./controls { DialPanel, Names }
+import ./folding { FoldingSteps }
+import ./printout { PrintClassButton, Printout }
 import ./window { ClassWindow }
 import ./workbench { Workbench }
 
@@ -12,9 +14,15 @@ view Page() {
       <section class="panel" aria-label="Names and dials">
         <Names/>
         <DialPanel/>
+        <PrintClassButton/>
       </section>
       <Workbench/>
     </div>
     <ClassWindow/>
+    <section class="how-to">
+      <h2>"From template to snowflake"</h2>
+      <FoldingSteps/>
+    </section>
   </main>
+  <Printout/>
 }

@@ -84,7 +84,8 @@ view Bridges(flake: Flake) {
 // The folded paper reaches at least this far, on the smallest sheet.
 const folded_reach = 206.0
 
-const template_width = 214.0
+// The template's whole picture is this many steps wide.
+pub const template_width = 214.0
 
 pub view Template(flake: Flake, is_marked: Bool = false) {
   live scrap = "M0 0L{coordinates(main_fold * folded_reach)}A{folded_reach} {folded_reach} 0 0 0 {coordinates(side_fold * folded_reach)}Z"

@@ -6,8 +6,6 @@
 .stage :global([role=tablist]) { justify-content: center; width: fit-content; margin: 0.5rem auto 0; }
 
 .details { display: grid; gap: 1rem; }
-header { display: flex; align-items: center; justify-content: space-between; gap: 1rem; }
-header button { flex: none; }
 h2 { margin: 0; font: 500 2.2rem/1.1 var(--font-heading); color: var(--candle); overflow-wrap: anywhere; }
 
 figure { margin: 0; padding: 1rem 1rem 0.7rem; border-radius: 4px; background: var(--page); box-shadow: 0 10px 30px #0006; }

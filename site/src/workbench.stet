@@ -6,6 +6,7 @@ import ./drawing { Opened, Template, WithBridgesMarked, WithoutBridges }
 import ./fit_note { FitNote }
 import ./flake { Flake }
 import ./nursery
+import ./printout { PrintOneButton }
 
 table Picture | label: Str {
   opened      | "Opened"
@@ -53,12 +54,7 @@ view Bench(flake: Flake) {
     </tabs.Tabs>
   </div>
   <div class="details">
-    <header>
-      <h2>{flake.recipe.child.label()}</h2>
-      <button on.click={classroom.regrow(flake.recipe.child)}>
-        <Icon name={icons.refresh_cw}/>"Regrow"
-      </button>
-    </header>
+    <h2>{flake.recipe.child.label()}</h2>
     <FitNote flake={flake}/>
     <figure>
       <Template flake={flake} is_marked={@picture == :bridges}/>
@@ -71,6 +67,12 @@ view Bench(flake: Flake) {
       </figcaption>
     </figure>
     <Figures flake={flake}/>
+    <div class="row">
+      <button on.click={classroom.regrow(flake.recipe.child)}>
+        <Icon name={icons.refresh_cw}/>"Regrow"
+      </button>
+      <PrintOneButton flake={flake}/>
+    </div>
   </div>
 }
 

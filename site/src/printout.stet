@@ -1,0 +1,85 @@
+// What comes out of the printer: each template at its true size, beside its opened flake.
+import icons { Icon }
+import ./classroom
+import ./drawing { Opened, Template, template_width }
+import ./flake { Flake }
+import ./folding { FoldingSteps }
+import ./nursery
+import ./roster { Child }
+
+// If this is none, the whole class is printed, as it is from the browser's own menu.
+var only: Child? = none
+
+live wanted = classroom.recipes.filter(recipe => @only is none or @only == recipe.child)
+
+action print(child: Child?) {
+  restart if running
+
+  @only = child
+  await next_draw()
+  Window.print()
+}
+
+task forget_choice {
+  loop {
+    await Window.wait_for(["afterprint"])
+    @only = none
+  }
+}
+
+pub view PrintClassButton() {
+  <button
+    class="primary"
+    disabled={classroom.recipes.is_empty() or not nursery.waiting.is_empty()}
+    on.click={print(none)}
+  >
+    <Icon name={icons.printer}/>"Print {classroom.recipes.size.with_noun("template")}"
+  </button>
+}
+
+pub view PrintOneButton(flake: Flake) {
+  <button disabled={classroom.selected != flake.recipe} on.click={print(flake.recipe.child)}>
+    <Icon name={icons.printer}/>"Print this one"
+  </button>
+}
+
+pub view Printout() {
+  <div id="printout" class="light">
+    <header>
+      <h1>"Names in Paper Snowflakes"</h1>
+      <p class="scale">"Print at 100%, so this is 5 cm long." <span id="ruler"></span></p>
+    </header>
+    <FoldingSteps/>
+    for recipe in @wanted key recipe.child.id() {
+      // A flake from before the dials were turned might not suit the scissors, so it isn't printed.
+      if nursery.latest(recipe) is some(flake) and flake.recipe == recipe {
+        <Card flake={flake}/>
+      } else {
+        <p class="missing">
+          "{recipe.child.label()}’s snowflake was still growing. Print again in a moment."
+        </p>
+      }
+    }
+  </div>
+}
+
+view Card(flake: Flake) {
+  live dials = flake.recipe.dials
+
+  <article>
+    <div
+      class="true-size"
+      style.width="{(template_width * @dials.sheet.mm_per_step()).round_to(2)}mm"
+    >
+      <hgroup>
+        <h2>{flake.recipe.child.label()}</h2>
+        <p>"{@dials.sheet.label} · {@dials.skill.label}"</p>
+        <p>
+          if @dials.tool == :scissors { "Scissors only" } else { "Needs a craft knife" }
+        </p>
+      </hgroup>
+      <Template flake={flake}/>
+    </div>
+    <div class="preview"><Opened flake={flake}/></div>
+  </article>
+}

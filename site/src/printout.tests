@@ -1,0 +1,68 @@
+import test_tabs { BrowserTab, css, wait }
+import ./reading { attribute_of, loops_in, open_class, settle, template_path }
+
+with test_tabs
+
+const pixels_per_mm: F64 = 96.0 / 25.4
+
+fn printed_names(tab: BrowserTab) -> List<Text> { tab.texts(css("#printout h2")) }
+
+test "the printout has each child's own template beside its preview, and nothing of the screen" {
+  tab = open_class("Emma\nLeo\nEmma")
+  last_template = template_path(tab)
+  tab.click("Print 3 templates")
+  tab.set_printing(true)
+  expect printed_names(tab) == ["Emma", "Leo", "Emma (2)"]
+  expect attribute_of(tab, "#printout article:last-child .keep", "d") == last_template
+  expect attribute_of(tab, "#printout article:last-child .readable", "d") == last_template
+  expect not tab.is_visible("Regrow")
+  tab.set_printing(false)
+  expect tab.is_visible("Regrow") and not tab.is_visible(css("#printout"))
+}
+
+test "a template is printed at its true size, and fits across the page" {
+  (sheet, mm_per_unit) = each(("standard", 0.5), ("large", 0.675))
+  tab = open_class("Ada")
+  tab.type("Paper", sheet)
+  settle()
+
+  // This is A4's width between the margins.
+  tab.resize(703, 1000)
+  tab.set_printing(true)
+
+  // The gray sector is 206 units long.
+  scrap_mm = tab.bounding_box(css("#printout .scrap")).width / pixels_per_mm
+  expect scrap_mm.is_near(206.0 * mm_per_unit, 0.3)
+  expect (tab.bounding_box(css("#ruler")).width / pixels_per_mm).is_near(50.0, 0.1)
+  expect not tab.overflows_horizontally(css("html"))
+
+  // The flake itself is within 4 mm of the size that the page gave for it.
+  reach = loops_in(attribute_of(tab, "#printout .keep", "d"))[0].map(corner => corner.x).max()
+  expect 196.0 < (reach else 0.0) <= 200.0
+}
+
+test "one flake can be printed alone, and after that the browser prints them all again" {
+  tab = open_class("Ada\nBen\nCy")
+  tab.click("Show Ben’s snowflake")
+  tab.click("Print this one")
+  tab.set_printing(true)
+  expect printed_names(tab) == ["Ben"]
+  tab.set_printing(false)
+  tab.set_printing(true)
+  expect printed_names(tab) == ["Ada", "Ben", "Cy"]
+}
+
+test "a flake from before the dials were turned is never printed" {
+  tab = open_class("Ada\nBen")
+  tab.click("Scissors only")
+  expect tab.is_disabled("Print 2 templates") and tab.is_disabled("Print this one")
+  wait(15ms)
+  tab.set_printing(true)
+  expect printed_names(tab) == ["Ben"]
+  expect tab.texts(css("#printout hgroup p")) == ["A4 or Letter · Nimble", "Needs a craft knife"]
+  expect tab.is_visible("Ada’s snowflake was still growing. Print again in a moment.")
+}
+
+test "there's nothing to print without names" {
+  expect open_class("").is_disabled("Print 0 templates")
+}
