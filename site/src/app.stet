@@ -1,3 +1,4 @@
+import widgets/toasts
 import ./controls { DialPanel, Names }
 import ./folding { FoldingSteps }
 import ./printout { PrintClassButton, Printout }
@@ -23,6 +24,7 @@ view Page() {
       <h2>"From template to snowflake"</h2>
       <FoldingSteps/>
     </section>
+    <toasts.ToastList/>
   </main>
   <Printout/>
 }

@@ -120,3 +120,12 @@ test "a second tab follows the first" {
   settle()
   expect shown_name(second) == "Ben" and template_path(first) == template_path(second)
 }
+
+test "clearing the names can be undone, without losing one that was typed since" {
+  tab = open_class("Ada\nBen")
+  tab.click("Clear")
+  expect tab.value("Names") == "" and tab.is_focused("Names") and tab.is_disabled("Clear")
+  tab.type("Names", "Cy")
+  tab.click("Undo")
+  expect tab.value("Names") == "Ada\nBen\nCy"
+}

@@ -1,12 +1,29 @@
 // The names and the dials.
+import widgets/toasts
 import ./classroom
 import ./dials { Dials, Laciness, Sheet, Skill }
+
+action clear_names() {
+  restart if running
+
+  cleared = classroom.names
+  classroom.set_names("")
+  Window.focus("names")
+
+  // Names that were typed in the meantime are kept too.
+  if await toasts.show_with_button("The names were cleared.", "Undo") {
+    classroom.set_names("{cleared.trim()}\n{classroom.names}".trim())
+  }
+}
 
 pub view Names() {
   <div class="field">
     <div class="caption">
       <label for="names">"Names"</label>
       <span id="name-count">{classroom.recipes.size.with_noun("child", "children")}</span>
+      <button class="link" disabled={classroom.names.is_empty()} on.click={clear_names()}>
+        "Clear"
+      </button>
     </div>
     <textarea
       id="names"

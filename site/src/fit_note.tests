@@ -13,6 +13,7 @@ test "a name that's too long gets its initial, until it's allowed finer cuts" {
   settle()
   expect notes(tab) == ["The whole name doesn’t fit, so it’s cut as I."]
   expect tab.texts(css(".shortfall")) == ["is cut as I"]
+  expect tab.is_visible("1 name isn’t cut in full. See the window below.")
 
   tab.click("Cut just this one at Steady")
   settle()
@@ -45,6 +46,7 @@ test "letters that can't be cut are owned up to" {
   tab = open_class("小明\nMia ❄")
   expect notes(tab) == ["Some of this name isn’t in the page’s alphabet, so it’s cut as MIA."]
   expect tab.texts(css(".shortfall")) == ["has no letters", "is cut as MIA"]
+  expect tab.is_visible("2 names aren’t cut in full. See the window below.")
   tab.click("Show 小明’s snowflake")
   expect notes(tab)
     == ["This flake has no name in it. The page can cut Latin, Greek and Cyrillic letters."]

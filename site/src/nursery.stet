@@ -16,6 +16,10 @@ pub live on_show: Flake? = match classroom.selected {
 
 pub live waiting = classroom.recipes.filter(recipe => not is_ready(recipe))
 
+// How many flakes don't show the whole of their names.
+pub live shortfall_count =
+  classroom.recipes.count(recipe => latest(recipe) is some(flake) and flake.fit != :whole)
+
 pub fn latest(recipe: Recipe) -> Flake? { @flakes.get(recipe.child.id()) }
 pub fn is_ready(recipe: Recipe) -> Bool { @flakes.get(recipe.child.id())?.recipe == recipe }
 

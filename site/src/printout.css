@@ -2,6 +2,8 @@
   #printout { display: none; }
 }
 
+.caution { margin-top: -0.4rem; color: #ffc4a8; }
+
 #printout { color: black; }
 
 header { display: flex; align-items: center; justify-content: space-between; gap: 6mm; margin-bottom: 2mm; }

@@ -35,6 +35,11 @@ pub view PrintClassButton() {
   >
     <Icon name={icons.printer}/>"Print {classroom.recipes.size.with_noun("template")}"
   </button>
+  if nursery.shortfall_count > 0 {
+    <small class="caution">
+      "{nursery.shortfall_count.with_noun("name isn’t", "names aren’t")} cut in full. See the window below."
+    </small>
+  }
 }
 
 pub view PrintOneButton(flake: Flake) {
