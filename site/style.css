@@ -58,5 +58,6 @@ main { max-width: 88rem; margin: 0 auto; padding: 1.5rem clamp(1rem, 3vw, 2.5rem
 }
 
 @media (max-width: 46rem) {
-  .studio { grid-template: "title" "bench" "panel" / minmax(0, 1fr); }
+  .studio { grid-template: "title" "stage" "panel" "details" / minmax(0, 1fr); }
+  .studio h1 { font-size: 1.6rem; }
 }

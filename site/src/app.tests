@@ -129,3 +129,14 @@ test "clearing the names can be undone, without losing one that was typed since"
   tab.click("Undo")
   expect tab.value("Names") == "Ada\nBen\nCy"
 }
+
+test "the page fits a phone, even with a very long name" {
+  tab = open_class("Ada\nWolfeschlegelsteinhausenbergerdorffwelchevoralternwaren")
+  tab.resize(360, 740)
+  expect not tab.overflows_horizontally(css("html"))
+}
+
+test "nothing that's clicked or typed at random breaks the page" {
+  set_time_limit(120s)
+  open_class("Ada\nBen").run_random_steps(40)
+}

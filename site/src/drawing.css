@@ -1,4 +1,5 @@
-svg { display: block; width: 100%; }
+/* Pieces swing and fall outside the picture, where they mustn't catch a click. */
+svg { display: block; width: 100%; overflow: visible; pointer-events: none; }
 
 /* The hairline hides the seams between the layers. */
 .paper { fill: var(--snow); stroke: var(--snow); stroke-width: 0.4; stroke-linejoin: round; }

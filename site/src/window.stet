@@ -31,7 +31,7 @@ fn progress() -> Text {
 
 fn choose(position: Int) {
   classroom.select(position)
-  Window.scroll_into_view("workbench")
+  Window.scroll_into_view("stage")
 }
 
 view Pane(recipe: Recipe, on.choose) {

@@ -20,3 +20,10 @@ dd { margin: 0; font: 1.7rem/1.2 var(--font-heading); font-variant-numeric: lini
 @media (max-width: 70rem) {
   .workbench { grid-template-columns: minmax(0, 1fr); gap: 1.25rem; min-height: 12rem; }
 }
+
+/* On a phone, the names go between the flake and its template, so the flake is in sight while typing. */
+@media (max-width: 46rem) {
+  .workbench { display: contents; }
+  .stage, .waiting { grid-area: stage; }
+  .details { grid-area: details; }
+}

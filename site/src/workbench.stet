@@ -29,7 +29,7 @@ pub view Workbench() {
 view Bench(flake: Flake) {
   var picture = Picture.opened
 
-  <div class="stage">
+  <div id="stage" class="stage">
     <tabs.Panel id="picture">
       match @picture {
         // It unfolds afresh for another child or a regrowth, but not at each letter or turn of a
