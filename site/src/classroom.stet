@@ -58,6 +58,13 @@ pub fn regrow(child: Child) {
   @saved.change(it => it.variations.get_or_insert(child.id(), 0) +%= 1)
 }
 
+pub fn undo_regrow(child: Child) {
+  @saved.change(it => {
+    edit variation = it.variations.get_or_insert(child.id(), 0)
+    if variation > 0 { variation -= 1 }
+  })
+}
+
 pub fn allow_finer_cuts(child: Child, is_allowed: Bool) {
   @saved.change(it => {
     it.finer.retain(id => id != child.id())

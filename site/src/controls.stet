@@ -45,6 +45,7 @@ table lace_word(laciness: Laciness) -> Str {
 
 pub view DialPanel() {
   live dials = classroom.dials
+  live has_finer_cuts = classroom.recipes.any(recipe => recipe.dials != @dials)
 
   <Dial
     id="laciness"
@@ -64,7 +65,8 @@ pub view DialPanel() {
     last={Skill.all.size - 1}
     on.turn={classroom.set_dials(Dials { ..@dials, skill: Skill.all[value] })}
   >
-    "No bridge is narrower than {@dials.skill.paper_mm} mm."
+    exception = if @has_finer_cuts { ", except where you’ve allowed finer cuts" } else { "" }
+    "No bridge is narrower than {@dials.skill.paper_mm} mm{exception}."
   </Dial>
   <div class="field">
     <label class="caption">

@@ -20,6 +20,9 @@ test "a name that's too long gets its initial, until it's allowed finer cuts" {
   expect notes(tab)
     == ["To fit the whole name, this one is cut at Steady, with bridges of 2 mm or more."]
   expect tab.count(css(".shortfall")) == 0
+  expect tab.is_visible(
+    "No bridge is narrower than 2.5 mm, except where you’ve allowed finer cuts."
+  )
 
   // Once the class's own skill has room for the name, that's what it's cut at.
   tab.type("Scissor skill", "2")

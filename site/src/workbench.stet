@@ -71,6 +71,15 @@ view Bench(flake: Flake) {
       <button on.click={classroom.regrow(flake.recipe.child)}>
         <Icon name={icons.refresh_cw}/>"Regrow"
       </button>
+      <button
+        class="icon"
+        aria-label="Back to the one before"
+        title="Back to the one before"
+        disabled={flake.recipe.variation == 0}
+        on.click={classroom.undo_regrow(flake.recipe.child)}
+      >
+        <Icon name={icons.undo_2}/>
+      </button>
       <PrintOneButton flake={flake}/>
     </div>
   </div>

@@ -86,3 +86,16 @@ test "without bridges, the letters fall and the rest stays" {
   added = loops_in(template_path(tab)).sum(outline.area) - (loose + held).sum(outline.area)
   expect 20.0 < added < 120.0
 }
+
+test "a regrowth can be taken back, and no further than the first flake" {
+  tab = open_class("Ada")
+  first = template_path(tab)
+  expect tab.is_disabled("Back to the one before")
+  tab.click("Regrow")
+  settle()
+  expect template_path(tab) != first
+
+  tab.double_click("Back to the one before")
+  settle()
+  expect template_path(tab) == first and tab.is_disabled("Back to the one before")
+}
