@@ -1,7 +1,7 @@
 // Small designs for the tests of the rules, whose answers can be worked out by hand.
 import ./lattice { Point }
 import ./shape { Shape }
-import ./vector { Vector, vector }
+import ./vector { Vector, slope }
 import ./wedge { Wedge }
 
 pub fn point(main: Int, side: Int) -> Point { Point { main, side } }
@@ -32,4 +32,21 @@ pub fn scribbled(scribbles: [Scribble]) -> Wedge {
   }
 
   wedge
+}
+
+// An edge that lies along a fold isn't cut, since the paper goes on into the next layer.
+pub fn distance_to_cut(place: Vector, loops: [List<Vector>]) -> F64 {
+  var nearest = F64.infinity()
+  for corners in loops {
+    for i, start in corners {
+      end = corners[(i + 1) % corners.size]
+      is_fold =
+        [start, end].all(it => it.y < 0.1) or [start, end].all(it => it.x * slope - it.y < 0.1)
+      if not is_fold {
+        nearest = min(nearest, place.distance_to_segment(start, end))
+      }
+    }
+  }
+
+  nearest
 }

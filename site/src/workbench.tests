@@ -1,8 +1,9 @@
 import test_tabs { BrowserTab, css }
 import ./outline
 import ./reading { attribute_of, loops_in, number, open_class, settle, template_path }
+import ./samples { distance_to_cut }
 import ./shape
-import ./vector { Vector, slope, vector }
+import ./vector { Vector, vector }
 
 with test_tabs
 
@@ -11,23 +12,6 @@ fn figures(tab: BrowserTab) -> List<Text> { tab.texts(css("#workbench dd")) }
 // The two ends of each bridge or slit that's marked on the template.
 fn marks(tab: BrowserTab, kind: Str) -> List<List<Vector>> {
   loops_in(attribute_of(tab, "#workbench .template .{kind}", "d").replace("M", "Z"))
-}
-
-// An edge that lies along a fold isn't cut, since the paper goes on into the next layer.
-fn distance_to_cut(place: Vector, loops: [List<Vector>]) -> F64 {
-  var nearest = F64.infinity()
-  for corners in loops {
-    for i, start in corners {
-      end = corners[(i + 1) % corners.size]
-      is_fold =
-        [start, end].all(it => it.y < 0.1) or [start, end].all(it => it.x * slope - it.y < 0.1)
-      if not is_fold {
-        nearest = min(nearest, place.distance_to_segment(start, end))
-      }
-    }
-  }
-
-  nearest
 }
 
 test "the figures count what's in the wedge" {
