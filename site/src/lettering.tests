@@ -38,3 +38,14 @@ test "letters read outward from the hub, and stand upright" {
     and top.y > corner.y + 15.0
     and bar_left.y > foot.y + 15.0
 }
+
+test "an accent is drawn clear of its letter, on the right side of it" {
+  pen = Dials {}.pen()
+
+  // Each accent here is one stroke, and is drawn before its letter.
+  acute = ends_of("Ć", pen).map(end => end.y)
+  cedilla = ends_of("Ç", pen).map(end => end.y)
+  expect acute.size == ends_of("C", pen).size + 2 and cedilla.size == acute.size
+  expect acute[..2].all(high => acute[2..].all(low => high > low + pen.stroke))
+  expect cedilla[..2].all(low => cedilla[2..].all(high => high > low + pen.stroke))
+}

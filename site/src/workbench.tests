@@ -83,3 +83,18 @@ test "a regrowth can be taken back, and no further than the first flake" {
   settle()
   expect template_path(tab) == first and tab.is_disabled("Back to the one before")
 }
+
+test "the figures and the pictures agree where a thin neck needs a bridge of its own" {
+  tab = open_class("Quinn")
+  expect figures(tab)[..2] == ["5", "6"]
+  tab.click(test_tabs.role(:tab, "Bridges"))
+  expect marks(tab, "bridges").size == 6
+  on_template = attribute_of(tab, "#workbench .template .bridges", "d")
+  expect tab.count(css("#stage .bridges[d='{on_template}']")) == 12
+}
+
+test "the tinted layer is the one that reads the right way round" {
+  tab = open_class("Ada")
+  expect attribute_of(tab, "#stage .layer:has(.readable)", "transform") == "rotate(0)"
+  expect attribute_of(tab, "#stage .side:has(.readable)", "transform") == "scale(1 1)"
+}
