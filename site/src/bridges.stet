@@ -39,7 +39,6 @@ pub fn next_bridge(firm: Region) -> Gap? {
   }
 
   held = firm.joined_to(:center)
-  proof region.goal_leads(firm, center, :center)
   gap.narrowest(held, firm.without(held))
 }
 

@@ -67,7 +67,6 @@ fn nearest_pair(starts: [Point], ends: [Point]) -> Gap? {
   var best = Gap { from: try starts.first(), to: try ends.first() }
   var least = best.squared_length()
   for i, from in starts {
-    invariant starts.has(best.from) and ends.has(best.to) and least == best.squared_length()
     invariant every earlier in starts[..i] { is_no_nearer(earlier, ends, least) }
 
     for j, to in ends {

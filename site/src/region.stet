@@ -35,8 +35,6 @@ pub fn Region.points(self) -> List<Point> {
 
   var points = List<Point>()
   for side in 0..row_count {
-    invariant every point: Point { points.has(point) == (@has(point) and point.side < side) }
-
     for main in 0..row_size(side) {
       invariant every point: Point {
         points.has(point) == (@has(point) and point.is_before(main, side))
@@ -98,10 +96,6 @@ pub fn Region.joined_to(self, goal: Goal) -> Region {
   }
 
   while pending.pop() is some(from) {
-    invariant every point: Point {
-      if @has(point) and goal.has(point) { joined.has(point) }
-    }
-
     invariant every point: Point {
       if joined.has(point) { @leads(point, goal) }
     }

@@ -82,5 +82,5 @@ pub proof fn layers_do_not_overlap(a: Layer, in_a: Point, b: Layer, in_b: Point)
 // pieces of the wedge is also the shortest on the opened sheet.
 pub proof fn no_shortcut_across_a_fold(from: Point, to: Point, layer: Layer) {
   require from.is_in_wedge(), to.is_in_wedge()
-  claim squared_distance(from, layer.place(to)) >= squared_distance(from, to) by { cases layer }
+  claim squared_distance(from, layer.place(to)) >= squared_distance(from, to)
 }

@@ -5,7 +5,6 @@ proof fn joined_part_is_one_piece(standing: Region, paper: Region) {
   require every point: Point { paper.has(point) == standing.leads(point, :center) }
   claim opens_in_one_piece(paper)
 
-  region.goal_leads(standing, center, :center)
   region.walks_carry_over(standing, paper, :center)
   unfolding.joined_wedge_opens_in_one_piece(paper)
 }
@@ -49,12 +48,12 @@ proof fn crumb_is_reachable(standing: Region, scraps: Region, from: Point) {
   decreases from.side
   claim scraps.leads(from, :edge)
 
-  region.goal_leads(scraps, from, :edge)
   if from.side > 0 and standing.has(from) {
     spec below = from.step(:southwest)
-    prove lattice.are_neighbors(below, from)
     region.neighbor_leads(standing, from, below, :center)
     crumb_is_reachable(standing, scraps, below)
+
+    // The point below leads to an edge, and this one is next to it.
     region.neighbor_leads(scraps, from, below, :edge)
   }
 }

@@ -32,18 +32,17 @@ proof fn walk_unfolds(paper: Region, layer: Layer, from: Point, steps: Int) {
     reaches_center(paper, layer.place(from), steps)
   }
 
-  if paper.has(from) {
-    prove has_when_opened(paper, layer.place(from))
-    if steps > 0 {
-      prove every next: Point {
-        if are_neighbors(from, next) and paper.leads_within(next, :center, steps - 1) {
-          are_neighbors(layer.place(from), layer.place(next))
-            and reaches_center(paper, layer.place(next), steps - 1)
-        }
-      } by {
-        walk_unfolds(paper, layer, next, steps - 1)
-        neighbors_stay_neighbors(layer, from, next)
+  if paper.has(from) and steps > 0 {
+    prove every next: Point {
+      if are_neighbors(from, next) and paper.leads_within(next, :center, steps - 1) {
+        are_neighbors(layer.place(from), layer.place(next))
+          and reaches_center(paper, layer.place(next), steps - 1)
       }
+    } by {
+      walk_unfolds(paper, layer, next, steps - 1)
+
+      // Each step in the wedge is a step in its copy, since a layer only flips and turns.
+      neighbors_stay_neighbors(layer, from, next)
     }
   }
 }

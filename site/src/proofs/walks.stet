@@ -4,8 +4,6 @@ part of region
 
 pub proof fn goal_leads(region: Region, from: Point, goal: Goal) {
   claim if region.has(from) and goal.has(from) { region.leads(from, goal) }
-
-  if region.has(from) and goal.has(from) { walk_leads(region, from, goal, Steps { count: 0 }) }
 }
 
 pub proof fn neighbor_leads(region: Region, from: Point, next: Point, goal: Goal) {
@@ -113,10 +111,6 @@ proof fn short_walk_carries_over(
 
   decreases steps
   claim if region.leads_within(from, goal, steps) { other.leads_within(from, goal, steps) }
-
-  if region.leads_within(from, goal, steps) {
-    walk_leads(region, from, goal, Steps { count: steps })
-  }
 
   if steps > 0 {
     prove every next: Point {
