@@ -2,6 +2,7 @@ import ./cutout { Cutout }
 import ./dials { Laciness }
 import ./lettering
 import ./spelling { spell }
+import ./vector { Vector }
 
 fn design_for(name: Str, laciness: Laciness, seed: Int) -> Design {
   Design.of(spell(name), Dials { laciness }, u64(seed))
@@ -42,4 +43,12 @@ test "a cutout keeps its design" (pick: Pick, dials: Dials, seed: u64) {
   dropped = cutout.wedge.paper().without(cutout.paper).points()
   expect filled.size <= 12
   expect dropped.size <= 12
+
+  // All else that the design loses is its slits, and each of those crosses just one stroke or rail.
+  slit_lines = cutout.slits.map(slit => (Vector.of(slit.from), Vector.of(slit.to)))
+  for lost in design.wedge.paper().without(cutout.wedge.paper()).points() {
+    expect slit_lines.any(((from, to)) => Vector.of(lost).distance_to_segment(from, to) <= 0.71)
+  }
+
+  expect slit_lines.all(((from, to)) => (to - from).length() < 12.0)
 }
