@@ -54,6 +54,7 @@ main { max-width: 88rem; margin: 0 auto; padding: 1.5rem clamp(1rem, 3vw, 2.5rem
 @page { margin: 12mm; }
 
 @media print {
+  html, body { background: white; }
   main { display: none; }
 }
 

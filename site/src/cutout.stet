@@ -1,5 +1,5 @@
-// Turns any design into one that can be cut. The page draws nothing but a Cutout, so the claims on
-// that type are the rules of the page.
+// Turns any design into one that can be cut. Every template is traced from a Cutout, so the claims
+// on that type are the rules of the page.
 import ./bridges { is_all_held, is_under, join_loose_parts }
 import ./gap { Gap }
 import ./lattice { Point, center }
