@@ -23,10 +23,10 @@ are about that lattice, and hold for any design at all. Most are claims on the t
 
 **The opened paper is exactly one piece, with twelve copies of the wedge.**
 - Proved: from any paper in any of the twelve copies, there's a walk over paper to the center. The
-  copies meet only along the folds. No firm paper is thrown away to get one piece, apart from what
-  the slits take.
-- Only tested: the twelve copies cover the sheet, and the page draws all twelve. A slit is short and
-  thin, and the crumbs that are dropped are tiny.
+  copies meet only along the folds. Once any slits are cut, no firm paper is thrown away to get one
+  piece.
+- Only tested: the twelve copies cover the sheet, and the page draws all twelve. The slits take only
+  short, thin lines out of the design, and the crumbs that are dropped are tiny.
 
 **Loose parts are joined by the shortest bridge that meets the minimum width.**
 - Proved: the search for a bridge finds the shortest line from firm paper that's held to firm paper
