@@ -12,7 +12,8 @@ import ./spelling { Letter }
 import ./vector { slope, vector }
 import ./wedge { Wedge }
 
-pub data Design { wedge: Wedge, notch_count: Int }
+// `band` is where the name stands.
+pub data Design { wedge: Wedge, band: Band, notch_count: Int }
 
 // Each part has its own stream of chance, so turning a dial changes a flake without replacing it.
 pub fn Design.of(letters: [Letter], dials: Dials, seed: u64) -> Design {
@@ -27,7 +28,7 @@ pub fn Design.of(letters: [Letter], dials: Dials, seed: u64) -> Design {
   wedge.cut(beyond_tip())
   notch_count = notches.cut_notches(edit wedge, dials, arm.web, edit notch_rng)
   for stroke in arm.band.strokes() { wedge.add(stroke) }
-  Design { wedge, notch_count }
+  Design { wedge, band: arm.band, notch_count }
 }
 
 // A design that's less lacy is more likely to have a frame.

@@ -1,11 +1,12 @@
-// The claims are about points of the lattice. These tests hold the lines that are drawn from those
-// points to the same rules, using plain geometry.
-import ./cutout { Cutout }
-import ./design { Design }
+// The claims are about points of the lattice. These tests hold the lines of a grown flake, which
+// are what the page draws and prints, to the same rules, using plain geometry.
 import ./dials { Dials }
-import ./lettering
-import ./outline { Loop, area, trace_loops }
-import ./samples { distance_to_cut }
+import ./flake { Flake, Plan, Recipe }
+import ./gap { Gap }
+import ./lettering { Band }
+import ./outline { Loop, area }
+import ./samples { distance_to_cut, recipe_for }
+import ./shape { depth_in_polygon }
 import ./spelling
 import ./vector { Vector, slope, vector }
 
@@ -14,12 +15,11 @@ const letters = "ABCDEFGHIJKLMNOPQRSTUVWXYZÅÇÉÑÖØŠΘΦΩБДЖЩЯ'-.8"
 type Pick = Int where 0 <= it < 45
 type Length = Int where 0 <= it <= 12
 
-data Order { picks: [Pick; 12], length: Length, dials: Dials, seed: u64 }
+data Order { picks: [Pick; 12], length: Length, dials: Dials, variation: u32 }
 
-fn Order.cut(self) -> Cutout {
+fn Order.recipe(self) -> Recipe {
   name = @picks[..@length].map(pick => "{letters.chars.list()[pick]}").join("")
-  design = Design.of(lettering.fitting(spelling.spell(name), @dials.pen()), @dials, @seed)
-  Cutout.of(design.wedge, @dials.min_width(), @dials.tool)
+  recipe_for(name, dials: @dials, variation: @variation)
 }
 
 fn side_of(place: Vector, start: Vector, end: Vector) -> F64 {
@@ -40,8 +40,7 @@ test "a wedge is drawn as one shape that has the center, and for scissors has no
   order: Order,
 ) {
   set_time_limit(240s)
-  cutout = order.cut()
-  loops = trace_loops(cutout.paper, cutout.wedge)
+  loops = Flake.grow(order.recipe()).loops
   [outside] = loops.filter(corners => area(corners) >= 0.0) else panic("it's in several pieces")
   expect outside.has(vector(0.0, 0.0))
   expect outside.all(corner => 0.0 <= corner.y <= corner.x * slope + 1e-9)
@@ -51,13 +50,12 @@ test "a wedge is drawn as one shape that has the center, and for scissors has no
 
 test "every bridge is drawn at least as many millimeters wide as the dial says" (order: Order) {
   set_time_limit(240s)
-  cutout = order.cut()
-  loops = trace_loops(cutout.paper, cutout.wedge)
-  for bridge in cutout.bridges {
+  flake = Flake.grow(order.recipe())
+  for bridge in flake.bridges {
     for tenths in 0..=10 {
       share = F64(tenths) / 10.0
       place = Vector.of(bridge.from) * (1.0 - share) + Vector.of(bridge.to) * share
-      expect 2.0 * distance_to_cut(place, loops) * order.dials.sheet.mm_per_step()
+      expect 2.0 * distance_to_cut(place, flake.loops) * order.dials.sheet.mm_per_step()
         >= order.dials.skill.paper_mm
     }
   }
@@ -66,10 +64,56 @@ test "every bridge is drawn at least as many millimeters wide as the dial says" 
 // The outline is made of chords, so it may shave a quarter of a step off a tight curve.
 test "firm paper is drawn with half the minimum width round it" (order: Order) {
   set_time_limit(240s)
-  cutout = order.cut()
-  loops = trace_loops(cutout.paper, cutout.wedge)
+  (cutout, loops) = (Plan.of(order.recipe()).cutout, Flake.grow(order.recipe()).loops)
   firm = cutout.wedge.firm(cutout.width).points()
   for i in 0..firm.size by 7 {
     expect distance_to_cut(Vector.of(firm[i]), loops) >= F64(cutout.width) / 200.0 - 0.25
   }
+}
+
+// How far inside the drawn paper a place is. In a cut, that's negative.
+fn drawn_depth(flake: Flake, place: Vector) -> F64 {
+  depths = flake.loops.map(corners => {
+    depth = depth_in_polygon(corners, place)
+    if area(corners) >= 0.0 { depth } else { -depth }
+  })
+
+  depths.min() else panic("nothing is drawn")
+}
+
+fn is_near(lines: [Gap], place: Vector, steps: F64) -> Bool {
+  lines.any(line => place.distance_to_segment(Vector.of(line.from), Vector.of(line.to)) <= steps)
+}
+
+// A slit can leave a sliver beside it, which may go with the scraps.
+fn expect_strokes_are_paper(flake: Flake, band: Band) {
+  plain = Band.of(spelling.spell(flake.lettering), flake.recipe.dials.pen(), 1.0, 0.02)
+  expect band.strokes().size == plain.strokes().size
+  for stroke in band.strokes() {
+    :line(start, end, _) = stroke else panic("a stroke should be a line")
+    for place in [start, (start + end) / 2.0, end] {
+      expect drawn_depth(flake, place) > -0.6 or is_near(flake.slits, place, 3.0)
+    }
+  }
+}
+
+fn expect_cuts_are_open(flake: Flake, plan: Plan) {
+  beside_bridge = F64(flake.recipe.dials.min_width()) / 200.0 + 1.2
+  cuts = plan.design.wedge.paper().rest().points()
+  for i in 0..cuts.size by 7 {
+    if plan.design.wedge.depth(cuts[i]) > -50 { continue }
+    place = Vector.of(cuts[i])
+    expect drawn_depth(flake, place) < 0.0 or is_near(flake.bridges, place, beside_bridge)
+  }
+}
+
+fn expect_design_is_drawn(recipe: Recipe) {
+  (flake, plan) = (Flake.grow(recipe), Plan.of(recipe))
+  expect_strokes_are_paper(flake, plan.design.band)
+  expect_cuts_are_open(flake, plan)
+}
+
+test "the name's strokes are drawn as paper, and the design's cuts as cuts" (order: Order) {
+  set_time_limit(240s)
+  expect_design_is_drawn(order.recipe())
 }

@@ -34,16 +34,29 @@ pub data Unbridged { held: List<Loop>, loose: List<Loop> }
 
 pub fn Unbridged.loose_count(self) -> Int { @loose.count(corners => outline.area(corners) >= 0.0) }
 
-pub fn Flake.grow(recipe: Recipe) -> Flake {
-  (name, dials) = (recipe.child.name, recipe.dials)
-  spelled = spelling.spell(name)
-  letters = lettering.fitting(spelled, dials.pen())
-  design = Design.of(letters, dials, fnv.hash_64("{recipe.child.id()}#{recipe.variation}".bytes))
+// What a flake is traced from.
+pub data Plan { design: Design, cutout: Cutout }
+
+pub fn Plan.of(recipe: Recipe) -> Plan {
+  dials = recipe.dials
+  seed = fnv.hash_64("{recipe.child.id()}#{recipe.variation}".bytes)
+  design = Design.of(recipe.letters(), dials, seed)
   cutout = Cutout.of(design.wedge, dials.min_width(), dials.tool)
+  Plan { design, cutout }
+}
+
+// As much of the name as there's room for.
+fn Recipe.letters(self) -> List<Letter> {
+  lettering.fitting(spelling.spell(@child.name), @dials.pen())
+}
+
+pub fn Flake.grow(recipe: Recipe) -> Flake {
+  Plan { design, cutout } = Plan.of(recipe)
+  letters = recipe.letters()
   Flake {
     recipe,
     lettering: spelling.text_of(letters),
-    fit: fit_of(name, spelled, letters),
+    fit: fit_of(recipe.child.name, letters),
     loops: trace_loops(cutout.paper, cutout.wedge),
     bridges: cutout.bridges,
     slits: cutout.slits,
@@ -63,7 +76,8 @@ pub fn skill_to_fit(name: Str, dials: Dials) -> Skill? {
   })
 }
 
-fn fit_of(name: Str, spelled: [Letter], letters: [Letter]) -> Fit {
+fn fit_of(name: Str, letters: [Letter]) -> Fit {
+  spelled = spelling.spell(name)
   if spelled.is_empty() { return :no_letters }
   if letters.size < spelled.size { return :too_long }
   if spelling.is_complete(letters, name) { :whole } else { :missing_letters }

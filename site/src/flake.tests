@@ -1,6 +1,7 @@
-fn grown(name: Str, dials: Dials = Dials {}, variation: Int = 0) -> Flake {
-  Flake.grow(Recipe { child: roster.children_in(name)[0], variation, dials })
-}
+import ./samples { recipe_for }
+import ./vector { Vector }
+
+fn grown(name: Str, dials: Dials = Dials {}) -> Flake { Flake.grow(recipe_for(name, dials: dials)) }
 
 test "a class of thirty Emmas gets thirty different flakes, even at the plainest setting" {
   dials = Dials { laciness: 0, skill: :beginner }
@@ -32,4 +33,33 @@ test "whatever is typed grows a flake" (text: Text, dials: Dials) {
   set_time_limit(120s)
   child = roster.children_in(text).first() else return
   expect not Flake.grow(Recipe { child, variation: 0, dials }).loops.is_empty()
+}
+
+const names = [
+  "Alexander", "Bobby", "Christopher", "D'Arcy", "Émile", "François", "Gwen", "Isabella", "Jo",
+  "Muhammad", "Quentin", "Zoë", "Фёдор", "Θεοδώρα", "Søren", "",
+]
+
+type Pick = Int where 0 <= it < 16
+
+// Making a design fit to cut may fill a pinprick or drop a crumb, but nothing that one would miss.
+test "a cutout keeps its design" (pick: Pick, dials: Dials, variation: u32) {
+  set_time_limit(120s)
+  recipe = recipe_for(names[pick], dials: dials, variation: variation)
+  (Plan { design, cutout }, flake) = (Plan.of(recipe), Flake.grow(recipe))
+  expect flake.loops == trace_loops(cutout.paper, cutout.wedge)
+  expect flake.bridges == cutout.bridges and flake.slits == cutout.slits
+
+  filled = cutout.paper.without(cutout.wedge.paper()).points()
+  dropped = cutout.wedge.paper().without(cutout.paper).points()
+  expect filled.size <= 12
+  expect dropped.size <= 12
+
+  // All else that the design loses is its slits, and each of those crosses just one stroke or rail.
+  slit_lines = cutout.slits.map(slit => (Vector.of(slit.from), Vector.of(slit.to)))
+  for lost in design.wedge.paper().without(cutout.wedge.paper()).points() {
+    expect slit_lines.any(((from, to)) => Vector.of(lost).distance_to_segment(from, to) <= 0.71)
+  }
+
+  expect slit_lines.all(((from, to)) => (to - from).length() < 12.0)
 }

@@ -1,8 +1,16 @@
 // Small designs for the tests of the rules, whose answers can be worked out by hand.
+import unicode
+import ./dials { Dials }
+import ./flake { Recipe }
 import ./lattice { Point }
+import ./roster { Child }
 import ./shape { Shape }
 import ./vector { Vector, slope }
 import ./wedge { Wedge }
+
+pub fn recipe_for(name: Str, dials: Dials = Dials {}, variation: Int = 0) -> Recipe {
+  Recipe { child: Child { name, key: unicode.name_key(name), namesakes: 0 }, variation, dials }
+}
 
 pub fn point(main: Int, side: Int) -> Point { Point { main, side } }
 
