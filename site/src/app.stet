@@ -1,9 +1,12 @@
 import widgets/toasts
 import ./controls { DialPanel, Names }
 import ./folding { FoldingSteps }
+import ./grower { BackgroundGrower, Grower }
 import ./printout { PrintClassButton, Printout }
 import ./window { ClassWindow }
 import ./workbench { Workbench }
+
+with Grower = BackgroundGrower {}
 
 view Page() {
   <main class="dark">

@@ -1,10 +1,13 @@
-// Grows the flakes one at a time in a worker, so that typing stays smooth in a class of any size.
-import worker
+// Grows the flakes one at a time, and keeps them.
 import ./classroom
 import ./flake { Flake, Recipe }
+import ./grower
 
-// Each child's latest flake, by id. It may be from before a dial was turned.
-var flakes = Map<Text, Flake>()
+// `flake` is none if the recipe couldn't be grown.
+data Outcome { recipe: Recipe, flake: Flake? }
+
+// Each child's latest outcome, by id. It may be from before a dial was turned.
+var outcomes = Map<Text, Outcome>()
 
 // This stays on show while a new name is growing, so that the page doesn't blink at each letter.
 var last_selected: Flake? = none
@@ -14,17 +17,20 @@ pub live on_show: Flake? = match classroom.selected {
   none => none
 }
 
-pub live waiting = classroom.recipes.filter(recipe => not is_ready(recipe))
+pub live waiting = classroom.recipes.filter(recipe => not is_done(recipe))
 
 // How many flakes don't show the whole of their names.
 pub live shortfall_count =
   classroom.recipes.count(recipe => latest(recipe) is some(flake) and flake.fit != :whole)
 
-pub fn latest(recipe: Recipe) -> Flake? { @flakes.get(recipe.child.id()) }
-pub fn is_ready(recipe: Recipe) -> Bool { @flakes.get(recipe.child.id())?.recipe == recipe }
+pub live failed = classroom.recipes.filter(recipe => has_failed(recipe))
+
+pub fn latest(recipe: Recipe) -> Flake? { (try @outcomes.get(recipe.child.id())).flake }
+pub fn is_done(recipe: Recipe) -> Bool { @outcomes.get(recipe.child.id())?.recipe == recipe }
+pub fn has_failed(recipe: Recipe) -> Bool { is_done(recipe) and latest(recipe) is none }
 
 fn next_to_grow() -> Recipe? {
-  if classroom.selected is some(recipe) and not is_ready(recipe) { return recipe }
+  if classroom.selected is some(recipe) and not is_done(recipe) { return recipe }
   @waiting.first()
 }
 
@@ -33,16 +39,14 @@ task grow_flakes {
 
   while next_to_grow() is some(recipe) {
     was_selected = classroom.selected == recipe
-
-    // If the worker's script can't be loaded, the page does the work itself.
-    flake = await worker.run(() => Flake.grow(recipe)) else Flake.grow(recipe)
+    flake = await grower.try_to_grow(recipe)
     if was_selected { @last_selected = flake }
-    keep(flake)
+    keep(Outcome { recipe, flake })
   }
 }
 
-fn keep(flake: Flake) {
-  @flakes[flake.recipe.child.id()] = flake
+fn keep(outcome: Outcome) {
+  @outcomes[outcome.recipe.child.id()] = outcome
   ids = Set.of(classroom.recipes.map(recipe => recipe.child.id()))
-  @flakes.retain((id, _) => ids.has(id))
+  @outcomes.retain((id, _) => ids.has(id))
 }

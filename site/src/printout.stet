@@ -28,13 +28,20 @@ task forget_choice {
 }
 
 pub view PrintClassButton() {
+  live count = classroom.recipes.size - nursery.failed.size
+
   <button
     class="primary"
-    disabled={classroom.recipes.is_empty() or not nursery.waiting.is_empty()}
+    disabled={@count == 0 or not nursery.waiting.is_empty()}
     on.click={print(none)}
   >
-    <Icon name={icons.printer}/>"Print {classroom.recipes.size.with_noun("template")}"
+    <Icon name={icons.printer}/>"Print {@count.with_noun("template")}"
   </button>
+  if not nursery.failed.is_empty() {
+    <small class="caution">
+      "There’s no template for {nursery.failed.map(recipe => recipe.child.label()).join(", ")}. See the window below."
+    </small>
+  }
   if nursery.shortfall_count > 0 {
     <small class="caution">
       "{nursery.shortfall_count.with_noun("name isn’t", "names aren’t")} cut in full. See the window below."
@@ -59,6 +66,10 @@ pub view Printout() {
       // A flake from before the dials were turned might not suit the scissors, so it isn't printed.
       if nursery.latest(recipe) is some(flake) and flake.recipe == recipe {
         <Card flake={flake}/>
+      } else if nursery.has_failed(recipe) {
+        <p class="missing">
+          "{recipe.child.label()}’s snowflake couldn’t be grown. Regrow it, and print that one."
+        </p>
       } else {
         <p class="missing">
           "{recipe.child.label()}’s snowflake was still growing. Print again in a moment."

@@ -37,7 +37,7 @@ fn choose(position: Int) {
 view Pane(recipe: Recipe, on.choose) {
   <button
     class="plain pane"
-    class.growing={not nursery.is_ready(recipe)}
+    class.growing={not nursery.is_done(recipe)}
     aria-label="Show {recipe.child.label()}’s snowflake"
     aria-pressed={classroom.selected == recipe}
     on.click={on.choose()}
@@ -54,6 +54,8 @@ view Pane(recipe: Recipe, on.choose) {
       <small class="shortfall">
         if flake.fit == :no_letters { "has no letters" } else { "is cut as {flake.lettering}" }
       </small>
+    } else if nursery.has_failed(recipe) {
+      <small class="shortfall">"couldn’t be grown"</small>
     }
   </button>
 }

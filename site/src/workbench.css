@@ -1,5 +1,6 @@
 .workbench { display: grid; grid-template-columns: minmax(0, 1.6fr) minmax(17rem, 1fr); gap: 2rem; align-items: center; min-height: 32rem; }
 .waiting { grid-column: 1 / -1; text-align: center; color: var(--muted-foreground); font: italic 1.4rem var(--font-heading); }
+.failure { grid-column: 1 / -1; display: grid; gap: 1rem; justify-items: center; }
 
 .stage { background: radial-gradient(closest-side, #4a7bd055, transparent); }
 
@@ -24,6 +25,6 @@ dd { margin: 0; font: 1.7rem/1.2 var(--font-heading); font-variant-numeric: lini
 /* On a phone, the names go between the flake and its template, so the flake is in sight while typing. */
 @media (max-width: 46rem) {
   .workbench { display: contents; }
-  .stage, .waiting { grid-area: stage; }
+  .stage, .workbench > .waiting, .failure { grid-area: stage; }
   .details { grid-area: details; }
 }

@@ -7,6 +7,7 @@ import ./fit_note { FitNote }
 import ./flake { Flake }
 import ./nursery
 import ./printout { PrintOneButton }
+import ./roster { Child }
 
 table Picture | label: Str {
   opened      | "Opened"
@@ -16,7 +17,9 @@ table Picture | label: Str {
 
 pub view Workbench() {
   <section id="workbench" class="workbench" aria-label="The chosen snowflake">
-    if nursery.on_show is some(flake) {
+    if classroom.selected is some(recipe) and nursery.has_failed(recipe) {
+      <Failure child={recipe.child}/>
+    } else if nursery.on_show is some(flake) {
       <Bench flake={flake}/>
     } else if classroom.selected is none {
       <p class="waiting">"Type a name, and a snowflake will grow round it."</p>
@@ -24,6 +27,19 @@ pub view Workbench() {
       <p class="waiting">"Growing…"</p>
     }
   </section>
+}
+
+view Failure(child: Child) {
+  <div class="failure">
+    <p class="waiting">
+      "{child.label()}’s snowflake couldn’t be grown. Regrow it, or turn a dial."
+    </p>
+    <RegrowButton child={child}/>
+  </div>
+}
+
+view RegrowButton(child: Child) {
+  <button on.click={classroom.regrow(child)}><Icon name={icons.refresh_cw}/>"Regrow"</button>
 }
 
 view Bench(flake: Flake) {
@@ -68,9 +84,7 @@ view Bench(flake: Flake) {
     </figure>
     <Figures flake={flake}/>
     <div class="row">
-      <button on.click={classroom.regrow(flake.recipe.child)}>
-        <Icon name={icons.refresh_cw}/>"Regrow"
-      </button>
+      <RegrowButton child={flake.recipe.child}/>
       <button
         class="icon"
         aria-label="Back to the one before"

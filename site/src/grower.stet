@@ -1,0 +1,24 @@
+// Where a flake is grown. It's a port so that a test can have one child's flake fail.
+import tasks
+import worker
+import ./flake { Flake, Recipe }
+
+pub port Grower {
+  grow(recipe: Recipe) within forever -> grown(Flake) | failed
+}
+
+// It works in a worker, so that typing stays smooth in a class of any size.
+pub data BackgroundGrower {}
+
+pub BackgroundGrower is Grower {
+  fn grow(self, recipe: Recipe) -> Grower.grow {
+    // If the worker's script can't be loaded, the page does the work itself.
+    :grown(await worker.run(() => Flake.grow(recipe)) else Flake.grow(recipe))
+  }
+}
+
+// A panic costs only this flake, and not those that are waiting behind it.
+pub fn try_to_grow(recipe: Recipe) -> Flake? {
+  answer = await tasks.isolated(() => await Grower.grow(recipe)) catch _ { return none }
+  if answer is :grown(flake) { flake } else { none }
+}

@@ -1,0 +1,53 @@
+import test_tabs { css }
+import ./flake { Flake, Recipe }
+import ./grower { Grower }
+import ./reading { open_class, settle, shown_name }
+
+// Ben's first flake can't be grown for scissors.
+data HardOnBen {}
+
+HardOnBen is Grower {
+  fn grow(self, recipe: Recipe) -> Grower.grow {
+    is_hard =
+      recipe.child.name == "Ben" and recipe.variation == 0 and recipe.dials.tool == :scissors
+    if is_hard { :failed } else { :grown(Flake.grow(recipe)) }
+  }
+}
+
+with test_tabs, Grower = HardOnBen {}
+
+test "the rest of the class is grown and printed when one flake can't be" {
+  tab = open_class("Ada\nBen\nCy")
+  expect tab.count(css(".pane .readable")) == 2 and tab.count(css(".growing")) == 0
+  expect tab.texts(css(".panes li:nth-child(2) .shortfall")) == ["couldn’t be grown"]
+  expect tab.is_visible("There’s no template for Ben. See the window below.")
+
+  tab.click("Print 2 templates")
+  tab.set_printing(true)
+  expect tab.texts(css("#printout h2")) == ["Ada", "Cy"]
+  expect tab.texts(css("#printout .missing"))
+    == ["Ben’s snowflake couldn’t be grown. Regrow it, and print that one."]
+}
+
+test "a flake that couldn't be grown says so on the workbench, and can be regrown" {
+  tab = open_class("Ada\nBen\nCy")
+  tab.click("Show Ben’s snowflake")
+  expect tab.is_visible("Ben’s snowflake couldn’t be grown. Regrow it, or turn a dial.")
+  expect tab.count(css("#workbench .template")) == 0
+
+  tab.click("Regrow")
+  settle()
+  expect shown_name(tab) == "Ben" and tab.count(css("#workbench .template")) == 1
+  expect tab.is_enabled("Print 3 templates") and tab.count(css(".caution, .shortfall")) == 0
+}
+
+test "a flake for a knife doesn't stand in for one that failed for scissors" {
+  tab = open_class("Ben")
+  tab.click("Scissors only")
+  settle()
+  expect tab.count(css(".pane .readable")) == 1 and tab.is_enabled("Print 1 template")
+
+  tab.click("Scissors only")
+  settle()
+  expect tab.count(css(".readable")) == 0 and tab.is_disabled("Print 0 templates")
+}
