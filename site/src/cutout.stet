@@ -1,4 +1,4 @@
-// Turns any design into one that can be cut. Every template is traced from a Cutout, so the claims
+// Turns a design into one that can be cut. Every template is traced from a Cutout, so the claims
 // on that type are the rules of the page.
 import ./bridges { is_all_held, is_under, join_loose_parts }
 import ./gap { Gap }
@@ -40,14 +40,18 @@ pub type Cutout {
   }
   claim have_full_width(@bridges, @width, @paper)
 
-pub fn Cutout.of(design: Wedge, width: Width, tool: Tool) -> Cutout {
-  claim result.width == width and result.tool == tool
-  claim every point: Point {
-    if tool == :knife and design.is_firm(point, width) { result.paper.has(point) }
+// There's none for scissors if bridges keep closing the way into a hole.
+pub fn Cutout.of(design: Wedge, width: Width, tool: Tool) -> Cutout? {
+  claim if tool == :knife { result is not none }
+  claim if result is some(cutout) { cutout.width == width and cutout.tool == tool }
+  claim if result is some(cutout) {
+    every point: Point {
+      if tool == :knife and design.is_firm(point, width) { cutout.paper.has(point) }
+    }
   }
 
   draft = if tool == :scissors {
-    draft_for_scissors(design, width)
+    try draft_for_scissors(design, width)
   } else {
     Draft.of(design, [], width)
   }
@@ -76,18 +80,19 @@ fn Draft.of(design: Wedge, take slits: List<Gap>, width: Width) -> Draft {
 }
 
 // A bridge beside a thread of paper can wall in a cut that was open. Then it starts again, with a
-// slit for that one too.
-fn draft_for_scissors(design: Wedge, width: Width) -> Draft {
-  claim is_all_held(result.wedge.firm(width))
+// slit for that one too. That's no use if the shortest bridge goes right back over the slit.
+fn draft_for_scissors(design: Wedge, width: Width) -> Draft? {
+  claim if result is some(draft) { is_all_held(draft.wedge.firm(width)) }
 
-  var draft = Draft.of(design, slits.needed_for(design), width)
-  for _ in 0..most_redrafts {
-    more = slits.needed_for(draft.wedge)
-    if more.is_empty() { break }
-    draft = Draft.of(design, draft.slits + more, width)
+  var planned = slits.needed_for(design)
+  for _ in 0..=most_redrafts {
+    draft = Draft.of(design, planned, width)
+    slit = slits.next_slit(draft.wedge) else return draft
+    if planned.has(slit) { break }
+    planned.push(slit)
   }
 
-  draft
+  none
 }
 
 // The paper that isn't cut out. Scissors leave any pinprick that they can't get to.

@@ -1,8 +1,16 @@
+import fnv
+import ./design { Design }
+import ./dials { Dials }
 import ./samples { Scribble, disc, hub_with, point, scribbled }
 import ./shape { Shape }
+import ./spelling
 import ./vector { Vector }
 
 const four_steps = 400
+
+fn cutout_of(design: Wedge, width: Width, tool: Tool) -> Cutout {
+  Cutout.of(design, width, tool) else panic("it was refused")
+}
 
 // A ring that floats clear of both folds, with a hole in its middle.
 fn floating_ring(hole_radius: F64) -> Wedge {
@@ -12,14 +20,14 @@ fn floating_ring(hole_radius: F64) -> Wedge {
 }
 
 test "a knife cuts a hole where it is" {
-  cutout = Cutout.of(floating_ring(6.0), four_steps, :knife)
+  cutout = cutout_of(floating_ring(6.0), four_steps, :knife)
   expect cutout.slits.is_empty() and cutout.bridges.size == 1
   expect not cutout.paper.has(point(50, 22))
   expect not cutout.paper.rest().joined_to(:edge).has(point(50, 22))
 }
 
 test "scissors get into a hole by one slit, and the ring is kept" {
-  cutout = Cutout.of(floating_ring(6.0), four_steps, :scissors)
+  cutout = cutout_of(floating_ring(6.0), four_steps, :scissors)
   expect cutout.slits.size == 1 and cutout.bridges.size == 1
   expect cutout.paper.rest().joined_to(:edge).has(point(50, 22))
 
@@ -32,24 +40,32 @@ test "a cut that a bridge walls in gets a slit, and isn't filled" {
   // A thread makes a detour from the hub to the island, so the bridge between them closes a ring.
   corners = [point(5, 6), point(15, 18), point(32, 10)].map(corner => Vector.of(corner))
   thread: List<Shape> = [:line(corners[0], corners[1], 1.4), :line(corners[1], corners[2], 1.4)]
-  cutout = Cutout.of(hub_with(thread + [disc(point(32, 10), 7.0)]), four_steps, :scissors)
+  cutout = cutout_of(hub_with(thread + [disc(point(32, 10), 7.0)]), four_steps, :scissors)
   expect cutout.bridges.size == 1 and cutout.slits.size == 1
   expect not cutout.paper.has(point(17, 13))
 }
 
 test "scissors leave a pinprick uncut" {
-  expect not Cutout.of(floating_ring(0.3), four_steps, :knife).paper.has(point(50, 22))
-  cutout = Cutout.of(floating_ring(0.3), four_steps, :scissors)
+  expect not cutout_of(floating_ring(0.3), four_steps, :knife).paper.has(point(50, 22))
+  cutout = cutout_of(floating_ring(0.3), four_steps, :scissors)
   expect cutout.slits.is_empty() and cutout.paper.has(point(50, 22))
 }
 
 test "a crumb that's too thin for a bridge goes with the scraps" {
-  cutout = Cutout.of(hub_with([disc(point(60, 10), 1.5)]), four_steps, :knife)
+  cutout = cutout_of(hub_with([disc(point(60, 10), 1.5)]), four_steps, :knife)
   expect cutout.bridges.is_empty() and not cutout.paper.has(point(60, 10))
 }
 
-test "any design can be made into a cutout" (scribbles: [Scribble; 10], width: Width, tool: Tool) {
+test "scissors refuse a design whose hole is bridged shut again, and don't fill it in" {
+  dials = Dials { laciness: 2, skill: :steady }
+  design = Design.of(spelling.spell("Inès"), dials, fnv.hash_64("inès#0#0".bytes)).wedge
+  expect Cutout.of(design, dials.min_width(), :scissors) is none
+  expect Cutout.of(design, dials.min_width(), :knife) is not none
+}
+
+// A cutout that refused everything for scissors would meet the claims.
+test "scribbles can be made into a cutout" (scribbles: [Scribble; 10], width: Width, tool: Tool) {
   set_time_limit(120s)
-  cutout = Cutout.of(scribbled(scribbles), width, tool)
+  cutout = cutout_of(scribbled(scribbles), width, tool)
   expect cutout.paper.has(center)
 }

@@ -1,5 +1,5 @@
-// Composes a snowflake for a name. Nothing here has to keep the page's rules, since a Cutout can be
-// made of any design.
+// Composes a snowflake for a name. Nothing here has to keep the page's rules, since making a Cutout
+// sees to those.
 import random
 import ./arm { Arm }
 import ./chance { between }
@@ -16,10 +16,11 @@ import ./wedge { Wedge }
 pub data Design { wedge: Wedge, band: Band, notch_count: Int }
 
 // Each part has its own stream of chance, so turning a dial changes a flake without replacing it.
-pub fn Design.of(letters: [Letter], dials: Dials, seed: u64) -> Design {
+// `nudge` moves the name outward by so many steps.
+pub fn Design.of(letters: [Letter], dials: Dials, seed: u64, nudge: F64 = 0.0) -> Design {
   var (arm_rng, growth_rng, notch_rng) =
     (random.stream(seed, 0), random.stream(seed, 1), random.stream(seed, 2))
-  (arm, habit) = choose_arm(letters, dials, edit arm_rng)
+  (arm, habit) = choose_arm(letters, dials, nudge, edit arm_rng)
   growth = Growth { arm, spacing: dials.pen().gap + 2.0 + 8.0 * (1.0 - dials.lace()) }
 
   var wedge = Wedge()
@@ -32,9 +33,10 @@ pub fn Design.of(letters: [Letter], dials: Dials, seed: u64) -> Design {
 }
 
 // A design that's less lacy is more likely to have a frame.
-fn choose_arm(letters: [Letter], dials: Dials, edit rng: random.Rng) -> (Arm, Habit) {
+fn choose_arm(letters: [Letter], dials: Dials, nudge: F64, edit rng: random.Rng) -> (Arm, Habit) {
   pen = dials.pen()
-  band = Band.of(letters, pen, between(edit rng, 1.0, 6.0), between(edit rng, 0.02, 0.16))
+  band =
+    Band.of(letters, pen, between(edit rng, 1.0, 6.0), between(edit rng, 0.02, 0.16)).moved(nudge)
   bare = Arm { band, web: pen.stroke + 3.0 * (1.0 - dials.lace()), is_framed: false }
   is_plain = dials.lace() < between(edit rng, 0.15, 0.55)
   can_frame = bare.has_room_for_frame() and not letters.is_empty()

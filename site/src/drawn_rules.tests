@@ -5,7 +5,7 @@ import ./flake { Flake, Plan, Recipe }
 import ./gap { Gap }
 import ./lettering { Band }
 import ./outline { Loop, area }
-import ./samples { distance_to_cut, recipe_for }
+import ./samples { distance_to_cut, flake_for, plan_for, recipe_for }
 import ./shape { depth_in_polygon }
 import ./spelling
 import ./vector { Vector, slope, vector }
@@ -40,7 +40,7 @@ test "a wedge is drawn as one shape that has the center, and for scissors has no
   order: Order,
 ) {
   set_time_limit(240s)
-  loops = Flake.grow(order.recipe()).loops
+  loops = flake_for(order.recipe()).loops
   [outside] = loops.filter(corners => area(corners) >= 0.0) else panic("it's in several pieces")
   expect outside.has(vector(0.0, 0.0))
   expect outside.all(corner => 0.0 <= corner.y <= corner.x * slope + 1e-9)
@@ -50,7 +50,7 @@ test "a wedge is drawn as one shape that has the center, and for scissors has no
 
 test "every bridge is drawn at least as many millimeters wide as the dial says" (order: Order) {
   set_time_limit(240s)
-  flake = Flake.grow(order.recipe())
+  flake = flake_for(order.recipe())
   for bridge in flake.bridges {
     for tenths in 0..=10 {
       share = F64(tenths) / 10.0
@@ -64,7 +64,7 @@ test "every bridge is drawn at least as many millimeters wide as the dial says" 
 // The outline is made of chords, so it may shave a quarter of a step off a tight curve.
 test "firm paper is drawn with half the minimum width round it" (order: Order) {
   set_time_limit(240s)
-  (cutout, loops) = (Plan.of(order.recipe()).cutout, Flake.grow(order.recipe()).loops)
+  (cutout, loops) = (plan_for(order.recipe()).cutout, flake_for(order.recipe()).loops)
   firm = cutout.wedge.firm(cutout.width).points()
   for i in 0..firm.size by 7 {
     expect distance_to_cut(Vector.of(firm[i]), loops) >= F64(cutout.width) / 200.0 - 0.25
@@ -108,7 +108,7 @@ fn expect_cuts_are_open(flake: Flake, plan: Plan) {
 }
 
 fn expect_design_is_drawn(recipe: Recipe) {
-  (flake, plan) = (Flake.grow(recipe), Plan.of(recipe))
+  (flake, plan) = (flake_for(recipe), plan_for(recipe))
   expect_strokes_are_paper(flake, plan.design.band)
   expect_cuts_are_open(flake, plan)
 }
@@ -116,4 +116,20 @@ fn expect_design_is_drawn(recipe: Recipe) {
 test "the name's strokes are drawn as paper, and the design's cuts as cuts" (order: Order) {
   set_time_limit(240s)
   expect_design_is_drawn(order.recipe())
+}
+
+// Each of these once had the whole window round its name left uncut.
+test "a name shows even if its first design can't be cut with scissors" {
+  expect_design_is_drawn(
+    each(
+      recipe_for("Inès", dials: Dials { laciness: 2, skill: :steady }),
+      recipe_for("Inès", dials: Dials { laciness: 3, skill: :beginner, sheet: :large }),
+      recipe_for("Nuño", dials: Dials { laciness: 4, skill: :beginner, sheet: :large }),
+    )
+  )
+}
+
+// Its G is nearly closed, in the same way for every seed.
+test "a crowded name shows even if no other seed would help" {
+  expect_design_is_drawn(recipe_for("ÖGЖÅ'QЩLKÅW8", dials: Dials { laciness: 10, skill: :expert }))
 }

@@ -37,12 +37,21 @@ pub fn Unbridged.loose_count(self) -> Int { @loose.count(corners => outline.area
 // What a flake is traced from.
 pub data Plan { design: Design, cutout: Cutout }
 
-pub fn Plan.of(recipe: Recipe) -> Plan {
-  dials = recipe.dials
+// About one design in 500 is no good for scissors.
+const most_designs = 10
+
+// If a design can't be made fit to cut, this tries another. A crowded name starts the same way
+// whatever the seed, so each try also sets it a little differently on the lattice.
+pub fn Plan.of(recipe: Recipe) -> Plan? {
+  (letters, dials) = (recipe.letters(), recipe.dials)
   seed = fnv.hash_64("{recipe.child.id()}#{recipe.variation}".bytes)
-  design = Design.of(recipe.letters(), dials, seed)
-  cutout = Cutout.of(design.wedge, dials.min_width(), dials.tool)
-  Plan { design, cutout }
+  for attempt in 0..most_designs {
+    design = Design.of(letters, dials, seed +% u64(attempt), nudge: 0.1 * F64(attempt))
+    cutout = Cutout.of(design.wedge, dials.min_width(), dials.tool) else continue
+    return Plan { design, cutout }
+  }
+
+  none
 }
 
 // As much of the name as there's room for.
@@ -50,8 +59,8 @@ fn Recipe.letters(self) -> List<Letter> {
   lettering.fitting(spelling.spell(@child.name), @dials.pen())
 }
 
-pub fn Flake.grow(recipe: Recipe) -> Flake {
-  Plan { design, cutout } = Plan.of(recipe)
+pub fn Flake.grow(recipe: Recipe) -> Flake? {
+  Plan { design, cutout } = try Plan.of(recipe)
   letters = recipe.letters()
   Flake {
     recipe,

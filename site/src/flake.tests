@@ -1,12 +1,12 @@
-import ./samples { recipe_for }
+import ./samples { flake_for, plan_for, recipe_for }
 import ./vector { Vector }
 
-fn grown(name: Str, dials: Dials = Dials {}) -> Flake { Flake.grow(recipe_for(name, dials: dials)) }
+fn grown(name: Str, dials: Dials = Dials {}) -> Flake { flake_for(recipe_for(name, dials: dials)) }
 
 test "a class of thirty Emmas gets thirty different flakes, even at the plainest setting" {
   dials = Dials { laciness: 0, skill: :beginner }
   flakes = roster.children_in("Emma\n".repeat(30))
-    .map(child => Flake.grow(Recipe { child, variation: 0, dials }))
+    .map(child => flake_for(Recipe { child, variation: 0, dials }))
   for i, flake in flakes { expect flakes[..i].all(other => other.loops != flake.loops) }
 }
 
@@ -32,7 +32,7 @@ test "scissors need a slit for each hole in a letter, and a knife needs none" {
 test "whatever is typed grows a flake" (text: Text, dials: Dials) {
   set_time_limit(120s)
   child = roster.children_in(text).first() else return
-  expect not Flake.grow(Recipe { child, variation: 0, dials }).loops.is_empty()
+  expect not flake_for(Recipe { child, variation: 0, dials }).loops.is_empty()
 }
 
 const names = [
@@ -46,7 +46,7 @@ type Pick = Int where 0 <= it < 16
 test "a cutout keeps its design" (pick: Pick, dials: Dials, variation: u32) {
   set_time_limit(120s)
   recipe = recipe_for(names[pick], dials: dials, variation: variation)
-  (Plan { design, cutout }, flake) = (Plan.of(recipe), Flake.grow(recipe))
+  (Plan { design, cutout }, flake) = (plan_for(recipe), flake_for(recipe))
   expect flake.loops == trace_loops(cutout.paper, cutout.wedge)
   expect flake.bridges == cutout.bridges and flake.slits == cutout.slits
 

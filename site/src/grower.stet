@@ -13,7 +13,8 @@ pub data BackgroundGrower {}
 pub BackgroundGrower is Grower {
   fn grow(self, recipe: Recipe) -> Grower.grow {
     // If the worker's script can't be loaded, the page does the work itself.
-    :grown(await worker.run(() => Flake.grow(recipe)) else Flake.grow(recipe))
+    grown = await worker.run(() => Flake.grow(recipe)) else Flake.grow(recipe)
+    :grown(grown else return :failed)
   }
 }
 

@@ -1,13 +1,13 @@
 import runs
 import sim
-import ./samples { recipe_for }
+import ./samples { flake_for, recipe_for }
 
 data PanicsOnBen {}
 
 PanicsOnBen is Grower {
   fn grow(self, recipe: Recipe) -> Grower.grow {
     if recipe.child.name == "Ben" { panic("a mistake that only Ben's flake meets") }
-    :grown(Flake.grow(recipe))
+    :grown(flake_for(recipe))
   }
 }
 

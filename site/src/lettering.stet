@@ -72,6 +72,11 @@ pub fn Band.of(letters: [Letter], finest: Pen, rise: F64, taper: F64) -> Band {
   }
 }
 
+// The same band, so many steps further out along the arm.
+pub fn Band.moved(self, steps: F64) -> Band {
+  Band { ..self, start: @start + steps, end: @end + steps }
+}
+
 fn length(letters: [Letter], pen: Pen, stretch: F64) -> F64 {
   max(
     letters.sum(letter => (letter.glyph.breadth * stretch + 1.0) * pen.pitch()) - pen.gap,

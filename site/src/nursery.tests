@@ -1,7 +1,8 @@
 import test_tabs { css }
-import ./flake { Flake, Recipe }
+import ./flake { Recipe }
 import ./grower { Grower }
 import ./reading { open_class, settle, shown_name }
+import ./samples { flake_for }
 
 // Ben's first flake can't be grown for scissors.
 data HardOnBen {}
@@ -10,7 +11,7 @@ HardOnBen is Grower {
   fn grow(self, recipe: Recipe) -> Grower.grow {
     is_hard =
       recipe.child.name == "Ben" and recipe.variation == 0 and recipe.dials.tool == :scissors
-    if is_hard { :failed } else { :grown(Flake.grow(recipe)) }
+    if is_hard { :failed } else { :grown(flake_for(recipe)) }
   }
 }
 

@@ -1,7 +1,7 @@
 // Small designs for the tests of the rules, whose answers can be worked out by hand.
 import unicode
 import ./dials { Dials }
-import ./flake { Recipe }
+import ./flake { Flake, Plan, Recipe }
 import ./lattice { Point }
 import ./roster { Child }
 import ./shape { Shape }
@@ -11,6 +11,9 @@ import ./wedge { Wedge }
 pub fn recipe_for(name: Str, dials: Dials = Dials {}, variation: Int = 0) -> Recipe {
   Recipe { child: Child { name, key: unicode.name_key(name), namesakes: 0 }, variation, dials }
 }
+
+pub fn flake_for(recipe: Recipe) -> Flake { Flake.grow(recipe) else panic("it couldn't be grown") }
+pub fn plan_for(recipe: Recipe) -> Plan { Plan.of(recipe) else panic("it couldn't be planned") }
 
 pub fn point(main: Int, side: Int) -> Point { Point { main, side } }
 

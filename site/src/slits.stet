@@ -16,7 +16,7 @@ const most_slits = 60
 // The cuts that scissors can get to.
 pub fn reachable_cuts(wedge: Wedge) -> Region { wedge.paper().rest().joined_to(:edge) }
 
-fn next_slit(wedge: Wedge) -> Gap? {
+pub fn next_slit(wedge: Wedge) -> Gap? {
   reachable = reachable_cuts(wedge)
   outside = Region.of(point => point.is_on_edge() or reachable.has(point))
   holes = Region.of(point => -wedge.depth(point) >= least_hole_depth and not outside.has(point))
