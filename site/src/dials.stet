@@ -35,7 +35,17 @@ pub Dials is Json
 // The laciness, from 0 to 1.
 pub fn Dials.lace(self) -> F64 { F64(@laciness) / 10.0 }
 
+// How many millimeters a width comes to, once it's printed for this sheet.
+spec fn printed_mm(width: Int, sheet: Sheet) -> F64 {
+  require 0 <= width <= 1000
+
+  F64(width) * sheet.radius_mm / F64(arm_steps * per_step)
+}
+
 pub fn Dials.min_width(self) -> Width {
+  // It's the least width that's no narrower than the dial says.
+  claim printed_mm(result - 1, @sheet) < @skill.paper_mm <= printed_mm(result, @sheet)
+
   steps = @skill.paper_mm / @sheet.mm_per_step()
   (steps * F64(per_step)).ceil().to_int_clamped()
 }
