@@ -1,9 +1,9 @@
 // Joins the paper that would fall away to the paper that's held.
 import ./gap { Gap }
-import ./lattice { Point, center, squared_distance }
+import ./lattice { Point, center, per_step, squared_distance }
 import ./region { Region }
 import ./vector { Vector }
-import ./wedge { Wedge, Width, per_step }
+import ./wedge { Wedge, Width }
 
 // No place is further than 0.58 of a step from a point of the lattice. So a strip with this much
 // to spare has an unbroken chain of firm points down its middle, whichever way it runs.

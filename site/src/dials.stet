@@ -2,8 +2,8 @@
 import json { Json }
 import ./bridges
 import ./cutout { Tool }
-import ./lattice { arm_steps }
-import ./wedge { Width, per_step }
+import ./lattice { arm_steps, per_step }
+import ./wedge { Width }
 
 // `paper_mm` is the minimum width of a bridge, and `cut_mm` is the room left between two strokes.
 pub table Skill | label: Str | paper_mm: F64 | cut_mm: F64 {

@@ -6,6 +6,7 @@ part proofs/gap
 // A straight line between two points of the wedge.
 pub data Gap { from: Point, to: Point }
 
+pub fn Gap.is_in_wedge(self) -> Bool { @from.is_in_wedge() and @to.is_in_wedge() }
 pub fn Gap.squared_length(self) -> Int { squared_distance(@from, @to) }
 
 // No point of one region is nearer than this to any point of the other.

@@ -7,6 +7,9 @@
 // The number of steps from the center to the tip of an arm.
 pub const arm_steps = 200
 
+// Depths and widths are counted in hundredths of a step.
+pub const per_step = 100
+
 // The wedge's points lie in rows along the main fold, each shorter than the one below.
 pub const row_count = arm_steps / 2 + 1
 

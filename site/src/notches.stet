@@ -1,10 +1,10 @@
 // Packs decorative notches into the paper, the largest first.
 import random { Rng }
 import ./dials { Dials }
-import ./lattice { Point, arm_steps }
+import ./lattice { Point, arm_steps, per_step }
 import ./shape { Shape }
 import ./vector { Vector, main_fold, side_fold }
-import ./wedge { Wedge, per_step }
+import ./wedge { Wedge }
 
 // Each is named for what it looks like once the paper is opened.
 type Motif = petal | diamond | drop | chevron | dart | hexagon | star | heart

@@ -1,8 +1,9 @@
 // Scissors have to start at an edge. So each hole gets a slit, by which they can get in.
 import ./gap { Gap }
+import ./lattice { per_step }
 import ./region { Region }
 import ./vector { Vector }
-import ./wedge { Wedge, per_step }
+import ./wedge { Wedge }
 
 // This is about the thinnest line that the lattice can't miss, and stands for a single snip.
 pub const slit_steps = 1.4

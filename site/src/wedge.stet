@@ -1,12 +1,9 @@
 // The folded paper, while it's being shaped.
 import ./grid { Grid }
-import ./lattice { Point, center }
+import ./lattice { Point, center, per_step }
 import ./region { Region }
 import ./shape { Shape }
 import ./vector { Vector }
-
-// Depths and widths are counted in hundredths of a step.
-pub const per_step = 100
 
 // Nothing depends on how deep a point is beyond this.
 const deepest = 4 * per_step

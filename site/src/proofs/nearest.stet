@@ -1,0 +1,138 @@
+part of strip
+
+// The nearest place on a line.
+
+proof fn squares_keep_order(a: Int, b: Int) {
+  claim if 0 <= a <= b { a * a <= b * b }
+  claim if 0 <= a < b { a * a < b * b }
+}
+
+proof fn products_keep_order(a: Int, b: Int, factor: Int) {
+  claim if factor > 0 { (a <= b) == (a * factor <= b * factor) }
+  claim if factor >= 0 and a <= b { a * factor <= b * factor }
+}
+
+proof fn rounding_up_keeps_order(top: Int, divisor: Int, rounded: Int, bound: Int) {
+  require divisor > 0, (rounded - 1) * divisor < top <= rounded * divisor
+  claim (rounded <= bound) == (top <= bound * divisor)
+}
+
+// As a place moves along a line, the square of its distance from a point follows a parabola.
+spec data Parabola { to_start: Int, along: Int, length: Int }
+
+spec fn Parabola.at(self, share: Share) -> Int {
+  share.whole * share.whole * @to_start
+    - share.whole * share.part * @along
+    + share.part * share.part * @length
+}
+
+spec fn Parabola.lowest(self) -> Share {
+  if @along <= 0 { return Share { part: 0, whole: 1 } }
+  if @along >= 2 * @length { return Share { part: 1, whole: 1 } }
+  Share { part: @along, whole: 2 * @length }
+}
+
+spec fn Parabola.has_least(self, squared: Int, divisor: Int) -> Bool {
+  if @along <= 0 { return squared == @to_start and divisor == 1 }
+  if @along >= 2 * @length {
+    return squared == @to_start - @along + @length and divisor == 1
+  }
+
+  squared == 4 * @to_start * @length - @along * @along and divisor == 4 * @length
+}
+
+proof fn least_is_reached(curve: Parabola, squared: Int, divisor: Int) {
+  require curve.has_least(squared, divisor)
+  claim curve.at(curve.lowest()) * divisor == squared * curve.lowest().whole * curve.lowest().whole
+}
+
+proof fn nothing_is_lower(curve: Parabola, squared: Int, divisor: Int, share: Share) {
+  require curve.length >= 0, curve.has_least(squared, divisor), 0 <= share.part <= share.whole
+  claim curve.at(share) * divisor >= squared * share.whole * share.whole
+
+  spec (part, whole, along, length) = (share.part, share.whole, curve.along, curve.length)
+  if along <= 0 {
+    products_keep_order(along, 0, whole * part)
+    products_keep_order(0, length, part * part)
+  } else {
+    if along >= 2 * length {
+      products_keep_order(2 * length, along, whole)
+      products_keep_order(part, whole, length)
+      products_keep_order((whole + part) * length, whole * along, whole - part)
+    } else {
+      square_is_not_negative(whole * along - 2 * part * length)
+    }
+  }
+}
+
+proof fn square_is_not_negative(a: Int) { claim a * a >= 0 }
+
+proof fn size_is_not_negative(way: Offset) {
+  claim way.squared_size() >= 0
+
+  square_is_not_negative(2 * way.main + 3 * way.side)
+  square_is_not_negative(way.side)
+}
+
+spec fn parabola(line: Gap, point: Point) -> Parabola {
+  spec to_start = between(point, line.from).squared_size()
+  spec length = between(line.from, line.to).squared_size()
+  Parabola { to_start, along: length + to_start - between(point, line.to).squared_size(), length }
+}
+
+spec fn between(a: Point, b: Point) -> Offset {
+  Offset { main: a.main - b.main, side: a.side - b.side }
+}
+
+proof fn law_of_cosines(line: Gap, share: Share, point: Point) {
+  claim offset(line, share, point).squared_size() == parabola(line, point).at(share)
+}
+
+// If a fraction is no more than another, it's under any bound that the other is under.
+proof fn fractions_keep_order(a: Int, over_a: Int, b: Int, over_b: Int, bound: Int) {
+  require over_a > 0, over_b > 0, a * over_b <= b * over_a
+  claim if b <= bound * over_b { a <= bound * over_a }
+
+  products_keep_order(b, bound * over_b, over_a)
+  products_keep_order(a, bound * over_a, over_b)
+}
+
+proof fn nearest_place_decides(line: Gap, width: Int, point: Point, squared: Int, divisor: Int) {
+  require point.is_in_wedge(), width >= 0, divisor > 0
+  require parabola(line, point).has_least(squared, divisor)
+  claim covers(line, width, point) == (40_000 * squared <= width * width * divisor)
+
+  spec curve = parabola(line, point)
+  size_is_not_negative(between(line.from, line.to))
+  unfold covers(line, width, point)
+  prove every share: Share {
+    if is_within_half(width, line, share, point) { 40_000 * squared <= width * width * divisor }
+  } by {
+    law_of_cosines(line, share, point)
+    nothing_is_lower(curve, squared, divisor, share)
+    squares_keep_order(0, share.whole)
+    fractions_keep_order(
+      40_000 * squared,
+      divisor,
+      40_000 * curve.at(share),
+      share.whole * share.whole,
+      width * width,
+    )
+  }
+
+  spec lowest = curve.lowest()
+  prove if 40_000 * squared <= width * width * divisor {
+    is_within_half(width, line, lowest, point)
+  } by {
+    law_of_cosines(line, lowest, point)
+    least_is_reached(curve, squared, divisor)
+    squares_keep_order(0, lowest.whole)
+    fractions_keep_order(
+      40_000 * curve.at(lowest),
+      lowest.whole * lowest.whole,
+      40_000 * squared,
+      divisor,
+      width * width,
+    )
+  }
+}
