@@ -1,8 +1,10 @@
 // A strip of some width along a line, with round ends. Bridges and slits are both strips. They're
 // measured in whole numbers, so that what they cover can be proved.
 import ./gap { Gap }
-import ./lattice { Point, per_step, squared_distance }
+import ./lattice { Direction, Point, are_neighbors, per_step, squared_distance }
+import ./region { Region, neighbor_leads }
 
+part proofs/joins
 part proofs/nearest
 
 // Nothing needs to tell one width from another beyond this.
