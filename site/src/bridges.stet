@@ -2,15 +2,14 @@
 import ./gap { Gap }
 import ./lattice { Point, center, per_step, squared_distance }
 import ./region { Region }
-import ./vector { Vector }
+import ./strip { covers }
 import ./wedge { Wedge, Width }
 
-// No place is further than 0.58 of a step from a point of the lattice. So a strip with this much
-// to spare has an unbroken chain of firm points down its middle, whichever way it runs.
-const spare_steps = 1.2
+// A strip with this much to spare has an unbroken chain of firm points down its middle.
+pub const spare = 120
 
 // How wide to draw a strip, in steps, so that it's firm all along.
-pub fn firm_strip(width: Width) -> F64 { F64(width) / F64(per_step) + spare_steps }
+pub fn firm_strip(width: Width) -> F64 { F64(width + spare) / F64(per_step) }
 
 // One can walk to the center from all the firm paper, without passing a narrower neck.
 pub spec fn is_all_held(firm: Region) -> Bool {
@@ -42,28 +41,26 @@ pub fn next_bridge(firm: Region) -> Gap? {
   gap.narrowest(held, firm.without(held))
 }
 
+// Whether a bridge starts in firm paper, and all of the minimum width along it is paper.
+pub spec fn is_laid(bridge: Gap, width: Width, wedge: Wedge) -> Bool {
+  bridge.is_in_wedge() and wedge.is_firm(bridge.from, width) and every point: Point {
+    if covers(bridge, width + spare - 2, point) { wedge.depth(point) > 0 }
+  }
+}
+
 // Adds bridges until nothing is loose, and returns them in the order they were added.
 pub fn join_loose_parts(edit wedge: Wedge, width: Width) -> List<Gap> {
   claim is_all_held(wedge.firm(width))
   claim every point: Point { wedge.depth(point) >= (old wedge).depth(point) }
+  claim every bridge in result { is_laid(bridge, width, wedge) }
 
   var bridges = List<Gap>()
   loop {
+    invariant every bridge in bridges { is_laid(bridge, width, wedge) }
+
     bridge = next_bridge(wedge.firm(width)) else return bridges
     if bridges.has(bridge) { panic("a bridge didn't join its two ends") }
-    wedge.add(:line(Vector.of(bridge.from), Vector.of(bridge.to), firm_strip(width)))
+    wedge = wedge.with_strip(bridge, width + spare)
     bridges.push(bridge)
   }
-}
-
-// Whether a point is beside a bridge, and within half the width of its middle line. This uses whole
-// numbers, so it doesn't share any rounding with the code that draws the bridge.
-pub fn is_under(bridge: Gap, width: Width, point: Point) -> Bool {
-  (length, to_start) = (bridge.squared_length(), squared_distance(point, bridge.from))
-
-  // By the law of cosines, these are twice the distance along the bridge and the square of twice
-  // the distance across it, each scaled by its length.
-  along = length + to_start - squared_distance(point, bridge.to)
-  across = 4 * to_start * length - along * along
-  0 <= along <= 2 * length and across * per_step * per_step <= width * width * length
 }

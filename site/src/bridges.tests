@@ -1,5 +1,6 @@
 import ./shape
 import ./samples { Scribble, disc, hub_with, point, scribbled }
+import ./vector { Vector }
 
 // Paper is firm from two steps inside its edge.
 const four_steps = 400
@@ -23,6 +24,17 @@ test "a part that hangs by a thread gets a bridge too" {
   var wedge = hub_with([disc(point(40, 0), 10.0), thread])
   expect wedge.paper().joined_to(:center).has(point(40, 0))
   expect join_loose_parts(edit wedge, four_steps) == [Gap { from: point(18, 0), to: point(32, 0) }]
+}
+
+// Whether a point is beside a bridge, and within half the width of its middle line.
+fn is_under(bridge: Gap, width: Width, point: Point) -> Bool {
+  (length, to_start) = (bridge.squared_length(), squared_distance(point, bridge.from))
+
+  // By the law of cosines, these are twice the distance along the bridge and the square of twice
+  // the distance across it, each scaled by its length.
+  along = length + to_start - squared_distance(point, bridge.to)
+  across = 4 * to_start * length - along * along
+  0 <= along <= 2 * length and across * per_step * per_step <= width * width * length
 }
 
 test "a point is under a bridge only within its ends and its width" {

@@ -1,10 +1,11 @@
 // Turns a design into one that can be cut. Every template is traced from a Cutout, so the claims
 // on that type are the rules of the page.
-import ./bridges { is_all_held, is_under, join_loose_parts }
+import ./bridges { is_all_held, is_laid, join_loose_parts, spare }
 import ./gap { Gap }
 import ./lattice { Point, center }
 import ./region { Region }
 import ./slits { cut_slit }
+import ./strip { covers }
 import ./unfolding { opens_in_one_piece }
 import ./wedge { Wedge, Width }
 
@@ -38,7 +39,12 @@ pub type Cutout {
   claim every point: Point {
     if @wedge.is_firm(point, @width) { @paper.has(point) }
   }
-  claim have_full_width(@bridges, @width, @paper)
+  // No point within half the minimum width of a bridge's middle line is cut.
+  claim every bridge in @bridges {
+    every point: Point {
+      if covers(bridge, @width, point) { @paper.has(point) }
+    }
+  }
 
 // There's none for scissors if bridges keep closing the way into a hole.
 pub fn Cutout.of(design: Wedge, width: Width, tool: Tool) -> Cutout? {
@@ -58,9 +64,15 @@ pub fn Cutout.of(design: Wedge, width: Width, tool: Tool) -> Cutout? {
 
   Draft { wedge, slits, bridges } = take draft
   paper = paper_left(wedge, tool)
-  if not have_full_width(bridges, width, paper) { panic("a bridge is too narrow") }
-
   proof firm_paper_is_left(wedge, width, tool)
+  prove every bridge in bridges {
+    every point: Point {
+      if covers(bridge, width, point) { paper.has(point) }
+    }
+  } by {
+    bridge_is_left(bridge, width, uncut(wedge, tool), point)
+  }
+
   Cutout { tool, width, paper, wedge, slits, bridges }
 }
 
@@ -69,6 +81,7 @@ data Draft { wedge: Wedge, slits: List<Gap>, bridges: List<Gap> }
 // The slits come first, so that none of them can narrow a bridge.
 fn Draft.of(design: Wedge, take slits: List<Gap>, width: Width) -> Draft {
   claim is_all_held(result.wedge.firm(width))
+  claim every bridge in result.bridges { is_laid(bridge, width, result.wedge) }
   claim every point: Point {
     if slits.is_empty() { result.wedge.depth(point) >= design.depth(point) }
   }
@@ -82,7 +95,10 @@ fn Draft.of(design: Wedge, take slits: List<Gap>, width: Width) -> Draft {
 // A bridge beside a thread of paper can wall in a cut that was open. Then it starts again, with a
 // slit for that one too. That's no use if the shortest bridge goes right back over the slit.
 fn draft_for_scissors(design: Wedge, width: Width) -> Draft? {
-  claim if result is some(draft) { is_all_held(draft.wedge.firm(width)) }
+  claim if result is some(draft) {
+    is_all_held(draft.wedge.firm(width))
+      and every bridge in draft.bridges { is_laid(bridge, width, draft.wedge) }
+  }
 
   var planned = slits.needed_for(design)
   for _ in 0..=most_redrafts {
@@ -121,8 +137,4 @@ fn paper_left(wedge: Wedge, tool: Tool) -> Region {
   }
 
   paper
-}
-
-fn have_full_width(bridges: [Gap], width: Width, paper: Region) -> Bool {
-  not paper.rest().points().any(cut => bridges.any(bridge => is_under(bridge, width, cut)))
 }

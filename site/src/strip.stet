@@ -38,6 +38,8 @@ spec fn is_within_half(width: Int, line: Gap, share: Share, point: Point) -> Boo
 pub spec fn covers(line: Gap, width: Int, point: Point) -> Bool {
   opaque
 
+  claim if result { point.is_in_wedge() and width >= 0 }
+
   point.is_in_wedge()
     and width >= 0
     and any share: Share { is_within_half(width, line, share, point) }
@@ -46,6 +48,7 @@ pub spec fn covers(line: Gap, width: Int, point: Point) -> Bool {
 // The narrowest strip along the line that has the point.
 pub fn width_to_cover(line: Gap, point: Point) -> Int {
   require line.is_in_wedge(), point.is_in_wedge()
+  claim never panics
   claim 0 <= result <= widest
   claim every width: Int {
     if width < widest { covers(line, width, point) == (result <= width) }
@@ -70,7 +73,9 @@ pub fn width_to_cover(line: Gap, point: Point) -> Int {
 // The square of the distance in steps, as a fraction.
 fn squared_distance_to(line: Gap, point: Point) -> (Int, Int) {
   require line.is_in_wedge(), point.is_in_wedge()
-  claim result.1 > 0 and parabola(line, point).has_least(result.0, result.1)
+  claim never panics
+  claim 0 <= result.0 <= 8_000_000_000_000 and result.1 > 0
+  claim parabola(line, point).has_least(result.0, result.1)
 
   length = line.squared_length()
   (to_start, to_end) = (squared_distance(point, line.from), squared_distance(point, line.to))
@@ -78,8 +83,20 @@ fn squared_distance_to(line: Gap, point: Point) -> (Int, Int) {
   // By the law of cosines, this is twice the distance along the line, scaled by its length.
   along = length + to_start - to_end
   prove parabola(line, point) == Parabola { to_start, along, length }
+  proof parabola_is_bounded(line, point)
+  least_along_line(to_start, along, length)
+}
+
+// The nearest place is the line's start, its end, or the foot of a perpendicular.
+fn least_along_line(to_start: Int, along: Int, length: Int) -> (Int, Int) {
+  spec curve = Parabola { to_start, along, length }
+  proved require curve.is_bounded()
+  claim never panics
+  claim 0 <= result.0 <= 8_000_000_000_000 and result.1 > 0
+  claim curve.has_least(result.0, result.1)
+
   if along <= 0 { return (to_start, 1) }
-  if along >= 2 * length { return (to_end, 1) }
+  if along >= 2 * length { return (to_start - along + length, 1) }
   (4 * to_start * length - along * along, 4 * length)
 }
 

@@ -1,15 +1,22 @@
 // The folded paper, while it's being shaped.
+import ./gap { Gap }
 import ./grid { Grid }
 import ./lattice { Point, center, per_step }
 import ./region { Region }
 import ./shape { Shape }
+import ./strip { covers, width_to_cover }
 import ./vector { Vector }
 
 // Nothing depends on how deep a point is beyond this.
-const deepest = 4 * per_step
+pub const deepest = 4 * per_step
 
 // The least width of paper that can be trusted to hold.
 pub type Width = Int where 1 <= it <= 2 * deepest
+
+type StripWidth = Int where 1 <= it <= 10 * per_step
+
+// The depths that a point can be shallower than.
+pub type Depth = Int where -deepest < it <= deepest
 
 // Each point has its distance from the nearest cut, or a little less where shapes overlap. In a
 // cut, that's negative.
@@ -46,6 +53,48 @@ pub fn Wedge.add(edit self, shape: Shape) {
 
 pub fn Wedge.cut(edit self, shape: Shape) {
   for point in points_affected(shape) { @set(point, min(@depth(point), -depth_in(shape, point))) }
+}
+
+// Whether one wedge is another with a strip of paper added, and nothing else. A point is some depth
+// inside a strip if a strip that's narrower by twice as much still covers it.
+pub spec fn is_added(before: Wedge, line: Gap, width: Int, after: Wedge) -> Bool {
+  every point: Point {
+    every depth: Depth {
+      (after.depth(point) >= depth)
+        == (before.depth(point) >= depth or covers(line, width - 2 * depth, point))
+    }
+  }
+}
+
+pub fn Wedge.with_strip(self, line: Gap, width: StripWidth) -> Wedge {
+  require line.is_in_wedge()
+  claim is_added(self, line, width, result)
+  claim every point: Point { result.depth(point) >= @depth(point) }
+
+  depths = Grid.of(point => max(@depth(point), depth_in_strip(line, width, point)))
+  prove every point: Point {
+    every depth: Depth {
+      if point.is_in_wedge() {
+        (depths.at(point) >= depth)
+          == (@depth(point) >= depth or covers(line, width - 2 * depth, point))
+      }
+    }
+  } by {
+    prove depths.at(point) == max(@depth(point), depth_in_strip(line, width, point))
+    prove (depth_in_strip(line, width, point) >= depth) == covers(line, width - 2 * depth, point)
+  }
+
+  Wedge { depths }
+}
+
+fn depth_in_strip(line: Gap, width: StripWidth, point: Point) -> Int {
+  require line.is_in_wedge()
+  claim never panics
+  claim -deepest <= result <= deepest
+  claim every depth: Depth { (result >= depth) == covers(line, width - 2 * depth, point) }
+
+  if not point.is_in_wedge() { return -deepest }
+  (width - width_to_cover(line, point)).floor_div(2).clamp(-deepest, deepest)
 }
 
 fn Wedge.set(edit self, point: Point, depth: Int) {

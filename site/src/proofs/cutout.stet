@@ -18,6 +18,18 @@ proof fn firm_paper_is_left(wedge: Wedge, width: Width, tool: Tool) {
   region.walks_carry_over(wedge.firm(width), uncut(wedge, tool), :center)
 }
 
+proof fn bridge_is_left(bridge: Gap, width: Width, standing: Region, point: Point) {
+  require bridge.is_in_wedge(), standing.leads(bridge.from, :center), covers(bridge, width, point)
+  require every other: Point {
+    if covers(bridge, width + spare - 2, other) { standing.has(other) }
+  }
+
+  claim standing.leads(point, :center)
+
+  strip.is_joined_all_along(standing, bridge, width + spare - 2)
+  strip.wider_covers_more(bridge, width, width + spare - 2, point)
+}
+
 proof fn scraps_are_reachable(cuts: Region, standing: Region, paper: Region) {
   require every point: Point {
     standing.has(point) == (point.is_in_wedge() and not cuts.leads(point, :edge))

@@ -88,6 +88,36 @@ proof fn law_of_cosines(line: Gap, share: Share, point: Point) {
   claim offset(line, share, point).squared_size() == parabola(line, point).at(share)
 }
 
+// It never goes below zero, and its numbers are far from overflowing.
+spec fn Parabola.is_bounded(self) -> Bool {
+  0 <= @to_start <= 1_000_000
+    and 0 <= @length <= 1_000_000
+    and 0 <= @to_start - @along + @length <= 1_000_000
+    and @along * @along <= 4 * @to_start * @length
+}
+
+proof fn size_is_bounded(way: Offset) {
+  require -200 <= way.main <= 200, -200 <= way.side <= 200
+  claim 0 <= way.squared_size() <= 1_000_000
+
+  size_is_not_negative(way)
+}
+
+proof fn parabola_is_bounded(line: Gap, point: Point) {
+  require line.is_in_wedge(), point.is_in_wedge()
+
+  spec curve = parabola(line, point)
+  claim curve.is_bounded()
+
+  size_is_bounded(between(line.from, line.to))
+  size_is_bounded(between(point, line.from))
+  size_is_bounded(between(point, line.to))
+  spec (a, b) = (between(point, line.from), between(line.to, line.from))
+  spec cross = a.main * b.side - a.side * b.main
+  prove 4 * curve.to_start * curve.length - curve.along * curve.along == 3 * cross * cross
+  square_is_not_negative(cross)
+}
+
 // If a fraction is no more than another, it's under any bound that the other is under.
 proof fn fractions_keep_order(a: Int, over_a: Int, b: Int, over_b: Int, bound: Int) {
   require over_a > 0, over_b > 0, a * over_b <= b * over_a
