@@ -1,9 +1,11 @@
 // Joins the paper that would fall away to the paper that's held.
 import ./gap { Gap }
 import ./lattice { Point, center, per_step, squared_distance }
-import ./region { Region }
+import ./region { Region, walks_carry_over }
 import ./strip { covers }
-import ./wedge { Wedge, Width }
+import ./wedge { Depth, Wedge, Width, is_added }
+
+part proofs/bridges
 
 // A strip with this much to spare has an unbroken chain of firm points down its middle.
 pub const spare = 120
@@ -18,49 +20,64 @@ pub spec fn is_all_held(firm: Region) -> Bool {
   }
 }
 
-// The shortest bridge from the paper that's held to any that's loose. Both of its ends are in firm
-// paper, since a bridge to the point of a spike would be no stronger than that point.
-pub fn next_bridge(firm: Region) -> Gap? {
-  proved require firm.has(center)
-  claim (result is none) == is_all_held(firm)
-  claim if result is some(bridge) {
-    firm.leads(bridge.from, :center) and firm.has(bridge.to) and not firm.leads(bridge.to, :center)
-  }
-
-  claim if result is some(bridge) {
-    every held: Point {
+// Whether a line goes from paper that's held to paper that's loose, and no other such line is
+// shorter. Both of its ends are in firm paper, since a bridge to the point of a spike would be no
+// stronger than that point.
+pub spec fn is_shortest(bridge: Gap, firm: Region) -> Bool {
+  firm.leads(bridge.from, :center)
+    and firm.has(bridge.to)
+    and not firm.leads(bridge.to, :center)
+    and every held: Point {
       every loose: Point {
         if firm.leads(held, :center) and firm.has(loose) and not firm.leads(loose, :center) {
           squared_distance(held, loose) >= bridge.squared_length()
         }
       }
     }
+}
+
+// Whether one wedge is another with these bridges added in turn, and nothing else. Each was the
+// shortest when it was laid, and the part that it went to was held from then on.
+pub spec fn is_bridged(before: Wedge, bridges: [Gap], width: Width, after: Wedge) -> Bool {
+  decreases bridges.size
+
+  last = bridges.last() else return after == before
+  any earlier: Wedge {
+    is_bridged(before, bridges[..bridges.size - 1], width, earlier)
+      and is_shortest(last, earlier.firm(width))
+      and is_added(earlier, last, width + spare, after)
+      and after.firm(width).leads(last.to, :center)
   }
+}
+
+pub fn next_bridge(firm: Region) -> Gap? {
+  proved require firm.has(center)
+  claim (result is none) == is_all_held(firm)
+  claim if result is some(bridge) { is_shortest(bridge, firm) }
 
   held = firm.joined_to(:center)
   gap.narrowest(held, firm.without(held))
 }
 
-// Whether a bridge starts in firm paper, and all of the minimum width along it is paper.
-pub spec fn is_laid(bridge: Gap, width: Width, wedge: Wedge) -> Bool {
-  bridge.is_in_wedge() and wedge.is_firm(bridge.from, width) and every point: Point {
-    if covers(bridge, width + spare - 2, point) { wedge.depth(point) > 0 }
-  }
-}
-
 // Adds bridges until nothing is loose, and returns them in the order they were added.
 pub fn join_loose_parts(edit wedge: Wedge, width: Width) -> List<Gap> {
+  claim terminates
   claim is_all_held(wedge.firm(width))
-  claim every point: Point { wedge.depth(point) >= (old wedge).depth(point) }
-  claim every bridge in result { is_laid(bridge, width, wedge) }
+  claim is_bridged(old wedge, result, width, wedge)
 
   var bridges = List<Gap>()
   loop {
-    invariant every bridge in bridges { is_laid(bridge, width, wedge) }
+    invariant is_bridged(old wedge, bridges, width, wedge)
+    decreases wedge.firm(width).unheld_count()
 
     bridge = next_bridge(wedge.firm(width)) else return bridges
-    if bridges.has(bridge) { panic("a bridge didn't join its two ends") }
+    spec (earlier, laid) = (wedge, bridges)
     wedge = wedge.with_strip(bridge, width + spare)
     bridges.push(bridge)
+    proof {
+      bridge_holds(earlier, bridge, width, wedge)
+      region.more_is_held(earlier.firm(width), wedge.firm(width), bridge.to)
+      one_more_bridge(old wedge, laid, width, earlier, bridge, wedge)
+    }
   }
 }

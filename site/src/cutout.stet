@@ -1,6 +1,9 @@
 // Turns a design into one that can be cut. Every template is traced from a Cutout, so the claims
 // on that type are the rules of the page.
-import ./bridges { is_all_held, is_laid, join_loose_parts, spare }
+import ./bridges {
+  bridges_start_in_firm_paper, is_all_held, is_bridged, join_loose_parts, only_bridges_are_added,
+  spare,
+}
 import ./gap { Gap }
 import ./lattice { Point, center }
 import ./region { Region }
@@ -27,6 +30,8 @@ pub type Cutout {
   pub readonly width: Width,
   // What's left when the cutting is done.
   pub readonly paper: Region,
+  // The design with its slits.
+  pub readonly unbridged: Wedge,
   // The design with its slits and bridges, which says where an edge lies between two points.
   pub readonly wedge: Wedge,
   pub readonly slits: List<Gap>,
@@ -39,6 +44,7 @@ pub type Cutout {
   claim every point: Point {
     if @wedge.is_firm(point, @width) { @paper.has(point) }
   }
+  claim is_bridged(@unbridged, @bridges, @width, @wedge)
   // No point within half the minimum width of a bridge's middle line is cut.
   claim every bridge in @bridges {
     every point: Point {
@@ -62,7 +68,7 @@ pub fn Cutout.of(design: Wedge, width: Width, tool: Tool) -> Cutout? {
     Draft.of(design, [], width)
   }
 
-  Draft { wedge, slits, bridges } = take draft
+  Draft { unbridged, wedge, slits, bridges } = take draft
   paper = paper_left(wedge, tool)
   proof firm_paper_is_left(wedge, width, tool)
   prove every bridge in bridges {
@@ -70,35 +76,42 @@ pub fn Cutout.of(design: Wedge, width: Width, tool: Tool) -> Cutout? {
       if covers(bridge, width, point) { paper.has(point) }
     }
   } by {
+    bridges_start_in_firm_paper(unbridged, bridges, width, wedge)
+    bridge_is_paper(unbridged, bridges, width, wedge, bridge)
     bridge_is_left(bridge, width, uncut(wedge, tool), point)
   }
 
-  Cutout { tool, width, paper, wedge, slits, bridges }
+  prove every point: Point {
+    if unbridged.is_firm(point, width) { paper.has(point) }
+  } by {
+    only_bridges_are_added(unbridged, bridges, width, wedge, point, width.ceil_div(2))
+  }
+
+  Cutout { tool, width, paper, unbridged, wedge, slits, bridges }
 }
 
-data Draft { wedge: Wedge, slits: List<Gap>, bridges: List<Gap> }
+data Draft { unbridged: Wedge, wedge: Wedge, slits: List<Gap>, bridges: List<Gap> }
+
+spec fn Draft.is_held_together(self, width: Width) -> Bool {
+  is_all_held(@wedge.firm(width)) and is_bridged(@unbridged, @bridges, width, @wedge)
+}
 
 // The slits come first, so that none of them can narrow a bridge.
 fn Draft.of(design: Wedge, take slits: List<Gap>, width: Width) -> Draft {
-  claim is_all_held(result.wedge.firm(width))
-  claim every bridge in result.bridges { is_laid(bridge, width, result.wedge) }
-  claim every point: Point {
-    if slits.is_empty() { result.wedge.depth(point) >= design.depth(point) }
-  }
+  claim result.is_held_together(width)
+  claim if slits.is_empty() { result.unbridged == design }
 
-  var wedge = design
-  for slit in slits { cut_slit(edit wedge, slit) }
+  var unbridged = design
+  for slit in slits { cut_slit(edit unbridged, slit) }
+  var wedge = unbridged
   bridges = join_loose_parts(edit wedge, width)
-  Draft { wedge, slits, bridges }
+  Draft { unbridged, wedge, slits, bridges }
 }
 
 // A bridge beside a thread of paper can wall in a cut that was open. Then it starts again, with a
 // slit for that one too. That's no use if the shortest bridge goes right back over the slit.
 fn draft_for_scissors(design: Wedge, width: Width) -> Draft? {
-  claim if result is some(draft) {
-    is_all_held(draft.wedge.firm(width))
-      and every bridge in draft.bridges { is_laid(bridge, width, draft.wedge) }
-  }
+  claim if result is some(draft) { draft.is_held_together(width) }
 
   var planned = slits.needed_for(design)
   for _ in 0..=most_redrafts {

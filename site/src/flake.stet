@@ -7,7 +7,6 @@ import ./gap { Gap }
 import ./lettering
 import ./outline { Loop, trace_loops }
 import ./roster { Child }
-import ./slits
 import ./spelling { Letter }
 import ./wedge { Wedge }
 
@@ -70,7 +69,7 @@ pub fn Flake.grow(recipe: Recipe) -> Flake? {
     bridges: cutout.bridges,
     slits: cutout.slits,
     notch_count: design.notch_count,
-    unbridged: Unbridged.of(design.wedge, cutout.slits),
+    unbridged: Unbridged.of(cutout.unbridged),
   }
 }
 
@@ -92,8 +91,7 @@ fn fit_of(name: Str, letters: [Letter]) -> Fit {
   if spelling.is_complete(letters, name) { :whole } else { :missing_letters }
 }
 
-fn Unbridged.of(take wedge: Wedge, cut_slits: [Gap]) -> Unbridged {
-  for slit in cut_slits { slits.cut_slit(edit wedge, slit) }
+fn Unbridged.of(wedge: Wedge) -> Unbridged {
   paper = wedge.paper()
   held = paper.joined_to(:center)
   Unbridged { held: trace_loops(held, wedge), loose: trace_loops(paper.without(held), wedge) }

@@ -1,6 +1,7 @@
 import ./grid { Grid }
 import ./lattice { Direction, Point, are_neighbors, row_count, row_size }
 
+part proofs/counts
 part proofs/walks
 
 // A set of points in the wedge.
@@ -25,9 +26,11 @@ pub fn Region.without(self, other: Region) -> Region {
 
 fn Region.add(edit self, point: Point) {
   require point.is_in_wedge()
+  claim if not old @has(point) { @missing_count() < old @missing_count() }
   claim every other: Point { @has(other) == (other == point or (old self).has(other)) }
 
   @members.set(point, true)
+  proof if not old @has(point) { more_is_in(old self, self, point) }
 }
 
 pub fn Region.points(self) -> List<Point> {
@@ -85,6 +88,7 @@ pub spec fn Region.surrounds(self, part: Region, point: Point) -> Bool {
 
 // The part of the region from which one can walk to a goal.
 pub fn Region.joined_to(self, goal: Goal) -> Region {
+  claim terminates
   claim every point: Point { result.has(point) == @leads(point, goal) }
 
   var joined = Region.of(point => @has(point) and goal.has(point))
@@ -104,6 +108,8 @@ pub fn Region.joined_to(self, goal: Goal) -> Region {
     invariant every point: Point {
       if joined.has(point) { pending.has(point) or @surrounds(joined, point) }
     }
+
+    decreases joined.missing_count() + pending.size
 
     @spread(from, edit joined, edit pending)
     prove every point: Point {
@@ -125,6 +131,7 @@ pub fn Region.joined_to(self, goal: Goal) -> Region {
 // Adds a point's neighbors to the part that's joined, and queues those that are new.
 fn Region.spread(self, from: Point, edit joined: Region, edit pending: List<Point>) {
   require from.is_in_wedge()
+  claim joined.missing_count() + pending.size <= old joined.missing_count() + old pending.size
   claim every point: Point {
     joined.has(point) == ((old joined).has(point) or (@has(point) and are_neighbors(from, point)))
   }

@@ -18,6 +18,19 @@ proof fn firm_paper_is_left(wedge: Wedge, width: Width, tool: Tool) {
   region.walks_carry_over(wedge.firm(width), uncut(wedge, tool), :center)
 }
 
+proof fn bridge_is_paper(before: Wedge, bridges: [Gap], width: Width, after: Wedge, bridge: Gap) {
+  require is_bridged(before, bridges, width, after), bridges.has(bridge)
+  claim every point: Point {
+    if covers(bridge, width + spare - 2, point) { after.depth(point) > 0 }
+  }
+
+  prove every point: Point {
+    if covers(bridge, width + spare - 2, point) { after.depth(point) > 0 }
+  } by {
+    only_bridges_are_added(before, bridges, width, after, point, 1)
+  }
+}
+
 proof fn bridge_is_left(bridge: Gap, width: Width, standing: Region, point: Point) {
   require bridge.is_in_wedge(), standing.leads(bridge.from, :center), covers(bridge, width, point)
   require every other: Point {
