@@ -7,7 +7,7 @@ import ./bridges {
 import ./gap { Gap }
 import ./lattice { Point, center }
 import ./region { Region }
-import ./slits { cut_slit }
+import ./slits { cut_slit, has_no_holes, is_slit, next_slit, one_more_slit, open_holes }
 import ./strip { covers }
 import ./unfolding { opens_in_one_piece }
 import ./wedge { Wedge, Width }
@@ -28,6 +28,7 @@ pub spec fn are_all_reachable(cuts: Region) -> Bool {
 pub type Cutout {
   pub readonly tool: Tool,
   pub readonly width: Width,
+  pub readonly design: ProofOnly<Wedge>,
   // What's left when the cutting is done.
   pub readonly paper: Region,
   // The design with its slits.
@@ -44,6 +45,7 @@ pub type Cutout {
   claim every point: Point {
     if @wedge.is_firm(point, @width) { @paper.has(point) }
   }
+  claim is_slit(@design, @slits, @width, @unbridged) and (@tool == :scissors or @slits.is_empty())
   claim is_bridged(@unbridged, @bridges, @width, @wedge)
   // No point within half the minimum width of a bridge's middle line is cut.
   claim every bridge in @bridges {
@@ -55,7 +57,10 @@ pub type Cutout {
 // There's none for scissors if bridges keep closing the way into a hole.
 pub fn Cutout.of(design: Wedge, width: Width, tool: Tool) -> Cutout? {
   claim if tool == :knife { result is not none }
-  claim if result is some(cutout) { cutout.width == width and cutout.tool == tool }
+  claim if result is some(cutout) {
+    cutout.design == design and cutout.width == width and cutout.tool == tool
+  }
+
   claim if result is some(cutout) {
     every point: Point {
       if tool == :knife and design.is_firm(point, width) { cutout.paper.has(point) }
@@ -87,7 +92,7 @@ pub fn Cutout.of(design: Wedge, width: Width, tool: Tool) -> Cutout? {
     only_bridges_are_added(unbridged, bridges, width, wedge, point, width.ceil_div(2))
   }
 
-  Cutout { tool, width, paper, unbridged, wedge, slits, bridges }
+  Cutout { tool, width, design: proof_only(design), paper, unbridged, wedge, slits, bridges }
 }
 
 data Draft { unbridged: Wedge, wedge: Wedge, slits: List<Gap>, bridges: List<Gap> }
@@ -97,12 +102,9 @@ spec fn Draft.is_held_together(self, width: Width) -> Bool {
 }
 
 // The slits come first, so that none of them can narrow a bridge.
-fn Draft.of(design: Wedge, take slits: List<Gap>, width: Width) -> Draft {
-  claim result.is_held_together(width)
-  claim if slits.is_empty() { result.unbridged == design }
+fn Draft.of(take unbridged: Wedge, take slits: List<Gap>, width: Width) -> Draft {
+  claim result.is_held_together(width) and result.unbridged == unbridged and result.slits == slits
 
-  var unbridged = design
-  for slit in slits { cut_slit(edit unbridged, slit) }
   var wedge = unbridged
   bridges = join_loose_parts(edit wedge, width)
   Draft { unbridged, wedge, slits, bridges }
@@ -111,14 +113,25 @@ fn Draft.of(design: Wedge, take slits: List<Gap>, width: Width) -> Draft {
 // A bridge beside a thread of paper can wall in a cut that was open. Then it starts again, with a
 // slit for that one too. That's no use if the shortest bridge goes right back over the slit.
 fn draft_for_scissors(design: Wedge, width: Width) -> Draft? {
-  claim if result is some(draft) { draft.is_held_together(width) }
+  claim if result is some(draft) {
+    draft.is_held_together(width)
+      and has_no_holes(draft.wedge)
+      and is_slit(design, draft.slits, width, draft.unbridged)
+  }
 
-  var planned = slits.needed_for(design)
+  var unbridged = design
+  var slits = open_holes(edit unbridged)
   for _ in 0..=most_redrafts {
-    draft = Draft.of(design, planned, width)
-    slit = slits.next_slit(draft.wedge) else return draft
-    if planned.has(slit) { break }
-    planned.push(slit)
+    invariant is_slit(design, slits, width, unbridged)
+
+    draft = Draft.of(unbridged, slits, width)
+    slit = next_slit(draft.wedge) else return draft
+    if slits.has(slit) { break }
+    cut_slit(edit unbridged, slit)
+    proof one_more_slit(
+      design, slits, width, draft.unbridged, draft.bridges, draft.wedge, slit, unbridged,
+    )
+    slits.push(slit)
   }
 
   none

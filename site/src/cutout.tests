@@ -1,7 +1,7 @@
 import fnv
 import ./design { Design }
 import ./dials { Dials }
-import ./samples { Scribble, disc, hub_with, point, scribbled }
+import ./samples { Scribble, disc, hub_with, is_walled_in, point, scribbled }
 import ./shape { Shape }
 import ./spelling
 import ./vector { Vector }
@@ -63,9 +63,34 @@ test "scissors refuse a design whose hole is bridged shut again, and don't fill 
   expect Cutout.of(design, dials.min_width(), :knife) is not none
 }
 
+fn scribble(from: (Int, Int), to: (Int, Int), thickness: Int) -> Shape {
+  :line(Vector.of(point(from.0, from.1)), Vector.of(point(to.0, to.1)), F64(thickness))
+}
+
+test "scissors refuse a small hole that's bridged shut again" {
+  (shapes, width): (List<Shape>, Width) = each(
+    ([scribble((0, 17), (6, 15), 5), scribble((6, 8), (51, 17), 4)], 401),
+    (
+      [
+        scribble((0, 0), (30, 29), 2), scribble((0, 0), (22, 12), 1),
+        scribble((0, 23), (11, 19), 16),
+      ],
+      289,
+    ),
+  )
+  expect Cutout.of(hub_with(shapes), width, :scissors) is none
+}
+
 // A cutout that refused everything for scissors would meet the claims.
-test "scribbles can be made into a cutout" (scribbles: [Scribble; 10], width: Width, tool: Tool) {
+test "any design can be made into a cutout, unless its bridges wall in a hole for scissors" (
+  scribbles: [Scribble; 10],
+  width: Width,
+  tool: Tool,
+) {
   set_time_limit(120s)
-  cutout = cutout_of(scribbled(scribbles), width, tool)
-  expect cutout.paper.has(center)
+  design = scribbled(scribbles)
+  expect match Cutout.of(design, width, tool) {
+    some(cutout) => cutout.paper.has(center)
+    none => tool == :scissors and is_walled_in(design, width)
+  }
 }

@@ -1,12 +1,14 @@
 // Small designs for the tests of the rules, whose answers can be worked out by hand.
 import unicode
+import ./bridges
 import ./dials { Dials }
 import ./flake { Flake, Plan, Recipe }
 import ./lattice { Point }
 import ./roster { Child }
 import ./shape { Shape }
+import ./slits
 import ./vector { Vector, slope }
-import ./wedge { Wedge }
+import ./wedge { Wedge, Width }
 
 pub fn recipe_for(name: Str, dials: Dials = Dials {}, variation: Int = 0) -> Recipe {
   Recipe { child: Child { name, key: unicode.name_key(name), namesakes: 0 }, variation, dials }
@@ -60,4 +62,11 @@ pub fn distance_to_cut(place: Vector, loops: [List<Vector>]) -> F64 {
   }
 
   nearest
+}
+
+// Whether a hole is closed once the design has had its first slits, and then its bridges.
+pub fn is_walled_in(take wedge: Wedge, width: Width) -> Bool {
+  _ = slits.open_holes(edit wedge)
+  _ = bridges.join_loose_parts(edit wedge, width)
+  slits.next_slit(wedge) is not none
 }

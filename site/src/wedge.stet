@@ -69,7 +69,6 @@ pub spec fn is_added(before: Wedge, line: Gap, width: Int, after: Wedge) -> Bool
 pub fn Wedge.with_strip(self, line: Gap, width: StripWidth) -> Wedge {
   require line.is_in_wedge()
   claim is_added(self, line, width, result)
-  claim every point: Point { result.depth(point) >= @depth(point) }
 
   depths = Grid.of(point => max(@depth(point), depth_in_strip(line, width, point)))
   prove every point: Point {
@@ -82,6 +81,39 @@ pub fn Wedge.with_strip(self, line: Gap, width: StripWidth) -> Wedge {
   } by {
     prove depths.at(point) == max(@depth(point), depth_in_strip(line, width, point))
     prove (depth_in_strip(line, width, point) >= depth) == covers(line, width - 2 * depth, point)
+  }
+
+  Wedge { depths }
+}
+
+// Whether one wedge is another with a strip cut out of it, and nothing else.
+pub spec fn is_removed(before: Wedge, line: Gap, width: Int, after: Wedge) -> Bool {
+  every point: Point {
+    every depth: Depth {
+      (after.depth(point) >= depth)
+        == (before.depth(point) >= depth
+          and (point == center or not covers(line, width + 2 * (depth - 1), point)))
+    }
+  }
+}
+
+pub fn Wedge.without_strip(self, line: Gap, width: StripWidth) -> Wedge {
+  require line.is_in_wedge()
+  claim is_removed(self, line, width, result)
+
+  var depths = Grid.of(point => min(@depth(point), -depth_in_strip(line, width, point)))
+  depths.set(center, deepest)
+  prove every point: Point {
+    every depth: Depth {
+      if point.is_in_wedge() and point != center {
+        (depths.at(point) >= depth)
+          == (@depth(point) >= depth and not covers(line, width + 2 * (depth - 1), point))
+      }
+    }
+  } by {
+    prove depths.at(point) == min(@depth(point), -depth_in_strip(line, width, point))
+    prove (depth_in_strip(line, width, point) >= 1 - depth)
+      == covers(line, width - 2 * (1 - depth), point)
   }
 
   Wedge { depths }
