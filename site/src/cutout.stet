@@ -1,13 +1,16 @@
 // Turns a design into one that can be cut. Every template is traced from a Cutout, so the claims
 // on that type are the rules of the page.
 import ./bridges {
-  bridges_start_in_firm_paper, is_all_held, is_bridged, join_loose_parts, only_bridges_are_added,
-  spare,
+  bridges_start_in_firm_paper, is_all_held, is_bridged, is_in_bridge, join_loose_parts,
+  only_bridges_are_added, spare,
 }
 import ./gap { Gap }
-import ./lattice { Point, center }
+import ./lattice { Point, are_neighbors, center, per_step }
 import ./region { Region }
-import ./slits { cut_slit, has_no_holes, is_slit, next_slit, one_more_slit, open_holes }
+import ./slits {
+  cut_slit, has_no_holes, is_near_slit, is_slit, next_slit, one_more_slit, only_slits_are_removed,
+  open_holes,
+}
 import ./strip { covers }
 import ./unfolding { opens_in_one_piece }
 import ./wedge { Wedge, Width }
@@ -40,19 +43,56 @@ pub type Cutout {
 }
   claim opens_in_one_piece(@paper)
   claim if @tool == :scissors { are_all_reachable(@paper.rest()) }
+  // The wedge is the design with the shortest slits, then the shortest bridges, and nothing else.
+  claim is_slit(@design, @slits, @width, @unbridged) and (@tool == :scissors or @slits.is_empty())
+  claim is_bridged(@unbridged, @bridges, @width, @wedge)
   // Nothing firm hangs by a thread, and none of it is thrown away to get one piece.
   claim is_all_held(@wedge.firm(@width))
   claim every point: Point {
     if @wedge.is_firm(point, @width) { @paper.has(point) }
   }
-  claim is_slit(@design, @slits, @width, @unbridged) and (@tool == :scissors or @slits.is_empty())
-  claim is_bridged(@unbridged, @bridges, @width, @wedge)
   // No point within half the minimum width of a bridge's middle line is cut.
   claim every bridge in @bridges {
     every point: Point {
       if covers(bridge, @width, point) { @paper.has(point) }
     }
   }
+  // The name is neither cut away nor filled in.
+  claim keeps_paper(@design, @slits, @width, @paper)
+  claim keeps_cuts(@design, @bridges, @width, @tool, @paper)
+  claim every point: Point {
+    if @wedge.paper().rest().leads(point, :edge) { not @paper.has(point) }
+  }
+
+// Away from the slits, all of a design's firm paper is kept, and so is any of its paper that
+// touches some that's kept.
+spec fn keeps_paper(design: Wedge, slits: [Gap], width: Width, paper: Region) -> Bool {
+  every point: Point {
+    (if design.is_firm(point, width) and not is_near_slit(point, width.ceil_div(2), slits) {
+      paper.has(point)
+    })
+      and if design.depth(point) > 0
+          and not is_near_slit(point, 1, slits)
+          and touches(point, paper) {
+            paper.has(point)
+          }
+  }
+}
+
+spec fn touches(point: Point, paper: Region) -> Bool {
+  any other: Point { are_neighbors(other, point) and paper.has(other) }
+}
+
+// All the paper is in the design or in a bridge. For scissors, it may be up to half a step outside
+// them, in a pinprick.
+spec fn keeps_cuts(design: Wedge, bridges: [Gap], width: Width, tool: Tool, paper: Region) -> Bool {
+  spec least = if tool == :scissors { 1 - per_step / 2 } else { 1 }
+  every point: Point {
+    if paper.has(point) {
+      design.depth(point) >= least or is_in_bridge(point, least, bridges, width)
+    }
+  }
+}
 
 // There's none for scissors if bridges keep closing the way into a hole.
 pub fn Cutout.of(design: Wedge, width: Width, tool: Tool) -> Cutout? {
@@ -75,21 +115,17 @@ pub fn Cutout.of(design: Wedge, width: Width, tool: Tool) -> Cutout? {
 
   Draft { unbridged, wedge, slits, bridges } = take draft
   paper = paper_left(wedge, tool)
-  proof firm_paper_is_left(wedge, width, tool)
-  prove every bridge in bridges {
-    every point: Point {
-      if covers(bridge, width, point) { paper.has(point) }
+  proof {
+    firm_paper_is_left(wedge, width, tool)
+    bridges_are_left(unbridged, bridges, width, wedge, uncut(wedge, tool), paper)
+    design_paper_is_left(design, slits, unbridged, bridges, width, wedge, uncut(wedge, tool), paper)
+    prove every point: Point {
+      if tool == :scissors and paper.has(point) { wedge.depth(point) > -per_step / 2 }
+    } by {
+      only_pinpricks_are_left(wedge, point)
     }
-  } by {
-    bridges_start_in_firm_paper(unbridged, bridges, width, wedge)
-    bridge_is_paper(unbridged, bridges, width, wedge, bridge)
-    bridge_is_left(bridge, width, uncut(wedge, tool), point)
-  }
 
-  prove every point: Point {
-    if unbridged.is_firm(point, width) { paper.has(point) }
-  } by {
-    only_bridges_are_added(unbridged, bridges, width, wedge, point, width.ceil_div(2))
+    design_cuts_are_open(design, slits, unbridged, bridges, width, wedge, tool, paper)
   }
 
   Cutout { tool, width, design: proof_only(design), paper, unbridged, wedge, slits, bridges }
@@ -139,6 +175,15 @@ fn draft_for_scissors(design: Wedge, width: Width) -> Draft? {
 
 // The paper that isn't cut out. Scissors leave any pinprick that they can't get to.
 fn uncut(wedge: Wedge, tool: Tool) -> Region {
+  claim every point: Point {
+    result.has(point)
+      == if tool == :scissors {
+        point.is_in_wedge() and not wedge.paper().rest().leads(point, :edge)
+      } else {
+        wedge.depth(point) > 0
+      }
+  }
+
   claim every point: Point {
     if wedge.paper().has(point) { result.has(point) }
   }

@@ -12,7 +12,7 @@ part proofs/slits
 const slit_width = 140
 
 // A hole that's nowhere this deep is a pinprick, and isn't worth a slit.
-pub const least_hole_depth = per_step / 2
+const least_hole_depth = per_step / 2
 
 // No name comes near this. It ends the search if a slit can't be cut, as through the center.
 const most_slits = 60

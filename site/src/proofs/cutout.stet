@@ -18,6 +18,125 @@ proof fn firm_paper_is_left(wedge: Wedge, width: Width, tool: Tool) {
   region.walks_carry_over(wedge.firm(width), uncut(wedge, tool), :center)
 }
 
+proof fn design_paper_is_left(
+  design: Wedge,
+  slits: [Gap],
+  unbridged: Wedge,
+  bridges: [Gap],
+  width: Width,
+  wedge: Wedge,
+  standing: Region,
+  paper: Region,
+) {
+  require is_slit(design, slits, width, unbridged), is_bridged(unbridged, bridges, width, wedge)
+  require every point: Point {
+    if wedge.depth(point) > 0 { standing.has(point) }
+  }
+
+  require every point: Point {
+    if wedge.is_firm(point, width) { paper.has(point) }
+  }
+
+  require every point: Point { paper.has(point) == standing.leads(point, :center) }
+  claim keeps_paper(design, slits, width, paper)
+
+  spec firm_depth = width.ceil_div(2)
+  prove every point: Point {
+    if design.is_firm(point, width) and not is_near_slit(point, firm_depth, slits) {
+      paper.has(point)
+    }
+  } by {
+    only_slits_are_removed(design, slits, width, unbridged, point, firm_depth)
+    only_bridges_are_added(unbridged, bridges, width, wedge, point, firm_depth)
+  }
+
+  prove every point: Point {
+    every other: Point {
+      if design.depth(point) > 0
+          and not is_near_slit(point, 1, slits)
+          and are_neighbors(other, point)
+          and paper.has(other) {
+        paper.has(point)
+      }
+    }
+  } by {
+    only_slits_are_removed(design, slits, width, unbridged, point, 1)
+    only_bridges_are_added(unbridged, bridges, width, wedge, point, 1)
+    region.neighbor_leads(standing, point, other, :center)
+  }
+}
+
+proof fn design_cuts_are_open(
+  design: Wedge,
+  slits: [Gap],
+  unbridged: Wedge,
+  bridges: [Gap],
+  width: Width,
+  wedge: Wedge,
+  tool: Tool,
+  paper: Region,
+) {
+  spec least = if tool == :scissors { 1 - per_step / 2 } else { 1 }
+
+  require is_slit(design, slits, width, unbridged), is_bridged(unbridged, bridges, width, wedge)
+  require every point: Point {
+    if paper.has(point) { wedge.depth(point) >= least }
+  }
+
+  claim keeps_cuts(design, bridges, width, tool, paper)
+
+  prove every point: Point {
+    if paper.has(point) {
+      design.depth(point) >= least or is_in_bridge(point, least, bridges, width)
+    }
+  } by {
+    only_slits_are_removed(design, slits, width, unbridged, point, least)
+    only_bridges_are_added(unbridged, bridges, width, wedge, point, least)
+  }
+}
+
+proof fn only_pinpricks_are_left(wedge: Wedge, point: Point) {
+  require has_no_holes(wedge), point.is_in_wedge(), not wedge.paper().rest().leads(point, :edge)
+  claim wedge.depth(point) > -per_step / 2
+
+  region.goal_leads(wedge.paper().rest(), point, :edge)
+}
+
+proof fn bridges_are_left(
+  unbridged: Wedge,
+  bridges: [Gap],
+  width: Width,
+  wedge: Wedge,
+  standing: Region,
+  paper: Region,
+) {
+  require is_bridged(unbridged, bridges, width, wedge)
+  require every point: Point {
+    if wedge.depth(point) > 0 { standing.has(point) }
+  }
+
+  require every point: Point {
+    if wedge.is_firm(point, width) { paper.has(point) }
+  }
+
+  require every point: Point { paper.has(point) == standing.leads(point, :center) }
+  claim every bridge in bridges {
+    every point: Point {
+      if covers(bridge, width, point) { paper.has(point) }
+    }
+  }
+
+  bridges_start_in_firm_paper(unbridged, bridges, width, wedge)
+  prove every bridge in bridges {
+    every point: Point {
+      if covers(bridge, width, point) { paper.has(point) }
+    }
+  } by {
+    bridge_is_paper(unbridged, bridges, width, wedge, bridge)
+    bridge_is_left(bridge, width, standing, point)
+  }
+}
+
 proof fn bridge_is_paper(before: Wedge, bridges: [Gap], width: Width, after: Wedge, bridge: Gap) {
   require is_bridged(before, bridges, width, after), bridges.has(bridge)
   claim every point: Point {
