@@ -28,6 +28,19 @@ pub data Flake {
   unbridged: Unbridged,
 }
 
+spec fn Flake.is_traced_from(self, cutout: Cutout) -> Bool {
+  identical(@loops, trace_loops(cutout.paper, cutout.wedge))
+    and @bridges == cutout.bridges
+    and @slits == cutout.slits
+}
+
+// Whether a cutout has the width and the tool on the dials, and a design for the child's name.
+spec fn Recipe.is_met_by(self, cutout: Cutout) -> Bool {
+  cutout.width == @dials.min_width()
+    and cutout.tool == @dials.tool
+    and any attempt in 0..most_designs { cutout.design == @design(attempt).wedge }
+}
+
 // What would stay and what would fall if there were no bridges.
 pub data Unbridged { held: List<Loop>, loose: List<Loop> }
 
@@ -39,18 +52,25 @@ pub data Plan { design: Design, cutout: Cutout }
 // About one design in 500 is no good for scissors.
 const most_designs = 10
 
-// If a design can't be made fit to cut, this tries another. A crowded name starts the same way
-// whatever the seed, so each try also sets it a little differently on the lattice.
+// If a design can't be made fit to cut, this tries another.
 pub fn Plan.of(recipe: Recipe) -> Plan? {
-  (letters, dials) = (recipe.letters(), recipe.dials)
-  seed = fnv.hash_64("{recipe.child.id()}#{recipe.variation}".bytes)
+  claim if result is some(plan) { recipe.is_met_by(plan.cutout) }
+  claim if recipe.dials.tool == :knife { result is not none }
+
   for attempt in 0..most_designs {
-    design = Design.of(letters, dials, seed +% u64(attempt), nudge: 0.1 * F64(attempt))
-    cutout = Cutout.of(design.wedge, dials.min_width(), dials.tool) else continue
+    design = recipe.design(attempt)
+    cutout = Cutout.of(design.wedge, recipe.dials.min_width(), recipe.dials.tool) else continue
     return Plan { design, cutout }
   }
 
   none
+}
+
+// A crowded name starts the same way whatever the seed, so each attempt also sets it a little
+// differently on the lattice.
+fn Recipe.design(self, attempt: Int) -> Design {
+  seed = fnv.hash_64("{@child.id()}#{@variation}".bytes)
+  Design.of(@letters(), @dials, seed +% u64(attempt), nudge: 0.1 * F64(attempt))
 }
 
 // As much of the name as there's room for.
@@ -58,7 +78,15 @@ fn Recipe.letters(self) -> List<Letter> {
   lettering.fitting(spelling.spell(@child.name), @dials.pen())
 }
 
+// This is what the page draws and prints.
 pub fn Flake.grow(recipe: Recipe) -> Flake? {
+  claim if result is some(flake) {
+    flake.recipe == recipe
+      and any cutout: Cutout { recipe.is_met_by(cutout) and flake.is_traced_from(cutout) }
+  }
+
+  claim if recipe.dials.tool == :knife { result is not none }
+
   Plan { design, cutout } = try Plan.of(recipe)
   letters = recipe.letters()
   Flake {
