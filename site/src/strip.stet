@@ -54,6 +54,16 @@ pub fn width_to_cover(line: Gap, point: Point) -> Int {
     if width < widest { covers(line, width, point) == (result <= width) }
   }
 
+  if is_far_from(line, point) {
+    prove every width: Int {
+      if width < widest { not covers(line, width, point) }
+    } by {
+      far_is_not_covered(line, width, point)
+    }
+
+    return widest
+  }
+
   (squared, divisor) = squared_distance_to(line, point)
   least = (4 * per_step * per_step * squared).ceil_div(divisor)
   found = if least >= widest * widest { widest } else { root_rounded_up(least) }
@@ -68,6 +78,25 @@ pub fn width_to_cover(line: Gap, point: Point) -> Int {
   }
 
   found
+}
+
+// Most points are outside a box with ten steps' margin round the line, which is quick to see.
+fn is_far_from(line: Gap, point: Point) -> Bool {
+  require line.is_in_wedge(), point.is_in_wedge()
+
+  is_beyond(line.from.side, line.to.side, point.side, 12)
+    or is_beyond(
+      half_steps_along(line.from),
+      half_steps_along(line.to),
+      half_steps_along(point),
+      20,
+    )
+}
+
+fn half_steps_along(point: Point) -> Int { 2 * point.main + 3 * point.side }
+
+fn is_beyond(start: Int, end: Int, value: Int, margin: Int) -> Bool {
+  value <= min(start, end) - margin or value >= max(start, end) + margin
 }
 
 // The square of the distance in steps, as a fraction.

@@ -166,3 +166,58 @@ proof fn nearest_place_decides(line: Gap, width: Int, point: Point, squared: Int
     )
   }
 }
+
+proof fn far_is_not_covered(line: Gap, width: Int, point: Point) {
+  require line.is_in_wedge(), point.is_in_wedge(), is_far_from(line, point), width < widest
+  claim not covers(line, width, point)
+
+  unfold covers(line, width, point)
+  prove every share: Share {
+    if width >= 0 and 0 <= share.part <= share.whole and share.whole > 0 {
+      not is_within_half(width, line, share, point)
+    }
+  } by {
+    far_is_ten_steps(line, share, point)
+    squares_keep_order(width, widest)
+    squares_keep_order(0, share.whole)
+    products_keep_order(widest * widest, width * width, share.whole * share.whole)
+  }
+}
+
+proof fn far_is_ten_steps(line: Gap, share: Share, point: Point) {
+  require line.is_in_wedge(), point.is_in_wedge(), is_far_from(line, point)
+  require 0 <= share.part <= share.whole
+  claim offset(line, share, point).squared_size() >= 100 * share.whole * share.whole
+
+  spec way = offset(line, share, point)
+  square_is_not_negative(way.side)
+  square_is_not_negative(share.whole)
+  square_is_not_negative(2 * way.main + 3 * way.side)
+  if is_beyond(line.from.side, line.to.side, point.side, 12) {
+    mix_is_beyond(line.from.side - point.side, line.to.side - point.side, share, 12, way.side)
+  } else {
+    spec along = half_steps_along(point)
+    mix_is_beyond(
+      half_steps_along(line.from) - along,
+      half_steps_along(line.to) - along,
+      share,
+      20,
+      2 * way.main + 3 * way.side,
+    )
+  }
+}
+
+proof fn mix_is_beyond(a: Int, b: Int, share: Share, margin: Int, mix: Int) {
+  require 0 <= share.part <= share.whole, margin >= 0, min(a, b) >= margin or max(a, b) <= -margin
+  require mix == share.whole * a + share.part * (b - a)
+  claim mix * mix >= margin * share.whole * margin * share.whole
+
+  products_keep_order(0, margin, share.whole)
+  if a >= margin and b >= margin {
+    mix_is_not_negative(a - margin, b - margin, share)
+    squares_keep_order(margin * share.whole, mix)
+  } else {
+    mix_is_not_negative(-a - margin, -b - margin, share)
+    squares_keep_order(margin * share.whole, -mix)
+  }
+}
