@@ -67,6 +67,7 @@ pub fn join_loose_parts(edit wedge: Wedge, width: Width) -> List<Gap> {
 
   var bridges = List<Gap>()
   loop {
+    // Each bridge holds a point that was loose, and lets go of none.
     invariant is_bridged(old wedge, bridges, width, wedge)
     decreases wedge.firm(width).unheld_count()
 

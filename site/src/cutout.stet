@@ -58,24 +58,28 @@ pub type Cutout {
     }
   }
   // The name is neither cut away nor filled in.
-  claim keeps_paper(@design, @slits, @width, @paper)
+  claim keeps_firm_paper(@design, @slits, @width, @paper)
+    and keeps_thin_paper(@design, @slits, @paper)
   claim keeps_cuts(@design, @bridges, @width, @tool, @paper)
   claim every point: Point {
     if @wedge.paper().rest().leads(point, :edge) { not @paper.has(point) }
   }
 
-// Away from the slits, all of a design's firm paper is kept, and so is any of its paper that
-// touches some that's kept.
-spec fn keeps_paper(design: Wedge, slits: [Gap], width: Width, paper: Region) -> Bool {
+// Away from the slits, all of a design's firm paper is kept.
+spec fn keeps_firm_paper(design: Wedge, slits: [Gap], width: Width, paper: Region) -> Bool {
   every point: Point {
-    (if design.is_firm(point, width) and not is_near_slit(point, width.ceil_div(2), slits) {
-      paper.has(point)
-    })
-      and if design.depth(point) > 0
-          and not is_near_slit(point, 1, slits)
-          and touches(point, paper) {
-            paper.has(point)
-          }
+    if design.is_firm(point, width) {
+      paper.has(point) or is_near_slit(point, width.ceil_div(2), slits)
+    }
+  }
+}
+
+// So is any of its paper that touches some that's kept, so only whole crumbs are dropped.
+spec fn keeps_thin_paper(design: Wedge, slits: [Gap], paper: Region) -> Bool {
+  every point: Point {
+    if design.depth(point) > 0 and touches(point, paper) {
+      paper.has(point) or is_near_slit(point, 1, slits)
+    }
   }
 }
 
@@ -119,6 +123,8 @@ pub fn Cutout.of(design: Wedge, width: Width, tool: Tool) -> Cutout? {
     firm_paper_is_left(wedge, width, tool)
     bridges_are_left(unbridged, bridges, width, wedge, uncut(wedge, tool), paper)
     design_paper_is_left(design, slits, unbridged, bridges, width, wedge, uncut(wedge, tool), paper)
+
+    // No hole is closed, so the cuts that scissors can't reach are all shallow.
     prove every point: Point {
       if tool == :scissors and paper.has(point) { wedge.depth(point) > -per_step / 2 }
     } by {

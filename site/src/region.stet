@@ -109,6 +109,7 @@ pub fn Region.joined_to(self, goal: Goal) -> Region {
       if joined.has(point) { pending.has(point) or @surrounds(joined, point) }
     }
 
+    // Each turn takes a point off the queue, and queues only those that it has just joined.
     decreases joined.missing_count() + pending.size
 
     @spread(from, edit joined, edit pending)

@@ -82,7 +82,6 @@ pub fn next_slit(wedge: Wedge) -> Gap? {
     outside.has(point) == is_outside(point, wedge) and holes.has(point) == is_in_hole(point, wedge)
   }
 
-  prove outside.has(center)
   gap.narrowest(outside, holes)
 }
 

@@ -8,7 +8,7 @@ part proofs/joins
 part proofs/nearest
 
 // Nothing needs to tell one width from another beyond this.
-pub const widest = 20 * per_step
+const widest = 20 * per_step
 
 // The place that's `part / whole` of the way along a line.
 spec data Share { part: Int, whole: Int }
@@ -71,10 +71,8 @@ pub fn width_to_cover(line: Gap, point: Point) -> Int {
     if 0 <= width < widest { covers(line, width, point) == (found <= width) }
   } by {
     nearest_place_decides(line, width, point, squared, divisor)
-    squares_keep_order(width, widest)
     squares_keep_order(width, found - 1)
     squares_keep_order(found, width)
-    rounding_up_keeps_order(4 * per_step * per_step * squared, divisor, least, width * width)
   }
 
   found

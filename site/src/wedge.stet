@@ -8,7 +8,7 @@ import ./strip { covers, width_to_cover }
 import ./vector { Vector }
 
 // Nothing depends on how deep a point is beyond this.
-pub const deepest = 4 * per_step
+const deepest = 4 * per_step
 
 // The least width of paper that can be trusted to hold.
 pub type Width = Int where 1 <= it <= 2 * deepest
@@ -70,20 +70,7 @@ pub fn Wedge.with_strip(self, line: Gap, width: StripWidth) -> Wedge {
   require line.is_in_wedge()
   claim is_added(self, line, width, result)
 
-  depths = Grid.of(point => max(@depth(point), depth_in_strip(line, width, point)))
-  prove every point: Point {
-    every depth: Depth {
-      if point.is_in_wedge() {
-        (depths.at(point) >= depth)
-          == (@depth(point) >= depth or covers(line, width - 2 * depth, point))
-      }
-    }
-  } by {
-    prove depths.at(point) == max(@depth(point), depth_in_strip(line, width, point))
-    prove (depth_in_strip(line, width, point) >= depth) == covers(line, width - 2 * depth, point)
-  }
-
-  Wedge { depths }
+  Wedge { depths: Grid.of(point => max(@depth(point), depth_in_strip(line, width, point))) }
 }
 
 // Whether one wedge is another with a strip cut out of it, and nothing else.
@@ -103,19 +90,6 @@ pub fn Wedge.without_strip(self, line: Gap, width: StripWidth) -> Wedge {
 
   var depths = Grid.of(point => min(@depth(point), -depth_in_strip(line, width, point)))
   depths.set(center, deepest)
-  prove every point: Point {
-    every depth: Depth {
-      if point.is_in_wedge() and point != center {
-        (depths.at(point) >= depth)
-          == (@depth(point) >= depth and not covers(line, width + 2 * (depth - 1), point))
-      }
-    }
-  } by {
-    prove depths.at(point) == min(@depth(point), -depth_in_strip(line, width, point))
-    prove (depth_in_strip(line, width, point) >= 1 - depth)
-      == covers(line, width - 2 * (1 - depth), point)
-  }
-
   Wedge { depths }
 }
 

@@ -9,10 +9,6 @@ proof fn bridge_holds(before: Wedge, bridge: Gap, width: Width, after: Wedge) {
   }
 
   spec firm_depth = width.ceil_div(2)
-  prove every point: Point {
-    after.is_firm(point, width)
-      == (before.is_firm(point, width) or covers(bridge, width + spare - 2 * firm_depth, point))
-  }
 
   walks_carry_over(before.firm(width), after.firm(width), :center)
   strip.is_joined_all_along(after.firm(width), bridge, width + spare - 2 * firm_depth)

@@ -38,7 +38,7 @@ proof fn design_paper_is_left(
   }
 
   require every point: Point { paper.has(point) == standing.leads(point, :center) }
-  claim keeps_paper(design, slits, width, paper)
+  claim keeps_firm_paper(design, slits, width, paper) and keeps_thin_paper(design, slits, paper)
 
   spec firm_depth = width.ceil_div(2)
   prove every point: Point {

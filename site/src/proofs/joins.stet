@@ -2,7 +2,7 @@ part of strip
 
 // No place is further than 0.58 of a step from a point of the lattice. So a strip that's twice as
 // wide as that is all in one piece, whichever way it runs.
-pub const unbroken = 116
+const unbroken = 116
 
 // If a region has all of a strip, and its start is joined to the center, then all of it is.
 pub proof fn is_joined_all_along(region: Region, line: Gap, width: Int) {
@@ -18,7 +18,6 @@ pub proof fn is_joined_all_along(region: Region, line: Gap, width: Int) {
   prove every point: Point {
     if covers(line, width, point) { region.leads(point, :center) }
   } by {
-    unfold covers(line, width, point)
     prove every share: Share {
       if is_within_half(width, line, share, point) { region.leads(point, :center) }
     } by {
@@ -32,22 +31,12 @@ pub proof fn covers_its_end(line: Gap, width: Int) {
   require line.is_in_wedge(), width >= 0
   claim covers(line, width, line.to)
 
-  unfold covers(line, width, line.to)
   prove is_within_half(width, line, Share { part: 1, whole: 1 }, line.to)
 }
 
 pub proof fn wider_covers_more(line: Gap, narrow: Int, wide: Int, point: Point) {
   require covers(line, narrow, point), narrow <= wide
   claim covers(line, wide, point)
-
-  unfold covers(line, narrow, point)
-  unfold covers(line, wide, point)
-  prove every share: Share {
-    if is_within_half(narrow, line, share, point) { is_within_half(wide, line, share, point) }
-  } by {
-    squares_keep_order(narrow, wide)
-    products_keep_order(narrow * narrow, wide * wide, share.whole * share.whole)
-  }
 }
 
 // With a line in this many parts, one part is a tiny fraction of a step.
@@ -58,9 +47,6 @@ spec fn Share.finer(self) -> Share { Share { part: fine * @part, whole: fine * @
 proof fn finer_share_is_the_same_place(width: Int, line: Gap, share: Share, point: Point) {
   require is_within_half(width, line, share, point)
   claim is_within_half(width, line, share.finer(), point)
-
-  prove offset(line, share.finer(), point).squared_size()
-    == fine * fine * offset(line, share, point).squared_size()
 }
 
 // The walk heads for a place on the line. Whenever no neighbor is nearer to it, that place moves
@@ -76,24 +62,17 @@ proof fn walk_back(region: Region, line: Gap, width: Int, share: Share, point: P
   claim region.leads(point, :center)
 
   spec way = offset(line, share, point)
-  size_is_not_negative(way)
   if not way.is_short(share.whole) {
     spec next = point.step(way.heading())
-    step_stays_in_wedge(line, share, point)
     step_is_nearer(line, share, point, way.heading())
-    size_is_not_negative(offset(line, share, next))
     walk_back(region, line, width, share, next)
-    unfold covers(line, width, point)
-    prove are_neighbors(next, point)
     neighbor_leads(region, point, next, :center)
   } else {
     if share.part == 0 {
       nearest_to_start_is_start(line, share, point)
     } else {
       spec earlier = Share { part: share.part - 1, whole: share.whole }
-      prove offset(line, earlier, point).is_short(share.whole + 400)
       short_way_is_within(width, offset(line, earlier, point), share.whole)
-      size_is_not_negative(offset(line, earlier, point))
       walk_back(region, line, width, earlier, point)
     }
   }
@@ -137,55 +116,11 @@ proof fn step_is_nearer(line: Gap, share: Share, point: Point, direction: Direct
 
   spec way = offset(line, share, point)
   products_keep_order(way.toward(direction), share.whole, share.whole)
-  prove offset(line, share, point.step(direction)).squared_size()
-      == way.squared_size() - share.whole * way.toward(direction) + share.whole * share.whole by {
-    cases direction
-  }
-}
-
-proof fn step_stays_in_wedge(line: Gap, share: Share, point: Point) {
-  require line.is_in_wedge(), point.is_in_wedge(), 0 <= share.part <= share.whole, share.whole > 0
-  require not offset(line, share, point).is_short(share.whole)
-  claim point.step(offset(line, share, point).heading()).is_in_wedge()
-
-  spec (from, to, way) = (line.from, line.to, offset(line, share, point))
-  mix_is_not_negative(from.main, to.main, share)
-  mix_is_not_negative(from.side, to.side, share)
-  mix_is_not_negative(200 - from.main - 2 * from.side, 200 - to.main - 2 * to.side, share)
-  prove if point.main == 0 { way.main >= 0 }
-  prove if point.main == 1 { way.main >= -share.whole }
-  prove if point.side == 0 { way.side >= 0 }
-  prove if point.main + 2 * point.side == 200 { way.main + 2 * way.side <= 0 }
-  heading_stays_in_wedge(way, share.whole, point)
-}
-
-proof fn heading_stays_in_wedge(way: Offset, whole: Int, point: Point) {
-  require point.is_in_wedge(), whole > 0, not way.is_short(whole)
-  require if point.main == 0 { way.main >= 0 }
-  require if point.main == 1 { way.main >= -whole }
-  require if point.side == 0 { way.side >= 0 }
-  require if point.main + 2 * point.side == 200 { way.main + 2 * way.side <= 0 }
-  claim point.step(way.heading()).is_in_wedge()
-}
-
-proof fn mix_is_not_negative(a: Int, b: Int, share: Share) {
-  require a >= 0, b >= 0, 0 <= share.part <= share.whole
-  claim share.whole * a + share.part * (b - a) >= 0
-
-  products_keep_order(share.part, share.whole, a)
-  products_keep_order(0, share.part, b)
 }
 
 proof fn nearest_to_start_is_start(line: Gap, share: Share, point: Point) {
   require share.part == 0, share.whole > 0, offset(line, share, point).is_short(share.whole)
   claim point == line.from
-
-  spec way = between(line.from, point)
-  prove every direction: Direction { way.toward(direction) <= 1 } by {
-    products_keep_order(way.toward(direction), 1, share.whole)
-  }
-
-  prove way.is_short(1)
 }
 
 proof fn short_way_is_within(width: Int, way: Offset, whole: Int) {
@@ -193,19 +128,10 @@ proof fn short_way_is_within(width: Int, way: Offset, whole: Int) {
   claim 40_000 * way.squared_size() <= width * width * whole * whole
 
   spec (a, b, most) = (way.toward(:northeast), way.toward(:southeast), whole + 400)
-  prove 3 * way.squared_size() == a * a + a * b + b * b
   hexagon_fits_in_circle(a, b, most)
-  squares_keep_order(250 * most, 251 * whole)
-  squares_keep_order(unbroken, width)
-  products_keep_order(unbroken * unbroken, width * width, whole * whole)
 }
 
 proof fn hexagon_fits_in_circle(a: Int, b: Int, most: Int) {
   require -most <= a <= most, -most <= b <= most, -most <= a + b <= most
   claim a * a + a * b + b * b <= most * most
-
-  squares_keep_order(max(a, -a), most)
-  squares_keep_order(max(b, -b), most)
-  squares_keep_order(max(a + b, -a - b), most)
-  prove a * b >= 0 or a * (a + b) <= 0 or b * (a + b) <= 0
 }

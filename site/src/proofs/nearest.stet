@@ -12,11 +12,6 @@ proof fn products_keep_order(a: Int, b: Int, factor: Int) {
   claim if factor >= 0 and a <= b { a * factor <= b * factor }
 }
 
-proof fn rounding_up_keeps_order(top: Int, divisor: Int, rounded: Int, bound: Int) {
-  require divisor > 0, (rounded - 1) * divisor < top <= rounded * divisor
-  claim (rounded <= bound) == (top <= bound * divisor)
-}
-
 // As a place moves along a line, the square of its distance from a point follows a parabola.
 spec data Parabola { to_start: Int, along: Int, length: Int }
 
@@ -41,11 +36,6 @@ spec fn Parabola.has_least(self, squared: Int, divisor: Int) -> Bool {
   squared == 4 * @to_start * @length - @along * @along and divisor == 4 * @length
 }
 
-proof fn least_is_reached(curve: Parabola, squared: Int, divisor: Int) {
-  require curve.has_least(squared, divisor)
-  claim curve.at(curve.lowest()) * divisor == squared * curve.lowest().whole * curve.lowest().whole
-}
-
 proof fn nothing_is_lower(curve: Parabola, squared: Int, divisor: Int, share: Share) {
   require curve.length >= 0, curve.has_least(squared, divisor), 0 <= share.part <= share.whole
   claim curve.at(share) * divisor >= squared * share.whole * share.whole
@@ -53,26 +43,14 @@ proof fn nothing_is_lower(curve: Parabola, squared: Int, divisor: Int, share: Sh
   spec (part, whole, along, length) = (share.part, share.whole, curve.along, curve.length)
   if along <= 0 {
     products_keep_order(along, 0, whole * part)
-    products_keep_order(0, length, part * part)
   } else {
-    if along >= 2 * length {
-      products_keep_order(2 * length, along, whole)
-      products_keep_order(part, whole, length)
-      products_keep_order((whole + part) * length, whole * along, whole - part)
-    } else {
-      square_is_not_negative(whole * along - 2 * part * length)
-    }
+    if along >= 2 * length { products_keep_order(2 * length, along, whole) }
   }
 }
 
 proof fn square_is_not_negative(a: Int) { claim a * a >= 0 }
 
-proof fn size_is_not_negative(way: Offset) {
-  claim way.squared_size() >= 0
-
-  square_is_not_negative(2 * way.main + 3 * way.side)
-  square_is_not_negative(way.side)
-}
+proof fn size_is_not_negative(way: Offset) { claim way.squared_size() >= 0 }
 
 spec fn parabola(line: Gap, point: Point) -> Parabola {
   spec to_start = between(point, line.from).squared_size()
@@ -99,8 +77,6 @@ spec fn Parabola.is_bounded(self) -> Bool {
 proof fn size_is_bounded(way: Offset) {
   require -200 <= way.main <= 200, -200 <= way.side <= 200
   claim 0 <= way.squared_size() <= 1_000_000
-
-  size_is_not_negative(way)
 }
 
 proof fn parabola_is_bounded(line: Gap, point: Point) {
@@ -109,22 +85,17 @@ proof fn parabola_is_bounded(line: Gap, point: Point) {
   spec curve = parabola(line, point)
   claim curve.is_bounded()
 
-  size_is_bounded(between(line.from, line.to))
   size_is_bounded(between(point, line.from))
   size_is_bounded(between(point, line.to))
   spec (a, b) = (between(point, line.from), between(line.to, line.from))
   spec cross = a.main * b.side - a.side * b.main
   prove 4 * curve.to_start * curve.length - curve.along * curve.along == 3 * cross * cross
-  square_is_not_negative(cross)
 }
 
 // If a fraction is no more than another, it's under any bound that the other is under.
 proof fn fractions_keep_order(a: Int, over_a: Int, b: Int, over_b: Int, bound: Int) {
   require over_a > 0, over_b > 0, a * over_b <= b * over_a
   claim if b <= bound * over_b { a <= bound * over_a }
-
-  products_keep_order(b, bound * over_b, over_a)
-  products_keep_order(a, bound * over_a, over_b)
 }
 
 proof fn nearest_place_decides(line: Gap, width: Int, point: Point, squared: Int, divisor: Int) {
@@ -134,13 +105,11 @@ proof fn nearest_place_decides(line: Gap, width: Int, point: Point, squared: Int
 
   spec curve = parabola(line, point)
   size_is_not_negative(between(line.from, line.to))
-  unfold covers(line, width, point)
   prove every share: Share {
     if is_within_half(width, line, share, point) { 40_000 * squared <= width * width * divisor }
   } by {
     law_of_cosines(line, share, point)
     nothing_is_lower(curve, squared, divisor, share)
-    squares_keep_order(0, share.whole)
     fractions_keep_order(
       40_000 * squared,
       divisor,
@@ -154,9 +123,6 @@ proof fn nearest_place_decides(line: Gap, width: Int, point: Point, squared: Int
   prove if 40_000 * squared <= width * width * divisor {
     is_within_half(width, line, lowest, point)
   } by {
-    law_of_cosines(line, lowest, point)
-    least_is_reached(curve, squared, divisor)
-    squares_keep_order(0, lowest.whole)
     fractions_keep_order(
       40_000 * curve.at(lowest),
       lowest.whole * lowest.whole,
@@ -171,16 +137,12 @@ proof fn far_is_not_covered(line: Gap, width: Int, point: Point) {
   require line.is_in_wedge(), point.is_in_wedge(), is_far_from(line, point), width < widest
   claim not covers(line, width, point)
 
-  unfold covers(line, width, point)
   prove every share: Share {
     if width >= 0 and 0 <= share.part <= share.whole and share.whole > 0 {
       not is_within_half(width, line, share, point)
     }
   } by {
     far_is_ten_steps(line, share, point)
-    squares_keep_order(width, widest)
-    squares_keep_order(0, share.whole)
-    products_keep_order(widest * widest, width * width, share.whole * share.whole)
   }
 }
 
@@ -190,8 +152,6 @@ proof fn far_is_ten_steps(line: Gap, share: Share, point: Point) {
   claim offset(line, share, point).squared_size() >= 100 * share.whole * share.whole
 
   spec way = offset(line, share, point)
-  square_is_not_negative(way.side)
-  square_is_not_negative(share.whole)
   square_is_not_negative(2 * way.main + 3 * way.side)
   if is_beyond(line.from.side, line.to.side, point.side, 12) {
     mix_is_beyond(line.from.side - point.side, line.to.side - point.side, share, 12, way.side)
@@ -207,17 +167,19 @@ proof fn far_is_ten_steps(line: Gap, share: Share, point: Point) {
   }
 }
 
+proof fn mix_is_not_negative(a: Int, b: Int, share: Share) {
+  require a >= 0, b >= 0, 0 <= share.part <= share.whole
+  claim share.whole * a + share.part * (b - a) >= 0
+}
+
 proof fn mix_is_beyond(a: Int, b: Int, share: Share, margin: Int, mix: Int) {
   require 0 <= share.part <= share.whole, margin >= 0, min(a, b) >= margin or max(a, b) <= -margin
   require mix == share.whole * a + share.part * (b - a)
   claim mix * mix >= margin * share.whole * margin * share.whole
 
-  products_keep_order(0, margin, share.whole)
   if a >= margin and b >= margin {
     mix_is_not_negative(a - margin, b - margin, share)
-    squares_keep_order(margin * share.whole, mix)
   } else {
-    mix_is_not_negative(-a - margin, -b - margin, share)
     squares_keep_order(margin * share.whole, -mix)
   }
 }
