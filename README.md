@@ -19,32 +19,48 @@ has yet cut one of its templates out of real paper.
 The paper is modeled as a triangular lattice, with 200 steps from the center to a tip, so a step is
 0.5 mm on A4. Paper is *firm* where it's at least half the minimum width from any cut. The proofs
 are about that lattice, and hold for any design at all. Most are claims on the type `Cutout`, in
-[cutout.stet](site/src/cutout.stet), from which every template is traced.
+[cutout.stet](site/src/cutout.stet). `Flake.grow` is proved to trace its flake from a cutout of one
+of that child's designs, with the width and the tool in its recipe.
 
 **The opened paper is exactly one piece, with twelve copies of the wedge.**
 - Proved: from any paper in any of the twelve copies, there's a walk over paper to the center. The
-  copies meet only along the folds. Once any slits are cut, no firm paper is thrown away to get one
-  piece.
-- Only tested: the twelve copies cover the sheet, and the page draws all twelve. The slits take only
-  short, thin lines out of the design, and the crumbs that are dropped are tiny.
+  copies meet only along the folds.
+- Only tested: the twelve copies cover the sheet, and the page draws all twelve.
 
 **Loose parts are joined by the shortest bridge that meets the minimum width.**
-- Proved: the search for a bridge finds the shortest line from firm paper that's held to firm paper
-  that's loose, and no line across a fold is shorter. In the end, all firm paper is joined to the
-  center through firm paper, so a part that hung by a thread has a bridge too.
-- Checked on every flake: no point within half the minimum width of a bridge's middle line is cut.
-  If one were, the page would stop growing flakes rather than show that one.
-- Only tested: each bridge is laid where the search found it, and bridging comes to an end. So are
-  the distances that say which paper is firm, and turning the dial's millimeters into steps.
+- Proved: each of a flake's bridges, when it was laid, was the shortest line from firm paper that
+  was held to firm paper that was loose, and no line across a fold was shorter. It joins those two.
+  Bridging comes to an end, with all firm paper joined to the center through firm paper, so a part
+  that hung by a thread has a bridge too.
+- Proved: no point within half the minimum width of a bridge's middle line is cut. That width is the
+  dial's millimeters, rounded up to a hundredth of a step, for each skill and paper size.
+- Only tested: the distances inside a design's own shapes, which say which of its paper is firm.
 
 **In scissors-only mode, every cut can be reached from an edge.**
 - Proved: from every cut, there's a way through other cuts to a fold or the rim of the folded paper.
-- Only tested: a closed hole, as in an O, gets a slit. Only a pinprick is left uncut instead.
+  Each slit, when it was cut, was the shortest way into a hole, such as an O's or one that bridges
+  would wall in. For a knife there are no slits.
+- Checked on every flake: no hole is still closed, unless it's a pinprick. Sometimes the shortest
+  bridge goes back over a slit, and then that design is refused and another is tried, up to ten.
+- Only tested: one of the ten passes. In a trial of 100,000 random names, about one first design in
+  650 was refused, and no name needed more than seven. A knife is proved to need only one.
 
-**What's drawn and printed is only tested.** For generated names and dials, the smooth outline is one
-shape that never crosses itself, has no hole in scissors-only mode, and is wide enough at each
-bridge. Page tests read the drawings and figures back, and measure a printed template in Chromium.
-That children get different flakes is tested on thirty who share a name.
+**Making a design fit to cut doesn't lose the name.**
+- Proved: away from the slits, all of the design's firm paper is kept, and so is any of its paper
+  that touches some that's kept. The only paper that's added is the bridges and, for scissors, the
+  pinpricks that they can't reach, which are less than half a step from paper.
+- Only tested: the design has the name's strokes in it. On sixteen names, the slits are short, and
+  the pinpricks and the dropped crumbs each come to twelve points or fewer. Other names can lose
+  more, and the most that was seen is 44 points of a thin rib, between slits.
+
+**One child's flake never holds up the class.** This is only tested. If a flake can't be grown, or
+growing it panics, the page names that child and offers to regrow it, and the rest can be printed.
+
+**What's drawn and printed is only tested.** For generated names and dials, the outline that
+`Flake.grow` returns is one shape that never crosses itself, has no hole in scissors-only mode, is
+wide enough at each bridge, and shows the name's strokes and the cuts round them. Page tests check
+that the dials reach the flake, read the drawings and figures back, and measure a printed template
+in Chromium. That children get different flakes is tested on thirty who share a name.
 
 ## What the brief left open
 
@@ -53,6 +69,8 @@ That children get different flakes is tested on thirty who share a name.
   meets the minimum in every direction. The tip of a spike can be narrower.
 - **A bridge ends in firm paper,** since one that ended on a spike would be no stronger than that.
   A loose crumb with no firm paper in it goes with the scraps.
+- **A hole is never filled in** to make a design suit scissors, unless it's a pinprick. The child
+  gets another design instead.
 - **A name that doesn't fit** is cut as its first words, or else its initial, and never as part of a
   word. On A4, Beginner has room for about six letters and Expert for thirteen. The page says when
   a name is shortened, and offers finer cuts for just that child.
@@ -68,11 +86,11 @@ It's all in site/src.
 
 | Files | What they do |
 |-|-|
-| lattice, grid, region, unfolding, gap | The lattice, walks over it, its twelve copies and the shortest gap. Lemmas are in proofs/ |
-| vector, shape, wedge, bridges, slits, cutout | Shape the paper, and make any design fit to cut |
+| lattice, grid, region, unfolding, gap, strip | The lattice, walks over it, its twelve copies, the shortest gap and what a strip covers. Lemmas are in proofs/ |
+| vector, shape, wedge, bridges, slits, cutout | Shape the paper, and make a design fit to cut |
 | alphabet, spelling, lettering, arm, ornaments, notches, design | Compose a snowflake round a name |
 | roster, dials, outline, flake | Go from what's typed to lines that can be drawn |
-| classroom, nursery | The page's state, and the worker that grows the flakes |
+| classroom, nursery, grower | The page's state, and the worker that grows the flakes |
 | app, controls, workbench, fit_note, window, drawing, folding, printout | The views |
 
 The page uses Stet's look, tabs, toasts and icons. It leaves out extra/zoomable, since a flake already
