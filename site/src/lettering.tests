@@ -49,3 +49,30 @@ test "an accent is drawn clear of its letter, on the right side of it" {
   expect acute[..2].all(high => acute[2..].all(low => high > low + pen.stroke))
   expect cedilla[..2].all(low => cedilla[2..].all(high => high > low + pen.stroke))
 }
+
+// The room above and below the middle bar of each E in a band, as a share of the pen's gap.
+fn rooms_in_es(band: Band) -> List<F64> {
+  lines = band.strokes()
+  var rooms = List<F64>(), drawn = 0
+  for letter in band.letters {
+    drawn += band.letter_strokes(letter, 0.0, 0.0).size
+    if not letter.text.starts_with("E") { continue }
+
+    // A letter's own strokes come after its accents.
+    [:line(a, b, _), _, :line(c, d, _), :line(_, bar_end, _)] =
+      lines[drawn - 4..drawn] else panic("an E is four lines")
+    for (start, end) in [(a, b), (c, d)] {
+      rooms.push((bar_end.distance_to_segment(start, end) - band.pen.stroke) / band.pen.gap)
+    }
+  }
+
+  rooms
+}
+
+// This is as low as a design ever draws a name.
+fn lowest_band(name: Str, pen: Pen) -> Band { Band.of(fitting(spell(name), pen), pen, 1.0, 0.02) }
+
+test "a letter with accents above and below isn't squashed into a blob" {
+  rooms = rooms_in_es(lowest_band(each("Việt", "Huệ", "Lệ"), Dials {}.pen()))
+  expect rooms.size == 2 and rooms.all(room => room >= 0.5)
+}
