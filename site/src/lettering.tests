@@ -76,3 +76,22 @@ test "a letter with accents above and below isn't squashed into a blob" {
   rooms = rooms_in_es(lowest_band(each("Việt", "Huệ", "Lệ"), Dials {}.pen()))
   expect rooms.size == 2 and rooms.all(room => room >= 0.5)
 }
+
+const mixed_letters = ["E", "É", "Ę", "Ệ", "Ộ", "I", "L", "W", "'", " "]
+
+type Pick = Int where 0 <= it < 10
+type Length = Int where 1 <= it <= 14
+
+data MixedName { picks: [Pick; 14], length: Length }
+
+fn MixedName.text(self) -> Text { @picks[..@length].map(pick => mixed_letters[pick]).join("") }
+
+// No letter has more bars than an E, so the others have room wherever it does.
+test "there's room to cut between an E's bars, whatever its accents and its place in a name" (
+  names: [MixedName; 20],
+  dials: Dials,
+) {
+  for name in names {
+    expect rooms_in_es(lowest_band(name.text(), dials.pen())).all(room => room >= 0.5)
+  }
+}
