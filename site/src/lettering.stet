@@ -14,9 +14,13 @@ pub const tip: F64 = F64(arm_steps) - 3.0
 const least_hub = 38.0
 
 // A short name is made bolder and then broader, until it's about this long.
-const pleasing_length = 100.0
+const pleasing_length = 100
 const boldest_stroke = 5.6
 const most_stretch = 2.2
+
+// An accent is this many rows high, and takes up this many with the cut between it and its letter.
+const mark_rows = 0.45
+const mark_room_rows = 1.35
 
 // The part of the wedge that a name takes up, from `start` to `end` along the main fold.
 pub type Band {
@@ -27,6 +31,7 @@ pub type Band {
   // Whether the name is so long that it starts right under the side fold.
   pub readonly is_crowded: Bool,
   stretch: F64,
+  least: Heights,
   rise: F64,
   taper: F64,
 }
@@ -43,18 +48,13 @@ pub fn fitting(letters: [Letter], pen: Pen) -> List<Letter> {
 // `rise` is how much taller than they need be the last letters are, and `taper` is how fast the
 // ones before them get taller still.
 pub fn Band.of(letters: [Letter], finest: Pen, rise: F64, taper: F64) -> Band {
-  boldness = min(pleasing_length / length(letters, finest, 1.3), boldest_stroke / finest.stroke)
-  pen = finest.scaled(max(boldness, 1.0))
-  (narrowest, strokes_alone) = (length(letters, pen, 1.0), length(letters, pen, 0.0))
-  stretch = ((pleasing_length - strokes_alone) / max(narrowest - strokes_alone, 1.0)).clamp(
-    1.0,
-    most_stretch,
-  )
+  (pen, stretch) = enlarged(letters, finest)
 
   // Any room to spare goes first to keeping the name clear of the side fold.
   spare = spare_room(letters, pen, stretch)
-  clear_start = (least_height(letters.first(), pen) + headroom(pen)) / slope - pen.stroke
-  first = first_room(letters, pen)
+  least = least_heights(letters, pen, stretch)
+  clear_start = (least.at_start + headroom(pen)) / slope - pen.stroke
+  first = first_room(least, pen)
   start = min(max(first + 0.4 * spare, clear_start), first + spare)
   end = start + length(letters, pen, stretch)
 
@@ -67,9 +67,25 @@ pub fn Band.of(letters: [Letter], finest: Pen, rise: F64, taper: F64) -> Band {
     end,
     is_crowded,
     stretch,
+    least,
     rise,
     taper: if is_crowded { taper + 0.16 } else { taper },
   }
+}
+
+// The pen and the stretch that bring a name nearest to the pleasing length. Bolder letters are
+// taller too, so one with accents near its ends may have to stop short of that.
+fn enlarged(letters: [Letter], finest: Pen) -> (Pen, F64) {
+  for steps in reverse 0..=pleasing_length {
+    boldness = min(F64(steps) / length(letters, finest, 1.3), boldest_stroke / finest.stroke)
+    pen = finest.scaled(max(boldness, 1.0))
+    (narrowest, strokes_alone) = (length(letters, pen, 1.0), length(letters, pen, 0.0))
+    wanted = (F64(steps) - strokes_alone) / max(narrowest - strokes_alone, 1.0)
+    stretch = wanted.clamp(1.0, most_stretch)
+    if spare_room(letters, pen, stretch) >= 0.0 { return (pen, stretch) }
+  }
+
+  (finest, 1.0)
 }
 
 // The same band, so many steps further out along the arm.
@@ -77,38 +93,62 @@ pub fn Band.moved(self, steps: F64) -> Band {
   Band { ..self, start: @start + steps, end: @end + steps }
 }
 
-fn length(letters: [Letter], pen: Pen, stretch: F64) -> F64 {
-  max(
-    letters.sum(letter => (letter.glyph.breadth * stretch + 1.0) * pen.pitch()) - pen.gap,
-    pen.stroke,
-  )
+// How far it is from the left of a letter to the left of the next.
+fn advance(letter: Letter, pen: Pen, stretch: F64) -> F64 {
+  (letter.glyph.breadth * stretch + 1.0) * pen.pitch()
 }
 
-// The height that an E needs, with the spine below it. An accent needs another row.
-fn least_height(letter: Letter?, pen: Pen) -> F64 {
-  has_mark = letter is some(it) and (it.above is not none or it.below is not none)
-  pen.half_spine() + pen.pitch() * if has_mark { 4.0 } else { 3.0 }
+fn length(letters: [Letter], pen: Pen, stretch: F64) -> F64 {
+  max(letters.sum(letter => advance(letter, pen, stretch)) - pen.gap, pen.stroke)
+}
+
+// The height that an E needs, with the spine below it. To make room for accents, the two cuts
+// between its bars may be a little narrower.
+fn least_height(mark_count: Int, pen: Pen) -> F64 {
+  for_marks = F64(mark_count) * mark_room_rows * pen.pitch()
+  pen.half_spine() + 3.0 * pen.pitch() + max(for_marks - 0.9 * pen.gap, 0.0)
+}
+
+data Heights { at_start: F64, at_end: F64, tallest: F64 }
+
+// A band can rise no faster than the side fold, and fall no faster than the rim. So a tall letter
+// that's near either end needs some height at that end too.
+fn least_heights(letters: [Letter], pen: Pen, stretch: F64) -> Heights {
+  plain = least_height(0, pen)
+  var least = Heights { at_start: plain, at_end: plain, tallest: plain }, before = 0.0
+  for letter in letters {
+    (height, breadth) = (least_height(letter.mark_count(), pen), advance(letter, pen, stretch))
+    least = Heights {
+      at_start: max(least.at_start, height - before * slope),
+      at_end: max(least.at_end - breadth / slope, height),
+      tallest: max(least.tallest, height),
+    }
+
+    before += breadth
+  }
+
+  least
 }
 
 // This much height above a letter leaves a cut and then a rib along the side fold.
 fn headroom(pen: Pen) -> F64 { 0.85 * pen.stroke + 1.3 * pen.gap }
 
-fn first_room(letters: [Letter], pen: Pen) -> F64 {
-  max(least_height(letters.first(), pen) / slope - pen.stroke, least_hub)
+fn first_room(least: Heights, pen: Pen) -> F64 {
+  max(least.at_start / slope - pen.stroke, least_hub)
 }
 
 fn spare_room(letters: [Letter], pen: Pen, stretch: F64) -> F64 {
-  last_room = tip - least_height(letters.last(), pen) * slope
-  last_room - first_room(letters, pen) - length(letters, pen, stretch)
+  least = least_heights(letters, pen, stretch)
+  last_room = tip - least.at_end * slope
+  last_room - first_room(least, pen) - length(letters, pen, stretch)
 }
 
 // How high the letters reach. Where there's room, they keep clear of the side fold and the rim.
 pub fn Band.top(self, x: F64) -> F64 {
-  (first, last) = (least_height(@letters.first(), @pen), least_height(@letters.last(), @pen))
+  (first, last) = (@least.at_start, @least.at_end)
   inner = max(x * slope - headroom(@pen), first + (x - @start - @pen.stroke) * slope)
   outer = max((tip - x) / slope - 3.0 * @pen.pitch(), last + (@end - x) / slope)
-  tallest = @letters.map(letter => least_height(letter, @pen)).max() else last
-  min(tallest + @rise + @taper * (@end - x), min(inner, outer))
+  min(@least.tallest + @rise + @taper * (@end - x), min(inner, outer))
 }
 
 // The box that one letter or accent is stretched to fill. Its floor and its ceiling each follow the
@@ -128,8 +168,7 @@ pub fn Band.strokes(self) -> List<Shape> {
 }
 
 fn Band.letter_strokes(self, letter: Letter, left: F64, breadth: F64) -> List<Shape> {
-  mark_height = 0.45 * @pen.pitch()
-  mark_room = mark_height + 0.9 * @pen.pitch()
+  (mark_height, mark_room) = (mark_rows * @pen.pitch(), mark_room_rows * @pen.pitch())
   var body = Slot { left, breadth, floor: :from_base(0.0), ceiling: :from_top(0.0) }
   mark_breadth = breadth.clamp(0.5 * @pen.pitch(), 1.3 * @pen.pitch())
   mark = Slot { ..body, left: left + (breadth - mark_breadth) / 2.0, breadth: mark_breadth }

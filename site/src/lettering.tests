@@ -77,6 +77,15 @@ test "a letter with accents above and below isn't squashed into a blob" {
   expect rooms.size == 2 and rooms.all(room => room >= 0.5)
 }
 
+test "an accented letter has room near the start of a crowded name" {
+  (name, dials) = each(
+    ("'ÉEE", Dials { skill: :beginner }),
+    ("ỆWỘWEEEEEEWEEỆ", Dials { skill: :expert, sheet: :large }),
+  )
+  rooms = rooms_in_es(lowest_band(name, dials.pen()))
+  expect rooms.size > 2 and rooms.all(room => room >= 0.5)
+}
+
 const mixed_letters = ["E", "É", "Ę", "Ệ", "Ộ", "I", "L", "W", "'", " "]
 
 type Pick = Int where 0 <= it < 10
@@ -93,5 +102,12 @@ test "there's room to cut between an E's bars, whatever its accents and its plac
 ) {
   for name in names {
     expect rooms_in_es(lowest_band(name.text(), dials.pen())).all(room => room >= 0.5)
+  }
+}
+
+test "tall letters stay inside the wedge too" (names: [MixedName; 20], dials: Dials) {
+  pen = dials.pen()
+  for end in names.flat_map(name => ends_of(name.text(), pen)) {
+    expect end.y <= end.x * slope + pen.stroke / 2.0 and end.x + end.y * slope <= tip
   }
 }

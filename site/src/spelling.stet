@@ -33,6 +33,8 @@ fn letter_for(grapheme: Str) -> Letter? {
   letter
 }
 
+pub fn Letter.mark_count(self) -> Int { [@above, @below].count(mark => mark is not none) }
+
 fn Letter.is_space(self) -> Bool { @text == " " }
 fn Letter.is_break(self) -> Bool { @is_space() or @text == "-" }
 
