@@ -63,3 +63,9 @@ test "a cutout keeps its design" (pick: Pick, dials: Dials, variation: u32) {
 
   expect slit_lines.all(((from, to)) => (to - from).length() < 12.0)
 }
+
+test "a crumb that goes with the scraps isn't counted as a loose piece" {
+  // The window round this name leaves a speck of a twig behind.
+  flake = grown("Muhammad")
+  expect flake.unbridged.loose_count() == 8 and flake.bridges.size == 8
+}
