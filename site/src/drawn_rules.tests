@@ -81,6 +81,17 @@ fn drawn_depth(flake: Flake, place: Vector) -> F64 {
   depths.min() else panic("nothing is drawn")
 }
 
+// The two outlines are simplified apart, so an edge that they share can differ a little.
+test "each piece that would fall without bridges is part of the finished flake" (order: Order) {
+  set_time_limit(240s)
+  flake = flake_for(order.recipe())
+  kept = flake.unbridged.loose.count(corners => {
+    area(corners) > 0.0 and corners.any(corner => drawn_depth(flake, corner) > -0.1)
+  })
+
+  expect flake.unbridged.loose_count() == kept
+}
+
 fn is_near(lines: [Gap], place: Vector, steps: F64) -> Bool {
   lines.any(line => place.distance_to_segment(Vector.of(line.from), Vector.of(line.to)) <= steps)
 }
