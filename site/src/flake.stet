@@ -44,7 +44,8 @@ spec fn Recipe.is_met_by(self, cutout: Cutout) -> Bool {
 // What would stay and what would fall if there were no bridges.
 pub data Unbridged { held: List<Loop>, loose: List<Loop> }
 
-pub fn Unbridged.loose_count(self) -> Int { @loose.count(corners => outline.area(corners) >= 0.0) }
+// A pinprick can be traced with no area at all, and that isn't a piece.
+pub fn Unbridged.loose_count(self) -> Int { @loose.count(corners => outline.area(corners) > 0.0) }
 
 // What a flake is traced from.
 pub data Plan { design: Design, cutout: Cutout }
@@ -97,7 +98,7 @@ pub fn Flake.grow(recipe: Recipe) -> Flake? {
     bridges: cutout.bridges,
     slits: cutout.slits,
     notch_count: design.notch_count,
-    unbridged: Unbridged.of(cutout.unbridged),
+    unbridged: Unbridged.of(cutout),
   }
 }
 
@@ -119,8 +120,10 @@ fn fit_of(name: Str, letters: [Letter]) -> Fit {
   if spelling.is_complete(letters, name) { :whole } else { :missing_letters }
 }
 
-fn Unbridged.of(wedge: Wedge) -> Unbridged {
-  paper = wedge.paper()
+// Crumbs are left out, since they aren't in the template and get no bridge.
+fn Unbridged.of(cutout: Cutout) -> Unbridged {
+  wedge = cutout.unbridged
+  paper = wedge.paper().without(cutout.paper.rest())
   held = paper.joined_to(:center)
   Unbridged { held: trace_loops(held, wedge), loose: trace_loops(paper.without(held), wedge) }
 }
