@@ -20,3 +20,18 @@ test "an edit is traced to the name that it touched" {
   expect first_change(before, children_in("Ada\nBen\nCy\nD")) == 3
   expect first_change(before, children_in("Ada\nBen\nCy\n")) is none
 }
+
+test "any kind of line break parts two names" {
+  line_break = each("\r", "\u{b}", "\u{c}", "\u{85}", "\u{2028}", "\u{2029}")
+  expect labels("Di{line_break}Ed") == ["Di", "Ed"]
+}
+
+test "spaces and marks that can't be seen make no difference to a name" {
+  expect labels("Mary Jo\nMary\u{a0} Jo\n\u{200e}Mary Jo")
+    == ["Mary Jo", "Mary Jo (2)", "Mary Jo (3)"]
+  expect labels("Ada\n\u{200b}\n \u{200d} \nBen") == ["Ada", "Ben"]
+}
+
+test "a joiner is kept inside a word, since it changes how Persian is written" {
+  expect labels("علی\u{200c}رضا") == ["علی\u{200c}رضا"]
+}
