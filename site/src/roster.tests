@@ -35,3 +35,19 @@ test "spaces and marks that can't be seen make no difference to a name" {
 test "a joiner is kept inside a word, since it changes how Persian is written" {
   expect labels("علی\u{200c}رضا") == ["علی\u{200c}رضا"]
 }
+
+// The characters that Unicode says are spaces or aren't drawn.
+fn unseen_chars() -> List<Char> {
+  List
+    .filled_by(0x10000, code => u32(code))
+    .filter_map(code => Char.of(code))
+    .filter(char => char.is_space() or unicode.is_default_ignorable(char))
+}
+
+test "a list has just the names that can be seen in it, whatever lies round them" {
+  separator = each(",", ";", "\n", "\r\n", "\r", "\u{b}", "\u{c}", "\u{85}", "\u{2028}", "\u{2029}")
+  for unseen in unseen_chars() {
+    text = ["Ada", "", "Mary Jo"].map(name => "{unseen} {name}{unseen}").join(separator)
+    expect labels(text) == ["Ada", "Mary Jo"]
+  }
+}
