@@ -14,8 +14,18 @@ pub fn Child.label(self) -> Text {
 
 // Names may be on lines of their own, or have commas or semicolons between them.
 fn names_in(text: Str) -> List<Text> {
-  lines = text.replace(",", "\n").replace(";", "\n").lines()
-  lines.map(line => unicode.trim(line).words().list().join(" ")).filter(name => not name.is_empty())
+  unicode.split_where(text, is_separator).map(tidied).filter(name => not name.is_empty())
+}
+
+// A pasted list can have any of Unicode's line breaks.
+fn is_separator(char: Char) -> Bool {
+  char is ',' | ';' | '\n' | '\u{b}' | '\u{c}' | '\r' | '\u{85}' | '\u{2028}' | '\u{2029}'
+}
+
+// The words with single spaces between them, and nothing invisible round them.
+fn tidied(name: Str) -> Text {
+  words = unicode.words(name).map(word => unicode.trim_where(word, unicode.is_default_ignorable))
+  words.filter(word => not word.is_empty()).join(" ")
 }
 
 pub fn children_in(text: Str) -> List<Child> { number_namesakes(names_in(text)) }
