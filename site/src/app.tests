@@ -130,6 +130,24 @@ test "clearing the names can be undone, without losing one that was typed since"
   expect tab.value("Names") == "Ada\nBen\nCy"
 }
 
+test "clearing twice doesn't take away the chance to undo the first time" {
+  tab = open_class("Ada\nBen")
+  tab.click("Clear")
+  tab.type("Names", "z")
+  tab.click("Clear")
+  undo_all(tab)
+  expect tab.value("Names") == "Ada\nBen\nz"
+}
+
+// F8 goes to the newest toast's button.
+fn undo_all(tab: test_tabs.BrowserTab) {
+  while tab.count(test_tabs.role(:button, "Undo")) > 0 {
+    tab.press("F8")
+    tab.press("enter")
+    wait(500ms)
+  }
+}
+
 test "the page fits a phone, even with a very long name" {
   tab = open_class("Ada\nWolfeschlegelsteinhausenbergerdorffwelchevoralternwaren")
   tab.resize(360, 740)
