@@ -139,6 +139,20 @@ test "clearing twice doesn't take away the chance to undo the first time" {
   expect tab.value("Names") == "Ada\nBen\nz"
 }
 
+test "every list that was cleared can be brought back while its toast is up" {
+  lists = ["Ada\nBen", "Cy", "Di\nEd", "Flo", "Gus"][..each(1..6)]
+  pause = each(0s, 1s)
+  tab = open_class("")
+  for names in lists {
+    paste_names(tab, names)
+    tab.click("Clear")
+    wait(pause)
+  }
+
+  undo_all(tab)
+  expect tab.value("Names") == lists.join("\n")
+}
+
 // F8 goes to the newest toast's button.
 fn undo_all(tab: test_tabs.BrowserTab) {
   while tab.count(test_tabs.role(:button, "Undo")) > 0 {
