@@ -4,7 +4,8 @@ import ./classroom
 import ./dials { Dials, Laciness, Sheet, Skill }
 
 action clear_names() {
-  restart if running
+  // Each call holds the only copy of the names that it cleared, so none may stop another.
+  overlap if running
 
   cleared = classroom.names
   classroom.set_names("")
