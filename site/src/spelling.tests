@@ -29,3 +29,8 @@ test "a long name is shortened to whole words, or else to its initial" {
   expect [13, 12, 9, 8, 4, 3, 0].map(most => text_of(shortened(letters, Size(most))))
     == ["MARY-JANE LEE", "MARY-JANE", "MARY-JANE", "MARY", "MARY", "M", ""]
 }
+
+test "a name's initial is its first letter, and not a mark or a number before that" {
+  names = ["'Alamaisiatalo", "- Bartholomew", "1. Bartholomew", "1. Mary Wollstonecraft"]
+  expect names.map(name => text_of(shortened(spell(name), 7))) == ["'A", "- B", "1. B", "1. MARY"]
+}
