@@ -3,7 +3,13 @@ import unicode
 import ./alphabet { Glyph, Mark }
 
 // `text` is what this will show once it's cut, as in "É".
-pub data Letter { text: Text, glyph: Glyph, above: Mark? = none, below: Mark? = none }
+pub data Letter {
+  text: Text,
+  is_alphabetic: Bool,
+  glyph: Glyph,
+  above: Mark? = none,
+  below: Mark? = none,
+}
 
 // A letter that the alphabet lacks is left out, and so is an accent that there's no room for.
 pub fn spell(name: Str) -> List<Letter> {
@@ -20,7 +26,12 @@ pub fn spell(name: Str) -> List<Letter> {
 fn letter_for(grapheme: Str) -> Letter? {
   chars = grapheme.chars.list()
   base = try chars.first()
-  var letter = Letter { text: "{base}", glyph: try alphabet.glyph_of(base) }
+  var letter = Letter {
+    text: "{base}",
+    is_alphabetic: unicode.is_letter(base),
+    glyph: try alphabet.glyph_of(base),
+  }
+
   for combining in chars[1..] {
     mark = alphabet.mark_of(combining) else continue
     edit place = if mark.is_below { letter.below } else { letter.above }
@@ -36,7 +47,7 @@ fn letter_for(grapheme: Str) -> Letter? {
 pub fn Letter.mark_count(self) -> Int { [@above, @below].count(mark => mark is not none) }
 
 fn Letter.is_space(self) -> Bool { @text == " " }
-fn Letter.is_break(self) -> Bool { @is_space() or @text == "-" }
+fn Letter.is_break(self) -> Bool { not @is_alphabetic and (@is_space() or @text == "-") }
 
 fn without_last_break(letters: [Letter]) -> List<Letter> {
   letters[..letters.find_last_where(letter => not letter.is_break()).map(at => at + 1) else 0]
@@ -47,6 +58,18 @@ fn without_last_break(letters: [Letter]) -> List<Letter> {
 pub fn shortened(letters: [Letter], most: Size) -> List<Letter> {
   claim result.is_prefix_of(letters) and result.size <= most
   claim if letters.size <= most { result.size == letters.size }
+
+  // The initial is kept if there's room for it.
+  claim every i, letter in letters {
+    if i < most and letter.is_alphabetic {
+      any kept in result { kept.is_alphabetic }
+    }
+  }
+
+  // It stops at the end of a word, unless it goes no further than the initial.
+  claim result.size == letters.size
+    or letters[result.size].is_break()
+    or every i in 0..result.size - 1 { not letters[i].is_alphabetic }
 
   if letters.size <= most { return letters }
   end = letters[..most + 1].find_last_where(letter => letter.is_break()) else min(most, 1)
