@@ -115,7 +115,7 @@ pub fn skill_to_fit(name: Str, dials: Dials) -> Skill? {
 
 fn fit_of(name: Str, letters: [Letter]) -> Fit {
   spelled = spelling.spell(name)
-  if spelled.is_empty() { return :no_letters }
+  if letters.is_empty() { return :no_letters }
   if letters.size < spelled.size { return :too_long }
   if spelling.is_complete(letters, name) { :whole } else { :missing_letters }
 }

@@ -16,6 +16,11 @@ test "a flake says how much of its name it shows" {
   expect shown.map(flake => flake.fit) == [:whole, :too_long, :missing_letters, :no_letters]
 }
 
+test "a flake with room for none of its name says that it has none" {
+  flake = grown("{"-".repeat(30)}Bob")
+  expect flake.lettering == "" and flake.fit == :no_letters
+}
+
 test "each letter and each dot would fall without its bridge" {
   // This one has no loose ornaments. Its pieces are Z, O, E and two dots.
   flake = grown("Zoë")

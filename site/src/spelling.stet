@@ -72,8 +72,9 @@ pub fn shortened(letters: [Letter], most: Size) -> List<Letter> {
     or every i in 0..result.size - 1 { not letters[i].is_alphabetic }
 
   if letters.size <= most { return letters }
-  end = letters[..most + 1].find_last_where(letter => letter.is_break()) else min(most, 1)
-  without_last_break(letters[..end])
+  initial = letters.find_where(letter => letter.is_alphabetic) else 0
+  last_break = letters[..most + 1].find_last_where(letter => letter.is_break()) else 0
+  without_last_break(letters[..max(last_break, min(most, initial + 1))])
 }
 
 pub fn text_of(letters: [Letter]) -> Text {
