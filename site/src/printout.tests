@@ -1,5 +1,5 @@
 import test_tabs { BrowserTab, css, wait }
-import ./reading { attribute_of, loops_in, open_class, settle, template_path }
+import ./reading { attribute_of, loops_in, open_class, paste_names, settle, template_path }
 
 with test_tabs
 
@@ -65,4 +65,18 @@ test "a flake from before the dials were turned is never printed" {
 
 test "there's nothing to print without names" {
   expect open_class("").is_disabled("Print 0 templates")
+}
+
+// The window is as wide as A4 between the margins.
+fn printing(names: Str) -> BrowserTab {
+  tab = open_class("")
+  paste_names(tab, names)
+  settle()
+  tab.resize(703, 1000)
+  tab.set_printing(true)
+  tab
+}
+
+test "a child's full name isn't cut off on the template" {
+  expect not printing("Alexandra Hernandez Ruiz").overflows_horizontally(css("#printout h2"))
 }
