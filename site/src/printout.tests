@@ -1,5 +1,6 @@
 import test_tabs { BrowserTab, css, wait }
 import ./reading { attribute_of, loops_in, open_class, paste_names, settle, template_path }
+import ./vector
 
 with test_tabs
 
@@ -79,4 +80,19 @@ fn printing(names: Str) -> BrowserTab {
 
 test "a child's full name isn't cut off on the template" {
   expect not printing("Alexandra Hernandez Ruiz").overflows_horizontally(css("#printout h2"))
+}
+
+test "a name of any length is printed in full, clear of its template and within the page" {
+  set_time_limit(120s)
+  names = [1, 4, 9, 40].flat_map(count => ["Wim ".repeat(count), "Wim".repeat(count)])
+  tab = printing(names.join("\n"))
+  expect not tab.overflows_horizontally(css("html"))
+  for i in 1..=names.size {
+    card = "#printout article:nth-of-type({i})"
+    expect not tab.overflows_horizontally(css("{card} h2"))
+
+    (name, scrap) = (tab.bounding_box(css("{card} h2")), tab.bounding_box(css("{card} .scrap")))
+    fold_below_name = scrap.y + scrap.height - (name.x + name.width - scrap.x) * vector.slope
+    expect name.y + name.height < fold_below_name
+  }
 }
