@@ -98,3 +98,15 @@ test "the tinted layer is the one that reads the right way round" {
   expect attribute_of(tab, "#stage .layer:has(.readable)", "transform") == "rotate(0)"
   expect attribute_of(tab, "#stage .side:has(.readable)", "transform") == "scale(1 1)"
 }
+
+test "the button that's only an icon says what it does when the keyboard reaches it" {
+  tab = open_class("Ada")
+  tab.click("Regrow")
+  settle()
+  tab.press_in("Regrow", "tab")
+  settle()
+  expect tab.texts(test_tabs.role(:tooltip)) == ["Back to the one before"]
+
+  // A title shows only under a mouse.
+  expect tab.count(css("[title]")) == 0
+}
