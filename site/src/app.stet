@@ -1,4 +1,5 @@
 import widgets/toasts
+import widgets/tooltips
 import ./controls { DialPanel, Names }
 import ./folding { FoldingSteps }
 import ./grower { BackgroundGrower, Grower }
@@ -28,6 +29,7 @@ view Page() {
       <FoldingSteps/>
     </section>
     <toasts.ToastList/>
+    <tooltips.Tooltips/>
   </main>
   <Printout/>
 }

@@ -88,7 +88,7 @@ view Bench(flake: Flake) {
       <button
         class="icon"
         aria-label="Back to the one before"
-        title="Back to the one before"
+        data-tip="Back to the one before"
         disabled={flake.recipe.variation == 0}
         on.click={classroom.undo_regrow(flake.recipe.child)}
       >
