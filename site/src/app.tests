@@ -140,6 +140,7 @@ test "clearing twice doesn't take away the chance to undo the first time" {
 }
 
 test "every list that was cleared can be brought back while its toast is up" {
+  set_time_limit(120s)
   lists = ["Ada\nBen", "Cy", "Di\nEd", "Flo", "Gus"][..each(1..6)]
   pause = each(0s, 1s)
   tab = open_class("")

@@ -10,9 +10,9 @@ import ./shape { depth_in_polygon }
 import ./spelling
 import ./vector { Vector, slope, vector }
 
-const letters = "ABCDEFGHIJKLMNOPQRSTUVWXYZÅÇÉÑÖØŠΘΦΩБДЖЩЯ'-.8"
+const letters = "ABCDEFGHIJKLMNOPQRSTUVWXYZÅÇÉỆÑÖØŠΘΦΩБДЖЩЯ'-.8"
 
-type Pick = Int where 0 <= it < 45
+type Pick = Int where 0 <= it < 46
 type Length = Int where 0 <= it <= 12
 
 data Order { picks: [Pick; 12], length: Length, dials: Dials, variation: u32 }
