@@ -144,3 +144,19 @@ test "a name shows even if its first design can't be cut with scissors" {
 test "a crowded name shows even if no other seed would help" {
   expect_design_is_drawn(recipe_for("ÖGЖÅ'QЩLKÅW8", dials: Dials { laciness: 10, skill: :expert }))
 }
+
+// A plain design always wants a frame, whose rail is thin where it drops steeply after tall
+// letters.
+test "a tall name shows even if no frame round it can be cut with scissors" {
+  expect_design_is_drawn(
+    each(
+      recipe_for("Diệu", dials: Dials { laciness: 1, skill: :steady }),
+      recipe_for("WẬNM", dials: Dials { laciness: 0, skill: :steady }, variation: 6),
+      recipe_for(
+        "GẬR",
+        dials: Dials { laciness: 1, skill: :beginner, sheet: :large },
+        variation: 5,
+      ),
+    )
+  )
+}
