@@ -1,3 +1,4 @@
+import ./dials { Sheet }
 import ./samples { flake_for, plan_for, recipe_for }
 import ./vector { Vector }
 
@@ -73,4 +74,12 @@ test "a crumb that goes with the scraps isn't counted as a loose piece" {
   // The window round this name leaves a speck of a twig behind.
   flake = grown("Muhammad")
   expect flake.unbridged.loose_count() == 8 and flake.bridges.size == 8
+}
+
+// Frames are what scissors most often can't open, and a plain flake has one wherever there's room.
+test "a short name with any accents grows at every plain setting" {
+  set_time_limit(240s)
+  name = "{each("H", "Di")}{each("e", "é", "ệ")}{each("", "u")}"
+  dials = Dials { laciness: each(0..3), skill: each(Skill.all), sheet: each(Sheet.all) }
+  expect Plan.of(recipe_for(name, dials: dials)) is not none
 }
