@@ -17,10 +17,10 @@ pub data Design { wedge: Wedge, band: Band, notch_count: Int }
 
 // Each part has its own stream of chance, so turning a dial changes a flake without replacing it.
 // `nudge` moves the name outward by so many steps.
-pub fn Design.of(letters: [Letter], dials: Dials, seed: u64, nudge: F64 = 0.0) -> Design {
+pub fn Design.of(letters: [Letter], dials: Dials, seed: u64, nudge: F64 = 0.0, may_frame: Bool = true) -> Design {
   var (arm_rng, growth_rng, notch_rng) =
     (random.stream(seed, 0), random.stream(seed, 1), random.stream(seed, 2))
-  (arm, habit) = choose_arm(letters, dials, nudge, edit arm_rng)
+  (arm, habit) = choose_arm(letters, dials, nudge, may_frame, edit arm_rng)
   growth = Growth { arm, spacing: dials.pen().gap + 2.0 + 8.0 * (1.0 - dials.lace()) }
 
   var wedge = Wedge()
@@ -33,13 +33,13 @@ pub fn Design.of(letters: [Letter], dials: Dials, seed: u64, nudge: F64 = 0.0) -
 }
 
 // A design that's less lacy is more likely to have a frame.
-fn choose_arm(letters: [Letter], dials: Dials, nudge: F64, edit rng: random.Rng) -> (Arm, Habit) {
+fn choose_arm(letters: [Letter], dials: Dials, nudge: F64, may_frame: Bool, edit rng: random.Rng) -> (Arm, Habit) {
   pen = dials.pen()
   band =
     Band.of(letters, pen, between(edit rng, 1.0, 6.0), between(edit rng, 0.02, 0.16)).moved(nudge)
   bare = Arm { band, web: pen.stroke + 3.0 * (1.0 - dials.lace()), is_framed: false }
   is_plain = dials.lace() < between(edit rng, 0.15, 0.55)
-  can_frame = bare.has_room_for_frame() and not letters.is_empty()
+  can_frame = may_frame and bare.has_room_for_frame() and not letters.is_empty()
   habit = ornaments.choose_habit(edit rng, can_frame)
   (Arm { ..bare, is_framed: can_frame and (is_plain or habit.needs_frame) }, habit)
 }

@@ -68,10 +68,17 @@ pub fn Plan.of(recipe: Recipe) -> Plan? {
 }
 
 // A crowded name starts the same way whatever the seed, so each attempt also sets it a little
-// differently on the lattice.
+// differently on the lattice. Every frame round a tall name has the same thin neck, so the later
+// attempts do without one.
 fn Recipe.design(self, attempt: Int) -> Design {
   seed = fnv.hash_64("{@child.id()}#{@variation}".bytes)
-  Design.of(@letters(), @dials, seed +% u64(attempt), nudge: 0.1 * F64(attempt))
+  Design.of(
+    @letters(),
+    @dials,
+    seed +% u64(attempt),
+    nudge: 0.1 * F64(attempt),
+    may_frame: attempt < most_designs / 2,
+  )
 }
 
 // As much of the name as there's room for.
