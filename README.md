@@ -14,6 +14,19 @@ the window to see it up close, regrow it, or watch what would fall without its b
 It's written in Stet, whose pages are experimental. It has been tried only in Chromium, and nobody
 has yet cut one of its templates out of real paper.
 
+## Open questions
+
+- **How different should namesakes' flakes be?** A name that fills its arm leaves little room for
+  ornaments, so two Sebastians can get flakes that look alike until one is regrown. The page could
+  compare them, and regrow one by itself.
+- **Should a name with a letter that the alphabet lacks be cut at all?** The rest of it is cut, and
+  the screen says so, but the printout doesn't. So Ґанна becomes АННА, and Əli becomes LI.
+- **Should a bridge ever be longer than it need be?** The shortest one can make an O look like a Q.
+- **Should Clear be harder to regret, or forget more?** Its Undo lasts ten seconds, and not past a
+  reload. A child's regrowths and finer cuts stay in the browser under that name, even after Clear.
+- **Should a pasted list be tidied further?** A tab counts as a space, so a row from a spreadsheet
+  is one child. A number or a dash before a name is cut with it.
+
 ## The rules
 
 The paper is modeled as a triangular lattice, with 200 steps from the center to a tip, so a step is
@@ -35,6 +48,7 @@ of that child's designs, with the width and the tool in its recipe.
 - Proved: no point within half the minimum width of a bridge's middle line is cut. That width is the
   dial's millimeters, rounded up to a hundredth of a step, for each skill and paper size.
 - Only tested: the distances inside a design's own shapes, which say which of its paper is firm.
+  So is the width of a bridge near the rim, since the proof ignores what would stick out past it.
 
 **In scissors-only mode, every cut can be reached from an edge.**
 - Proved: from every cut, there's a way through other cuts to a fold or the rim of the folded paper.
@@ -42,8 +56,9 @@ of that child's designs, with the width and the tool in its recipe.
   would wall in. For a knife there are no slits.
 - Checked on every flake: no hole is still closed, unless it's a pinprick. Sometimes the shortest
   bridge goes back over a slit, and then that design is refused and another is tried, up to ten.
-- Only tested: one of the ten passes. In a trial of 100,000 random names, about one first design in
-  650 was refused, and no name needed more than seven. A knife is proved to need only one.
+  The last five have no frame round the name.
+- Only tested: one of the ten passes, as it did for each of 30,000 random names in a trial. A knife
+  is proved to need only one.
 
 **Making a design fit to cut doesn't lose the name.**
 - Proved: away from the slits, all of the design's firm paper is kept, and so is any of its paper
@@ -53,6 +68,12 @@ of that child's designs, with the width and the tool in its recipe.
   the pinpricks and the dropped crumbs each come to twelve points or fewer. Other names can lose
   more, and the most that was seen is 44 points of a thin rib, between slits.
 
+**A name that doesn't fit is cut as its first words, or else its initial.**
+- Proved: given how many letters there's room for, a name that's shortened stops at the end of a
+  word or goes no further than its initial, and keeps that initial if there's room for it.
+- Only tested: how many letters there's room for, that it keeps as many words as fit, and that each
+  letter is tall enough for its accents, with at least half the usual cut between an E's bars.
+
 **One child's flake never holds up the class.** This is only tested. If a flake can't be grown, or
 growing it panics, the page names that child and offers to regrow it, and the rest can be printed.
 
@@ -60,22 +81,23 @@ growing it panics, the page names that child and offers to regrow it, and the re
 `Flake.grow` returns is one shape that never crosses itself, has no hole in scissors-only mode, is
 wide enough at each bridge, and shows the name's strokes and the cuts round them. Page tests check
 that the dials reach the flake, read the drawings and figures back, and measure a printed template
-in Chromium. That children get different flakes is tested on thirty who share a name.
+in Chromium. Thirty children who share a name are tested to get flakes that aren't identical.
 
 ## What the brief left open
 
 - **The minimum width** is 2.5, 2, 1.5 or 1 mm, by scissor skill. It's measured on the opened flake,
   so paper along a fold is half that while it's folded. A bridge is drawn 1.2 steps wider, so that it
-  meets the minimum in every direction. The tip of a spike can be narrower.
+  meets the minimum in every direction. The tip of a spike can be narrower, and so can a neck in the
+  design that falls between two firm points, by up to about a quarter of a millimeter.
 - **A bridge ends in firm paper,** since one that ended on a spike would be no stronger than that.
   A loose crumb with no firm paper in it goes with the scraps.
 - **A hole is never filled in** to make a design suit scissors, unless it's a pinprick. The child
   gets another design instead.
-- **A name that doesn't fit** is cut as its first words, or else its initial, and never as part of a
-  word. On A4, Beginner has room for about six letters and Expert for thirteen. The page says when
-  a name is shortened, and offers finer cuts for just that child.
-- **The alphabet** has Latin, Greek and Cyrillic capitals, digits and the common accents. Anything
-  else is left out, and the page says so.
+- **The room for a name** on A4 is about six letters at Beginner, and thirteen at Expert. The page
+  says when a name is shortened, and offers finer cuts for just that child.
+- **The alphabet** has the English, Greek and Russian capitals, a few others such as Ø, Ł and Є,
+  digits and the common accents. A letter can have one accent above it and one below. Anything else,
+  such as Ə, Ґ or Љ, is left out, and the page says so.
 - **Names** are separated by lines, commas or semicolons. A flake depends on the name and the dials,
   and not on the rest of the class, except that children who share a name are numbered in order.
 - **The center is never cut,** since that's where the twelve layers meet.
@@ -93,6 +115,6 @@ It's all in site/src.
 | classroom, nursery, grower | The page's state, and the worker that grows the flakes |
 | app, controls, workbench, fit_note, window, drawing, folding, printout | The views |
 
-The page uses Stet's look, tabs, toasts and icons. It leaves out extra/zoomable, since a flake already
-fills the workbench and has no finer detail to find, and extra/undo, since the names' field has the
-browser's own undo, Clear has a toast, and a regrowth has its own button to go back.
+The page uses Stet's look, tabs, toasts, tooltips and icons. It leaves out extra/zoomable, since a
+flake already fills the workbench and has no finer detail to find, and extra/undo, since the names'
+field has the browser's own undo, Clear has a toast, and a regrowth has its own button to go back.

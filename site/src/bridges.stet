@@ -13,7 +13,7 @@ pub const spare = 120
 // How wide to draw a strip, in steps, so that it's firm all along.
 pub fn firm_strip(width: Width) -> F64 { F64(width + spare) / F64(per_step) }
 
-// One can walk to the center from all the firm paper, without passing a narrower neck.
+// One can walk to the center from all the firm paper, without stepping off it.
 pub spec fn is_all_held(firm: Region) -> Bool {
   every point: Point {
     if firm.has(point) { firm.leads(point, :center) }

@@ -17,7 +17,13 @@ pub data Design { wedge: Wedge, band: Band, notch_count: Int }
 
 // Each part has its own stream of chance, so turning a dial changes a flake without replacing it.
 // `nudge` moves the name outward by so many steps.
-pub fn Design.of(letters: [Letter], dials: Dials, seed: u64, nudge: F64 = 0.0, may_frame: Bool = true) -> Design {
+pub fn Design.of(
+  letters: [Letter],
+  dials: Dials,
+  seed: u64,
+  nudge: F64 = 0.0,
+  may_frame: Bool = true,
+) -> Design {
   var (arm_rng, growth_rng, notch_rng) =
     (random.stream(seed, 0), random.stream(seed, 1), random.stream(seed, 2))
   (arm, habit) = choose_arm(letters, dials, nudge, may_frame, edit arm_rng)
@@ -33,7 +39,13 @@ pub fn Design.of(letters: [Letter], dials: Dials, seed: u64, nudge: F64 = 0.0, m
 }
 
 // A design that's less lacy is more likely to have a frame.
-fn choose_arm(letters: [Letter], dials: Dials, nudge: F64, may_frame: Bool, edit rng: random.Rng) -> (Arm, Habit) {
+fn choose_arm(
+  letters: [Letter],
+  dials: Dials,
+  nudge: F64,
+  may_frame: Bool,
+  edit rng: random.Rng,
+) -> (Arm, Habit) {
   pen = dials.pen()
   band =
     Band.of(letters, pen, between(edit rng, 1.0, 6.0), between(edit rng, 0.02, 0.16)).moved(nudge)

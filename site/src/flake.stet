@@ -50,7 +50,7 @@ pub fn Unbridged.loose_count(self) -> Int { @loose.count(corners => outline.area
 // What a flake is traced from.
 pub data Plan { design: Design, cutout: Cutout }
 
-// About one design in 650 is no good for scissors.
+// A few designs are no good for scissors.
 const most_designs = 10
 
 // If a design can't be made fit to cut, this tries another.

@@ -37,8 +37,8 @@ pub fn Wedge.depth(self, point: Point) -> Int {
 
 pub fn Wedge.paper(self) -> Region { Region.of(point => @depth(point) > 0) }
 
-// Paper is firm where it has room round it for a disc of this width. So a walk over firm paper
-// never passes a neck that's narrower.
+// Paper is firm where it has room round it for a disc of this width. The discs round two neighbors
+// overlap, so a neck between them can be only a little narrower.
 pub fn Wedge.is_firm(self, point: Point, width: Width) -> Bool {
   @depth(point) >= width.ceil_div(2)
 }
