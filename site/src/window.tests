@@ -42,3 +42,18 @@ test "with no names the window is empty" {
   tab = open_class("")
   expect tab.count(css(".pane")) == 0 and tab.is_visible("It’s empty until there are some names.")
 }
+
+test "a list's numbers and bullets aren't part of the names" {
+  plain = open_class("Olivia\nNoah\nLeo")
+  unmarked = [1, 2, 3].map(position => pane_path(plain, position))
+  plain.close()
+
+  typed = "1. Olivia\n2) Noah\n• Leo\n3.\n- Olivia\nMary-Jane\n2Pac"
+  tab = open_class("")
+  paste_names(tab, typed)
+  settle()
+  expect tab.texts(css(".pane .name"))
+    == ["Olivia", "Noah", "Leo", "Olivia (2)", "Mary-Jane", "2Pac"]
+  expect [1, 2, 3].map(position => pane_path(tab, position)) == unmarked
+  expect tab.value("Names") == typed
+}
