@@ -51,3 +51,19 @@ test "a list has just the names that can be seen in it, whatever lies round them
     expect labels(text) == ["Ada", "Mary Jo"]
   }
 }
+
+test "a list has the same children with any markers as with none" (number: u32) {
+  marker = each("{number}.", "{number})", "0{number}.", "٣.", "-", "–", "•", "*")
+  (before, after) = (each("", " \t", "\u{200e}"), each("", " ", "\t", "\u{a0} \u{200b}"))
+  names = ["Ada", "", "Mary-Jane", "2Pac", "ada", "J. R.", "Jo 2.", "李明"]
+  marked = names.map(name => "{before}{marker}{after}{name}")
+  expect children_in(marked.join(each("\n", ","))) == children_in(names.join("\n"))
+}
+
+test "only one marker is dropped, and nothing that isn't one" {
+  expect labels("1. 2. Ada\n- - Ben\n1) • Cy") == ["2. Ada", "- Ben", "• Cy"]
+  names: List<Text> = [
+    "1 Ada", "1 . Ada", "a) Ben", ". Cy", ") Di", "(1) Ed", "— Flo", "1- Gus", "12",
+  ]
+  expect labels(names.join("\n")) == names
+}
