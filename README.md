@@ -24,8 +24,6 @@ has yet cut one of its templates out of real paper.
 - **Should a bridge ever be longer than it need be?** The shortest one can make an O look like a Q.
 - **Should Clear be harder to regret, or forget more?** Its Undo lasts ten seconds, and not past a
   reload. A child's regrowths and finer cuts stay in the browser under that name, even after Clear.
-- **Should a pasted list be tidied further?** A tab counts as a space, so a row from a spreadsheet
-  is one child. A number or a dash before a name is cut with it.
 
 ## The rules
 
@@ -98,8 +96,10 @@ in Chromium. Thirty children who share a name are tested to get flakes that aren
 - **The alphabet** has the English, Greek and Russian capitals, a few others such as Ø, Ł and Є,
   digits and the common accents. A letter can have one accent above it and one below. Anything else,
   such as Ə, Ґ or Љ, is left out, and the page says so.
-- **Names** are separated by lines, commas or semicolons. A flake depends on the name and the dials,
-  and not on the rest of the class, except that children who share a name are numbered in order.
+- **Names** are separated by lines, commas or semicolons, and a tab counts as a space. One list
+  marker is dropped from the start of each: digits and then "." or ")", or one of - – • *.
+- **A flake depends on** the name and the dials, and not on the rest of the class, except that
+  children who share a name are numbered in order.
 - **The center is never cut,** since that's where the twelve layers meet.
 
 ## The code

@@ -14,7 +14,20 @@ pub fn Child.label(self) -> Text {
 
 // Names may be on lines of their own, or have commas or semicolons between them.
 fn names_in(text: Str) -> List<Text> {
-  unicode.split_where(text, is_separator).map(tidied).filter(name => not name.is_empty())
+  unicode.split_where(text, is_separator)
+    .map(line => tidied(without_marker(tidied(line))))
+    .filter(name => not name.is_empty())
+}
+
+// A list's marker is a number and then "." or ")", or else a dash or a bullet.
+fn without_marker(name: Str) -> Str {
+  (number, rest) = unicode.split_prefix_where(name, unicode.is_digit)
+  endings: List<Str> = if number.is_empty() { ["-", "–", "•", "*"] } else { [".", ")"] }
+  for ending in endings {
+    if rest.strip_prefix(ending) is some(unmarked) { return unmarked }
+  }
+
+  name
 }
 
 // A pasted list can have any of Unicode's line breaks.
