@@ -36,3 +36,11 @@ pub fn loops_in(path: Str) -> List<List<Vector>> {
 pub fn template_path(tab: BrowserTab) -> Text { attribute_of(tab, "#workbench .keep", "d") }
 
 pub fn shown_name(tab: BrowserTab) -> Text { tab.texts(css("#workbench h2")).join("") }
+
+// The outline in each pane of the window.
+pub fn pane_paths(tab: BrowserTab) -> List<Text> {
+  List.filled_by(
+    tab.count(css(".pane")),
+    i => attribute_of(tab, ".panes li:nth-child({i + 1}) .readable", "d"),
+  )
+}
