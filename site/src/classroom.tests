@@ -47,3 +47,70 @@ test "children who are typed again after Clear start afresh" {
   settle()
   expect pane_paths(tab)[0] == first and tab.texts(css(".shortfall")) == ["is cut as C"]
 }
+
+const lists = ["Isabella", "Al\nIsabella\nISABELLA", "Isabella\nAl", ""]
+
+type Pick = Int where 0 <= it < 4
+type Step = paste(Pick) | regrow | go_back | allow_finer
+
+fn take_step(tab: BrowserTab, step: Step) {
+  match step {
+    :paste(pick) => paste_names(tab, lists[pick])
+    :regrow => click_if_offered(tab, "Regrow")
+    :go_back => click_if_offered(tab, "Back to the one before")
+    :allow_finer => click_if_offered(tab, "Cut just this one at Steady")
+  }
+
+  settle()
+}
+
+fn click_if_offered(tab: BrowserTab, button: Str) {
+  if tab.is_visible(button) and tab.is_enabled(button) { tab.click(button) }
+}
+
+test "whatever was done, Clear leaves only the dials, and Undo puts back all the rest" (
+  steps: [Step; 6],
+) {
+  set_time_limit(240s)
+  tab = open_class("")
+  tab.type("Scissor skill", "0")
+  only_dials = stored_text(tab)
+  take_step(tab, :paste(0))
+  for step in steps { take_step(tab, step) }
+  before = stored_text(tab)
+
+  // It's on offer whenever there's anything to clear.
+  expect tab.is_disabled("Clear") == (before == only_dials)
+  if before == only_dials { return }
+  tab.click("Clear")
+  expect stored_text(tab) == only_dials
+  tab.click("Undo")
+  expect stored_text(tab) == before
+}
+
+test "Clear takes the names out of what another version of the page saved" {
+  tab = test_tabs.open_blank_tab()
+  tab.store(
+    :local,
+    "paper-snowflakes",
+    each(
+      `{"names":"1. Olivia","variations":{"1. olivia#0":1},"finer":["olivia#1"]}`,
+      `{"names":"Olivia","colors":{"olivia#0":"red"}}`,
+      `{"names":["Olivia"]}`,
+    ),
+  )
+  tab.visit("/")
+  if each(false, true) { paste_names(tab, "Olivia\nAl") }
+  tab.click("Clear")
+  expect not stored_text(tab).contains("olivia")
+}
+
+test "a tab that's open beside the one that's cleared doesn't put the names back" {
+  first = class_with_choices()
+  second = test_tabs.open_tab("/")
+  settle()
+  first.click("Clear")
+  second.type("Laciness", "2")
+  settle()
+  expect second.value("Names") == "" and not stored_text(second).contains("olivia")
+}
