@@ -22,8 +22,6 @@ has yet cut one of its templates out of real paper.
 - **Should a name with a letter that the alphabet lacks be cut at all?** The rest of it is cut, and
   the screen says so, but the printout doesn't. So Ґанна becomes АННА, and Əli becomes LI.
 - **Should a bridge ever be longer than it need be?** The shortest one can make an O look like a Q.
-- **Should Clear be harder to regret, or forget more?** Its Undo lasts ten seconds, and not past a
-  reload. A child's regrowths and finer cuts stay in the browser under that name, even after Clear.
 
 ## The rules
 
@@ -80,6 +78,10 @@ growing it panics, the page names that child and offers to regrow it, and the re
 wide enough at each bridge, and shows the name's strokes and the cuts round them. Page tests check
 that the dials reach the flake, read the drawings and figures back, and measure a printed template
 in Chromium. Thirty children who share a name are tested to get flakes that aren't identical.
+
+**After Clear, the browser holds only the dials.** This is only tested. The names go, with every
+regrowth and finer cut, even those of a child who was already off the list. Undo brings them all
+back, for ten seconds and not past a reload, and keeps any children who were typed in the meantime.
 
 ## What the brief left open
 

@@ -1,6 +1,7 @@
 // What the teacher has entered, which is kept in the browser.
 import json { Json }
 import storage
+import widgets/toasts
 import ./dials { Dials }
 import ./flake { Recipe }
 import ./roster { Child }
@@ -18,12 +19,36 @@ data Saved {
 
 Saved is Json
 
-live saved = storage.slot("paper-snowflakes", Saved {})
+// Only the dials say nothing about any child.
+fn Saved.without_children(self) -> Saved { Saved { names: "", dials: @dials } }
+
+// Children who were typed since the Clear go last. That can renumber them, so their choices move
+// too.
+fn Saved.with_children_back(self, cleared: Saved) -> Saved {
+  var both = Saved { ..cleared, names: "{cleared.names.trim()}\n{@names}".trim(), dials: @dials }
+  (typed, all) = (roster.children_in(@names), roster.children_in(both.names))
+  for i, child in typed {
+    id = all[all.size - typed.size + i].id()
+    both.variations.retain((other, _) => other != id)
+    both.finer.retain(other => other != id)
+    if @variations.get(child.id()) is some(variation) { both.variations[id] = variation }
+    if @finer.has(child.id()) { both.finer.push(id) }
+  }
+
+  both
+}
+
+const slot_key = "paper-snowflakes"
+
+live saved = storage.slot(slot_key, Saved {})
 pub var chosen = 0
 
 pub live names = @saved.value.names
 pub live dials = @saved.value.dials
 live children = roster.children_in(@names)
+
+// A child's choices outlast the name in the list, so even an empty list may leave some.
+pub live can_clear = @saved.value != @saved.value.without_children()
 
 pub live recipes = @children.map(child => recipe_for(child))
 
@@ -47,9 +72,30 @@ fn recipe_for(child: Child) -> Recipe {
 pub fn select(position: Int) { @chosen = position }
 
 // The name that's being typed is the one that's shown.
-pub fn set_names(text: Str) {
+fn select_change(text: Str) {
   if roster.first_change(@children, roster.children_in(text)) is some(position) { select(position) }
+}
+
+pub fn set_names(text: Str) {
+  select_change(text)
   @saved.change(it => it.names = text)
+}
+
+pub action clear() {
+  // Each call holds the only copy of what it cleared, so none may stop another.
+  overlap if running
+
+  cleared = @saved.change(it => replace(edit it, it.without_children()))
+
+  // Beside itself, a slot keeps copies of any saved text that it couldn't read in full.
+  for key in Storage.keys(:local) {
+    if key.starts_with("{slot_key}.") { _ = Storage.set(:local, key, none) }
+  }
+
+  if await toasts.show_with_button("The names were cleared.", "Undo") {
+    select_change(@saved.value.with_children_back(cleared).names)
+    @saved.change(it => it = it.with_children_back(cleared))
+  }
 }
 
 pub fn set_dials(turned: Dials) { @saved.change(it => it.dials = turned) }

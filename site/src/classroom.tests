@@ -48,14 +48,15 @@ test "children who are typed again after Clear start afresh" {
   expect pane_paths(tab)[0] == first and tab.texts(css(".shortfall")) == ["is cut as C"]
 }
 
-const lists = ["Isabella", "Al\nIsabella\nISABELLA", "Isabella\nAl", ""]
+type Step = paste(Text) | regrow | go_back | allow_finer
 
-type Pick = Int where 0 <= it < 4
-type Step = paste(Pick) | regrow | go_back | allow_finer
+const steps: List<Step> = [
+  :paste("ISABELLA\nIsabella"), :paste("Al"), :paste(""), :regrow, :go_back, :allow_finer,
+]
 
 fn take_step(tab: BrowserTab, step: Step) {
   match step {
-    :paste(pick) => paste_names(tab, lists[pick])
+    :paste(names) => paste_names(tab, names)
     :regrow => click_if_offered(tab, "Regrow")
     :go_back => click_if_offered(tab, "Back to the one before")
     :allow_finer => click_if_offered(tab, "Cut just this one at Steady")
@@ -68,15 +69,13 @@ fn click_if_offered(tab: BrowserTab, button: Str) {
   if tab.is_visible(button) and tab.is_enabled(button) { tab.click(button) }
 }
 
-test "whatever was done, Clear leaves only the dials, and Undo puts back all the rest" (
-  steps: [Step; 6],
-) {
+test "whatever was done, Clear leaves only the dials, and Undo puts back all the rest" {
   set_time_limit(240s)
   tab = open_class("")
   tab.type("Scissor skill", "0")
   only_dials = stored_text(tab)
-  take_step(tab, :paste(0))
-  for step in steps { take_step(tab, step) }
+  take_step(tab, :paste("Isabella"))
+  for step in [each(steps), each(steps)] { take_step(tab, step) }
   before = stored_text(tab)
 
   // It's on offer whenever there's anything to clear.
@@ -113,4 +112,26 @@ test "a tab that's open beside the one that's cleared doesn't put the names back
   second.type("Laciness", "2")
   settle()
   expect second.value("Names") == "" and not stored_text(second).contains("olivia")
+}
+
+test "after Undo, a namesake who was typed since the Clear has only her own choices" {
+  cleared = Saved {
+    names: "Al\nBo",
+    variations: Map.of([("bo#0", u32(1)), ("cy#0", u32(5))], entry => entry),
+    finer: ["bo#0", "cy#0"],
+  }
+
+  since = Saved {
+    names: "Bo\nAl\nCy",
+    dials: Dials { laciness: 2 },
+    variations: Map.of([("al#0", u32(2))], entry => entry),
+    finer: ["al#0"],
+  }
+
+  expect since.with_children_back(cleared) == Saved {
+    names: "Al\nBo\nBo\nAl\nCy",
+    dials: Dials { laciness: 2 },
+    variations: Map.of([("bo#0", u32(1)), ("al#1", u32(2))], entry => entry),
+    finer: ["bo#0", "al#1"],
+  }
 }

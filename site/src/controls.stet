@@ -1,20 +1,10 @@
 // The names and the dials.
-import widgets/toasts
 import ./classroom
 import ./dials { Dials, Laciness, Sheet, Skill }
 
-action clear_names() {
-  // Each call holds the only copy of the names that it cleared, so none may stop another.
-  overlap if running
-
-  cleared = classroom.names
-  classroom.set_names("")
+fn clear_names() {
+  classroom.clear()
   Window.focus("names")
-
-  // Names that were typed in the meantime are kept too.
-  if await toasts.show_with_button("The names were cleared.", "Undo") {
-    classroom.set_names("{cleared.trim()}\n{classroom.names}".trim())
-  }
 }
 
 pub view Names() {
@@ -22,7 +12,7 @@ pub view Names() {
     <div class="caption">
       <label for="names">"Names"</label>
       <span id="name-count">{classroom.recipes.size.with_noun("child", "children")}</span>
-      <button class="link" disabled={classroom.names.is_empty()} on.click={clear_names()}>
+      <button class="link" disabled={not classroom.can_clear} on.click={clear_names()}>
         "Clear"
       </button>
     </div>
