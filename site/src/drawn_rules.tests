@@ -5,8 +5,7 @@ import ./flake { Flake, Plan, Recipe }
 import ./gap { Gap }
 import ./lettering { Band }
 import ./outline { Loop, area }
-import ./samples { distance_to_cut, flake_for, plan_for, recipe_for }
-import ./shape { depth_in_polygon }
+import ./samples { distance_to_cut, drawn_depth, flake_for, plan_for, recipe_for }
 import ./spelling
 import ./vector { Vector, slope, vector }
 
@@ -69,16 +68,6 @@ test "firm paper is drawn with half the minimum width round it" (order: Order) {
   for i in 0..firm.size by 7 {
     expect distance_to_cut(Vector.of(firm[i]), loops) >= F64(cutout.width) / 200.0 - 0.25
   }
-}
-
-// How far inside the drawn paper a place is. In a cut, that's negative.
-fn drawn_depth(flake: Flake, place: Vector) -> F64 {
-  depths = flake.loops.map(corners => {
-    depth = depth_in_polygon(corners, place)
-    if area(corners) >= 0.0 { depth } else { -depth }
-  })
-
-  depths.min() else panic("nothing is drawn")
 }
 
 // The two outlines are simplified apart, so an edge that they share can differ a little.

@@ -1,4 +1,6 @@
 import ./dials { Dials, Skill }
+import ./flake { Recipe }
+import ./samples { drawn_depth, flake_for, plan_for, recipe_for }
 import ./spelling { spell, text_of }
 
 fn fitted(name: Str, dials: Dials) -> Text { text_of(fitting(spell(name), dials.pen())) }
@@ -109,5 +111,45 @@ test "tall letters stay inside the wedge too" (names: [MixedName; 20], dials: Di
   pen = dials.pen()
   for end in names.flat_map(name => ends_of(name.text(), pen)) {
     expect end.y <= end.x * slope + pen.stroke / 2.0 and end.x + end.y * slope <= tip
+  }
+}
+
+// The foot of a letter in a finished flake. `stalk` is for how many steps, on the way up from the
+// spine, its paper is less than half as wide as the letter.
+data Foot { letter: Text, stalk: F64, has_slit: Bool }
+
+fn feet_of(recipe: Recipe) -> List<Foot> {
+  (flake, band) = (flake_for(recipe), plan_for(recipe).design.band)
+  var feet = List<Foot>(), left = band.start
+  for letter in band.letters {
+    width = advance(letter, band.pen, band.stretch) - band.pen.gap
+    (floor, top) = (band.pen.half_spine(), min(band.top(left), band.top(left + width)))
+    ceiling =
+      floor + (top - floor - F64(letter.mark_count()) * mark_room_rows * band.pen.pitch()) / 3.0
+    across = List.filled_by(25, i => left + width * F64(i) / 24.0)
+    var stalk = 0.0, y = floor + 0.5
+    while y < ceiling {
+      paper = across.filter(x => drawn_depth(flake, vector(x, y)) > 0.0)
+      if (paper.last() else 0.0) - (paper.first() else 0.0) < width / 2.0 { stalk += 1.0 }
+      y += 1.0
+    }
+
+    has_slit = flake.slits.any(slit => {
+      end = Vector.of(slit.to)
+      left < end.x < left + width and end.y < ceiling
+    })
+
+    feet.push(Foot { letter: letter.text, stalk, has_slit })
+    left += width + band.pen.gap
+  }
+
+  feet
+}
+
+test "of the round letters, only Quinn's Q has a tail" {
+  name = each("Olivia", "Noah", "Leo", "Owen", "Daniel", "Quinn")
+  for foot in feet_of(recipe_for(name, dials: Dials { tool: each(:scissors, :knife) })) {
+    if foot.letter is "O" | "D" | "U" { expect foot.stalk == 0.0 and not foot.has_slit }
+    if foot.letter == "Q" { expect foot.stalk >= 2.0 }
   }
 }

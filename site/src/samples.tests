@@ -4,6 +4,7 @@ import ./bridges
 import ./dials { Dials }
 import ./flake { Flake, Plan, Recipe }
 import ./lattice { Point }
+import ./outline
 import ./roster { Child }
 import ./shape { Shape }
 import ./slits
@@ -62,6 +63,16 @@ pub fn distance_to_cut(place: Vector, loops: [List<Vector>]) -> F64 {
   }
 
   nearest
+}
+
+// How far inside the drawn paper a place is. In a cut, that's negative.
+pub fn drawn_depth(flake: Flake, place: Vector) -> F64 {
+  depths = flake.loops.map(corners => {
+    depth = shape.depth_in_polygon(corners, place)
+    if outline.area(corners) >= 0.0 { depth } else { -depth }
+  })
+
+  depths.min() else panic("nothing is drawn")
 }
 
 // Whether a hole is closed once the design has had its first slits, and then its bridges.
