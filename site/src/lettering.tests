@@ -153,3 +153,21 @@ test "of the round letters, only Quinn's Q has a tail" {
     if foot.letter == "Q" { expect foot.stalk >= 2.0 }
   }
 }
+
+const round_and_other = ["O", "D", "Q", "Ö", "Đ", "О", "A", "L", "W", " "]
+
+test "at any dials and any place in a name, an O or a D has no tail and a Q has" (
+  name: MixedName,
+  dials: Dials,
+  variation: u32,
+) {
+  set_time_limit(240s)
+  text = name.picks[..name.length].map(pick => round_and_other[pick]).join("")
+  for foot in feet_of(recipe_for(text, dials: dials, variation: variation)) {
+    match foot.letter {
+      "A" | "L" | "W" | " " => {}
+      "Q" => expect foot.stalk >= 2.0
+      else => expect foot.stalk == 0.0 and not foot.has_slit
+    }
+  }
+}
