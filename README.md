@@ -21,7 +21,6 @@ has yet cut one of its templates out of real paper.
   compare them, and regrow one by itself.
 - **Should a name with a letter that the alphabet lacks be cut at all?** The rest of it is cut, and
   the screen says so, but the printout doesn't. So Ґанна becomes АННА, and Əli becomes LI.
-- **Should a bridge ever be longer than it need be?** The shortest one can make an O look like a Q.
 
 ## The rules
 
@@ -69,6 +68,11 @@ of that child's designs, with the width and the tool in its recipe.
   word or goes no further than its initial, and keeps that initial if there's room for it.
 - Only tested: how many letters there's room for, that it keeps as many words as fit, and that each
   letter is tall enough for its accents, with at least half the usual cut between an E's bars.
+
+**An O or a D has no tail, and a Q has one.** This is only tested, by measuring the outline at the
+foot of each. O, D, U and their kin sit in the spine, so they need no bridge, and of two slits that
+are as short the higher is cut. An O with a dot below can't sit there, and is bridged to a neighbor.
+If there's none near, as in Lộ, the shortest bridge goes to its dot.
 
 **One child's flake never holds up the class.** This is only tested. If a flake can't be grown, or
 growing it panics, the page names that child and offers to regrow it, and the rest can be printed.

@@ -4,16 +4,21 @@ import ./vector { Vector, vector }
 // `strokes` lists lines, with a comma between them. Each corner is two digits from 0 to 8, which
 // say how far across and how far up it is. `breadth` is the least distance from the left stroke to
 // the right one, where 1 leaves just room to cut between two upright strokes.
-pub data Glyph { breadth: F64, strokes: Text }
+pub data Glyph { breadth: F64, strokes: Text, is_seated: Bool }
 
-fn glyph(breadth: F64, strokes: Str) -> Glyph { Glyph { breadth, strokes } }
+fn glyph(breadth: F64, strokes: Str) -> Glyph { Glyph { breadth, strokes, is_seated: false } }
+
+// A bridge under a round letter would look like a tail, so it sits in the spine and needs none. Its
+// top is level, which keeps a D's corner square. An O and a D have a second stroke at each lower
+// curve, so that the shortest slit is never down there.
+fn seated(breadth: F64, strokes: Str) -> Glyph { Glyph { breadth, strokes, is_seated: true } }
 
 // Greek and Cyrillic capitals share a row with the Latin ones that they look like.
 pub table glyph_of(letter: Char) -> Glyph? {
   'A' or 'Α' or 'А'        => glyph(1.1, "00 06 48 86 80, 03 83")
   'B' or 'Β' or 'В'        => glyph(1.1, "00 08 48 87 85 44 83 81 40 00, 04 44")
   'C' or 'С'               => glyph(1.0, "87 48 07 01 40 81")
-  'D'                      => glyph(1.1, "00 08 38 86 82 30 00")
+  'D'                      => seated(1.1, "00 08 48 86 81 60 00, 82 40")
   'E' or 'Ε' or 'Е'        => glyph(0.9, "88 08 00 80, 04 64")
   'F'                      => glyph(0.9, "88 08 00, 04 64")
   'G'                      => glyph(1.2, "87 48 07 01 40 81 84 54")
@@ -24,13 +29,13 @@ pub table glyph_of(letter: Char) -> Glyph? {
   'L'                      => glyph(0.8, "08 00 80")
   'M' or 'Μ' or 'М'        => glyph(1.9, "00 08 43 88 80")
   'N' or 'Ν'               => glyph(1.4, "00 08 80 88")
-  'O' or 'Ο' or 'О' or '0' => glyph(1.1, "40 01 07 48 87 81 40")
+  'O' or 'Ο' or 'О' or '0' => seated(1.1, "10 01 07 38 58 87 81 70 10, 02 20, 82 60")
   'P' or 'Ρ' or 'Р'        => glyph(1.1, "00 08 48 87 84 43 03")
-  'Q'                      => glyph(1.3, "41 02 07 48 87 82 41, 52 80")
+  'Q'                      => seated(1.3, "32 03 07 38 58 87 83 52 32, 44 80")
   'R'                      => glyph(1.1, "00 08 48 87 85 44 04, 34 80")
   'S'                      => glyph(1.1, "87 48 07 05 83 81 40 01")
   'T' or 'Τ' or 'Т'        => glyph(1.1, "08 88, 48 40")
-  'U'                      => glyph(1.0, "08 01 40 81 88")
+  'U'                      => seated(1.0, "08 01 20 60 81 88")
   'V'                      => glyph(1.3, "08 40 88")
   'W'                      => glyph(2.1, "08 20 46 60 88")
   'X' or 'Χ' or 'Х'        => glyph(1.2, "00 88, 08 80")
@@ -38,13 +43,13 @@ pub table glyph_of(letter: Char) -> Glyph? {
   'Z' or 'Ζ'               => glyph(1.1, "08 88 00 80")
   'Æ'                      => glyph(1.9, "00 06 28 88, 48 40 80, 04 74")
   'Œ'                      => glyph(1.9, "88 28 07 01 20 80, 48 40, 44 74")
-  'Ø'                      => glyph(1.8, "40 01 07 48 87 81 40, 00 88")
+  'Ø'                      => seated(1.8, "10 01 07 38 58 87 81 70 10, 02 20, 82 60, 00 88")
   'Ł'                      => glyph(1.2, "28 20 80, 03 65")
-  'Đ' or 'Ð'               => glyph(1.6, "20 28 58 86 82 50 20, 04 44")
+  'Đ' or 'Ð'               => seated(1.6, "20 28 58 86 81 70 20, 82 50, 04 44")
   'Þ'                      => glyph(1.1, "00 08, 06 46 85 83 42 02")
   'Γ' or 'Г'               => glyph(0.8, "00 08 88")
   'Δ'                      => glyph(1.7, "00 48 80 00")
-  'Θ'                      => glyph(1.1, "40 01 07 48 87 81 40, 04 84")
+  'Θ'                      => seated(1.1, "20 01 07 38 58 87 81 60 20, 04 84")
   'Λ' or 'Л'               => glyph(1.3, "00 48 80")
   'Ξ'                      => glyph(1.0, "08 88, 14 74, 00 80")
   'Π' or 'П'               => glyph(1.0, "00 08 88 80")

@@ -69,6 +69,17 @@ fn scribble(from: (Int, Int), to: (Int, Int), thickness: Int) -> Shape {
 
 test "scissors refuse a small hole that's bridged shut again" {
   (shapes, width): (List<Shape>, Width) = each(
+    ([scribble((7, 18), (0, 16), 7), scribble((2, 19), (14, 4), 3)], 401),
+    (
+      [scribble((9, 4), (39, 10), 3), scribble((3, 2), (36, 0), 5), scribble((6, 12), (37, 12), 1)],
+      289,
+    ),
+  )
+  expect Cutout.of(hub_with(shapes), width, :scissors) is none
+}
+
+test "scissors take a small hole whose slit is left open by the bridges" {
+  (shapes, width): (List<Shape>, Width) = each(
     ([scribble((0, 17), (6, 15), 5), scribble((6, 8), (51, 17), 4)], 401),
     (
       [
@@ -78,7 +89,7 @@ test "scissors refuse a small hole that's bridged shut again" {
       289,
     ),
   )
-  expect Cutout.of(hub_with(shapes), width, :scissors) is none
+  expect not cutout_of(hub_with(shapes), width, :scissors).slits.is_empty()
 }
 
 // A cutout that refused everything for scissors would meet the claims.

@@ -34,7 +34,7 @@ pub fn Design.of(
   wedge.cut(arm.window())
   wedge.cut(beyond_tip())
   notch_count = notches.cut_notches(edit wedge, dials, arm.web, edit notch_rng)
-  for stroke in arm.band.strokes() { wedge.add(stroke) }
+  for stroke in arm.band.strokes() + arm.band.roots() { wedge.add(stroke) }
   Design { wedge, band: arm.band, notch_count }
 }
 

@@ -22,10 +22,10 @@ test "a flake with room for none of its name says that it has none" {
   expect flake.lettering == "" and flake.fit == :no_letters
 }
 
-test "each letter and each dot would fall without its bridge" {
-  // This one has no loose ornaments. Its pieces are Z, O, E and two dots.
+test "each dot, and each letter that isn't seated, would fall without its bridge" {
+  // This one has no loose ornaments. Its pieces are Z, E and two dots.
   flake = grown("Zoë")
-  expect flake.unbridged.loose_count() == 5 and flake.bridges.size == 5
+  expect flake.unbridged.loose_count() == 4 and flake.bridges.size == 4
 }
 
 test "scissors need a slit for each hole in a letter, and a knife needs none" {
@@ -71,9 +71,9 @@ test "a cutout keeps its design" (pick: Pick, dials: Dials, variation: u32) {
 }
 
 test "a crumb that goes with the scraps isn't counted as a loose piece" {
-  // The window round this name leaves a speck of a twig behind.
+  // The window round this name leaves a speck of a twig behind. The U and the D are seated.
   flake = grown("Muhammad")
-  expect flake.unbridged.loose_count() == 8 and flake.bridges.size == 8
+  expect flake.unbridged.loose_count() == 6 and flake.bridges.size == 6
 }
 
 // Frames are what scissors most often can't open, and a plain flake has one wherever there's room.

@@ -18,8 +18,9 @@ pub spec fn are_apart(here: Region, there: Region, squared_length: Int) -> Bool 
   }
 }
 
-// The shortest line from one region to another.
-pub fn narrowest(here: Region, there: Region) -> Gap? {
+// The shortest line from one region to another. Of several, it's the nearest to the main fold,
+// unless it prefers a high one.
+pub fn narrowest(here: Region, there: Region, prefers_high: Bool = false) -> Gap? {
   proved require every point: Point { not (here.has(point) and there.has(point)) }
   claim if result is some(gap) {
     here.has(gap.from) and there.has(gap.to) and are_apart(here, there, gap.squared_length())
@@ -32,7 +33,7 @@ pub fn narrowest(here: Region, there: Region) -> Gap? {
   }
 
   // The nearest points are always on the shores, which have far fewer pairs to try.
-  found = nearest_pair(shore(here).points(), shore(there).points())
+  found = nearest_pair(shore(here).points(), shore(there).points(), prefers_high)
   spec least = if found is some(gap) { gap.squared_length() } else { longer_than_any }
   prove every from: Point {
     every to: Point {
@@ -57,7 +58,7 @@ spec fn is_no_nearer(from: Point, ends: [Point], squared_length: Int) -> Bool {
   every to in ends { squared_distance(from, to) >= squared_length }
 }
 
-fn nearest_pair(starts: [Point], ends: [Point]) -> Gap? {
+fn nearest_pair(starts: [Point], ends: [Point], prefers_high: Bool) -> Gap? {
   claim (result is none) == (starts.is_empty() or ends.is_empty())
   claim if result is some(gap) {
     starts.has(gap.from)
@@ -76,7 +77,9 @@ fn nearest_pair(starts: [Point], ends: [Point]) -> Gap? {
       invariant is_no_nearer(from, ends[..j], least)
 
       length = squared_distance(from, to)
-      if length < least { (best, least) = (Gap { from, to }, length) }
+      if length < least or (prefers_high and length == least) {
+        (best, least) = (Gap { from, to }, length)
+      }
     }
   }
 

@@ -10,6 +10,13 @@ test "the gap between two discs in a row lies along that row" {
     == Gap { from: Point { main: 23, side: 10 }, to: Point { main: 35, side: 10 } }
 }
 
+test "of two gaps that are as short, the lower is taken unless a high one is preferred" {
+  here = Region.of(point => point is Point { main: 20, side: 4 | 12 })
+  there = Region.of(point => point is Point { main: 25, side: 4 | 12 })
+  expect narrowest(here, there)?.to.side == 4
+  expect narrowest(here, there, prefers_high: true)?.to.side == 12
+}
+
 test "there's no gap to an empty region" {
   expect narrowest(disc(20, 10, 3), Region.of(_ => false)) is none
 }

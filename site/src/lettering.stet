@@ -152,9 +152,9 @@ pub fn Band.top(self, x: F64) -> F64 {
 }
 
 // The box that one letter or accent is stretched to fill. Its floor and its ceiling each follow the
-// base or the top of the band, at some distance inside.
-data Slot { left: F64, breadth: F64, floor: Edge, ceiling: Edge }
-type Edge = from_base(F64) | from_top(F64)
+// base or the top of the band, at some distance inside. Above `highest`, that top is leveled off.
+data Slot { left: F64, breadth: F64, floor: Edge, ceiling: Edge, highest: F64 = F64.infinity() }
+type Edge = in_spine | from_base(F64) | from_top(F64)
 
 pub fn Band.strokes(self) -> List<Shape> {
   var shapes = List<Shape>(), left = @start + @pen.stroke / 2.0
@@ -167,9 +167,23 @@ pub fn Band.strokes(self) -> List<Shape> {
   shapes
 }
 
+// Strokes that go on from the seated letters down through the spine. They add no paper, but a wedge
+// underrates its depth where shapes overlap, and would otherwise call for a bridge there.
+pub fn Band.roots(self) -> List<Shape> {
+  @strokes().filter_map(stroke => {
+    :line(_, end, width) = stroke else return none
+    if end.y <= @pen.half_spine() { :line(end, vector(end.x, 0.0), width) } else { none }
+  })
+}
+
 fn Band.letter_strokes(self, letter: Letter, left: F64, breadth: F64) -> List<Shape> {
   (mark_height, mark_room) = (mark_rows * @pen.pitch(), mark_room_rows * @pen.pitch())
   var body = Slot { left, breadth, floor: :from_base(0.0), ceiling: :from_top(0.0) }
+  if letter.glyph.is_seated {
+    body.floor = :in_spine
+    body.highest = min(@top(left), @top(left + breadth))
+  }
+
   mark_breadth = breadth.clamp(0.5 * @pen.pitch(), 1.3 * @pen.pitch())
   mark = Slot { ..body, left: left + (breadth - mark_breadth) / 2.0, breadth: mark_breadth }
 
@@ -194,15 +208,17 @@ fn Band.drawn(self, strokes: Str, slot: Slot) -> List<Shape> {
 
 fn Band.place(self, slot: Slot, at: Vector) -> Vector {
   x = slot.left + at.x * slot.breadth
-  vector(x, @height_of(slot.floor, x) * (1.0 - at.y) + @height_of(slot.ceiling, x) * at.y)
+  top = min(@top(x), slot.highest)
+  vector(x, @height_of(slot.floor, top) * (1.0 - at.y) + @height_of(slot.ceiling, top) * at.y)
 }
 
 // The letters stand a little nearer to the spine than to each other. So their bridges mostly go
 // down, where they don't spoil the reading.
-fn Band.height_of(self, edge: Edge, x: F64) -> F64 {
+fn Band.height_of(self, edge: Edge, top: F64) -> F64 {
   match edge {
+    :in_spine => @pen.half_spine()
     :from_base(lift) =>
       @pen.half_spine() + (0.6 * @pen.gap).clamp(1.3, 2.4) + @pen.stroke / 2.0 + lift
-    :from_top(drop) => @top(x) - @pen.stroke / 2.0 - drop
+    :from_top(drop) => top - @pen.stroke / 2.0 - drop
   }
 }

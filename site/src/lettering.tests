@@ -21,11 +21,13 @@ test "finer scissors and larger paper each make room for longer names" {
   expect fitted("Bartholomew", Dials { sheet: :large }) == "BARTHOLOMEW"
 }
 
-test "every stroke is above the spine and inside the wedge" {
+test "every stroke is above the spine, or else seated on it, and inside the wedge" {
   name = each("I", "Jo", "Émile", "Zoë", "François", "WWWWWWWWWWWW", "Alexandria-Rose")
   pen = Dials { skill: each(Skill.all) }.pen()
+  is_any_seated = spell(name).any(letter => letter.glyph.is_seated)
   for end in ends_of(name, pen) {
-    expect pen.stroke < end.y <= end.x * slope + pen.stroke / 2.0
+    expect end.y > pen.stroke or (is_any_seated and end.y >= pen.half_spine())
+    expect end.y <= end.x * slope + pen.stroke / 2.0
     expect end.x + end.y * slope <= tip
   }
 }
@@ -170,4 +172,13 @@ test "at any dials and any place in a name, an O or a D has no tail and a Q has"
       else => expect foot.stalk == 0.0 and not foot.has_slit
     }
   }
+}
+
+// The shortest slit once went through a lower curve in each of these.
+test "an O's or a D's slit stays clear of its foot, however the letter falls on the lattice" {
+  recipe = each(
+    recipe_for("IDEDSONS", dials: Dials { laciness: 2 }, variation: 4832),
+    recipe_for("OAQOACRDB", dials: Dials { skill: :expert }, variation: 3338),
+  )
+  expect feet_of(recipe).all(foot => foot.letter is not "O" | "D" or not foot.has_slit)
 }

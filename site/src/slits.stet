@@ -82,7 +82,8 @@ pub fn next_slit(wedge: Wedge) -> Gap? {
     outside.has(point) == is_outside(point, wedge) and holes.has(point) == is_in_hole(point, wedge)
   }
 
-  gap.narrowest(outside, holes)
+  // A slit at the foot of a letter could make a tail of what's beside it.
+  gap.narrowest(outside, holes, prefers_high: true)
 }
 
 pub fn cut_slit(edit wedge: Wedge, slit: Gap) {

@@ -86,9 +86,9 @@ test "a regrowth can be taken back, and no further than the first flake" {
 
 test "the figures and the pictures agree where a thin neck needs a bridge of its own" {
   tab = open_class("Quinn")
-  expect figures(tab)[..2] == ["5", "6"]
+  expect figures(tab)[..2] == ["3", "4"]
   tab.click(test_tabs.role(:tab, "Bridges"))
-  expect marks(tab, "bridges").size == 6
+  expect marks(tab, "bridges").size == 4
   on_template = attribute_of(tab, "#workbench .template .bridges", "d")
   expect tab.count(css("#stage .bridges[d='{on_template}']")) == 12
 }
