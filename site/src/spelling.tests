@@ -34,3 +34,8 @@ test "a name's initial is its first letter, and not a mark or a number before th
   names = ["'Alamaisiatalo", "- Bartholomew", "1. Bartholomew", "1. Mary Wollstonecraft"]
   expect names.map(name => text_of(shortened(spell(name), 7))) == ["'A", "- B", "1. B", "1. MARY"]
 }
+
+test "a name stops before a word with a letter that the alphabet lacks" {
+  names = ["Maħmud", "Ana Ħili", "Ana-Maħmud Lee", "'Aħmad", "Ħanna", "'Ħanna Lee", "李明", "Hương"]
+  expect names.map(spelled) == ["M", "ANA", "ANA", "'A", "", "", "", "HUONG"]
+}
