@@ -39,3 +39,62 @@ test "a name stops before a word with a letter that the alphabet lacks" {
   names = ["Maħmud", "Ana Ħili", "Ana-Maħmud Lee", "'Aħmad", "Ħanna", "'Ħanna Lee", "李明", "Hương"]
   expect names.map(spelled) == ["M", "ANA", "ANA", "'A", "", "", "", "HUONG"]
 }
+
+test "no character, of any script, makes a word lose a letter" {
+  set_time_limit(240s)
+  first = 0x1000 * each(0..32)
+  for code in first..first + 0x1000 {
+    char = Char.of(u32(code)) else continue
+    cut = spelled("Xy{char}zw")
+    others = spell("Xy{char}zw").size - 4
+    match unicode.category(char) {
+      :uppercase_letter | :lowercase_letter | :titlecase_letter | :other_letter =>
+        expect cut == "X" or others > 0 or char == 'ℹ'
+      // Some of these are small letters, and some are marks.
+      :modifier_letter => expect cut == "X" or others >= 0
+      else => expect cut.starts_with("X") and cut.ends_with("W") and others >= 0
+    }
+  }
+}
+
+test "an accent, an emoji or a mark that the alphabet lacks is just left out" {
+  expect spelled("Mi{each("\u{31b}", "❄", "👩‍🏫", "ℹ️", "🈵", "!", "ʿ", "\u{200c}")}a Jo") == "MIA JO"
+}
+
+// What's typed, and what that's cut as.
+table Piece | typed: Str | cut: Str | is_letter: Bool {
+  plain     | "a"        | "A"      | true
+  accented  | "é"        | "É"      | true
+  horned    | "ư"        | "U"      | true
+  cyrillic  | "ж"        | "Ж"      | true
+  maltese   | "ħ"        | ""       | true
+  chinese   | "明"       | ""       | true
+  emoji     | "❄"        | ""       | false
+  quote     | "'"        | "'"      | false
+}
+
+fn Piece.is_lacking(self) -> Bool { @is_letter and @cut == "" }
+
+// Each word here has a letter.
+data Word { is_quoted: Bool, initial: Piece, rest: [Piece; 2] } where initial.is_letter
+
+fn Word.pieces(self) -> List<Piece> {
+  (if @is_quoted { [Piece.quote, @initial] } else { [@initial] }) + @rest[..]
+}
+
+test "a name is cut as its words up to one that lacks a letter, or else as its initial" (
+  words: [Word; 3],
+) {
+  between = each(" ", "-")
+  name = words.map(word => word.pieces().map(piece => piece.typed).join("")).join(between)
+  whole = words.find_where(word => word.pieces().any(piece => piece.is_lacking())) else 3
+  expected = if whole > 0 {
+    words[..whole].map(word => word.pieces().map(piece => piece.cut).join("")).join(between)
+  } else if words[0].initial.is_lacking() {
+    ""
+  } else {
+    "{if words[0].is_quoted { "'" } else { "" }}{words[0].initial.cut}"
+  }
+
+  expect spelled(name) == expected
+}
