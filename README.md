@@ -19,8 +19,6 @@ has yet cut one of its templates out of real paper.
 - **How different should namesakes' flakes be?** A name that fills its arm leaves little room for
   ornaments, so two Sebastians can get flakes that look alike until one is regrown. The page could
   compare them, and regrow one by itself.
-- **Should a name with a letter that the alphabet lacks be cut at all?** The rest of it is cut, and
-  the screen says so, but the printout doesn't. So Ґанна becomes АННА, and Əli becomes LI.
 
 ## The rules
 
@@ -69,6 +67,14 @@ of that child's designs, with the width and the tool in its recipe.
 - Only tested: how many letters there's room for, that it keeps as many words as fit, and that each
   letter is tall enough for its accents, with at least half the usual cut between an E's bars.
 
+**No word is cut with a letter left out.** A name stops before the first word that has a letter which
+the alphabet lacks. If that's its first word, it's cut as its initial, or with no name if the initial
+is lacking. It's then shortened to fit. Words end at spaces and hyphens, and a number or a mark
+before the initial goes with it.
+- Proved: given the letters up to the one that's lacking, the name stops at the end of a word or goes
+  no further than its initial, and is empty just when it has no initial.
+- Only tested: finding that letter, for every character up to U+1FFFF, and keeping every word before it.
+
 **An O or a D has no tail, and a Q has one.** This is only tested, by measuring the outline at the
 foot of each. O, D, U and their kin sit in the spine, so they need no bridge, and of two slits that
 are as short the higher is cut. An O with a dot below can't sit there, and is bridged to a neighbor.
@@ -100,8 +106,8 @@ back, for ten seconds and not past a reload, and keeps any children who were typ
 - **The room for a name** on A4 is about six letters at Beginner, and thirteen at Expert. The page
   says when a name is shortened, and offers finer cuts for just that child.
 - **The alphabet** has the English, Greek and Russian capitals, a few others such as Ø, Ł and Є,
-  digits and the common accents. A letter can have one accent above it and one below. Anything else,
-  such as Ə, Ґ or Љ, is left out, and the page says so.
+  digits and the common accents. A letter can have one accent above it and one below. Any other accent,
+  emoji or mark is left out, and the page says so.
 - **Names** are separated by lines, commas or semicolons, and a tab counts as a space. One list
   marker is dropped from the start of each: digits and then "." or ")", or one of - – • *.
 - **A flake depends on** the name and the dials, and not on the rest of the class, except that

@@ -11,28 +11,52 @@ pub data Letter {
   below: Mark? = none,
 }
 
-// A letter that the alphabet lacks is left out, and so is an accent that there's no room for.
+// It stops short of any letter that the alphabet lacks, since a word without it could be somebody
+// else's name. Anything else that it lacks is left out, and so is an accent that there's no room
+// for.
 pub fn spell(name: Str) -> List<Letter> {
+  (known, rest) = unicode.split_prefix_where(name, char => not is_lacking(char))
+  letters = letters_in(known)
+  if rest.is_empty() { without_last_break(letters) } else { without_broken_word(letters) }
+}
+
+// Unicode counts one emoji as a letter.
+fn is_lacking(char: Char) -> Bool {
+  unicode.is_letter(char) and char != 'ℹ' and capitals("{char}").chars
+    .list()
+    .any(part => { is_alphabetic(part) and alphabet.glyph_of(part) is none })
+}
+
+// Unicode's modifier letters, such as the one in Saʿid, are written as marks.
+fn is_alphabetic(char: Char) -> Bool {
+  unicode.is_letter(char) and unicode.category(char) != :modifier_letter
+}
+
+// Each accent comes after its letter, as a character of its own.
+fn capitals(text: Str) -> Text { unicode.nfkd(unicode.upper(text)) }
+
+fn letters_in(text: Str) -> List<Letter> {
   var letters = List<Letter>()
-  for grapheme in unicode.graphemes(unicode.nfkd(unicode.upper(name))) {
+  for grapheme in unicode.graphemes(capitals(text)) {
     letter = letter_for(grapheme) else continue
     is_needless = letter.is_space() and (letters.last()?.is_space() else true)
     if not is_needless { letters.push(letter) }
   }
 
-  without_last_break(letters)
+  letters
 }
 
 fn letter_for(grapheme: Str) -> Letter? {
   chars = grapheme.chars.list()
-  base = try chars.first()
+  at = try chars.find_where(char => alphabet.glyph_of(char) is not none)
+  base = chars[at]
   var letter = Letter {
     text: "{base}",
-    is_alphabetic: unicode.is_letter(base),
+    is_alphabetic: is_alphabetic(base),
     glyph: try alphabet.glyph_of(base),
   }
 
-  for combining in chars[1..] {
+  for combining in chars[at + 1..] {
     mark = alphabet.mark_of(combining) else continue
     edit place = if mark.is_below { letter.below } else { letter.above }
     if place is none {
@@ -51,6 +75,23 @@ fn Letter.is_break(self) -> Bool { not @is_alphabetic and (@is_space() or @text 
 
 fn without_last_break(letters: [Letter]) -> List<Letter> {
   letters[..letters.find_last_where(letter => not letter.is_break()).map(at => at + 1) else 0]
+}
+
+// These letters break off in the middle of a word, or just before one.
+fn without_broken_word(letters: [Letter]) -> List<Letter> {
+  claim result.is_prefix_of(letters)
+
+  // There's no name just when there's no initial.
+  claim result.is_empty() == letters.all(letter => not letter.is_alphabetic)
+  claim result.is_empty() or any kept in result { kept.is_alphabetic }
+
+  // It stops at the end of a word, unless it goes no further than the initial.
+  claim (result.size < letters.size and letters[result.size].is_break())
+    or every i in 0..result.size - 1 { not letters[i].is_alphabetic }
+
+  initial = letters.find_where(letter => letter.is_alphabetic) else return []
+  last_break = letters.find_last_where(letter => letter.is_break()) else 0
+  without_last_break(letters[..max(last_break, initial + 1)])
 }
 
 // As many whole words as fit in so many letters, or else the initial. Part of a word could spell

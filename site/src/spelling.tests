@@ -19,9 +19,10 @@ test "every Latin, Greek and Russian letter can be cut" {
 }
 
 test "what can't be cut is left out, and that can be told" {
-  expect spelled("小明 Ming ❄") == "MING" and not is_complete(spell("小明 Ming"), "小明 Ming")
+  expect spelled("Ming ❄") == "MING" and not is_complete(spell("Ming ❄"), "Ming ❄")
+  expect spelled("Ming 小明") == "MING" and not is_complete(spell("Ming 小明"), "Ming 小明")
   expect spelled("Nguyễn") == "NGUYÊN" and not is_complete(spell("Nguyễn"), "Nguyễn")
-  expect spell("小明").is_empty()
+  expect spell("小明").is_empty() and spell("小明 Ming").is_empty()
 }
 
 test "a long name is shortened to whole words, or else to its initial" {
@@ -40,6 +41,10 @@ test "a name stops before a word with a letter that the alphabet lacks" {
   expect names.map(spelled) == ["M", "ANA", "ANA", "'A", "", "", "", "HUONG"]
 }
 
+// An emoji, and Arabic's vowel marks on their carriers.
+const letters_only_in_name: List<Char> =
+  "ℹ\u{fcf2}\u{fcf3}\u{fcf4}\u{fe71}\u{fe77}\u{fe79}\u{fe7b}\u{fe7d}\u{fe7f}".chars.list()
+
 test "no character, of any script, makes a word lose a letter" {
   set_time_limit(240s)
   first = 0x1000 * each(0..32)
@@ -49,7 +54,7 @@ test "no character, of any script, makes a word lose a letter" {
     others = spell("Xy{char}zw").size - 4
     match unicode.category(char) {
       :uppercase_letter | :lowercase_letter | :titlecase_letter | :other_letter =>
-        expect cut == "X" or others > 0 or char == 'ℹ'
+        expect cut == "X" or others > 0 or letters_only_in_name.has(char)
       // Some of these are small letters, and some are marks.
       :modifier_letter => expect cut == "X" or others >= 0
       else => expect cut.starts_with("X") and cut.ends_with("W") and others >= 0
