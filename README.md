@@ -105,8 +105,8 @@ back, for ten seconds and not past a reload, and keeps any children who were typ
   gets another design instead.
 - **The room for a name** on A4 is about six letters at Beginner, and thirteen at Expert. The page
   says when a name is shortened, and offers finer cuts for just that child.
-- **The alphabet** has the English, Greek and Russian capitals, a few others such as Ø, Ł and Є,
-  digits and the common accents. A letter can have one accent above it and one below. Any other accent,
+- **The alphabet** has the English, Greek and Russian capitals, a few others such as Ø, Ł, Ə, Ґ
+  and Љ, digits, apostrophes and the common accents. A letter can have one accent above it and one below. Any other accent,
   emoji or mark is left out, and the page says so.
 - **Names** are separated by lines, commas or semicolons, and a tab counts as a space. One list
   marker is dropped from the start of each: digits and then "." or ")", or one of - – • *.

@@ -9,7 +9,7 @@ pub data Glyph { breadth: F64, strokes: Text, is_seated: Bool }
 fn glyph(breadth: F64, strokes: Str) -> Glyph { Glyph { breadth, strokes, is_seated: false } }
 
 // A bridge under a round letter would look like a tail, so it sits in the spine and needs none. Its
-// top is level, which keeps a D's corner square. An O and a D have a second stroke at each lower
+// top is level, which keeps the corner of a D or a Ґ square. An O and a D have a second stroke at each lower
 // curve, so that the shortest slit is never down there.
 fn seated(breadth: F64, strokes: Str) -> Glyph { Glyph { breadth, strokes, is_seated: true } }
 
@@ -33,7 +33,7 @@ pub table glyph_of(letter: Char) -> Glyph? {
   'P' or 'Ρ' or 'Р'        => glyph(1.1, "00 08 48 87 84 43 03")
   'Q'                      => seated(1.3, "32 03 07 38 58 87 83 52 32, 44 80")
   'R'                      => glyph(1.1, "00 08 48 87 85 44 04, 34 80")
-  'S'                      => glyph(1.1, "87 48 07 05 83 81 40 01")
+  'S' or 'Ѕ'                      => glyph(1.1, "87 48 07 05 83 81 40 01")
   'T' or 'Τ' or 'Т'        => glyph(1.1, "08 88, 48 40")
   'U'                      => seated(1.0, "08 01 20 60 81 88")
   'V'                      => glyph(1.3, "08 40 88")
@@ -46,6 +46,7 @@ pub table glyph_of(letter: Char) -> Glyph? {
   'Ø'                      => seated(1.8, "10 01 07 38 58 87 81 70 10, 02 20, 82 60, 00 88")
   'Ł'                      => glyph(1.2, "28 20 80, 03 65")
   'Đ' or 'Ð'               => seated(1.6, "20 28 58 86 81 70 20, 82 50, 04 44")
+  'Ə' => seated(1.1, "07 48 87 81 60 20 01 04 84")
   'Þ'                      => glyph(1.1, "00 08, 06 46 85 83 42 02")
   'Γ' or 'Г'               => glyph(0.8, "00 08 88")
   'Δ'                      => glyph(1.7, "00 48 80 00")
@@ -59,6 +60,12 @@ pub table glyph_of(letter: Char) -> Glyph? {
   'Ω'                      => glyph(1.8, "00 20 03 07 48 87 83 60 80")
   'Б'                      => glyph(1.1, "88 08 00 40 81 84 45 05")
   'Д'                      => glyph(1.7, "00 01 81 80, 11 38 78 71")
+  'Ґ' => seated(0.9, "88 86 06 00")
+  'Ђ' => glyph(1.7, "08 68, 28 20, 25 65 84 81 70")
+  'Ћ' => glyph(1.7, "08 68, 28 20, 25 65 84 80")
+  'Љ' => glyph(2.3, "00 11 18 48 40 60 81 84 65 45")
+  'Њ' => glyph(2.1, "00 08, 48 40 60 81 84 65 05")
+  'Џ' => glyph(1.1, "08 01 81 88, 41 40")
   'Є'                      => glyph(1.0, "87 48 07 01 40 81, 04 54")
   'Ж'                      => glyph(2.2, "40 48, 08 34 00, 88 54 80, 34 54")
   'З' or '3'               => glyph(1.0, "07 48 87 85 44 83 81 40 01, 34 44")
@@ -82,7 +89,7 @@ pub table glyph_of(letter: Char) -> Glyph? {
   '8'                      => glyph(1.1, "44 05 07 48 87 85 03 01 40 81 83 44")
   '9'                      => glyph(1.1, "01 40 81 87 48 07 04 43 84")
   '-'                      => glyph(0.5, "04 84")
-  '\'' or '’'              => glyph(0.0, "48 46")
+  '\'' or '’' or '‘' or 'ʻ'              => glyph(0.0, "48 46")
   '.'                      => glyph(0.0, "40 40")
   ' '                      => glyph(0.0, "")
   else                     => none

@@ -9,9 +9,9 @@ import ./samples { distance_to_cut, drawn_depth, flake_for, plan_for, recipe_for
 import ./spelling
 import ./vector { Vector, slope, vector }
 
-const letters = "ABCDEFGHIJKLMNOPQRSTUVWXYZÅÇÉỆÑÖØŠΘΦΩБДЖЩЯ'-.8"
+const letters = "ABCDEFGHIJKLMNOPQRSTUVWXYZÅÇÉỆÑÖØŠΘΦΩБДЖЩЯ'-.8ƏҐЂЋЉЊЏ"
 
-type Pick = Int where 0 <= it < 46
+type Pick = Int where 0 <= it < 53
 type Length = Int where 0 <= it <= 12
 
 data Order { picks: [Pick; 12], length: Length, dials: Dials, variation: u32 }

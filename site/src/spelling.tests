@@ -11,11 +11,17 @@ test "a name is spelled in capitals, with its accents" {
 test "every Latin, Greek and Russian letter can be cut" {
   for alphabet in [
     "abcdefghijklmnopqrstuvwxyz0123456789", "αβγδεζηθικλμνξοπρστυφχψω",
-    "абвгдеёжзийклмнопрстуфхцчшщъыьэюя",
+    "абвгдеёжзийклмнопрстуфхцчшщъыьэюя", "ґəђћљњџѕ",
   ] {
     expect is_complete(spell(alphabet), alphabet)
     expect spell(alphabet).all(letter => not letter.glyph.strokes.is_empty())
   }
+}
+
+test "any apostrophe is cut, and is never taken for an initial" {
+  apostrophe = each("'", "’", "‘", "ʻ")
+  expect is_complete(spell("O{apostrophe}Brien"), "O{apostrophe}Brien")
+  expect text_of(shortened(spell("{apostrophe}Iolani"), 4)) == "{apostrophe}I"
 }
 
 test "what can't be cut is left out, and that can be told" {
