@@ -96,3 +96,23 @@ test "a name of any length is printed in full, clear of its template and within 
     expect name.y + name.height < fold_below_name
   }
 }
+
+// Each card's heading, and any lines under it before the dials.
+fn headings(tab: BrowserTab) -> List<Text> {
+  List.filled_by(tab.count(css("#printout article")), i => {
+    lines = tab.texts(css("#printout article:nth-of-type({i + 1}) hgroup > *"))
+    lines[..lines.size - 2].join(": ")
+  })
+}
+
+test "a card says when its name isn't cut in full, and only then" {
+  tab = printing("Ґанна, Əli, O‘Brien, Maħmud, Ana Ħili, Hương, Ħanna, 李明")
+  expect headings(tab) == [
+    "Ґанна", "Əli", "O‘Brien", "Maħmud: Cut as M", "Ana Ħili: Cut as ANA", "Hương: Cut as HUONG",
+    "Ħanna: No name in this flake", "李明: No name in this flake",
+  ]
+
+  tab.set_printing(false)
+  expect tab.texts(css(".panes li:nth-child(-n+3) .shortfall")).is_empty()
+  expect tab.is_visible("5 names aren’t cut in full. See the window below.")
+}
