@@ -1,4 +1,5 @@
 import test_tabs { BrowserTab, css, wait }
+import ./flake
 import ./reading { attribute_of, loops_in, open_class, paste_names, settle, template_path }
 import ./vector
 
@@ -115,4 +116,25 @@ test "a card says when its name isn't cut in full, and only then" {
   tab.set_printing(false)
   expect tab.texts(css(".panes li:nth-child(-n+3) .shortfall")).is_empty()
   expect tab.is_visible("5 names aren’t cut in full. See the window below.")
+}
+
+test "for every way that a name can fit, the card agrees with the pane" {
+  set_time_limit(120s)
+  name = match each(flake.Fit.all) {
+    :whole => "Ada"
+    :too_long => "Christopher Robin"
+    :missing_letters => "Mia ❄"
+    :no_letters => "李明"
+  }
+
+  tab = open_class("")
+  paste_names(tab, name)
+  settle()
+  on_paper = tab.texts(css(".shortfall")).map(note => {
+    note.replace("is cut as", ": Cut as").replace("has no letters", ": No name in this flake")
+  })
+
+  tab.click(each("Print 1 template", "Print this one"))
+  tab.set_printing(true)
+  expect headings(tab) == ["{name}{on_paper.join("")}"]
 }
