@@ -104,7 +104,8 @@ back, for ten seconds and not past a reload, and keeps any children who were typ
 - **A hole is never filled in** to make a design suit scissors, unless it's a pinprick. The child
   gets another design instead.
 - **The room for a name** on A4 is about six letters at Beginner, and thirteen at Expert. The page
-  says when a name is shortened, and offers finer cuts for just that child.
+  says when a name isn't cut in full, on the screen and on its printed card, and offers finer cuts for
+  just that child if they would help.
 - **The alphabet** has the English, Greek and Russian capitals, a few others such as Ø, Ł, Ə, Ґ
   and Љ, digits, apostrophes and the common accents. A letter can have one accent above it and one below. Any other accent,
   emoji or mark is left out, and the page says so.

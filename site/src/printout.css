@@ -18,6 +18,7 @@ article { display: flex; align-items: center; justify-content: space-between; ga
 hgroup { max-width: 52%; margin-bottom: calc(-22pt - 2 * 12pt); }
 h2 { margin: 0; font: 500 18pt/22pt var(--font-heading); }
 hgroup p { margin: 0; font-size: 8.5pt; line-height: 12pt; color: #444; }
+hgroup .cut-as { font-weight: 600; color: black; }
 
 /* The preview is blue on white, which takes less ink than white on blue. */
 .preview { flex: 0 1 66mm; min-width: 0; --snow: #5f86c4; --candle: #1d3d78; }

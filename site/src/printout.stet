@@ -89,6 +89,11 @@ view Card(flake: Flake) {
     >
       <hgroup>
         <h2>{flake.recipe.child.label()}</h2>
+        match flake.fit {
+          :whole => {}
+          :too_long | :missing_letters => <p class="cut-as">"Cut as {flake.lettering}"</p>
+          :no_letters => <p class="cut-as">"No name in this flake"</p>
+        }
         <p>"{@dials.sheet.label} · {@dials.skill.label}"</p>
         <p>
           if @dials.tool == :scissors { "Scissors only" } else { "Needs a craft knife" }
