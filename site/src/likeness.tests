@@ -27,3 +27,52 @@ test "so do children who are cut as the same initial" with test_tabs {
   tab.set_printing(true)
   expect tab.texts(css("#printout .cut-as")) == ["Cut as M", "Cut as M"]
 }
+
+// `letters` has what each child is cut as. This ruler is good to a tenth of a percent, so it takes
+// either answer for a pair that's within that of the line. Returns how many panes have a warning.
+fn expect_true_warnings(tab: BrowserTab, letters: [Str]) -> Int {
+  (flakes, labels) = (pane_hatchings(tab), tab.texts(css(".pane .name")))
+  expect flakes.size == letters.size
+  for later, flake in flakes {
+    said = tab.texts(css(".panes li:nth-child({later + 1}) .twin")).first()
+    named = labels[..later].find_where(label => said == "looks like {label}'s")
+    expect (said is none) == (named is none)
+    for earlier in 0..(named else later) {
+      expect letters[earlier] != letters[later] or flake.percent_from(flakes[earlier]) >= 14.9
+    }
+
+    if named is some(earlier) {
+      expect letters[earlier] == letters[later] and flake.percent_from(flakes[earlier]) < 15.1
+    }
+  }
+
+  tab.count(css(".twin"))
+}
+
+test "a pane names the first flake that it looks like, whatever is regrown" with test_tabs {
+  set_time_limit(240s)
+
+  // The Russian name's initial is cut just as the others are, and so are the two apostrophes.
+  (names, letters): (Str, List<Str>) = each(
+    ("Matthew, Максимилиан, Nathaniel, Maħmud, M", ["M", "M", "N", "M", "M"]),
+    ("李明, Ħanna, 小明, ❄, Al", ["", "", "", "", "AL"]),
+    ("O'Neil, O’Neil, O‘Neil", ["O'NEIL", "O'NEIL", "O'NEIL"]),
+  )
+  tab = class_at(names, skill: "0", laciness: each("0", "6"))
+  _ = expect_true_warnings(tab, letters)
+  for position in [1, 2, 1] {
+    tab.click(css(".panes li:nth-child({position}) .pane"))
+    tab.click("Regrow")
+    settle()
+    _ = expect_true_warnings(tab, letters)
+  }
+}
+
+test "thirty Daniels can all be printed, and those that look alike say so" with test_tabs {
+  set_time_limit(600s)
+  tab = class_at("Daniel\n".repeat(30), skill: "0", laciness: "0")
+  expect 0 < expect_true_warnings(tab, ["DANIEL"; 30]) < 29
+  expect tab.is_enabled("Print 30 templates") and tab.is_enabled("Print this one")
+  tab.set_printing(true)
+  expect tab.count(css("#printout .template")) == 30
+}
