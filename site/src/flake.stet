@@ -5,8 +5,10 @@ import ./design { Design }
 import ./dials { Dials, Skill }
 import ./gap { Gap }
 import ./lettering
+import ./likeness { Look }
 import ./outline { Loop, trace_loops }
 import ./roster { Child }
+import ./silhouette { Silhouette }
 import ./spelling { Letter }
 import ./wedge { Wedge }
 
@@ -22,6 +24,7 @@ pub data Flake {
   lettering: Text,
   fit: Fit,
   loops: List<Loop>,
+  look: Look,
   bridges: List<Gap>,
   slits: List<Gap>,
   notch_count: Int,
@@ -96,12 +99,13 @@ pub fn Flake.grow(recipe: Recipe) -> Flake? {
   claim if recipe.dials.tool == :knife { result is not none }
 
   Plan { design, cutout } = try Plan.of(recipe)
-  letters = recipe.letters()
+  (letters, loops) = (recipe.letters(), trace_loops(cutout.paper, cutout.wedge))
   Flake {
     recipe,
     lettering: spelling.text_of(letters),
     fit: fit_of(recipe.child.name, letters),
-    loops: trace_loops(cutout.paper, cutout.wedge),
+    loops,
+    look: Look { letters: spelling.forms_of(letters), silhouette: Frozen.of(Silhouette.of(loops)) },
     bridges: cutout.bridges,
     slits: cutout.slits,
     notch_count: design.notch_count,

@@ -2,6 +2,8 @@
 import ./classroom
 import ./flake { Flake, Recipe }
 import ./grower
+import ./likeness { Look }
+import ./roster { Child }
 
 // `flake` is none if the recipe couldn't be grown.
 data Outcome { recipe: Recipe, flake: Flake? }
@@ -24,6 +26,13 @@ pub live shortfall_count =
   classroom.recipes.count(recipe => latest(recipe) is some(flake) and flake.fit != :whole)
 
 pub live failed = classroom.recipes.filter(recipe => has_failed(recipe))
+
+live looks: List<Look?> = classroom.recipes.map(recipe => latest(recipe)?.look)
+
+// For each child in the class, the first earlier one whose flake looks like hers.
+pub live twins: List<Child?> = List.filled_by(@looks.size, position => {
+  likeness.first_twin(@looks, position).map(first => classroom.recipes[first].child)
+})
 
 pub fn latest(recipe: Recipe) -> Flake? { (try @outcomes.get(recipe.child.id())).flake }
 pub fn is_done(recipe: Recipe) -> Bool { @outcomes.get(recipe.child.id())?.recipe == recipe }

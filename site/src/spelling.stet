@@ -68,6 +68,13 @@ fn letter_for(grapheme: Str) -> Letter? {
   letter
 }
 
+// A letter as it's cut. A Latin M and a Cyrillic one are the same once they're paper.
+pub data Form { glyph: Glyph, above: Mark?, below: Mark? }
+
+pub fn forms_of(letters: [Letter]) -> List<Form> {
+  letters.map(letter => Form { glyph: letter.glyph, above: letter.above, below: letter.below })
+}
+
 pub fn Letter.mark_count(self) -> Int { [@above, @below].count(mark => mark is not none) }
 
 fn Letter.is_space(self) -> Bool { @text == " " }

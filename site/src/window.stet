@@ -4,6 +4,7 @@ import ./classroom
 import ./drawing { Opened }
 import ./flake { Recipe }
 import ./nursery
+import ./roster { Child }
 
 pub view ClassWindow() {
   <section class="window" aria-labelledby="window-title">
@@ -13,7 +14,8 @@ pub view ClassWindow() {
     </header>
     <ul class="panes">
       for position, recipe in classroom.recipes key recipe.child.id() {
-        <li><Pane recipe={recipe} on.choose={choose(position)}/></li>
+        twin = nursery.twins.get(position) else none
+        <li><Pane recipe={recipe} twin={twin} on.choose={choose(position)}/></li>
       }
     </ul>
   </section>
@@ -34,7 +36,7 @@ fn choose(position: Int) {
   Window.scroll_into_view("stage")
 }
 
-view Pane(recipe: Recipe, on.choose) {
+view Pane(recipe: Recipe, twin: Child?, on.choose) {
   <button
     class="plain pane"
     class.growing={not nursery.is_done(recipe)}
@@ -57,5 +59,6 @@ view Pane(recipe: Recipe, on.choose) {
     } else if nursery.has_failed(recipe) {
       <small class="shortfall">"couldn’t be grown"</small>
     }
+    if twin is some(earlier) { <small class="twin">"looks like {earlier.label()}'s"</small> }
   </button>
 }
