@@ -14,19 +14,13 @@ the window to see it up close, regrow it, or watch what would fall without its b
 It's written in Stet, whose pages are experimental. It has been tried only in Chromium, and nobody
 has yet cut one of its templates out of real paper.
 
-## Open questions
-
-- **How different should namesakes' flakes be?** A name that fills its arm leaves little room for
-  ornaments, so two Sebastians can get flakes that look alike until one is regrown. The page could
-  compare them, and regrow one by itself.
-
 ## The rules
 
 The paper is modeled as a triangular lattice, with 200 steps from the center to a tip, so a step is
 0.5 mm on A4. Paper is *firm* where it's at least half the minimum width from any cut. The proofs
 are about that lattice, and hold for any design at all. Most are claims on the type `Cutout`, in
-[cutout.stet](site/src/cutout.stet). `Flake.grow` is proved to trace its flake from a cutout of one
-of that child's designs, with the width and the tool in its recipe.
+[cutout.stet](site/src/cutout.stet). `Flake.grow_unlike` is proved to trace its flake from a cutout
+of one of that child's designs, with the width and the tool in its recipe.
 
 **The opened paper is exactly one piece, with twelve copies of the wedge.**
 - Proved: from any paper in any of the twelve copies, there's a walk over paper to the center. The
@@ -50,7 +44,7 @@ of that child's designs, with the width and the tool in its recipe.
 - Checked on every flake: no hole is still closed, unless it's a pinprick. Sometimes the shortest
   bridge goes back over a slit, and then that design is refused and another is tried, up to ten.
   The last five have no frame round the name.
-- Only tested: one of the ten passes, as it did for each of 30,000 random names in a trial. A knife
+- Only tested: one of the ten passes, as it did for each of 24,000 random names in a trial. A knife
   is proved to need only one.
 
 **Making a design fit to cut doesn't lose the name.**
@@ -66,6 +60,23 @@ of that child's designs, with the width and the tool in its recipe.
   word or goes no further than its initial, and keeps that initial if there's room for it.
 - Only tested: how many letters there's room for, that it keeps as many words as fit, and that each
   letter is tall enough for its accents, with at least half the usual cut between an E's bars.
+
+**Two children's flakes never look alike unless the page says so.** They look alike if they're cut
+with the same letters, or none, and the paper that only one has is under 15% of the paper that either
+has. Letters that are cut the same, such as a Latin and a Cyrillic M, are the same.
+
+If a child's design looks like an earlier child's, the page tries up to eleven substitutes, and takes
+the first that looks like none of them. Failing that she keeps her own, and her pane says whose it
+looks like. She's compared with the earlier children's flakes as they'd be with no regrowths, and at
+her own skill, so a regrowth, finer cuts or a name at the end changes nobody else's flake.
+- Proved: given the flakes to keep clear of, a child keeps her own design if it looks like none of
+  them, and gets a look-alike only if none of her twelve choices would do. Given the class's flakes,
+  a twin is found just when an earlier flake looks alike, and it's the first such.
+- Only tested: the measure itself, which agrees with another to a tenth of a percent, which flakes
+  are compared, what the pane says, and that a reload or a change to one child leaves the rest alone.
+
+A name that fills its arm has few unlike designs: about three for Daniel at Beginner. Each child who
+finds none costs twelve flakes' work, so thirty Daniels take some eight seconds, in place of one.
 
 **No word is cut with a letter left out.** A name stops before the first word that has a letter which
 the alphabet lacks. If that's its first word, it's cut as its initial, or with no name if the initial
@@ -87,7 +98,7 @@ growing it panics, the page names that child and offers to regrow it, and the re
 `Flake.grow` returns is one shape that never crosses itself, has no hole in scissors-only mode, is
 wide enough at each bridge, and shows the name's strokes and the cuts round them. Page tests check
 that the dials reach the flake, read the drawings and figures back, and measure a printed template
-in Chromium. Thirty children who share a name are tested to get flakes that aren't identical.
+in Chromium.
 
 **After Clear, the browser holds only the dials.** This is only tested. The names go, with every
 regrowth and finer cut, even those of a child who was already off the list. Undo brings them all
@@ -111,8 +122,8 @@ back, for ten seconds and not past a reload, and keeps any children who were typ
   emoji or mark is left out, and the page says so.
 - **Names** are separated by lines, commas or semicolons, and a tab counts as a space. One list
   marker is dropped from the start of each: digits and then "." or ")", or one of - – • *.
-- **A flake depends on** the name and the dials, and not on the rest of the class, except that
-  children who share a name are numbered in order.
+- **A flake depends on** the name, the dials, its regrowths, and the earlier names that are cut with
+  the same letters. Children who share a name are numbered in order.
 - **The center is never cut,** since that's where the twelve layers meet.
 
 ## The code
@@ -125,6 +136,7 @@ It's all in site/src.
 | vector, shape, wedge, bridges, slits, cutout | Shape the paper, and make a design fit to cut |
 | alphabet, spelling, lettering, arm, ornaments, notches, design | Compose a snowflake round a name |
 | roster, dials, outline, flake | Go from what's typed to lines that can be drawn |
+| silhouette, likeness | Say which flakes look alike |
 | classroom, nursery, grower | The page's state, and the worker that grows the flakes |
 | app, controls, workbench, fit_note, window, drawing, folding, printout | The views |
 

@@ -50,7 +50,7 @@ live children = roster.children_in(@names)
 // A child's choices outlast the name in the list, so even an empty list may leave some.
 pub live can_clear = @saved.value != @saved.value.without_children()
 
-pub live recipes = @children.map(child => recipe_for(child))
+pub live recipes = flake.with_rivals(@children.map(child => recipe_for(child)))
 
 // The list may have got shorter since the choice was made, perhaps in another tab.
 pub live selected: Recipe? = @recipes.get(@chosen) else @recipes.last()

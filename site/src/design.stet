@@ -3,8 +3,8 @@
 import random
 import ./arm { Arm }
 import ./chance { between }
-import ./dials { Dials }
-import ./lettering { Band, tip }
+import ./dials { Dials, Pen }
+import ./lettering { Band, tip, usual_fan }
 import ./notches
 import ./ornaments { Growth, Habit }
 import ./shape { Shape }
@@ -16,17 +16,20 @@ import ./wedge { Wedge }
 pub data Design { wedge: Wedge, band: Band, notch_count: Int }
 
 // Each part has its own stream of chance, so turning a dial changes a flake without replacing it.
-// `nudge` moves the name outward by so many steps.
+// `nudge` moves the name outward by so many steps. A substitute stands in for a design that looked
+// like another child's.
 pub fn Design.of(
   letters: [Letter],
   dials: Dials,
   seed: u64,
   nudge: F64 = 0.0,
   may_frame: Bool = true,
+  is_substitute: Bool = false,
 ) -> Design {
   var (arm_rng, growth_rng, notch_rng) =
     (random.stream(seed, 0), random.stream(seed, 1), random.stream(seed, 2))
-  (arm, habit) = choose_arm(letters, dials, nudge, may_frame, edit arm_rng)
+  band = choose_band(letters, dials.pen(), is_substitute, edit arm_rng).moved(nudge)
+  (arm, habit) = choose_arm(band, dials, may_frame and not letters.is_empty(), edit arm_rng)
   growth = Growth { arm, spacing: dials.pen().gap + 2.0 + 8.0 * (1.0 - dials.lace()) }
 
   var wedge = Wedge()
@@ -38,20 +41,20 @@ pub fn Design.of(
   Design { wedge, band: arm.band, notch_count }
 }
 
+// A name that fills its arm has little to vary but the height of its letters, so a substitute's
+// range further.
+fn choose_band(letters: [Letter], pen: Pen, is_substitute: Bool, edit rng: random.Rng) -> Band {
+  rise = between(edit rng, 1.0, if is_substitute { 14.0 } else { 6.0 })
+  taper = between(edit rng, 0.02, 0.16)
+  fan = if is_substitute { between(edit rng, 0.0, 2.0 * usual_fan) } else { usual_fan }
+  Band.of(letters, pen, rise, taper, fan: fan)
+}
+
 // A design that's less lacy is more likely to have a frame.
-fn choose_arm(
-  letters: [Letter],
-  dials: Dials,
-  nudge: F64,
-  may_frame: Bool,
-  edit rng: random.Rng,
-) -> (Arm, Habit) {
-  pen = dials.pen()
-  band =
-    Band.of(letters, pen, between(edit rng, 1.0, 6.0), between(edit rng, 0.02, 0.16)).moved(nudge)
-  bare = Arm { band, web: pen.stroke + 3.0 * (1.0 - dials.lace()), is_framed: false }
+fn choose_arm(band: Band, dials: Dials, may_frame: Bool, edit rng: random.Rng) -> (Arm, Habit) {
+  bare = Arm { band, web: dials.pen().stroke + 3.0 * (1.0 - dials.lace()), is_framed: false }
   is_plain = dials.lace() < between(edit rng, 0.15, 0.55)
-  can_frame = may_frame and bare.has_room_for_frame() and not letters.is_empty()
+  can_frame = may_frame and bare.has_room_for_frame()
   habit = ornaments.choose_habit(edit rng, can_frame)
   (Arm { ..bare, is_framed: can_frame and (is_plain or habit.needs_frame) }, habit)
 }

@@ -14,11 +14,19 @@ const letters = "ABCDEFGHIJKLMNOPQRSTUVWXYZÅÇÉỆÑÖØŠΘΦΩБДЖЩЯ'-.8
 type Pick = Int where 0 <= it < 53
 type Length = Int where 0 <= it <= 12
 
-data Order { picks: [Pick; 12], length: Length, dials: Dials, variation: u32 }
+data Order { picks: [Pick; 12], length: Length, dials: Dials, variation: u32, is_substitute: Bool }
 
 fn Order.recipe(self) -> Recipe {
   name = @picks[..@length].map(pick => "{letters.chars.list()[pick]}").join("")
   recipe_for(name, dials: @dials, variation: @variation)
+}
+
+fn Order.flake(self) -> Flake {
+  flake_for(@recipe(), choice: if @is_substitute { 1 } else { 0 })
+}
+
+fn Order.plan(self) -> Plan {
+  plan_for(@recipe(), choice: if @is_substitute { 1 } else { 0 })
 }
 
 fn side_of(place: Vector, start: Vector, end: Vector) -> F64 {
@@ -39,7 +47,7 @@ test "a wedge is drawn as one shape that has the center, and for scissors has no
   order: Order,
 ) {
   set_time_limit(240s)
-  loops = flake_for(order.recipe()).loops
+  loops = order.flake().loops
   [outside] = loops.filter(corners => area(corners) >= 0.0) else panic("it's in several pieces")
   expect outside.has(vector(0.0, 0.0))
   expect outside.all(corner => 0.0 <= corner.y <= corner.x * slope + 1e-9)
@@ -49,7 +57,7 @@ test "a wedge is drawn as one shape that has the center, and for scissors has no
 
 test "every bridge is drawn at least as many millimeters wide as the dial says" (order: Order) {
   set_time_limit(240s)
-  flake = flake_for(order.recipe())
+  flake = order.flake()
   for bridge in flake.bridges {
     for tenths in 0..=10 {
       share = F64(tenths) / 10.0
@@ -63,7 +71,7 @@ test "every bridge is drawn at least as many millimeters wide as the dial says" 
 // The outline is made of chords, so it may shave a quarter of a step off a tight curve.
 test "firm paper is drawn with half the minimum width round it" (order: Order) {
   set_time_limit(240s)
-  (cutout, loops) = (plan_for(order.recipe()).cutout, flake_for(order.recipe()).loops)
+  (cutout, loops) = (order.plan().cutout, order.flake().loops)
   firm = cutout.wedge.firm(cutout.width).points()
   for i in 0..firm.size by 7 {
     expect distance_to_cut(Vector.of(firm[i]), loops) >= F64(cutout.width) / 200.0 - 0.25
@@ -73,7 +81,7 @@ test "firm paper is drawn with half the minimum width round it" (order: Order) {
 // The two outlines are simplified apart, so an edge that they share can differ a little.
 test "each piece that would fall without bridges is part of the finished flake" (order: Order) {
   set_time_limit(240s)
-  flake = flake_for(order.recipe())
+  flake = order.flake()
   kept = flake.unbridged.loose.count(corners => {
     area(corners) > 0.0 and corners.any(corner => drawn_depth(flake, corner) > -0.1)
   })
@@ -115,7 +123,9 @@ fn expect_design_is_drawn(recipe: Recipe) {
 
 test "the name's strokes are drawn as paper, and the design's cuts as cuts" (order: Order) {
   set_time_limit(240s)
-  expect_design_is_drawn(order.recipe())
+  (flake, plan) = (order.flake(), order.plan())
+  expect_strokes_are_paper(flake, plan.design.band)
+  expect_cuts_are_open(flake, plan)
 }
 
 // Each of these once had the whole window round its name left uncut.

@@ -9,11 +9,38 @@ import ./likeness { Look }
 import ./outline { Loop, trace_loops }
 import ./roster { Child }
 import ./silhouette { Silhouette }
-import ./spelling { Letter }
+import ./spelling { Form, Letter }
 import ./wedge { Wedge }
 
-// The same recipe always gives the same flake. `variation` counts the times it's been regrown.
-pub data Recipe { child: Child, variation: Int, dials: Dials }
+// The same recipe always gives the same flake. `variation` counts the times it's been regrown, and
+// `rivals` are the earlier children who'd be cut with the same letters at these dials.
+pub data Recipe { child: Child, variation: Int, dials: Dials, rivals: List<Child> = [] }
+
+// The flake that this one keeps clear of, for one of its rivals. It's her first, at these dials, so
+// that her regrowths and finer cuts change nobody else's.
+pub fn Recipe.rival(self, position: Int) -> Recipe {
+  Recipe { child: @rivals[position], variation: 0, dials: @dials, rivals: @rivals[..position] }
+}
+
+// Fills in the rivals for a whole class.
+pub fn with_rivals(recipes: [Recipe]) -> List<Recipe> {
+  var forms_at = Map<Dials, List<List<Form>>>(), filled = List<Recipe>()
+  for position, recipe in recipes {
+    edit forms = forms_at.get_or_insert(recipe.dials, [])
+    for other in recipes[forms.size..position + 1] {
+      forms.push(spelling.forms_of(letters_for(other.child, recipe.dials)))
+    }
+
+    var rivals = List<Child>()
+    for earlier in 0..position {
+      if forms[earlier] == forms[position] { rivals.push(recipes[earlier].child) }
+    }
+
+    filled.push(Recipe { ..recipe, rivals })
+  }
+
+  filled
+}
 
 // How much of the name the flake shows.
 pub type Fit = whole | too_long | missing_letters | no_letters
@@ -38,10 +65,10 @@ spec fn Flake.is_traced_from(self, cutout: Cutout) -> Bool {
 }
 
 // Whether a cutout has the width and the tool on the dials, and a design for the child's name.
-spec fn Recipe.is_met_by(self, cutout: Cutout) -> Bool {
+spec fn Recipe.is_met_by(self, choice: Choice, cutout: Cutout) -> Bool {
   cutout.width == @dials.min_width()
     and cutout.tool == @dials.tool
-    and any attempt in 0..most_designs { cutout.design == @design(attempt).wedge }
+    and any attempt in 0..most_designs { cutout.design == @design(choice, attempt).wedge }
 }
 
 // What would stay and what would fall if there were no bridges.
@@ -53,16 +80,20 @@ pub fn Unbridged.loose_count(self) -> Int { @loose.count(corners => outline.area
 // What a flake is traced from.
 pub data Plan { design: Design, cutout: Cutout }
 
+// A child's own design is choice 0, and the rest are substitutes for it.
+const choice_count = 12
+pub type Choice = Int where 0 <= it < choice_count
+
 // A few designs are no good for scissors.
 const most_designs = 10
 
 // If a design can't be made fit to cut, this tries another.
-pub fn Plan.of(recipe: Recipe) -> Plan? {
-  claim if result is some(plan) { recipe.is_met_by(plan.cutout) }
+pub fn Plan.of(recipe: Recipe, choice: Choice = 0) -> Plan? {
+  claim if result is some(plan) { recipe.is_met_by(choice, plan.cutout) }
   claim if recipe.dials.tool == :knife { result is not none }
 
   for attempt in 0..most_designs {
-    design = recipe.design(attempt)
+    design = recipe.design(choice, attempt)
     cutout = Cutout.of(design.wedge, recipe.dials.min_width(), recipe.dials.tool) else continue
     return Plan { design, cutout }
   }
@@ -73,33 +104,69 @@ pub fn Plan.of(recipe: Recipe) -> Plan? {
 // A crowded name starts the same way whatever the seed, so each attempt also sets it a little
 // differently on the lattice. Every frame round a tall name has the same thin neck, so the later
 // attempts do without one.
-fn Recipe.design(self, attempt: Int) -> Design {
-  seed = fnv.hash_64("{@child.id()}#{@variation}".bytes)
+fn Recipe.design(self, choice: Choice, attempt: Int) -> Design {
+  suffix = if choice == 0 { "" } else { "/{choice}" }
+  seed = fnv.hash_64("{@child.id()}#{@variation}{suffix}".bytes)
   Design.of(
-    @letters(),
+    letters_for(@child, @dials),
     @dials,
     seed +% u64(attempt),
     nudge: 0.1 * F64(attempt),
     may_frame: attempt < most_designs / 2,
+    is_substitute: choice > 0,
   )
 }
 
 // As much of the name as there's room for.
-fn Recipe.letters(self) -> List<Letter> {
-  lettering.fitting(spelling.spell(@child.name), @dials.pen())
+fn letters_for(child: Child, dials: Dials) -> List<Letter> {
+  lettering.fitting(spelling.spell(child.name), dials.pen())
 }
 
-// This is what the page draws and prints.
-pub fn Flake.grow(recipe: Recipe) -> Flake? {
+spec fn Flake.is_grown_from(self, recipe: Recipe, choice: Choice) -> Bool {
+  @recipe == recipe
+    and any cutout: Cutout { recipe.is_met_by(choice, cutout) and @is_traced_from(cutout) }
+}
+
+fn Flake.is_unlike(self, others: [Look]) -> Bool { not others.any(other => @look.is_like(other)) }
+
+// This is what the page draws and prints. It's the first choice that looks like none of the others,
+// or else the child's own design.
+pub fn Flake.grow_unlike(recipe: Recipe, others: [Look]) -> Flake? {
   claim if result is some(flake) {
-    flake.recipe == recipe
-      and any cutout: Cutout { recipe.is_met_by(cutout) and flake.is_traced_from(cutout) }
+    any choice: Choice { flake.is_grown_from(recipe, choice) }
   }
 
   claim if recipe.dials.tool == :knife { result is not none }
 
-  Plan { design, cutout } = try Plan.of(recipe)
-  (letters, loops) = (recipe.letters(), trace_loops(cutout.paper, cutout.wedge))
+  claim if Flake.grow(recipe) is some(first) and first.is_unlike(others) {
+    result is some(flake) and identical(flake, first)
+  }
+
+  // It settles for a look-alike only if every choice is one, or can't be grown.
+  claim if result is some(flake) and not flake.is_unlike(others) {
+    every choice: Choice {
+      if Flake.grow(recipe, choice: choice) is some(other) { not other.is_unlike(others) }
+    }
+  }
+
+  own = try Flake.grow(recipe)
+  if own.is_unlike(others) { return own }
+  for choice in 1..choice_count {
+    if Flake.grow(recipe, choice: choice) is some(flake) and flake.is_unlike(others) {
+      return flake
+    }
+  }
+
+  own
+}
+
+pub fn Flake.grow(recipe: Recipe, choice: Choice = 0) -> Flake? {
+  claim if result is some(flake) { flake.is_grown_from(recipe, choice) }
+  claim if recipe.dials.tool == :knife { result is not none }
+
+  Plan { design, cutout } = try Plan.of(recipe, choice: choice)
+  (letters, loops) =
+    (letters_for(recipe.child, recipe.dials), trace_loops(cutout.paper, cutout.wedge))
   Flake {
     recipe,
     lettering: spelling.text_of(letters),

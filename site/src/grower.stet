@@ -2,24 +2,26 @@
 import tasks
 import worker
 import ./flake { Flake, Recipe }
+import ./likeness { Look }
 
 pub port Grower {
-  grow(recipe: Recipe) within forever -> grown(Flake) | failed
+  grow(recipe: Recipe, others: List<Look>) within forever -> grown(Flake) | failed
 }
 
 // It works in a worker, so that typing stays smooth in a class of any size.
 pub data BackgroundGrower {}
 
 pub BackgroundGrower is Grower {
-  fn grow(self, recipe: Recipe) -> Grower.grow {
+  fn grow(self, recipe: Recipe, others: List<Look>) -> Grower.grow {
     // If the worker's script can't be loaded, the page does the work itself.
-    grown = await worker.run(() => Flake.grow(recipe)) else Flake.grow(recipe)
+    grown = await worker.run(() => Flake.grow_unlike(recipe, others))
+      else Flake.grow_unlike(recipe, others)
     :grown(grown else return :failed)
   }
 }
 
 // A panic costs only this flake, and not those that are waiting behind it.
-pub fn try_to_grow(recipe: Recipe) -> Flake? {
-  answer = await tasks.isolated(() => await Grower.grow(recipe)) catch _ { return none }
+pub fn try_to_grow(recipe: Recipe, others: List<Look>) -> Flake? {
+  answer = await tasks.isolated(() => await Grower.grow(recipe, others)) catch _ { return none }
   if answer is :grown(flake) { flake } else { none }
 }

@@ -5,7 +5,7 @@ import ./samples { flake_for, recipe_for }
 data PanicsOnBen {}
 
 PanicsOnBen is Grower {
-  fn grow(self, recipe: Recipe) -> Grower.grow {
+  fn grow(self, recipe: Recipe, _others: List<Look>) -> Grower.grow {
     if recipe.child.name == "Ben" { panic("a mistake that only Ben's flake meets") }
     :grown(flake_for(recipe))
   }
@@ -16,7 +16,7 @@ test "a panic costs just the flake that it's in" with Grower = PanicsOnBen {} {
   sim.set_max_delay(0ms)
   sim.allow_panics(1)
   runs.scope(() => {
-    expect try_to_grow(recipe_for("Ben")) is none
-    expect try_to_grow(recipe_for("Cy"))?.lettering == "CY"
+    expect try_to_grow(recipe_for("Ben"), []) is none
+    expect try_to_grow(recipe_for("Cy"), [])?.lettering == "CY"
   })
 }

@@ -18,6 +18,8 @@ const pleasing_length = 100
 const boldest_stroke = 5.6
 const most_stretch = 2.2
 
+pub const usual_fan = 0.16
+
 // An accent is this many rows high, and takes up this many with the cut between it and its letter.
 const mark_rows = 0.45
 const mark_room_rows = 1.35
@@ -46,8 +48,14 @@ pub fn fitting(letters: [Letter], pen: Pen) -> List<Letter> {
 }
 
 // `rise` is how much taller than they need be the last letters are, and `taper` is how fast the
-// ones before them get taller still.
-pub fn Band.of(letters: [Letter], finest: Pen, rise: F64, taper: F64) -> Band {
+// ones before them get taller still. `fan` is added to that for a crowded name.
+pub fn Band.of(
+  letters: [Letter],
+  finest: Pen,
+  rise: F64,
+  taper: F64,
+  fan: F64 = usual_fan,
+) -> Band {
   (pen, stretch) = enlarged(letters, finest)
 
   // Any room to spare goes first to keeping the name clear of the side fold.
@@ -69,7 +77,7 @@ pub fn Band.of(letters: [Letter], finest: Pen, rise: F64, taper: F64) -> Band {
     stretch,
     least,
     rise,
-    taper: if is_crowded { taper + 0.16 } else { taper },
+    taper: if is_crowded { taper + fan } else { taper },
   }
 }
 

@@ -1,15 +1,19 @@
 import ./dials { Dials, Skill }
-import ./flake { Recipe }
+import ./flake { Choice, Recipe }
 import ./samples { drawn_depth, flake_for, plan_for, recipe_for }
 import ./spelling { spell, text_of }
 
 fn fitted(name: Str, dials: Dials) -> Text { text_of(fitting(spell(name), dials.pen())) }
 
-fn ends_of(name: Str, pen: Pen) -> List<Vector> {
-  Band.of(fitting(spell(name), pen), pen, 6.0, 0.16).strokes().flat_map(stroke => match stroke {
-    :line(start, end, _) => [start, end]
-    :polygon(_) => panic("a stroke should be a line")
-  })
+fn ends_of(name: Str, pen: Pen, is_substitute: Bool = false) -> List<Vector> {
+  // These are as high as a child's own design and a substitute ever draw a name.
+  (rise, fan) = if is_substitute { (14.0, 2.0 * usual_fan) } else { (6.0, usual_fan) }
+  Band.of(fitting(spell(name), pen), pen, rise, 0.16, fan: fan)
+    .strokes()
+    .flat_map(stroke => match stroke {
+      :line(start, end, _) => [start, end]
+      :polygon(_) => panic("a stroke should be a line")
+    })
 }
 
 test "finer scissors and larger paper each make room for longer names" {
@@ -25,7 +29,7 @@ test "every stroke is above the spine, or else seated on it, and inside the wedg
   name = each("I", "Jo", "Émile", "Zoë", "François", "WWWWWWWWWWWW", "Alexandria-Rose")
   pen = Dials { skill: each(Skill.all) }.pen()
   is_any_seated = spell(name).any(letter => letter.glyph.is_seated)
-  for end in ends_of(name, pen) {
+  for end in ends_of(name, pen, is_substitute: each(false, true)) {
     expect end.y > pen.stroke or (is_any_seated and end.y >= pen.half_spine())
     expect end.y <= end.x * slope + pen.stroke / 2.0
     expect end.x + end.y * slope <= tip
@@ -74,7 +78,9 @@ fn rooms_in_es(band: Band) -> List<F64> {
 }
 
 // This is as low as a design ever draws a name.
-fn lowest_band(name: Str, pen: Pen) -> Band { Band.of(fitting(spell(name), pen), pen, 1.0, 0.02) }
+fn lowest_band(name: Str, pen: Pen) -> Band {
+  Band.of(fitting(spell(name), pen), pen, 1.0, 0.02, fan: 0.0)
+}
 
 test "a letter with accents above and below isn't squashed into a blob" {
   rooms = rooms_in_es(lowest_band(each("Việt", "Huệ", "Lệ"), Dials {}.pen()))
@@ -111,7 +117,8 @@ test "there's room to cut between an E's bars, whatever its accents and its plac
 
 test "tall letters stay inside the wedge too" (names: [MixedName; 20], dials: Dials) {
   pen = dials.pen()
-  for end in names.flat_map(name => ends_of(name.text(), pen)) {
+  is_substitute = each(false, true)
+  for end in names.flat_map(name => ends_of(name.text(), pen, is_substitute: is_substitute)) {
     expect end.y <= end.x * slope + pen.stroke / 2.0 and end.x + end.y * slope <= tip
   }
 }
@@ -120,8 +127,8 @@ test "tall letters stay inside the wedge too" (names: [MixedName; 20], dials: Di
 // spine, its paper is less than half as wide as the letter.
 data Foot { letter: Text, stalk: F64, has_slit: Bool }
 
-fn feet_of(recipe: Recipe) -> List<Foot> {
-  (flake, band) = (flake_for(recipe), plan_for(recipe).design.band)
+fn feet_of(recipe: Recipe, choice: Choice = 0) -> List<Foot> {
+  (flake, band) = (flake_for(recipe, choice: choice), plan_for(recipe, choice: choice).design.band)
   var feet = List<Foot>(), left = band.start
   for letter in band.letters {
     width = advance(letter, band.pen, band.stretch) - band.pen.gap
@@ -162,10 +169,11 @@ test "at any dials and any place in a name, an O or a D has no tail and a Q has"
   name: MixedName,
   dials: Dials,
   variation: u32,
+  choice: Choice,
 ) {
   set_time_limit(240s)
   text = name.picks[..name.length].map(pick => round_and_other[pick]).join("")
-  for foot in feet_of(recipe_for(text, dials: dials, variation: variation)) {
+  for foot in feet_of(recipe_for(text, dials: dials, variation: variation), choice: choice) {
     match foot.letter {
       "A" | "L" | "W" | " " => {}
       "Q" => expect foot.stalk >= 2.0

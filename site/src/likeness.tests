@@ -76,3 +76,65 @@ test "thirty Daniels can all be printed, and those that look alike say so" with 
   tab.set_printing(true)
   expect tab.count(css("#printout .template")) == 30
 }
+
+test "a reload, a name at the end and a regrowth change nobody else's flake" with test_tabs {
+  set_time_limit(240s)
+  tab = class_at("Mia")
+  alone = pane_paths(tab)[0]
+  paste_names(tab, three_pairs)
+  settle()
+  six = pane_paths(tab)
+  expect six[0] == alone
+  tab.reload()
+  settle()
+  expect pane_paths(tab) == six
+
+  paste_names(tab, "{three_pairs}, Mia")
+  settle()
+  seven = pane_paths(tab)
+  expect seven[..6] == six
+
+  tab.click("Show Mia’s snowflake")
+  tab.click("Regrow")
+  settle()
+  regrown = pane_paths(tab)
+  expect regrown[0] != seven[0] and regrown[1..] == seven[1..]
+  tab.reload()
+  settle()
+  expect pane_paths(tab) == regrown
+}
+
+test "namesakes with finer cuts differ too, and one's finer cuts don't change another's flake"
+    with test_tabs {
+  set_time_limit(240s)
+  tab = class_at("Isabella, Isabella", skill: "0")
+  for position in each([1, 2], [2, 1]) {
+    other = pane_paths(tab)[2 - position]
+    tab.click(css(".panes li:nth-child({position}) .pane"))
+    tab.click("Cut just this one at Steady")
+    settle()
+    expect pane_paths(tab)[2 - position] == other
+  }
+
+  expect expect_true_warnings(tab, ["ISABELLA", "ISABELLA"]) == 0
+}
+
+test "a class's flakes don't depend on what was typed or turned while they grew" with test_tabs {
+  set_time_limit(240s)
+  names = "Matthew, Mia, Maximilian, Mohammed"
+  tab = class_at("Mohammed, Mabelline", skill: "0", laciness: "1")
+  pause = each(4ms, 15ms, 25ms)
+  for (dial, position) in [("Laciness", "5"), ("Scissor skill", "1"), ("Laciness", "1")] {
+    paste_names(tab, if position == "1" { names } else { "Maximilian, Matthew, Mohammed" })
+    test_tabs.wait(pause)
+    tab.type(dial, position)
+    test_tabs.wait(pause)
+  }
+
+  tab.type("Scissor skill", "0")
+  settle()
+  hurried = pane_paths(tab)
+  tab.reload()
+  settle()
+  expect pane_paths(tab) == hurried
+}

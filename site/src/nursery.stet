@@ -1,5 +1,6 @@
 // Grows the flakes one at a time, and keeps them.
 import ./classroom
+import ./dials { Skill }
 import ./flake { Flake, Recipe }
 import ./grower
 import ./likeness { Look }
@@ -10,6 +11,12 @@ data Outcome { recipe: Recipe, flake: Flake? }
 
 // Each child's latest outcome, by id. It may be from before a dial was turned.
 var outcomes = Map<Text, Outcome>()
+
+// What a flake that hasn't been regrown looks like, for later children to keep clear of.
+data First { recipe: Recipe, look: Look? }
+
+// These are by id and skill, since a child with finer cuts has rivals at her own skill.
+var firsts = Map<(Text, Skill), First>()
 
 // This stays on show while a new name is growing, so that the page doesn't blink at each letter.
 var last_selected: Flake? = none
@@ -46,16 +53,37 @@ fn next_to_grow() -> Recipe? {
 task grow_flakes {
   run while not @waiting.is_empty()
 
-  while next_to_grow() is some(recipe) {
-    was_selected = classroom.selected == recipe
-    flake = await grower.try_to_grow(recipe)
+  while next_to_grow() is some(wanted) {
+    (recipe, others) = next_step(wanted)
+    (was_selected, was_waiting) = (classroom.selected == recipe, @waiting.has(recipe))
+    flake = await grower.try_to_grow(recipe, others)
     if was_selected { @last_selected = flake }
-    keep(Outcome { recipe, flake })
+    if recipe.variation == 0 {
+      @firsts[key_of(recipe)] = First { recipe, look: flake?.look }
+    }
+
+    if was_waiting { @outcomes[recipe.child.id()] = Outcome { recipe, flake } }
+    forget_leavers()
   }
 }
 
-fn keep(outcome: Outcome) {
-  @outcomes[outcome.recipe.child.id()] = outcome
+fn key_of(recipe: Recipe) -> (Text, Skill) { (recipe.child.id(), recipe.dials.skill) }
+
+// What to grow next on the way to a recipe, and what that mustn't look like. Its rivals come first.
+fn next_step(recipe: Recipe) -> (Recipe, List<Look>) {
+  var others = List<Look>()
+  for position in 0..recipe.rivals.size {
+    rival = recipe.rival(position)
+    first = @firsts.get(key_of(rival)) else return (rival, others)
+    if first.recipe != rival { return (rival, others) }
+    if first.look is some(look) { others.push(look) }
+  }
+
+  (recipe, others)
+}
+
+fn forget_leavers() {
   ids = Set.of(classroom.recipes.map(recipe => recipe.child.id()))
   @outcomes.retain((id, _) => ids.has(id))
+  @firsts.retain((key, _) => ids.has(key.0))
 }

@@ -2,16 +2,19 @@ import test_tabs { css }
 import ./flake { Recipe }
 import ./grower { Grower }
 import ./reading { open_class, settle, shown_name }
-import ./samples { flake_for }
 
 // Ben's first flake can't be grown for scissors.
 data HardOnBen {}
 
 HardOnBen is Grower {
-  fn grow(self, recipe: Recipe) -> Grower.grow {
+  fn grow(self, recipe: Recipe, others: List<Look>) -> Grower.grow {
     is_hard =
       recipe.child.name == "Ben" and recipe.variation == 0 and recipe.dials.tool == :scissors
-    if is_hard { :failed } else { :grown(flake_for(recipe)) }
+    if is_hard {
+      :failed
+    } else {
+      :grown(Flake.grow_unlike(recipe, others) else return :failed)
+    }
   }
 }
 

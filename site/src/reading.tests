@@ -64,7 +64,9 @@ pub fn Hatching.of(loops: [List<Vector>]) -> Hatching {
   Hatching { lines }
 }
 
-fn length_inside(crossings: [F64]) -> F64 { crossings.sorted().chunks(2).list().sum(it => it[1] - it[0]) }
+fn length_inside(crossings: [F64]) -> F64 {
+  crossings.sorted().chunks(2).list().sum(it => it[1] - it[0])
+}
 
 // The paper that only one has, as a percentage of the paper that either has.
 pub fn Hatching.percent_from(self, other: Hatching) -> F64 {

@@ -11,10 +11,10 @@ const sliver_count = 256
 // the slivers are laid end to end, with this much room for each.
 const sliver_size = arm_steps * arm_steps + 1
 
-data Span { start: Int, end: Int }
+pub data Span { start: Int, end: Int }
 
 // Where there's paper, in order.
-pub type Silhouette { spans: List<Span> }
+pub data Silhouette { spans: List<Span> }
 
 pub fn Silhouette.of(loops: [Loop]) -> Silhouette {
   var crossings = List.filled(sliver_count, List<Int>())
