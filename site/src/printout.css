@@ -13,9 +13,10 @@ h1 { margin: 0; font-size: 16pt; font-weight: 500; }
 
 article { display: flex; align-items: center; justify-content: space-between; gap: 4mm; margin-top: 1mm; padding-top: 1.5mm; border-top: 0.2mm dashed #888; break-inside: avoid; }
 
-/* The heading's last three lines go in the empty corner above the wedge's point, so a name that wraps pushes the template down. */
+/* The name's last line and those below it go in the empty corner above the wedge's point, so a name that wraps pushes the template down. */
 .true-size { flex: none; }
 hgroup { max-width: 52%; margin-bottom: calc(-22pt - 2 * 12pt); }
+hgroup:has(.cut-as) { margin-bottom: calc(-22pt - 3 * 12pt); }
 h2 { margin: 0; font: 500 18pt/22pt var(--font-heading); }
 hgroup p { margin: 0; font-size: 8.5pt; line-height: 12pt; color: #444; }
 hgroup .cut-as { font-weight: 600; color: black; }

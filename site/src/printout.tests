@@ -138,3 +138,9 @@ test "for every way that a name can fit, the card agrees with the pane" {
   tab.set_printing(true)
   expect headings(tab) == ["{name}{on_paper.join("")}"]
 }
+
+test "a card is no taller for saying how its name is cut, so as many fit on a page" {
+  tab = printing("Ada, Maħmud")
+  heights = [1, 2].map(i => tab.bounding_box(css("#printout article:nth-of-type({i})")).height)
+  expect heights[0].is_near(heights[1], 0.5)
+}
