@@ -15,8 +15,13 @@ pub fn recipe_for(name: Str, dials: Dials = Dials {}, variation: Int = 0) -> Rec
   Recipe { child: Child { name, key: unicode.name_key(name), namesakes: 0 }, variation, dials }
 }
 
-pub fn flake_for(recipe: Recipe, choice: Choice = 0) -> Flake { Flake.grow(recipe, choice: choice) else panic("it couldn't be grown") }
-pub fn plan_for(recipe: Recipe, choice: Choice = 0) -> Plan { Plan.of(recipe, choice: choice) else panic("it couldn't be planned") }
+pub fn flake_for(recipe: Recipe, choice: Choice = 0) -> Flake {
+  Flake.grow(recipe, choice: choice) else panic("it couldn't be grown")
+}
+
+pub fn plan_for(recipe: Recipe, choice: Choice = 0) -> Plan {
+  Plan.of(recipe, choice: choice) else panic("it couldn't be planned")
+}
 
 pub fn point(main: Int, side: Int) -> Point { Point { main, side } }
 
