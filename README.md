@@ -14,6 +14,13 @@ the window to see it up close, regrow it, or watch what would fall without its b
 It's written in Stet, whose pages are experimental. It has been tried only in Chromium, and nobody
 has yet cut one of its templates out of real paper.
 
+## Open question
+
+- **What should hold an O with a dot below, when no letter is near it?** It can't sit in the spine, so
+  it's bridged to a neighbor, as in Ngọc, Thọ and Lộc. At the end of a name and after an L, as in Lộ,
+  the shortest bridge goes to its dot instead, and looks like a stalk. The page keeps the dot and the
+  shortest bridge.
+
 ## The rules
 
 The paper is modeled as a triangular lattice, with 200 steps from the center to a tip, so a step is
@@ -71,9 +78,10 @@ looks like. She's compared with the earlier children's flakes as they'd be with 
 her own skill, so a regrowth, finer cuts or a name at the end changes nobody else's flake.
 - Proved: given the flakes to keep clear of, a child keeps her own design if it looks like none of
   them, and gets a look-alike only if none of her twelve choices would do. Given the class's flakes,
-  a twin is found just when an earlier flake looks alike, and it's the first such.
-- Only tested: the measure itself, which agrees with another to a tenth of a percent, which flakes
-  are compared, what the pane says, and that a reload or a change to one child leaves the rest alone.
+  a child is matched with an earlier one just when some earlier flake looks alike, and with the first.
+- Only tested: measuring the drawn outlines, which agrees with another ruler to a tenth of a percent.
+  So are which flakes are compared, what the pane says, and that a reload or a change to one child
+  leaves the rest alone.
 
 A name that fills its arm has few unlike designs: about three for Daniel at Beginner. Each child who
 finds none costs twelve flakes' work, so thirty Daniels take some eight seconds, in place of one.
@@ -88,8 +96,7 @@ before the initial goes with it.
 
 **An O or a D has no tail, and a Q has one.** This is only tested, by measuring the outline at the
 foot of each. O, D, U and their kin sit in the spine, so they need no bridge, and of two slits that
-are as short the higher is cut. An O with a dot below can't sit there, and is bridged to a neighbor.
-If there's none near, as in Lộ, the shortest bridge goes to its dot.
+are as short the higher is cut. The tests leave out an O with a dot below, which is the open question.
 
 **One child's flake never holds up the class.** This is only tested. If a flake can't be grown, or
 growing it panics, the page names that child and offers to regrow it, and the rest can be printed.

@@ -22,9 +22,9 @@ pub fn spell(name: Str) -> List<Letter> {
 
 // Unicode counts one emoji as a letter.
 fn is_lacking(char: Char) -> Bool {
-  unicode.is_letter(char) and char != 'ℹ' and capitals("{char}").chars
-    .list()
-    .any(part => { is_alphabetic(part) and alphabet.glyph_of(part) is none })
+  if not unicode.is_letter(char) or char == 'ℹ' { return false }
+  parts = capitals("{char}").chars.list()
+  parts.any(part => is_alphabetic(part) and alphabet.glyph_of(part) is none)
 }
 
 // Unicode's modifier letters, such as the one in Saʿid, are written as marks.
