@@ -1,11 +1,12 @@
 # Names in Paper Snowflakes
 
 A web page that makes a different paper snowflake for every child in a class, with the child's name
-along each arm. It prints a cutting template for each, beside a picture of the opened flake.
+along each arm. It prints a sheet for each child to fold and cut, or else templates to tape onto
+folded paper, with a picture of the opened flake.
 
 Type or paste the names, set the laciness and the scissor skill, and press Print. Choose a flake in
 the window to see it up close, regrow it, or watch what would fall without its bridges. Print at
-100%. The names and dials are kept in the browser, and are sent nowhere.
+100%. The names, the dials and "Print as" are kept in the browser, and are sent nowhere.
 
     stet run --watch    # serves it at http://127.0.0.1:8080
     stet test           # runs the tests
@@ -13,13 +14,6 @@ the window to see it up close, regrow it, or watch what would fall without its b
 
 It's written in Stet, whose pages are experimental. It has been tried only in Chromium, and nobody
 has yet cut one of its templates out of real paper.
-
-## Open question
-
-- **What should hold an O with a dot below, when no letter is near it?** It can't sit in the spine, so
-  it's bridged to a neighbor, as in Ngọc, Thọ and Lộc. At the end of a name and after an L, as in Lộ,
-  the shortest bridge goes to its dot instead, and looks like a stalk. The page keeps the dot and the
-  shortest bridge.
 
 ## The rules
 
@@ -96,7 +90,7 @@ before the initial goes with it.
 
 **An O or a D has no tail, and a Q has one.** This is only tested, by measuring the outline at the
 foot of each. O, D, U and their kin sit in the spine, so they need no bridge, and of two slits that
-are as short the higher is cut. The tests leave out an O with a dot below, which is the open question.
+are as short the higher is cut. The tests leave out an O with a dot below (see Limits).
 
 **One child's flake never holds up the class.** This is only tested. If a flake can't be grown, or
 growing it panics, the page names that child and offers to regrow it, and the rest can be printed.
@@ -107,9 +101,33 @@ wide enough at each bridge, and shows the name's strokes and the cuts round them
 that the dials reach the flake, read the drawings and figures back, and measure a printed template
 in Chromium.
 
-**After Clear, the browser holds only the dials.** This is only tested. The names go, with every
-regrowth and finer cut, even those of a child who was already off the list. Undo brings them all
-back, for ten seconds and not past a reload, and keeps any children who were typed in the meantime.
+**After Clear, the browser holds only the dials and "Print as".** This is only tested. The names go,
+with every regrowth and finer cut, even those of a child who was already off the list. Undo brings
+them all back, for ten seconds and not past a reload, and keeps any children who were typed in the
+meantime.
+
+## Fold-and-cut sheets
+
+"Print as" chooses sheets, which are the default, or tape-on templates. It changes no flake. A sheet
+is one page, with a square of 20 or 27 cm that has the template, four numbered fold lines and the
+child's label. Above it are her card's words, the preview, the ruler and the steps.
+
+**Folding a sheet as its steps say, and cutting away the gray, gives exactly the flake in its
+preview.** Each fold's line and number are in sight at its turn. After the last, the template and the
+label are on the outside of twelve layers.
+
+**No word, number or shading ends up in the flake.** Only thin fold lines and the outline may.
+
+**Every child whose flake has grown gets exactly one sheet, with the flake that she has today.** The
+notices about the others come after the last sheet, on a new page. A sheet fits both papers that it's
+named for, 4 mm or more from each edge. A long label is made smaller and then cut short, and keeps a
+namesake's number.
+
+## Limits
+
+- **An O with a dot below can't sit in the spine,** so it's bridged to a neighbor, as in Ngọc, Thọ and
+  Lộc. At the end of a name and after an L, as in Lộ, it keeps its dot and its shortest bridge, which
+  goes to the dot and looks like a stalk.
 
 ## What the brief left open
 
