@@ -28,11 +28,11 @@ pub fn Layer.place(self, point: Point) -> Point {
   turned(if @is_mirrored { mirrored(point) } else { point }, @sixths)
 }
 
-fn mirrored(point: Point) -> Point {
+pub fn mirrored(point: Point) -> Point {
   Point { main: point.main + 3 * point.side, side: -point.side }
 }
 
-fn turned(point: Point, sixths: Int) -> Point {
+pub fn turned(point: Point, sixths: Int) -> Point {
   Point { main, side } = point
   match sixths {
     0 => point
