@@ -2,7 +2,7 @@
 import json { Json }
 import storage
 import widgets/toasts
-import ./dials { Dials }
+import ./dials { Dials, PrintAs }
 import ./flake { Recipe }
 import ./roster { Child }
 
@@ -11,6 +11,7 @@ const sample_class = "Freya\nOliver\nZoë\nAmara\nMateo\nSophia\nKai\nNoah"
 data Saved {
   names: Text = sample_class,
   dials: Dials = Dials {},
+  print_as: PrintAs = :sheets,
   // How often each child's flake has been regrown, by the child's id.
   variations: Map<Text, u32> = Map(),
   // The ids of children who may have finer cuts than the dial says, if their names need that.
@@ -19,13 +20,19 @@ data Saved {
 
 Saved is Json
 
-// Only the dials say nothing about any child.
-fn Saved.without_children(self) -> Saved { Saved { names: "", dials: @dials } }
+// Only the dials and what to print say nothing about any child.
+fn Saved.without_children(self) -> Saved { Saved { names: "", dials: @dials, print_as: @print_as } }
 
 // Children who were typed since the Clear go last. That can renumber them, so their choices move
 // too.
 fn Saved.with_children_back(self, cleared: Saved) -> Saved {
-  var both = Saved { ..cleared, names: "{cleared.names.trim()}\n{@names}".trim(), dials: @dials }
+  var both = Saved {
+    ..cleared,
+    names: "{cleared.names.trim()}\n{@names}".trim(),
+    dials: @dials,
+    print_as: @print_as,
+  }
+
   (typed, all) = (roster.children_in(@names), roster.children_in(both.names))
   for i, child in typed {
     id = all[all.size - typed.size + i].id()
@@ -45,6 +52,7 @@ pub var chosen = 0
 
 pub live names = @saved.value.names
 pub live dials = @saved.value.dials
+pub live print_as = @saved.value.print_as
 live children = roster.children_in(@names)
 
 // A child's choices outlast the name in the list, so even an empty list may leave some.
@@ -99,6 +107,8 @@ pub action clear() {
 }
 
 pub fn set_dials(turned: Dials) { @saved.change(it => it.dials = turned) }
+
+pub fn set_print_as(choice: PrintAs) { @saved.change(it => it.print_as = choice) }
 
 pub fn regrow(child: Child) {
   @saved.change(it => it.variations.get_or_insert(child.id(), 0) +%= 1)

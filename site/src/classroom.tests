@@ -1,6 +1,8 @@
 import test_tabs { BrowserTab, css }
 import unicode
+import ./drawing
 import ./reading { open_class, pane_paths, paste_names, settle }
+import ./samples
 
 with test_tabs
 
@@ -124,6 +126,7 @@ test "after Undo, a namesake who was typed since the Clear has only her own choi
   since = Saved {
     names: "Bo\nAl\nCy",
     dials: Dials { laciness: 2 },
+    print_as: :templates,
     variations: Map.of([("al#0", u32(2))], entry => entry),
     finer: ["al#0"],
   }
@@ -131,7 +134,37 @@ test "after Undo, a namesake who was typed since the Clear has only her own choi
   expect since.with_children_back(cleared) == Saved {
     names: "Al\nBo\nBo\nAl\nCy",
     dials: Dials { laciness: 2 },
+    print_as: :templates,
     variations: Map.of([("bo#0", u32(1)), ("al#1", u32(2))], entry => entry),
     finer: ["bo#0", "al#1"],
   }
+}
+
+test "a class that was saved before there were sheets opens with its flakes, and with sheets" {
+  tab = test_tabs.open_blank_tab()
+  tab.store(
+    :local,
+    "paper-snowflakes",
+    `{"names":"Olivia\nNoah\nLeo","dials":{"laciness":6,"skill":"nimble","tool":"scissors","sheet":"standard"},"variations":{"olivia#0":1},"finer":[]}`,
+  )
+  tab.visit("/")
+  settle()
+  expect tab.value("Print as") == "sheets" and tab.is_enabled("Print 3 sheets")
+  expect pane_paths(tab) == [("Olivia", 1), ("Noah", 0), ("Leo", 0)].map(((name, variation)) => {
+    drawing.path_of(samples.flake_for(samples.recipe_for(name, variation: variation)).loops)
+  })
+}
+
+test "what to print is kept as a dial is, but no flake grows again for it" {
+  tab = open_class("Olivia\nNoah\nLeo")
+  before = pane_paths(tab)
+  tab.type("Print as", "templates")
+  expect tab.is_enabled("Print 3 templates") and tab.count(css(".growing")) == 0
+  expect pane_paths(tab) == before
+
+  tab.reload()
+  expect tab.value("Print as") == "templates"
+  tab.click("Clear")
+  tab.reload()
+  expect tab.value("Print as") == "templates" and tab.is_disabled("Clear")
 }

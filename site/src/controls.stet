@@ -1,6 +1,6 @@
 // The names and the dials.
 import ./classroom
-import ./dials { Dials, Laciness, Sheet, Skill }
+import ./dials { Dials, Laciness, PrintAs, Sheet, Skill }
 
 fn clear_names() {
   classroom.clear()
@@ -97,6 +97,14 @@ pub view DialPanel() {
     <small id="sheet-hint">
       "Each flake opens to about {@dials.sheet.radius_mm / 5.0} cm across."
     </small>
+  </div>
+  <div class="caption">
+    <label for="print-as">"Print as"</label>
+    <select id="print-as" value={classroom.print_as} on.change={classroom.set_print_as(value)}>
+      for choice in PrintAs.all {
+        <option value={choice.name}>{choice.label}</option>
+      }
+    </select>
   </div>
 }
 

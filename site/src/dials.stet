@@ -21,6 +21,12 @@ pub table Sheet | label: Str      | radius_mm: F64 {
 
 pub fn Sheet.mm_per_step(self) -> F64 { @radius_mm / F64(arm_steps) }
 
+// This is kept as a dial is, but it's not in Dials, since it changes no flake.
+pub table PrintAs | label: Str            | noun: Str {
+  sheets          | "Fold-and-cut sheets" | "sheet"
+  templates       | "Tape-on templates"   | "template"
+}
+
 pub type Laciness = Int where 0 <= it <= 10
 
 pub data Dials {

@@ -6,7 +6,9 @@ svg { display: block; width: 100%; overflow: visible; pointer-events: none; }
 .paper.readable { fill: var(--candle); stroke: var(--candle); }
 
 .scrap { fill: #c3cfe0; }
-.keep { fill: white; stroke: #14233f; stroke-width: 0.35; stroke-linejoin: round; }
+.keep, .cuts { fill: white; stroke: #14233f; stroke-width: 0.35; stroke-linejoin: round; }
+.bare .keep { stroke: none; }
+.cuts { fill: none; }
 .template text { fill: #55647e; font-size: 6.5px; letter-spacing: 0.12em; text-anchor: middle; }
 
 .bridges { fill: none; stroke: var(--ember); stroke-linecap: round; }

@@ -8,10 +8,14 @@ import ./unfolding { Layer }
 import ./vector { Vector, main_fold, side_fold }
 
 // In SVG, y points down.
-fn coordinates(place: Vector) -> Text { "{place.x.to_fixed(2)} {(0.0 - place.y).to_fixed(2)}" }
+pub fn coordinates(place: Vector) -> Text { "{place.x.to_fixed(2)} {(0.0 - place.y).to_fixed(2)}" }
 
-fn path_of(loops: [Loop]) -> Text {
+pub fn path_of(loops: [Loop]) -> Text {
   loops.map(corners => "M{corners.map(coordinates).join(" ")}Z").join("")
+}
+
+fn cuts_of(loops: [Loop]) -> Text {
+  loops.flat_map(outline.cuts).map(corners => "M{corners.map(coordinates).join(" ")}").join("")
 }
 
 fn lines_of(gaps: [Gap]) -> Text {
@@ -87,16 +91,31 @@ const folded_reach = 206.0
 // The template's whole picture is this many steps wide.
 pub const template_width = 214.0
 
-pub view Template(flake: Flake, is_marked: Bool = false) {
-  live scrap = "M0 0L{coordinates(main_fold * folded_reach)}A{folded_reach} {folded_reach} 0 0 0 {coordinates(side_fold * folded_reach)}Z"
+// The gray that's cut away. It goes under the paper that's kept.
+pub view Scrap() {
+  (start, end) = (coordinates(main_fold * folded_reach), coordinates(side_fold * folded_reach))
 
+  <path class="scrap" d="M0 0L{start}A{folded_reach} {folded_reach} 0 0 0 {end}Z"/>
+}
+
+// The template, for the very paper that's folded. It has no words, and no outline along a fold,
+// where a child would take that for a line to cut.
+pub view BareTemplate(flake: Flake) {
+  <g class="template bare">
+    <Scrap/>
+    <path class="keep" d={path_of(flake.loops)}/>
+    <path class="cuts" d={cuts_of(flake.loops)}/>
+  </g>
+}
+
+pub view Template(flake: Flake, is_marked: Bool = false) {
   <svg
     class="template"
     viewBox="-4 -108 {template_width} 120"
     role="img"
     aria-label="{flake.recipe.child.label()}’s cutting template"
   >
-    <path class="scrap" d={@scrap}/>
+    <Scrap/>
     <path class="keep" d={path_of(flake.loops)}/>
     if is_marked {
       <Bridges flake={flake}/>

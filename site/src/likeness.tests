@@ -72,7 +72,7 @@ test "thirty Daniels can all be printed, and those that look alike say so" with 
   set_time_limit(600s)
   tab = class_at("Daniel\n".repeat(30), skill: "0", laciness: "0")
   expect 0 < expect_true_warnings(tab, ["DANIEL"; 30]) < 29
-  expect tab.is_enabled("Print 30 templates") and tab.is_enabled("Print this one")
+  expect tab.is_enabled("Print 30 sheets") and tab.is_enabled("Print this one")
   tab.set_printing(true)
   expect tab.count(css("#printout .template")) == 30
 }

@@ -21,12 +21,14 @@ HardOnBen is Grower {
 with test_tabs, Grower = HardOnBen {}
 
 test "the rest of the class is grown and printed when one flake can't be" {
+  print_as = each("sheets", "templates")
   tab = open_class("Ada\nBen\nCy")
+  tab.type("Print as", print_as)
   expect tab.count(css(".pane .readable")) == 2 and tab.count(css(".growing")) == 0
   expect tab.texts(css(".panes li:nth-child(2) .shortfall")) == ["couldn’t be grown"]
   expect tab.is_visible("There’s no template for Ben. See the window below.")
 
-  tab.click("Print 2 templates")
+  tab.click("Print 2 {print_as}")
   tab.set_printing(true)
   expect tab.texts(css("#printout h2")) == ["Ada", "Cy"]
   expect tab.texts(css("#printout .missing"))
@@ -42,16 +44,16 @@ test "a flake that couldn't be grown says so on the workbench, and can be regrow
   tab.click("Regrow")
   settle()
   expect shown_name(tab) == "Ben" and tab.count(css("#workbench .template")) == 1
-  expect tab.is_enabled("Print 3 templates") and tab.count(css(".caution, .shortfall")) == 0
+  expect tab.is_enabled("Print 3 sheets") and tab.count(css(".caution, .shortfall")) == 0
 }
 
 test "a flake for a knife doesn't stand in for one that failed for scissors" {
   tab = open_class("Ben")
   tab.click("Scissors only")
   settle()
-  expect tab.count(css(".pane .readable")) == 1 and tab.is_enabled("Print 1 template")
+  expect tab.count(css(".pane .readable")) == 1 and tab.is_enabled("Print 1 sheet")
 
   tab.click("Scissors only")
   settle()
-  expect tab.count(css(".readable")) == 0 and tab.is_disabled("Print 0 templates")
+  expect tab.count(css(".readable")) == 0 and tab.is_disabled("Print 0 sheets")
 }

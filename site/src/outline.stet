@@ -3,7 +3,7 @@
 // only say how far between.
 import ./lattice { Direction, Point }
 import ./region { Region }
-import ./vector { Vector, side_fold }
+import ./vector { Vector, main_fold, side_fold }
 import ./wedge { Wedge }
 
 // A corner is dropped if that moves the edge by less than this many steps.
@@ -83,6 +83,26 @@ fn simplified(places: [Vector]) -> List<Vector> {
   } else {
     simplified(places[..furthest + 1]) + simplified(places[furthest..])
   }
+}
+
+// The stretches of a loop that are cut, which leaves out those that lie along a fold.
+pub fn cuts(corners: Loop) -> List<List<Vector>> {
+  var stretches = List<List<Vector>>(), stretch = List<Vector>()
+  for i, start in corners {
+    stretch.push(start)
+    if is_along_fold(start, corners[(i + 1) % corners.size]) {
+      stretches.push(replace(edit stretch, []))
+    }
+  }
+
+  stretches.push(stretch + corners[..1])
+  stretches.filter(it => it.size > 1)
+}
+
+fn is_along_fold(start: Vector, end: Vector) -> Bool {
+  [main_fold, side_fold].any(fold => {
+    [start, end].all(corner => corner.dot(fold.turned_left()).abs() <= tolerance)
+  })
 }
 
 // The area inside a loop, in square steps. For a hole it's negative.

@@ -1,6 +1,7 @@
 import math { pi }
 import ./cutout { Cutout, Tool }
 import ./samples { Scribble, disc, hub_with, point, scribbled }
+import ./vector { vector }
 import ./wedge { Width }
 
 fn loops_of(wedge: Wedge) -> List<Loop> { trace_loops(wedge.paper(), wedge) }
@@ -31,4 +32,13 @@ test "a cutout is drawn as one piece, and for scissors with no hole" (
   loops = trace_loops(cutout.paper, cutout.wedge)
   expect loops.count(corners => area(corners) >= 0.0) == 1
   if tool == :scissors { expect loops.size == 1 }
+}
+
+test "a loop's cuts leave out just the stretches along the folds" {
+  (hub, notch, tip) = (vector(10.0, 0.0), vector(12.0, 2.0), vector(14.0, 0.0))
+  (end, rib) = (vector(20.0, 0.0), side_fold * 20.0)
+  expect cuts([vector(0.0, 0.0), hub, notch, tip, end, rib]) == [[hub, notch, tip], [end, rib]]
+
+  hole = [vector(50.0, 5.0), vector(50.0, 9.0), vector(54.0, 5.0)]
+  expect cuts(hole) == [hole + hole[..1]]
 }

@@ -6,6 +6,11 @@
 
 #printout { color: black; overflow-wrap: anywhere; }
 
+/* The larger square leaves 4.7 mm on each side of Tabloid, so a sheet is centered on a page with no margins and no tint. */
+.sheets { background: none; }
+.page { page: sheet; margin: 0 auto; padding-top: 5mm; break-inside: avoid; }
+.page + * { break-before: page; }
+
 header { display: flex; align-items: center; justify-content: space-between; gap: 6mm; margin-bottom: 2mm; }
 h1 { margin: 0; font-size: 16pt; font-weight: 500; }
 .scale { margin: 0; font-size: 8pt; }
@@ -16,10 +21,8 @@ article { display: flex; align-items: center; justify-content: space-between; ga
 /* The name's last line and those below it go in the empty corner above the wedge's point, so a name that wraps pushes the template down. */
 .true-size { flex: none; }
 hgroup { max-width: 52%; margin-bottom: calc(-22pt - 2 * 12pt); }
-hgroup:has(.cut-as) { margin-bottom: calc(-22pt - 3 * 12pt); }
+hgroup:has(:global(.cut-as)) { margin-bottom: calc(-22pt - 3 * 12pt); }
 h2 { margin: 0; font: 500 18pt/22pt var(--font-heading); }
-hgroup p { margin: 0; font-size: 8.5pt; line-height: 12pt; color: #444; }
-hgroup .cut-as { font-weight: 600; color: black; }
+hgroup :global(p) { font-size: 8.5pt; line-height: 12pt; }
 
-/* The preview is blue on white, which takes less ink than white on blue. */
-.preview { flex: 0 1 66mm; min-width: 0; --snow: #5f86c4; --candle: #1d3d78; }
+.preview { flex: 0 1 66mm; min-width: 0; }

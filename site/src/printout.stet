@@ -1,11 +1,15 @@
-// What comes out of the printer: each template at its true size, beside its opened flake.
+// What comes out of the printer: a sheet for each child, or else her template beside its opened
+// flake. Either way, the template is at its true size.
 import icons { Icon }
+import ./card_lines { CardLines }
 import ./classroom
 import ./drawing { Opened, Template, template_width }
-import ./flake { Flake }
+import ./flake { Flake, Recipe }
 import ./folding { FoldingSteps }
+import ./handout { Handout }
 import ./nursery
 import ./roster { Child }
+import ./square
 
 // If this is none, the whole class is printed, as it is from the browser's own menu.
 var only: Child? = none
@@ -35,7 +39,7 @@ pub view PrintClassButton() {
     disabled={@count == 0 or not nursery.waiting.is_empty()}
     on.click={print(none)}
   >
-    <Icon name={icons.printer}/>"Print {@count.with_noun("template")}"
+    <Icon name={icons.printer}/>"Print {@count.with_noun(classroom.print_as.noun)}"
   </button>
   if not nursery.failed.is_empty() {
     <small class="caution">
@@ -56,27 +60,55 @@ pub view PrintOneButton(flake: Flake) {
 }
 
 pub view Printout() {
-  <div id="printout" class="light">
-    <header>
-      <h1>"Names in Paper Snowflakes"</h1>
-      <p class="scale">"Print at 100%, so this is 5 cm long." <span id="ruler"></span></p>
-    </header>
-    <FoldingSteps/>
-    for recipe in @wanted key recipe.child.id() {
-      // A flake from before the dials were turned might not suit the scissors, so it isn't printed.
-      if nursery.latest(recipe) is some(flake) and flake.recipe == recipe {
-        <Card flake={flake}/>
-      } else if nursery.has_failed(recipe) {
-        <p class="missing">
-          "{recipe.child.label()}’s snowflake couldn’t be grown. Regrow it, and print that one."
-        </p>
-      } else {
-        <p class="missing">
-          "{recipe.child.label()}’s snowflake was still growing. Print again in a moment."
-        </p>
-      }
+  <div id="printout" class="light" class.sheets={classroom.print_as == :sheets}>
+    match classroom.print_as {
+      :sheets => <Sheets/>
+      :templates => <Templates/>
     }
   </div>
+}
+
+// A flake from before the dials were turned might not suit the scissors, so it isn't printed.
+fn printable(recipe: Recipe) -> Flake? {
+  if nursery.is_done(recipe) { nursery.latest(recipe) } else { none }
+}
+
+view Sheets() {
+  for recipe in @wanted key recipe.child.id() {
+    if printable(recipe) is some(flake) {
+      <div class="page" style.width="{square.side_mm(recipe.dials.sheet)}mm">
+        <Handout flake={flake}/>
+      </div>
+    }
+  }
+  for recipe in @wanted key recipe.child.id() {
+    if printable(recipe) is none { <Missing recipe={recipe}/> }
+  }
+}
+
+view Templates() {
+  <header>
+    <h1>"Names in Paper Snowflakes"</h1>
+    <p class="scale">"Print at 100%, so this is 5 cm long." <span id="ruler"></span></p>
+  </header>
+  <FoldingSteps/>
+  for recipe in @wanted key recipe.child.id() {
+    if printable(recipe) is some(flake) {
+      <Card flake={flake}/>
+    } else {
+      <Missing recipe={recipe}/>
+    }
+  }
+}
+
+view Missing(recipe: Recipe) {
+  <p class="missing">
+    if nursery.has_failed(recipe) {
+      "{recipe.child.label()}’s snowflake couldn’t be grown. Regrow it, and print that one."
+    } else {
+      "{recipe.child.label()}’s snowflake was still growing. Print again in a moment."
+    }
+  </p>
 }
 
 view Card(flake: Flake) {
@@ -89,15 +121,7 @@ view Card(flake: Flake) {
     >
       <hgroup>
         <h2>{flake.recipe.child.label()}</h2>
-        match flake.fit {
-          :whole => {}
-          :too_long | :missing_letters => <p class="cut-as">"Cut as {flake.lettering}"</p>
-          :no_letters => <p class="cut-as">"No name in this flake"</p>
-        }
-        <p>"{@dials.sheet.label} · {@dials.skill.label}"</p>
-        <p>
-          if @dials.tool == :scissors { "Scissors only" } else { "Needs a craft knife" }
-        </p>
+        <CardLines flake={flake}/>
       </hgroup>
       <Template flake={flake}/>
     </div>

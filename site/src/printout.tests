@@ -1,16 +1,17 @@
+// Tape-on templates. The sheets are in handout.tests and square.tests.
 import test_tabs { BrowserTab, css, wait }
 import ./flake
-import ./reading { attribute_of, loops_in, open_class, paste_names, settle, template_path }
+import ./reading {
+  attribute_of, loops_in, open_for_templates, paste_names, pixels_per_mm, settle, template_path,
+}
 import ./vector
 
 with test_tabs
 
-const pixels_per_mm: F64 = 96.0 / 25.4
-
 fn printed_names(tab: BrowserTab) -> List<Text> { tab.texts(css("#printout h2")) }
 
 test "the printout has each child's own template beside its preview, and nothing of the screen" {
-  tab = open_class("Emma\nLeo\nEmma")
+  tab = open_for_templates("Emma\nLeo\nEmma")
   last_template = template_path(tab)
   tab.click("Print 3 templates")
   tab.set_printing(true)
@@ -24,7 +25,7 @@ test "the printout has each child's own template beside its preview, and nothing
 
 test "a template is printed at its true size, and fits across the page" {
   (sheet, mm_per_unit) = each(("standard", 0.5), ("large", 0.675))
-  tab = open_class("Ada")
+  tab = open_for_templates("Ada")
   tab.type("Paper", sheet)
   settle()
 
@@ -44,7 +45,7 @@ test "a template is printed at its true size, and fits across the page" {
 }
 
 test "one flake can be printed alone, and after that the browser prints them all again" {
-  tab = open_class("Ada\nBen\nCy")
+  tab = open_for_templates("Ada\nBen\nCy")
   tab.click("Show Ben’s snowflake")
   tab.click("Print this one")
   tab.set_printing(true)
@@ -55,7 +56,7 @@ test "one flake can be printed alone, and after that the browser prints them all
 }
 
 test "a flake from before the dials were turned is never printed" {
-  tab = open_class("Ada\nBen")
+  tab = open_for_templates("Ada\nBen")
   tab.click("Scissors only")
   expect tab.is_disabled("Print 2 templates") and tab.is_disabled("Print this one")
   wait(15ms)
@@ -66,12 +67,12 @@ test "a flake from before the dials were turned is never printed" {
 }
 
 test "there's nothing to print without names" {
-  expect open_class("").is_disabled("Print 0 templates")
+  expect open_for_templates("").is_disabled("Print 0 templates")
 }
 
 // The window is as wide as A4 between the margins.
 fn printing(names: Str) -> BrowserTab {
-  tab = open_class("")
+  tab = open_for_templates("")
   paste_names(tab, names)
   settle()
   tab.resize(703, 1000)
@@ -127,7 +128,7 @@ test "for every way that a name can fit, the card agrees with the pane" {
     :no_letters => "李明"
   }
 
-  tab = open_class("")
+  tab = open_for_templates("")
   paste_names(tab, name)
   settle()
   on_paper = tab.texts(css(".shortfall")).map(note => {

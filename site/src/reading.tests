@@ -12,6 +12,12 @@ pub fn open_class(names: Str) -> BrowserTab {
   tab
 }
 
+pub fn open_for_templates(names: Str) -> BrowserTab {
+  tab = open_class(names)
+  tab.type("Print as", "templates")
+  tab
+}
+
 // Replaces the list in one edit, where `type` would go a key at a time.
 pub fn paste_names(tab: BrowserTab, names: Str) {
   tab.press_in("Names", "ctrl+a")
@@ -23,6 +29,8 @@ pub fn attribute_of(tab: BrowserTab, selector: Str, name: Str) -> Text {
 }
 
 pub fn number(text: Str) -> F64 { text.to_float() else panic("{text} isn't a number") }
+
+pub const pixels_per_mm: F64 = 96.0 / 25.4
 
 // The loops of a path such as "M0 0 4 0 4 -2Z", with y pointing up.
 pub fn loops_in(path: Str) -> List<List<Vector>> {
@@ -82,3 +90,12 @@ pub fn Hatching.percent_from(self, other: Hatching) -> F64 {
 pub fn pane_hatchings(tab: BrowserTab) -> List<Hatching> {
   pane_paths(tab).map(path => Hatching.of(loops_in(path)))
 }
+
+// Shows the printout in a window as wide as the narrower of the dial's two papers.
+pub fn print_sheets(tab: BrowserTab) {
+  tab.resize(if tab.value("Paper") == "large" { 1056 } else { 794 }, 1000)
+  tab.set_printing(true)
+}
+
+// The selector for a printed sheet, counting from 1.
+pub fn page(position: Int) -> Text { "#printout .page:nth-child({position})" }

@@ -1,0 +1,16 @@
+// What's printed under a child's label, on her card or her sheet.
+import ./flake { Flake }
+
+pub view CardLines(flake: Flake) {
+  live dials = flake.recipe.dials
+
+  match flake.fit {
+    :whole => {}
+    :too_long | :missing_letters => <p class="cut-as">"Cut as {flake.lettering}"</p>
+    :no_letters => <p class="cut-as">"No name in this flake"</p>
+  }
+  <p>"{@dials.sheet.label} · {@dials.skill.label}"</p>
+  <p>
+    if @dials.tool == :scissors { "Scissors only" } else { "Needs a craft knife" }
+  </p>
+}

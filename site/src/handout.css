@@ -1,0 +1,21 @@
+/* On the smaller paper 1cqw is 2 mm. The head and the square come to 269 mm, which Letter has room for. */
+article { container-type: inline-size; color: black; }
+
+.head {
+  display: grid;
+  grid-template: "title preview" 7.5cqw "steps preview" minmax(0, 1fr) "key scale" 3.5cqw / minmax(0, 1fr) 25cqw;
+  column-gap: 1.5cqw;
+  height: 33.5cqw;
+  margin-bottom: 1cqw;
+  font-size: 1.5cqw;
+  line-height: 1.2;
+}
+
+hgroup { grid-area: title; display: flex; flex-wrap: wrap; align-content: start; gap: 0 2cqw; }
+h2 { width: 100%; margin: 0; font: 500 3.6cqw/4.8cqw var(--font-heading); }
+hgroup :global(p) { font-size: inherit; line-height: inherit; }
+
+.preview { grid-area: preview; align-self: center; }
+
+.scale { grid-area: scale; align-self: end; display: grid; justify-items: end; margin: 0; font-size: 1.25cqw; }
+.ruler { box-sizing: border-box; height: 1cqw; border: 0.3mm solid black; border-top: none; }

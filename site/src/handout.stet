@@ -1,0 +1,26 @@
+// One child's fold-and-cut sheet. It's laid out in shares of its width, which is the square's.
+import ./card_lines { CardLines }
+import ./drawing { Opened }
+import ./flake { Flake }
+import ./square { Square }
+
+const ruler_mm = 50.0
+
+pub view Handout(flake: Flake) {
+  live ruler_percent = 100.0 * ruler_mm / square.side_mm(flake.recipe.dials.sheet)
+
+  <article>
+    <div class="head">
+      <hgroup>
+        <h2>{flake.recipe.child.label()}</h2>
+        <CardLines flake={flake}/>
+      </hgroup>
+      <div class="preview"><Opened flake={flake}/></div>
+      <p class="scale">
+        "Print at 100%, so this is 5 cm long."
+        <span class="ruler" style.width="{@ruler_percent.round_to(3)}cqw"></span>
+      </p>
+    </div>
+    <Square flake={flake}/>
+  </article>
+}

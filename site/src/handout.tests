@@ -1,0 +1,84 @@
+import test_tabs { BrowserTab, css, wait }
+import ./reading { attribute_of, open_class, page, pane_paths, pixels_per_mm, print_sheets, settle }
+
+with test_tabs
+
+fn size_mm(tab: BrowserTab, selector: Str) -> (F64, F64) {
+  box = tab.bounding_box(css(selector))
+  (box.width / pixels_per_mm, box.height / pixels_per_mm)
+}
+
+test "each child gets one sheet, in order, with her own flake and a square and a ruler of true size" {
+  (paper, side_mm) = each(("standard", 200.0), ("large", 270.0))
+  tab = open_class("Olivia\nNoah\nLeo")
+  tab.type("Paper", paper)
+  settle()
+  flakes = pane_paths(tab)
+  tab.click("Print 3 sheets")
+  print_sheets(tab)
+  expect tab.texts(css("#printout h2")) == ["Olivia", "Noah", "Leo"]
+  expect tab.count(css("#printout > *")) == 3 and tab.count(css("#printout .keep")) == 3
+  for i, flake in flakes {
+    expect attribute_of(tab, "{page(i + 1)} .keep", "d") == flake
+    expect attribute_of(tab, "{page(i + 1)} .readable", "d") == flake
+    (width, height) = size_mm(tab, "{page(i + 1)} .edge")
+    expect width.is_near(side_mm, 0.1) and height.is_near(side_mm, 0.1)
+    expect size_mm(tab, "{page(i + 1)} .ruler").0.is_near(50.0, 0.1)
+  }
+}
+
+fn sheet_texts(tab: BrowserTab, part: Str) -> List<Text> {
+  List.filled_by(
+    tab.count(css("#printout .page")),
+    i => tab.texts(css("{page(i + 1)} {part}")).join(" / "),
+  )
+}
+
+test "a sheet says all that a card does, and finer cuts change only that child's" {
+  set_time_limit(120s)
+  tab = open_class("Olivia, Charlotte, Mia, Mia, 李明")
+  tab.type("Scissor skill", "0")
+  settle()
+  print_sheets(tab)
+  expect sheet_texts(tab, ".packet-label") == ["Olivia", "Charlotte", "Mia", "Mia (2)", "李明"]
+  usual = "A4 or Letter · Beginner / Scissors only"
+  var expected = [
+    "Olivia / {usual}",
+    "Charlotte / Cut as C / {usual}",
+    "Mia / {usual}",
+    "Mia (2) / {usual}",
+    "李明 / No name in this flake / {usual}",
+  ]
+  expect sheet_texts(tab, "hgroup > *") == expected
+  others = [1, 3, 4, 5].map(i => attribute_of(tab, "{page(i)} .keep", "d"))
+
+  tab.set_printing(false)
+  tab.click("Show Charlotte’s snowflake")
+  tab.click("Cut just this one at Nimble")
+  settle()
+  tab.set_printing(true)
+  expected[1] = "Charlotte / A4 or Letter · Nimble / Scissors only"
+  expect sheet_texts(tab, "hgroup > *") == expected
+  expect [1, 3, 4, 5].map(i => attribute_of(tab, "{page(i)} .keep", "d")) == others
+}
+
+test "one sheet can be printed alone, and after that the browser prints them all again" {
+  tab = open_class("Olivia\nNoah\nLeo")
+  tab.click("Show Noah’s snowflake")
+  tab.click("Print this one")
+  tab.set_printing(true)
+  expect sheet_texts(tab, "h2") == ["Noah"]
+  tab.set_printing(false)
+  tab.set_printing(true)
+  expect sheet_texts(tab, "h2") == ["Olivia", "Noah", "Leo"]
+}
+
+test "a child whose flake is still growing gets no sheet, but a notice after the last one" {
+  tab = open_class("Ada\nBen")
+  tab.click("Scissors only")
+  wait(15ms)
+  tab.set_printing(true)
+  expect sheet_texts(tab, "h2") == ["Ben"]
+  expect tab.texts(css("#printout .page + .missing"))
+    == ["Ada’s snowflake was still growing. Print again in a moment."]
+}

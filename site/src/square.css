@@ -1,0 +1,12 @@
+svg { display: block; width: 100%; overflow: visible; }
+
+/* A line to cut is solid and dark. A line to fold is dashed and orange. */
+.edge { fill: white; stroke: black; stroke-width: 0.7; }
+.line { fill: none; stroke: var(--crease); stroke-width: 0.5; stroke-dasharray: 5 3.5; }
+
+circle { fill: white; stroke: var(--crease); stroke-width: 0.6; }
+text { fill: black; text-anchor: middle; }
+.word { font-size: 5.5px; }
+.digit { font-size: 12px; font-weight: 700; }
+
+.packet-label { color: black; font-size: 11px; line-height: 14px; text-align: center; }

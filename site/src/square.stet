@@ -1,0 +1,62 @@
+// The square that a child cuts out and folds. Its units are steps of the lattice, from its center.
+//
+// The main fold runs to the top right corner. That leaves room outside the flake for a number by
+// each line, and for the label on the face that ends up outside.
+import ./dials { Sheet }
+import ./drawing { BareTemplate, coordinates }
+import ./flake { Flake }
+import ./folds { Fold }
+import ./lattice { Point, arm_steps }
+import ./vector { Vector, vector }
+
+const half_side = F64(arm_steps)
+
+pub fn side_mm(sheet: Sheet) -> F64 { 2.0 * sheet.radius_mm }
+
+// Which way a point of the lattice lies from the square's center.
+fn toward(point: Point) -> Vector {
+  place = Vector.of(point)
+  (place + place.turned_left()).unit()
+}
+
+fn edge_toward(point: Point) -> Vector {
+  way = toward(point)
+  way * (half_side / max(way.x.abs(), way.y.abs()))
+}
+
+// The first line crosses the whole square. The rest start at the point of the folded paper.
+fn line_of(fold: Fold) -> Text {
+  end = edge_toward(fold.along)
+  "M{coordinates(if fold == :half { end * -1.0 } else { vector(0.0, 0.0) })} {coordinates(end)}"
+}
+
+const number_radius = 10.0
+
+// A number touches its line, on the flap that goes behind. It's just outside the flake's hexagon,
+// which reaches furthest along the spine.
+fn number_place(fold: Fold) -> Vector {
+  way = toward(fold.along)
+  leftward = if fold.is_flap_on_left { number_radius } else { -number_radius }
+  way * (if fold == :spine { 222.0 } else { 189.0 }) + way.turned_left() * leftward
+}
+
+pub view Square(flake: Flake) {
+  <svg class="square" viewBox="-200 -200 400 400">
+    <path class="edge" d="M-200 -200 200 -200 200 200 -200 200Z"/>
+    <g transform="rotate(-45)"><BareTemplate flake={flake}/></g>
+    for fold in Fold.all {
+      <g class="fold">
+        <path class="line" d={line_of(fold)}/>
+        <g class="fold-number" transform="translate({coordinates(number_place(fold))})">
+          <circle r={number_radius}/>
+          <text class="word" y="-3.2">"fold"</text>
+          <text class="digit" y="7.2">{fold.number()}</text>
+        </g>
+      </g>
+    }
+    // This box is between the gray, the top edge and the main fold.
+    <foreignObject x="102" y="-195" width="76" height="14">
+      <div class="packet-label">{flake.recipe.child.label()}</div>
+    </foreignObject>
+  </svg>
+}
