@@ -2,6 +2,7 @@
 import ./card_lines { CardLines }
 import ./drawing { Opened }
 import ./flake { Flake }
+import ./name_tag { NameTag }
 import ./square { Square }
 
 const ruler_mm = 50.0
@@ -12,7 +13,7 @@ pub view Handout(flake: Flake) {
   <article>
     <div class="head">
       <hgroup>
-        <h2>{flake.recipe.child.label()}</h2>
+        <h2><NameTag child={flake.recipe.child} room={20.4}/></h2>
         <CardLines flake={flake}/>
       </hgroup>
       <div class="preview"><Opened flake={flake}/></div>

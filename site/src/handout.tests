@@ -1,5 +1,7 @@
-import test_tabs { BrowserTab, css, wait }
-import ./reading { attribute_of, open_class, page, pane_paths, pixels_per_mm, print_sheets, settle }
+import test_tabs { BoundingBox, BrowserTab, css, wait }
+import ./reading {
+  attribute_of, open_class, page, pane_paths, paste_names, pixels_per_mm, print_sheets, settle,
+}
 
 with test_tabs
 
@@ -81,4 +83,45 @@ test "a child whose flake is still growing gets no sheet, but a notice after the
   expect sheet_texts(tab, "h2") == ["Ben"]
   expect tab.texts(css("#printout .page + .missing"))
     == ["Ada’s snowflake was still growing. Print again in a moment."]
+}
+
+fn is_within(inner: BoundingBox, outer: BoundingBox) -> Bool {
+  outer.x - 0.5 <= inner.x
+    and inner.x + inner.width <= outer.x + outer.width + 0.5
+    and outer.y - 0.5 <= inner.y
+    and inner.y + inner.height <= outer.y + outer.height + 0.5
+}
+
+test "a label of any length keeps its namesake's number, and stays in its own place" {
+  set_time_limit(120s)
+  name = each("Wim".repeat(100), "Wim ".repeat(75).trim(), "李".repeat(300), "مريم".repeat(75))
+  tab = open_class("")
+  paste_names(tab, "Al\n{name}\n{name}")
+  settle()
+  print_sheets(tab)
+  expect size_mm(tab, page(3)) == size_mm(tab, page(1))
+  for (part, room) in [("h2", "hgroup"), (".square .packet-label", ".square foreignObject")] {
+    (label, box) = ("{page(3)} {part}", tab.bounding_box(css("{page(3)} {room}")))
+    expect tab.texts(css(label)) == ["{name} (2)"]
+    (letters, number) =
+      (tab.bounding_box(css("{label} bdi")), tab.bounding_box(css("{label} .namesake")))
+    expect is_within(letters, box) and is_within(number, box)
+    expect letters.x + letters.width <= number.x + 0.5
+    expect tab.overflows_horizontally(css("{label} bdi"))
+  }
+
+  title = tab.bounding_box(css("{page(3)} hgroup"))
+  others = tab.bounding_boxes(css("{page(3)} :is(.head > :not(hgroup), .square)"))
+  expect not others.any(other => other.overlaps(title))
+}
+
+test "a long name is made smaller before it's cut short" {
+  tab = open_class("")
+  paste_names(tab, "Alexandra Hernandez Ruiz, MOHAMMED, Christopher, Christopher")
+  settle()
+  print_sheets(tab)
+  for sheet in [1, 2, 3, 4].map(page) {
+    expect not tab.overflows_horizontally(css("{sheet} h2 bdi"))
+    expect not tab.overflows_horizontally(css("{sheet} .packet-label bdi"))
+  }
 }

@@ -8,8 +8,10 @@ pub data Child { name: Text, key: Text, namesakes: Int }
 // What tells this child from the others. Adding or moving other names leaves it as it is.
 pub fn Child.id(self) -> Text { "{@key}#{@namesakes}" }
 
-pub fn Child.label(self) -> Text {
-  if @namesakes == 0 { copy @name } else { "{@name} ({@namesakes + 1})" }
+pub fn Child.label(self) -> Text { "{@name}{@suffix()}" }
+
+pub fn Child.suffix(self) -> Text {
+  if @namesakes == 0 { "" } else { " ({@namesakes + 1})" }
 }
 
 // Names may be on lines of their own, or have commas or semicolons between them.

@@ -9,4 +9,4 @@ text { fill: black; text-anchor: middle; }
 .word { font-size: 5.5px; }
 .digit { font-size: 12px; font-weight: 700; }
 
-.packet-label { color: black; font-size: 11px; line-height: 14px; text-align: center; }
+.packet-label { display: flex; justify-content: center; color: black; font-size: 11px; line-height: 14px; }

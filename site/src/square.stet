@@ -7,6 +7,7 @@ import ./drawing { BareTemplate, coordinates }
 import ./flake { Flake }
 import ./folds { Fold }
 import ./lattice { Point, arm_steps }
+import ./name_tag { NameTag }
 import ./vector { Vector, vector }
 
 const half_side = F64(arm_steps)
@@ -56,7 +57,7 @@ pub view Square(flake: Flake) {
     }
     // This box is between the gray, the top edge and the main fold.
     <foreignObject x="102" y="-195" width="76" height="14">
-      <div class="packet-label">{flake.recipe.child.label()}</div>
+      <div class="packet-label"><NameTag child={flake.recipe.child} room={6.9}/></div>
     </foreignObject>
   </svg>
 }
