@@ -3,6 +3,7 @@ import ./card_lines { CardLines }
 import ./drawing { Opened }
 import ./flake { Flake }
 import ./name_tag { NameTag }
+import ./sheet_steps { SheetSteps }
 import ./square { Square }
 
 const ruler_mm = 50.0
@@ -16,6 +17,11 @@ pub view Handout(flake: Flake) {
         <h2><NameTag child={flake.recipe.child} room={20.4}/></h2>
         <CardLines flake={flake}/>
       </hgroup>
+      <SheetSteps tool={flake.recipe.dials.tool}/>
+      <p class="key">
+        <span class="solid">"Cut on solid lines."</span>
+        <span class="dashed">"Fold on dashed lines. Never cut along them."</span>
+      </p>
       <div class="preview"><Opened flake={flake}/></div>
       <p class="scale">
         "Print at 100%, so this is 5 cm long."

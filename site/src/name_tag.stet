@@ -1,12 +1,13 @@
-// A child's label on one line, however long it is. It's made smaller, down to half its size, and then
-// the browser cuts the name short. A namesake's number is never cut.
+// A child's label on one line, however long it is. It's made smaller, down to half its size, and
+// then the browser cuts the name short. A namesake's number is never cut.
 import unicode
 import ./roster { Child }
 
 // A generous guess at a text's width in ems, since the fonts vary.
 fn width_of(text: Str) -> F64 {
   text.chars.list().sum(char => {
-    F64(unicode.char_width(char)) * (if unicode.is_upper(char) or char is 'm' | 'w' { 0.85 } else { 0.55 })
+    F64(unicode.char_width(char))
+      * (if unicode.is_upper(char) or char is 'm' | 'w' { 0.85 } else { 0.55 })
   })
 }
 

@@ -15,18 +15,24 @@ const half_side = F64(arm_steps)
 pub fn side_mm(sheet: Sheet) -> F64 { 2.0 * sheet.radius_mm }
 
 // Which way a point of the lattice lies from the square's center.
-fn toward(point: Point) -> Vector {
+pub fn toward(point: Point) -> Vector {
   place = Vector.of(point)
   (place + place.turned_left()).unit()
 }
 
-fn edge_toward(point: Point) -> Vector {
+pub fn edge_toward(point: Point) -> Vector {
   way = toward(point)
   way * (half_side / max(way.x.abs(), way.y.abs()))
 }
 
+// Square to a fold's line, on the side that goes behind.
+pub fn flapward(fold: Fold) -> Vector {
+  left = toward(fold.along).turned_left()
+  if fold.is_flap_on_left { left } else { -left }
+}
+
 // The first line crosses the whole square. The rest start at the point of the folded paper.
-fn line_of(fold: Fold) -> Text {
+pub fn line_of(fold: Fold) -> Text {
   end = edge_toward(fold.along)
   "M{coordinates(if fold == :half { end * -1.0 } else { vector(0.0, 0.0) })} {coordinates(end)}"
 }
@@ -36,9 +42,7 @@ const number_radius = 10.0
 // A number touches its line, on the flap that goes behind. It's just outside the flake's hexagon,
 // which reaches furthest along the spine.
 fn number_place(fold: Fold) -> Vector {
-  way = toward(fold.along)
-  leftward = if fold.is_flap_on_left { number_radius } else { -number_radius }
-  way * (if fold == :spine { 222.0 } else { 189.0 }) + way.turned_left() * leftward
+  toward(fold.along) * (if fold == :spine { 222.0 } else { 189.0 }) + flapward(fold) * number_radius
 }
 
 pub view Square(flake: Flake) {

@@ -1,0 +1,102 @@
+// Pictures of the square as it's folded. Their outlines come from making the folds.
+import ./drawing { coordinates, path_of }
+import ./folds { Fold, FoldCount, folded, is_in_sight }
+import ./lattice { Point }
+import ./outline { Loop }
+import ./square { edge_toward, line_of, toward }
+import ./unfolding { Layer }
+import ./vector { Vector, vector }
+
+// A layer's two straight sides, counterclockwise.
+fn sides_of(layer: Layer) -> List<Point> {
+  sides = [Point { main: 1, side: 0 }, Point { main: 0, side: 1 }].map(side => layer.place(side))
+  if layer.is_mirrored { sides.reversed() } else { sides }
+}
+
+// The square's corners fall between layers, so each layer is a triangle. These all run
+// counterclockwise, so that they add up when they're drawn as one path.
+fn layers_after(count: FoldCount) -> List<Loop> {
+  Layer.all.map(layer => {
+    ends = sides_of(layer).map(side => toward(folded(side, count)) * edge_toward(side).length())
+    triangle = [vector(0.0, 0.0)] + ends
+    if outline.area(triangle) > 0.0 { triangle } else { triangle.reversed() }
+  })
+}
+
+// The outline of what's still in front. It starts from the far side, which is the first to go.
+fn face_after(count: FoldCount) -> Loop {
+  in_front = (Layer.all[6..] + Layer.all[..6]).filter(
+    layer => sides_of(layer).all(side => is_in_sight(side, count))
+  )
+  rim = in_front.flat_map(sides_of).map(edge_toward)
+  if count == 0 { rim } else { [vector(0.0, 0.0)] + rim }
+}
+
+// The square part of the plane that a picture shows.
+data Frame { middle: Vector, size: F64 }
+
+fn Frame.round(layers: [Loop]) -> Frame {
+  var low = vector(0.0, 0.0), high = vector(0.0, 0.0)
+  for corners in layers {
+    for corner in corners {
+      low = vector(min(low.x, corner.x), min(low.y, corner.y))
+      high = vector(max(high.x, corner.x), max(high.y, corner.y))
+    }
+  }
+
+  Frame { middle: (low + high) / 2.0, size: 1.03 * max(high.x - low.x, high.y - low.y) }
+}
+
+fn Frame.view_box(self) -> Text {
+  "{coordinates(@middle + vector(-@size, @size) / 2.0)} {@size.to_fixed(2)} {@size.to_fixed(2)}"
+}
+
+// The paper after so many folds. Its children are what's printed on its face.
+pub view Packet(count: FoldCount, children: view()) {
+  <svg viewBox={Frame.round(layers_after(count)).view_box()} aria-hidden="true">
+    <Paper count={count}>children()</Paper>
+  </svg>
+}
+
+view Paper(count: FoldCount, children: view()) {
+  if count > 0 { <path class="behind" d={path_of(layers_after(count))}/> }
+  <path class="face" class.flat={count == 0} d={path_of([face_after(count)])}/>
+  children()
+}
+
+// Where a picture has the fold's number, as how far along the line that is and how far from it.
+table number_at(fold: Fold) -> (F64, F64) {
+  :half         => (0.0, 170.0)
+  :first_third  => (150.0, 130.0)
+  :second_third => (160.0, 130.0)
+  :spine        => (218.0, 82.0)
+}
+
+// The paper after a fold, over a pale picture of how it was. An arrow slips behind it, where it's
+// faint.
+pub view AfterFold(fold: Fold, children: view()) {
+  before = layers_after(fold.number() - 1)
+  frame = Frame.round(before + layers_after(fold.number()))
+  (along, flapward, unit) = (toward(fold.along), square.flapward(fold), frame.size / 100.0)
+  on_line = along * number_at(fold).0
+  (start, tip) = (on_line + flapward * number_at(fold).1, on_line - flapward * (13.0 * unit))
+  barbs = [-1.0, 1.0].map(side => tip + (flapward * 6.0 + along * (5.0 * side)) * unit)
+  arrow = "M{coordinates(start)} {coordinates(tip)}M{[barbs[0], tip, barbs[1]].map(coordinates).join(" ")}"
+
+  <svg viewBox={frame.view_box()} aria-hidden="true">
+    <path class="before" d={path_of(before)}/>
+    <path class="arrow" stroke-width={2.4 * unit} d={arrow}/>
+    <Paper count={fold.number()}>children()</Paper>
+    <path class="arrow hidden" stroke-width={2.4 * unit} d={arrow}/>
+    <path
+      class="crease"
+      stroke-width={unit}
+      stroke-dasharray="{4.0 * unit} {2.5 * unit}"
+      d={line_of(fold)}
+    />
+    <g transform="translate({coordinates(start)}) scale({unit})">
+      <circle r="9"/>
+      <text y="4.6">{fold.number()}</text>
+    </g>
+  </svg>
+}
