@@ -50,7 +50,7 @@ main { max-width: 88rem; margin: 0 auto; padding: 1.5rem clamp(1rem, 3vw, 2.5rem
 }
 
 .how-to { margin-top: 4rem; }
-.how-to h2 { margin: 0 0 1.25rem; font: 500 1.5rem var(--font-heading); }
+.how-to > h2 { margin: 0 0 1.25rem; font: 500 1.5rem var(--font-heading); }
 
 /* A printed preview is blue on white, which takes less ink than white on blue. */
 .preview { --snow: #5f86c4; --candle: #1d3d78; }

@@ -1,8 +1,8 @@
 import widgets/toasts
 import widgets/tooltips
 import ./controls { DialPanel, Names }
-import ./folding { FoldingSteps }
 import ./grower { BackgroundGrower, Grower }
+import ./how_to { HowTo }
 import ./printout { PrintClassButton, Printout }
 import ./window { ClassWindow }
 import ./workbench { Workbench }
@@ -24,10 +24,7 @@ view Page() {
       <Workbench/>
     </div>
     <ClassWindow/>
-    <section class="how-to">
-      <h2>"From template to snowflake"</h2>
-      <FoldingSteps/>
-    </section>
+    <HowTo/>
     <toasts.ToastList/>
     <tooltips.Tooltips/>
   </main>

@@ -1,4 +1,5 @@
-// How to fold the paper and cut it. This is on the page, and at the top of the printout.
+// How to fold the paper for a tape-on template. This is on the page, and at the top of the
+// printout.
 
 // `before` is the paper as the step finds it, `after` is as the step leaves it, and `creases` are
 // where it's folded. Each is an SVG path in a box of 100 by 70.

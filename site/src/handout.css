@@ -15,6 +15,8 @@ hgroup { grid-area: title; display: flex; flex-wrap: wrap; align-content: start;
 h2 { width: 100%; margin: 0; font: 500 3.6cqw/4.8cqw var(--font-heading); }
 hgroup :global(p) { font-size: inherit; line-height: inherit; }
 
+.small-steps { grid-area: steps; }
+
 .key { grid-area: key; display: flex; align-items: end; gap: 3cqw; margin: 0; }
 .key span::before { content: ""; display: inline-block; width: 5cqw; margin-right: 0.7cqw; border-top: 0.2cqw solid black; vertical-align: middle; }
 .key .dashed::before { border-top: 0.2cqw dashed var(--crease); }

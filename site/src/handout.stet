@@ -3,7 +3,7 @@ import ./card_lines { CardLines }
 import ./drawing { Opened }
 import ./flake { Flake }
 import ./name_tag { NameTag }
-import ./sheet_steps { SheetSteps }
+import ./sheet_steps { PlainSquare, SheetSteps }
 import ./square { Square }
 
 const ruler_mm = 50.0
@@ -17,7 +17,10 @@ pub view Handout(flake: Flake) {
         <h2><NameTag child={flake.recipe.child} room={20.4}/></h2>
         <CardLines flake={flake}/>
       </hgroup>
-      <SheetSteps tool={flake.recipe.dials.tool}/>
+      // These pictures have no flake, so that the sheet has its template just once.
+      <SheetSteps class="small-steps" tool={flake.recipe.dials.tool} flake={none}>
+        <PlainSquare/>
+      </SheetSteps>
       <p class="key">
         <span class="solid">"Cut on solid lines."</span>
         <span class="dashed">"Fold on dashed lines. Never cut along them."</span>

@@ -40,6 +40,7 @@ test "a flake that couldn't be grown says so on the workbench, and can be regrow
   tab.click("Show Ben’s snowflake")
   expect tab.is_visible("Ben’s snowflake couldn’t be grown. Regrow it, or turn a dial.")
   expect tab.count(css("#workbench .template")) == 0
+  expect tab.count(css(".how-to .template")) == 0
 
   tab.click("Regrow")
   settle()

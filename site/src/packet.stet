@@ -66,10 +66,10 @@ view Paper(count: FoldCount, children: view()) {
 
 // Where a picture has the fold's number, as how far along the line that is and how far from it.
 table number_at(fold: Fold) -> (F64, F64) {
-  :half         => (0.0, 170.0)
+  :half         => (85.0, 135.0)
   :first_third  => (150.0, 130.0)
-  :second_third => (160.0, 130.0)
-  :spine        => (218.0, 82.0)
+  :second_third => (188.0, 120.0)
+  :spine        => (215.0, 82.0)
 }
 
 // The paper after a fold, over a pale picture of how it was. An arrow slips behind it, where it's
@@ -79,21 +79,21 @@ pub view AfterFold(fold: Fold, children: view()) {
   frame = Frame.round(before + layers_after(fold.number()))
   (along, flapward, unit) = (toward(fold.along), square.flapward(fold), frame.size / 100.0)
   on_line = along * number_at(fold).0
-  (start, tip) = (on_line + flapward * number_at(fold).1, on_line - flapward * (13.0 * unit))
+  (start, tip) = (on_line + flapward * number_at(fold).1, on_line - flapward * (11.0 * unit))
   barbs = [-1.0, 1.0].map(side => tip + (flapward * 6.0 + along * (5.0 * side)) * unit)
   arrow = "M{coordinates(start)} {coordinates(tip)}M{[barbs[0], tip, barbs[1]].map(coordinates).join(" ")}"
 
   <svg viewBox={frame.view_box()} aria-hidden="true">
     <path class="before" d={path_of(before)}/>
-    <path class="arrow" stroke-width={2.4 * unit} d={arrow}/>
-    <Paper count={fold.number()}>children()</Paper>
-    <path class="arrow hidden" stroke-width={2.4 * unit} d={arrow}/>
     <path
       class="crease"
-      stroke-width={unit}
+      stroke-width={2.4 * unit}
       stroke-dasharray="{4.0 * unit} {2.5 * unit}"
       d={line_of(fold)}
     />
+    <path class="arrow" stroke-width={2.4 * unit} d={arrow}/>
+    <Paper count={fold.number()}>children()</Paper>
+    <path class="arrow hidden" stroke-width={2.4 * unit} d={arrow}/>
     <g transform="translate({coordinates(start)}) scale({unit})">
       <circle r="9"/>
       <text y="4.6">{fold.number()}</text>

@@ -1,9 +1,10 @@
 // How to fold a sheet and cut it, for a child to follow.
 import icons { Icon }
 import ./cutout { Tool }
-import ./drawing { Scrap }
+import ./flake { Flake }
 import ./folds { Fold }
 import ./packet { AfterFold, Packet }
+import ./square { Marks }
 
 table words_for(fold: Fold) -> Str {
   :half         => "Fold back on line 1. The 1 goes behind. Keep the gray in front."
@@ -17,28 +18,28 @@ table last_words(tool: Tool) -> Str {
   :knife    => "An adult cuts the closed holes. You cut away the other gray. Open it up!"
 }
 
-// The pictures have only the gray, so that the sheet has its template just once.
-pub view SheetSteps(tool: Tool) {
-  <ol class="steps">
+// The pictures show the flake's own marks, if there is one. The children are the first picture.
+pub view SheetSteps(tool: Tool, flake: Flake?, children: view(), ...ol) {
+  <ol ...>
     <li>
-      <Packet count={0}><Gray/></Packet>
+      children()
       <p>
         <b><Icon name={icons.scissors}/>"Start"</b> " Cut out the big square, on the black line."
       </p>
     </li>
     for fold in Fold.all {
       <li>
-        <AfterFold fold={fold}><Gray/></AfterFold>
+        <AfterFold fold={fold}><Marks flake={flake} count={fold.number()}/></AfterFold>
         <p><b>"Fold {fold.number()}"</b> " {words_for(fold)}"</p>
       </li>
     }
     <li>
-      <Packet count={4}><Gray/></Packet>
+      <Packet count={4}><Marks flake={flake} count={4}/></Packet>
       <p><b><Icon name={icons.scissors}/>"Cut"</b> " {last_words(tool)}"</p>
     </li>
   </ol>
 }
 
-view Gray() {
-  <g transform="rotate(-45)"><Scrap/></g>
+pub view PlainSquare() {
+  <Packet count={0}><Marks flake={none} count={0}/></Packet>
 }

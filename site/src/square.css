@@ -2,7 +2,7 @@ svg { display: block; width: 100%; overflow: visible; }
 
 /* A line to cut is solid and dark. A line to fold is dashed and orange. */
 .edge { fill: white; stroke: black; stroke-width: 0.7; }
-.line { fill: none; stroke: var(--crease); stroke-width: 0.5; stroke-dasharray: 5 3.5; }
+.line { fill: none; stroke: var(--crease); stroke-width: var(--line-width, 0.5); stroke-dasharray: 5 3.5; }
 
 circle { fill: white; stroke: var(--crease); stroke-width: 0.6; }
 text { fill: black; text-anchor: middle; }

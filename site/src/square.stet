@@ -3,9 +3,9 @@
 // The main fold runs to the top right corner. That leaves room outside the flake for a number by
 // each line, and for the label on the face that ends up outside.
 import ./dials { Sheet }
-import ./drawing { BareTemplate, coordinates }
+import ./drawing { BareTemplate, Scrap, coordinates }
 import ./flake { Flake }
-import ./folds { Fold }
+import ./folds { Fold, FoldCount }
 import ./lattice { Point, arm_steps }
 import ./name_tag { NameTag }
 import ./vector { Vector, vector }
@@ -48,20 +48,32 @@ fn number_place(fold: Fold) -> Vector {
 pub view Square(flake: Flake) {
   <svg class="square" viewBox="-200 -200 400 400">
     <path class="edge" d="M-200 -200 200 -200 200 200 -200 200Z"/>
-    <g transform="rotate(-45)"><BareTemplate flake={flake}/></g>
-    for fold in Fold.all {
-      <g class="fold">
-        <path class="line" d={line_of(fold)}/>
-        <g class="fold-number" transform="translate({coordinates(number_place(fold))})">
-          <circle r={number_radius}/>
-          <text class="word" y="-3.2">"fold"</text>
-          <text class="digit" y="7.2">{fold.number()}</text>
-        </g>
-      </g>
-    }
-    // This box is between the gray, the top edge and the main fold.
-    <foreignObject x="102" y="-195" width="76" height="14">
-      <div class="packet-label"><NameTag child={flake.recipe.child} room={6.9}/></div>
-    </foreignObject>
+    <Marks flake={flake} count={0}/>
   </svg>
+}
+
+// What's printed on the paper that's still in front after so many folds. With no flake, it's only
+// the gray.
+pub view Marks(flake: read Flake?, count: FoldCount) {
+  <g transform="rotate(-45)">
+    if flake is some(own) { <BareTemplate flake={own}/> } else { <Scrap/> }
+  </g>
+
+  own = flake else return
+
+  for fold in Fold.all[count..] {
+    <g class="fold">
+      <path class="line" d={line_of(fold)}/>
+      <g class="fold-number" transform="translate({coordinates(number_place(fold))})">
+        <circle r={number_radius}/>
+        <text class="word" y="-3.2">"fold"</text>
+        <text class="digit" y="7.2">{fold.number()}</text>
+      </g>
+    </g>
+  }
+
+  // This box is between the gray, the top edge and the main fold.
+  <foreignObject x="102" y="-195" width="76" height="14">
+    <div class="packet-label"><NameTag child={own.recipe.child} room={6.9}/></div>
+  </foreignObject>
 }

@@ -1,0 +1,31 @@
+// The folding steps on the screen. For sheets they're the chosen child's own, to lead a class
+// through.
+import ./classroom
+import ./folding { FoldingSteps }
+import ./handout { Handout }
+import ./nursery
+import ./sheet_steps { PlainSquare, SheetSteps }
+
+pub view HowTo() {
+  <section class="how-to">
+    <h2>"From {classroom.print_as.noun} to snowflake"</h2>
+    match classroom.print_as {
+      :sheets => <ChosenSheetSteps/>
+      :templates => <FoldingSteps/>
+    }
+  </section>
+}
+
+view ChosenSheetSteps() {
+  live chosen = if classroom.selected is some(recipe) { nursery.latest(recipe) } else { none }
+
+  <SheetSteps class="large-steps" tool={classroom.dials.tool} flake={@chosen}>
+    if @chosen is some(flake) {
+      <div class="whole-sheet" role="img" aria-label="{flake.recipe.child.label()}’s sheet">
+        <Handout flake={flake}/>
+      </div>
+    } else {
+      <PlainSquare/>
+    }
+  </SheetSteps>
+}
