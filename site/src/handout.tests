@@ -125,3 +125,13 @@ test "a long name is made smaller before it's cut short" {
     expect not tab.overflows_horizontally(css("{sheet} .packet-label bdi"))
   }
 }
+
+test "only the larger sheets have a note about the printer's paper" {
+  note = "These sheets need A3 or Tabloid paper in the printer. Tape-on templates don’t."
+  tab = open_class("Olivia")
+  expect not tab.is_visible(note)
+  tab.type("Paper", "large")
+  expect tab.texts(css("button.primary + .caution")) == [note]
+  tab.type("Print as", "templates")
+  expect not tab.is_visible(note)
+}

@@ -41,6 +41,11 @@ pub view PrintClassButton() {
   >
     <Icon name={icons.printer}/>"Print {@count.with_noun(classroom.print_as.noun)}"
   </button>
+  if classroom.print_as == :sheets and classroom.dials.sheet == :large {
+    <small class="caution">
+      "These sheets need {classroom.dials.sheet.label} paper in the printer. Tape-on templates don’t."
+    </small>
+  }
   if not nursery.failed.is_empty() {
     <small class="caution">
       "There’s no template for {nursery.failed.map(recipe => recipe.child.label()).join(", ")}. See the window below."
