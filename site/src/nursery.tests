@@ -1,7 +1,7 @@
 import test_tabs { css }
 import ./flake { Recipe }
 import ./grower { Grower }
-import ./reading { open_class, settle, shown_name }
+import ./reading { open_class, paste_names, settle, shown_name }
 
 // Ben's first flake can't be grown for scissors.
 data HardOnBen {}
@@ -57,4 +57,17 @@ test "a flake for a knife doesn't stand in for one that failed for scissors" {
   tab.click("Scissors only")
   settle()
   expect tab.count(css(".readable")) == 0 and tab.is_disabled("Print 0 sheets")
+}
+
+test "in a class of 28 with one failure, there are 27 sheets and then a notice" {
+  set_time_limit(240s)
+  tab = open_class("")
+  others = List.filled_by(27, i => "Al {i + 1}")
+  paste_names(tab, (others[..1] + ["Ben"] + others[1..]).join("\n"))
+  settle()
+  tab.click("Print 27 sheets")
+  tab.set_printing(true)
+  expect tab.texts(css("#printout h2")) == others and tab.count(css("#printout .template")) == 27
+  expect tab.texts(css("#printout > :nth-child(n+28)"))
+    == ["Ben’s snowflake couldn’t be grown. Regrow it, and print that one."]
 }
