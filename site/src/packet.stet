@@ -51,16 +51,24 @@ fn Frame.view_box(self) -> Text {
   "{coordinates(@middle + vector(-@size, @size) / 2.0)} {@size.to_fixed(2)} {@size.to_fixed(2)}"
 }
 
+// The paper after each number of folds. It's the same on every sheet, so the build works it out.
+data Stage { layers: List<Loop>, layers_path: Text, face_path: Text }
+
+const stages: List<Stage> = List.filled_by(Fold.all.size + 1, count => {
+  layers = layers_after(count)
+  Stage { layers_path: path_of(layers), face_path: path_of([face_after(count)]), layers }
+})
+
 // The paper after so many folds. Its children are what's printed on its face.
 pub view Packet(count: FoldCount, children: view()) {
-  <svg viewBox={Frame.round(layers_after(count)).view_box()} aria-hidden="true">
+  <svg viewBox={Frame.round(stages[count].layers).view_box()} aria-hidden="true">
     <Paper count={count}>children()</Paper>
   </svg>
 }
 
 view Paper(count: FoldCount, children: view()) {
-  if count > 0 { <path class="behind" d={path_of(layers_after(count))}/> }
-  <path class="face" class.flat={count == 0} d={path_of([face_after(count)])}/>
+  if count > 0 { <path class="behind" d={stages[count].layers_path}/> }
+  <path class="face" class.flat={count == 0} d={stages[count].face_path}/>
   children()
 }
 
@@ -75,8 +83,8 @@ table number_at(fold: Fold) -> (F64, F64) {
 // The paper after a fold, over a pale picture of how it was. An arrow slips behind it, where it's
 // faint.
 pub view AfterFold(fold: Fold, children: view()) {
-  before = layers_after(fold.number() - 1)
-  frame = Frame.round(before + layers_after(fold.number()))
+  before = stages[fold.number() - 1]
+  frame = Frame.round(before.layers + stages[fold.number()].layers)
   (along, flapward, unit) = (toward(fold.along), square.flapward(fold), frame.size / 100.0)
   on_line = along * number_at(fold).0
   (start, tip) = (on_line + flapward * number_at(fold).1, on_line - flapward * (11.0 * unit))
@@ -84,7 +92,7 @@ pub view AfterFold(fold: Fold, children: view()) {
   arrow = "M{coordinates(start)} {coordinates(tip)}M{[barbs[0], tip, barbs[1]].map(coordinates).join(" ")}"
 
   <svg viewBox={frame.view_box()} aria-hidden="true">
-    <path class="before" d={path_of(before)}/>
+    <path class="before" d={before.layers_path}/>
     <path
       class="crease"
       stroke-width={2.4 * unit}
