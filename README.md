@@ -9,11 +9,11 @@ the window to see it up close, regrow it, or watch what would fall without its b
 100%. The names, the dials and "Print as" are kept in the browser, and are sent nowhere.
 
     stet run --watch    # serves it at http://127.0.0.1:8080
-    stet test           # runs the tests
+    stet test --scripts # runs the tests
     stet prove          # proves the claims
 
 It's written in Stet, whose pages are experimental. It has been tried only in Chromium, and nobody
-has yet cut one of its templates out of real paper.
+has yet folded or cut one of its printouts in real paper.
 
 ## The rules
 
@@ -112,22 +112,38 @@ meantime.
 is one page, with a square of 20 or 27 cm that has the template, four numbered fold lines and the
 child's label. Above it are her card's words, the preview, the ruler and the steps.
 
+The square is folded corner to corner, in thirds, and in half. Each time the side with the number goes
+behind, so the print stays outside. The last fold is the one under the name, and takes all the layers
+at once, so none can stop short of it.
+
 **Folding a sheet as its steps say, and cutting away the gray, gives exactly the flake in its
-preview.** Each fold's line and number are in sight at its turn. After the last, the template and the
-label are on the outside of twelve layers.
+preview.**
+- Proved, on the lattice, in [folds.stet](site/src/folds.stet): the four folds never move the
+  template, and put each of its twelve copies exactly behind it. Cutting through them all leaves the
+  opened flake's paper and no other.
+- Only tested: that the printed sheet has those folds. A test reads the lines and numbers off it,
+  folds by them, and compares the layers with the preview. It also checks that each line and number
+  is in sight at its turn, and the label after the last.
 
-**No word, number or shading ends up in the flake.** Only thin fold lines and the outline may.
+**No word, number or shading ends up in the flake.** Only thin fold lines and the outline may. This
+is only tested, by measuring that every word and number is outside the hexagon that any flake fits in.
+The template has no outline along its folds, where a child would take that for a line to cut.
 
-**Every child whose flake has grown gets exactly one sheet, with the flake that she has today.** The
-notices about the others come after the last sheet, on a new page. A sheet fits both papers that it's
-named for, 4 mm or more from each edge. A long label is made smaller and then cut short, and keeps a
-namesake's number.
+**Every child whose flake has grown gets exactly one sheet, with the flake that she has today.** This
+is only tested. The notices about the others come after the last sheet, on a new page. A sheet fits
+both papers that it's named for, 4 mm or more from each edge, which [a script](test/pages.mjs)
+measures in Chromium's PDFs. A long label is made smaller, down to half its size, and then cut short.
+It keeps a namesake's number.
 
 ## Limits
 
 - **An O with a dot below can't sit in the spine,** so it's bridged to a neighbor, as in Ngọc, Thọ and
   Lộc. At the end of a name and after an L, as in Lộ, it keeps its dot and its shortest bridge, which
   goes to the dot and looks like a stalk.
+- **A sheet needs the print dialog's default margins,** since it sets its own. With wider ones the
+  browser may shrink it, which the ruler shows.
+- **A packet's label has room for about 25 letters.** Two longer names that begin alike differ only
+  at the head of the sheet, which has room for about 75.
 
 ## What the brief left open
 
@@ -140,7 +156,7 @@ namesake's number.
 - **A hole is never filled in** to make a design suit scissors, unless it's a pinprick. The child
   gets another design instead.
 - **The room for a name** on A4 is about six letters at Beginner, and thirteen at Expert. The page
-  says when a name isn't cut in full, on the screen and on its printed card, and offers finer cuts for
+  says when a name isn't cut in full, on the screen and on its sheet or card, and offers finer cuts for
   just that child if they would help.
 - **The alphabet** has the English, Greek and Russian capitals, a few others such as Ø, Ł, Ə, Ґ
   and Љ, digits, apostrophes and the common accents. A letter can have one accent above it and one below. Any other accent,
@@ -162,8 +178,10 @@ It's all in site/src.
 | alphabet, spelling, lettering, arm, ornaments, notches, design | Compose a snowflake round a name |
 | roster, dials, outline, flake | Go from what's typed to lines that can be drawn |
 | silhouette, likeness | Say which flakes look alike |
+| folds | Fold a sheet into twelve layers |
 | classroom, nursery, grower | The page's state, and the worker that grows the flakes |
-| app, controls, workbench, fit_note, window, drawing, folding, printout | The views |
+| app, controls, workbench, fit_note, window, drawing, how_to, folding, printout, card_lines | The views |
+| handout, square, name_tag, sheet_steps, packet | A fold-and-cut sheet, and its steps |
 
 The page uses Stet's look, tabs, toasts, tooltips and icons. It leaves out extra/zoomable, since a
 flake already fills the workbench and has no finer detail to find, and extra/undo, since the names'

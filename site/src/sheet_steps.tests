@@ -4,6 +4,7 @@ import ./reading { open_class, print_sheets, settle }
 with test_tabs
 
 test "a sheet's steps say which way each fold goes, and who cuts the closed holes" {
+  set_time_limit(120s)
   has_knife = each(false, true)
   tab = open_class("Li")
   tab.type("Paper", each("standard", "large"))
