@@ -120,7 +120,7 @@ at once, so none can stop short of it.
 preview.**
 - Proved, on the lattice, in [folds.stet](site/src/folds.stet): the four folds never move the
   template, and put each of its twelve copies exactly behind it. Cutting through them all leaves the
-  opened flake's paper and no other.
+  opened flake's paper and no other. No fold moves the line of a later one, from the center out.
 - Only tested: that the printed sheet has those folds. A test reads the lines and numbers off it,
   folds by them, and compares the layers with the preview. It also checks that each line and number
   is in sight at its turn, and the label after the last.

@@ -53,7 +53,7 @@ pub proof fn cutting_the_packet_gives_the_flake(paper: Region, point: Point) {
   claim paper.has(folded(point, 4)) == has_when_opened(paper, point)
 }
 
-pub proof fn each_line_is_in_sight_at_its_turn(fold: Fold, distance: u8) {
+pub proof fn each_line_is_in_sight_at_its_turn(fold: Fold, distance: u16) {
   claim is_in_sight(
     Point { main: fold.along.main * distance, side: fold.along.side * distance },
     Int(fold),

@@ -11,6 +11,7 @@ fn size_mm(tab: BrowserTab, selector: Str) -> (F64, F64) {
 }
 
 test "each child gets one sheet, in order, with her own flake and a square and a ruler of true size" {
+  set_time_limit(120s)
   (paper, side_mm) = each(("standard", 200.0), ("large", 270.0))
   tab = open_class("Olivia\nNoah\nLeo")
   tab.type("Paper", paper)
