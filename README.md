@@ -135,6 +135,19 @@ both papers that it's named for, 4 mm or more from each edge, which [a script](t
 measures in Chromium's PDFs. A long label is made smaller, down to half its size, and then cut short.
 It keeps a namesake's number.
 
+## Thread holes
+
+"Hole for a thread" is a dial, and is off at first. With it on, each arm ends in an *eyelet*, which is
+a ring of paper round a 3 mm hole. It's on the fold under the name, so a child cuts half a circle from
+the edge. It's as far out as the paper allows, where it's clear of the letters. It may take the end
+off a notch, and isn't counted as one. Each sheet or card says "With thread holes".
+
+**With the switch on, every flake has its six holes, and a thread can't slip out of one.**
+
+**A flake keeps its design and its letters,** and changes only within 20 mm of a tip.
+
+**With the switch off, every flake is what it was before there was a switch.**
+
 ## Limits
 
 - **An O with a dot below can't sit in the spine,** so it's bridged to a neighbor, as in Ngọc, Thọ and
