@@ -21,12 +21,12 @@ HardOnBen is Grower {
 with test_tabs, Grower = HardOnBen {}
 
 test "the rest of the class is grown and printed when one flake can't be" {
-  print_as = each("sheets", "templates")
+  (print_as, noun) = each(("sheets", "sheet"), ("templates", "template"))
   tab = open_class("Ada\nBen\nCy")
   tab.type("Print as", print_as)
   expect tab.count(css(".pane .readable")) == 2 and tab.count(css(".growing")) == 0
   expect tab.texts(css(".panes li:nth-child(2) .shortfall")) == ["couldn’t be grown"]
-  expect tab.is_visible("There’s no template for Ben. See the window below.")
+  expect tab.is_visible("There’s no {noun} for Ben. See the window below.")
 
   tab.click("Print 2 {print_as}")
   tab.set_printing(true)

@@ -48,7 +48,7 @@ pub view PrintClassButton() {
   }
   if not nursery.failed.is_empty() {
     <small class="caution">
-      "There’s no template for {nursery.failed.map(recipe => recipe.child.label()).join(", ")}. See the window below."
+      "There’s no {classroom.print_as.noun} for {nursery.failed.map(recipe => recipe.child.label()).join(", ")}. See the window below."
     </small>
   }
   if nursery.shortfall_count > 0 {
