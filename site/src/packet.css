@@ -2,7 +2,7 @@ svg { display: block; width: 100%; }
 path { stroke-linejoin: round; }
 
 /* This isn't gray, since gray is to be cut away. */
-.before { fill: #ffb27a; opacity: 0.3; }
+.before { fill: #ffb27a; opacity: var(--flap-opacity, 0.3); }
 .face, .behind { fill: white; stroke: #55647e; stroke-width: 0.7px; vector-effect: non-scaling-stroke; }
 .face.flat { stroke: black; stroke-width: 1.5px; }
 
