@@ -1,4 +1,5 @@
 import ./dials { Sheet }
+import ./drawing
 import ./reading { Hatching }
 import ./samples { flake_for, plan_for, recipe_for }
 import ./vector { Vector }
@@ -123,4 +124,19 @@ test "a child keeps her own design unless it looks like another and there's one 
   first_unlike = choices.first_where(flake => Hatching.of(flake.loops).percent_from(own) >= 15.0)
   expect first_unlike is not none and Flake.grow_unlike(recipe, looks[..1]) == first_unlike
   expect Flake.grow_unlike(recipe, looks) == choices[0]
+}
+
+// A teacher may reprint one sheet weeks later, and expects the same flake.
+test "the flakes are the ones that were drawn before there were thread holes" {
+  set_time_limit(120s)
+  var drawn = ""
+  for i, name in names {
+    for sheet in Sheet.all {
+      tool: cutout.Tool = if i % 3 == 0 { :knife } else { :scissors }
+      flake = grown(name, dials: Dials { laciness: i % 11, skill: Skill.all[i % 4], tool, sheet })
+      drawn.add(drawing.path_of(flake.loops + flake.unbridged.held + flake.unbridged.loose))
+    }
+  }
+
+  expect fnv.hash_64(drawn.bytes) == 8299999820584533388
 }
