@@ -2,6 +2,7 @@
 import json { Json }
 import ./bridges
 import ./cutout { Tool }
+import ./eyelet { Eyelet }
 import ./lattice { arm_steps, per_step }
 import ./wedge { Width }
 
@@ -54,6 +55,13 @@ pub fn Dials.min_width(self) -> Width {
 
   steps = @skill.paper_mm / @sheet.mm_per_step()
   (steps * F64(per_step)).ceil().to_int_clamped()
+}
+
+const thread_hole_mm = 3.0
+
+pub fn Dials.eyelet(self) -> Eyelet {
+  steps = thread_hole_mm / 2.0 / @sheet.mm_per_step()
+  Eyelet { radius: (steps * F64(per_step)).round().to_int_clamped(), width: @min_width() }
 }
 
 // The narrowest paper and the narrowest cut that a design should ask for, in steps.

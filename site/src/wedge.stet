@@ -1,7 +1,7 @@
 // The folded paper, while it's being shaped.
 import ./gap { Gap }
 import ./grid { Grid }
-import ./lattice { Point, center, per_step }
+import ./lattice { Point, center, per_step, squared_distance }
 import ./region { Region }
 import ./shape { Shape }
 import ./strip { covers, width_to_cover }
@@ -89,6 +89,17 @@ pub fn Wedge.without_strip(self, line: Gap, width: StripWidth) -> Wedge {
   claim is_removed(self, line, width, result)
 
   var depths = Grid.of(point => min(@depth(point), -depth_in_strip(line, width, point)))
+  depths.set(center, deepest)
+  Wedge { depths }
+}
+
+// Adds a disc of the outer radius, and cuts out one of the inner. Both are in hundredths of a step.
+pub fn Wedge.with_ring(self, middle: Point, inner: Int, outer: Int) -> Wedge {
+  var depths = Grid.of(point => {
+    distance = (per_step * per_step * squared_distance(point, middle)).isqrt()
+    min(max(@depth(point), outer - distance), distance - inner)
+  })
+
   depths.set(center, deepest)
   Wedge { depths }
 }
