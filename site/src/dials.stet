@@ -34,6 +34,7 @@ pub data Dials {
   laciness: Laciness = 6,
   skill: Skill = :nimble,
   tool: Tool = :scissors,
+  has_thread_hole: Bool = false,
   sheet: Sheet = :standard,
 }
 

@@ -1,11 +1,14 @@
 // The claims are about points of the lattice. These tests hold the lines of a grown flake, which
 // are what the page draws and prints, to the same rules, using plain geometry.
-import ./dials { Dials }
+import ./dials { Dials, Sheet, Skill }
 import ./flake { Flake, Plan, Recipe }
 import ./gap { Gap }
 import ./lettering { Band }
 import ./outline { Loop, area }
-import ./samples { distance_to_cut, drawn_depth, flake_for, plan_for, recipe_for }
+import ./samples {
+  distance_to_cut, drawn_depth, expect_same_but_for_tip, expect_thread_hole, flake_for, plan_for,
+  recipe_for,
+}
 import ./spelling
 import ./vector { Vector, slope, vector }
 
@@ -158,4 +161,32 @@ test "a tall name shows even if no frame round it can be cut with scissors" {
       ),
     )
   )
+}
+
+fn expect_only_a_hole_is_added(bare: Flake) {
+  (dials, mm_per_step) = (bare.recipe.dials, bare.recipe.dials.sheet.mm_per_step())
+  flake = bare.with_hole() else panic("it couldn't take a thread hole")
+  expect_thread_hole(flake.loops, mm_per_step, dials.skill.paper_mm)
+  expect_same_but_for_tip(bare.loops, flake.loops, mm_per_step)
+  expect flake.bridges == bare.bridges and flake.slits == bare.slits
+  expect flake.lettering == bare.lettering and flake.notch_count == bare.notch_count
+  expect flake.unbridged.loose == bare.unbridged.loose
+}
+
+test "any flake takes a thread hole that's round and closed, and changes only at its tip" (
+  order: Order,
+) {
+  set_time_limit(240s)
+  expect_only_a_hole_is_added(
+    Order { ..order, dials: Dials { ..order.dials, has_thread_hole: false } }.flake()
+  )
+}
+
+// A name of one-letter words is cut as far as there's room. At Expert, the last has a Q whose tail
+// came nearer than anything else in a trial.
+test "the eyelet stays clear of a name that runs right to the tip" {
+  set_time_limit(240s)
+  name = each("I ".repeat(40), "L ".repeat(20), "D ".repeat(20), "B ".repeat(20), "ỆWNZULЩΨUÅQ")
+  dials = Dials { skill: each(Skill.all), sheet: each(Sheet.all) }
+  expect_only_a_hole_is_added(flake_for(recipe_for(name, dials: dials)))
 }

@@ -22,6 +22,10 @@ pub fn Recipe.rival(self, position: Int) -> Recipe {
   Recipe { child: @rivals[position], variation: 0, dials: @dials, rivals: @rivals[..position] }
 }
 
+pub fn Recipe.without_hole(self) -> Recipe {
+  Recipe { ..self, dials: Dials { ..@dials, has_thread_hole: false } }
+}
+
 // Fills in the rivals for a whole class.
 pub fn with_rivals(recipes: [Recipe]) -> List<Recipe> {
   var forms_at = Map<Dials, List<List<Form>>>(), filled = List<Recipe>()
@@ -48,10 +52,13 @@ pub type Fit = whole | too_long | missing_letters | no_letters
 // Everything here describes the wedge, and so one twelfth of the opened flake.
 pub data Flake {
   recipe: Recipe,
+  design_id: DesignId,
   lettering: Text,
   fit: Fit,
   loops: List<Loop>,
   look: Look,
+  // How it looks with no thread hole. Designs are chosen by this, so that a hole changes nobody's.
+  bare_look: Look,
   bridges: List<Gap>,
   slits: List<Gap>,
   notch_count: Int,
@@ -65,10 +72,10 @@ spec fn Flake.is_traced_from(self, cutout: Cutout) -> Bool {
 }
 
 // Whether a cutout has the width and the tool on the dials, and a design for the child's name.
-spec fn Recipe.is_met_by(self, choice: Choice, cutout: Cutout) -> Bool {
+spec fn Recipe.is_met_by(self, id: DesignId, cutout: Cutout) -> Bool {
   cutout.width == @dials.min_width()
     and cutout.tool == @dials.tool
-    and any attempt in 0..most_designs { cutout.design == @design(choice, attempt).wedge }
+    and cutout.design == @design(id).wedge
 }
 
 // What would stay and what would fall if there were no bridges.
@@ -78,7 +85,7 @@ pub data Unbridged { held: List<Loop>, loose: List<Loop> }
 pub fn Unbridged.loose_count(self) -> Int { @loose.count(corners => outline.area(corners) > 0.0) }
 
 // What a flake is traced from.
-pub data Plan { design: Design, cutout: Cutout }
+pub data Plan { design_id: DesignId, design: Design, cutout: Cutout }
 
 // A child's own design is choice 0, and the rest are substitutes for it.
 const choice_count = 12
@@ -86,25 +93,43 @@ pub type Choice = Int where 0 <= it < choice_count
 
 // A few designs are no good for scissors.
 const most_designs = 10
+pub type Attempt = Int where 0 <= it < most_designs
 
-// If a design can't be made fit to cut, this tries another.
+pub data DesignId { choice: Choice, attempt: Attempt }
+
+// If a design can't be made fit to cut, this tries another. It has no thread hole yet.
 pub fn Plan.of(recipe: Recipe, choice: Choice = 0) -> Plan? {
-  claim if result is some(plan) { recipe.is_met_by(choice, plan.cutout) }
+  claim if result is some(plan) {
+    plan.design_id.choice == choice and recipe.is_met_by(plan.design_id, plan.cutout)
+  }
+
   claim if recipe.dials.tool == :knife { result is not none }
 
   for attempt in 0..most_designs {
-    design = recipe.design(choice, attempt)
+    design_id = DesignId { choice, attempt }
+    design = recipe.design(design_id)
     cutout = Cutout.of(design.wedge, recipe.dials.min_width(), recipe.dials.tool) else continue
-    return Plan { design, cutout }
+    return Plan { design_id, design, cutout }
   }
 
   none
 }
 
+// A design with an eyelet at its tip. Its slits and bridges are found afresh, so all of a cutout's
+// rules hold with the hole there. There's none if one of those would spoil the eyelet.
+pub fn Plan.with_hole(recipe: Recipe, design_id: DesignId) -> Plan? {
+  eyelet = recipe.dials.eyelet()
+  var design = recipe.design(design_id)
+  design.wedge = eyelet.set_in(design.wedge)
+  cutout = try Cutout.of(design.wedge, recipe.dials.min_width(), recipe.dials.tool)
+  if eyelet.is_whole_in(cutout.paper) { Plan { design_id, design, cutout } } else { none }
+}
+
 // A crowded name starts the same way whatever the seed, so each attempt also sets it a little
 // differently on the lattice. Every frame round a tall name has the same thin neck, so the later
 // attempts do without one.
-fn Recipe.design(self, choice: Choice, attempt: Int) -> Design {
+fn Recipe.design(self, id: DesignId) -> Design {
+  DesignId { choice, attempt } = id
   suffix = if choice == 0 { "" } else { "/{choice}" }
   seed = fnv.hash_64("{@child.id()}#{@variation}{suffix}".bytes)
   Design.of(
@@ -123,14 +148,27 @@ fn letters_for(child: Child, dials: Dials) -> List<Letter> {
 }
 
 spec fn Flake.is_grown_from(self, recipe: Recipe, choice: Choice) -> Bool {
-  @recipe == recipe
-    and any cutout: Cutout { recipe.is_met_by(choice, cutout) and @is_traced_from(cutout) }
+  @recipe == recipe and @design_id.choice == choice and any cutout: Cutout {
+    recipe.is_met_by(@design_id, cutout) and @is_traced_from(cutout)
+  }
 }
 
 fn Flake.is_unlike(self, others: [Look]) -> Bool { not others.any(other => @look.is_like(other)) }
 
-// This is what the page draws and prints. It's the first choice that looks like none of the others,
-// or else the child's own design.
+// This is what the page draws and prints. The design is settled before any thread hole is added, so
+// `others` are bare looks.
+pub fn Flake.make(recipe: Recipe, others: [Look]) -> Flake? {
+  bare = try Flake.grow_unlike(recipe.without_hole(), others)
+  if recipe.dials.has_thread_hole { bare.with_hole() } else { bare }
+}
+
+pub fn Flake.with_hole(self) -> Flake? {
+  plan = try Plan.with_hole(@recipe, @design_id)
+  recipe = Recipe { ..@recipe, dials: Dials { ..@recipe.dials, has_thread_hole: true } }
+  Flake { ..Flake.traced(recipe, plan), bare_look: @look }
+}
+
+// The first choice that looks like none of the others, or else the child's own design.
 pub fn Flake.grow_unlike(recipe: Recipe, others: [Look]) -> Flake? {
   claim if result is some(flake) {
     any choice: Choice { flake.is_grown_from(recipe, choice) }
@@ -164,15 +202,22 @@ pub fn Flake.grow(recipe: Recipe, choice: Choice = 0) -> Flake? {
   claim if result is some(flake) { flake.is_grown_from(recipe, choice) }
   claim if recipe.dials.tool == :knife { result is not none }
 
-  Plan { design, cutout } = try Plan.of(recipe, choice: choice)
+  Flake.traced(recipe, try Plan.of(recipe, choice: choice))
+}
+
+fn Flake.traced(recipe: Recipe, plan: Plan) -> Flake {
+  Plan { design_id, design, cutout } = plan
   (letters, loops) =
     (letters_for(recipe.child, recipe.dials), trace_loops(cutout.paper, cutout.wedge))
+  look = Look { letters: spelling.forms_of(letters), silhouette: Frozen.of(Silhouette.of(loops)) }
   Flake {
     recipe,
+    design_id,
     lettering: spelling.text_of(letters),
     fit: fit_of(recipe.child.name, letters),
     loops,
-    look: Look { letters: spelling.forms_of(letters), silhouette: Frozen.of(Silhouette.of(loops)) },
+    look,
+    bare_look: look,
     bridges: cutout.bridges,
     slits: cutout.slits,
     notch_count: design.notch_count,

@@ -54,7 +54,7 @@ type Pick = Int where 0 <= it < 16
 test "a cutout keeps its design" (pick: Pick, dials: Dials, variation: u32) {
   set_time_limit(120s)
   recipe = recipe_for(names[pick], dials: dials, variation: variation)
-  (Plan { design, cutout }, flake) = (plan_for(recipe), flake_for(recipe))
+  (Plan { design, cutout, .. }, flake) = (plan_for(recipe), flake_for(recipe))
   expect flake.loops == trace_loops(cutout.paper, cutout.wedge)
   expect flake.bridges == cutout.bridges and flake.slits == cutout.slits
 

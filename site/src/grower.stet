@@ -14,8 +14,7 @@ pub data BackgroundGrower {}
 pub BackgroundGrower is Grower {
   fn grow(self, recipe: Recipe, others: List<Look>) -> Grower.grow {
     // If the worker's script can't be loaded, the page does the work itself.
-    grown = await worker.run(() => Flake.grow_unlike(recipe, others))
-      else Flake.grow_unlike(recipe, others)
+    grown = await worker.run(() => Flake.make(recipe, others)) else Flake.make(recipe, others)
     :grown(grown else return :failed)
   }
 }

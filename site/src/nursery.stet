@@ -59,7 +59,7 @@ task grow_flakes {
     flake = await grower.try_to_grow(recipe, others)
     if was_selected { @last_selected = flake }
     if recipe.variation == 0 {
-      @firsts[key_of(recipe)] = First { recipe, look: flake?.look }
+      @firsts[key_of(recipe)] = First { recipe, look: flake?.bare_look }
     }
 
     if was_waiting { @outcomes[recipe.child.id()] = Outcome { recipe, flake } }

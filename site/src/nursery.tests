@@ -10,11 +10,7 @@ HardOnBen is Grower {
   fn grow(self, recipe: Recipe, others: List<Look>) -> Grower.grow {
     is_hard =
       recipe.child.name == "Ben" and recipe.variation == 0 and recipe.dials.tool == :scissors
-    if is_hard {
-      :failed
-    } else {
-      :grown(Flake.grow_unlike(recipe, others) else return :failed)
-    }
+    if is_hard { :failed } else { :grown(Flake.make(recipe, others) else return :failed) }
   }
 }
 
