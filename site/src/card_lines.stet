@@ -13,4 +13,5 @@ pub view CardLines(flake: Flake) {
   <p>
     if @dials.tool == :scissors { "Scissors only" } else { "Needs a craft knife" }
   </p>
+  if @dials.has_thread_hole { <p>"With thread holes"</p> }
 }

@@ -81,6 +81,15 @@ pub view DialPanel() {
       }
     </small>
   </div>
+  <label class="caption">
+    "Hole for a thread"
+    <input
+      type="checkbox"
+      role="switch"
+      checked={@dials.has_thread_hole}
+      on.change={classroom.set_dials(Dials { ..@dials, has_thread_hole: checked })}
+    />
+  </label>
   <div class="field">
     <div class="caption">
       <label for="sheet">"Paper"</label>

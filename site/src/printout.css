@@ -20,8 +20,9 @@ article { display: flex; align-items: center; justify-content: space-between; ga
 
 /* The name's last line and those below it go in the empty corner above the wedge's point, so a name that wraps pushes the template down. */
 .true-size { flex: none; }
-hgroup { max-width: 52%; margin-bottom: calc(-22pt - 2 * 12pt); }
-hgroup:has(:global(.cut-as)) { margin-bottom: calc(-22pt - 3 * 12pt); }
+hgroup { max-width: 52%; margin-bottom: calc(-22pt - var(--line-count, 2) * 12pt); }
+hgroup:has(:global(p:nth-of-type(3))) { --line-count: 3; }
+hgroup:has(:global(p:nth-of-type(4))) { --line-count: 4; }
 h2 { margin: 0; font: 500 18pt/22pt var(--font-heading); }
 hgroup :global(p) { font-size: 8.5pt; line-height: 12pt; }
 

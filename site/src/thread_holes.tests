@@ -1,0 +1,167 @@
+// The switch, and the holes wherever the page shows a flake.
+import fnv
+import test_tabs { BrowserTab, css, open_tab }
+import ./reading {
+  attribute_of, loops_in, page, pane_paths, paste_names, pixels_per_mm, print_sheets, settle,
+  template_path,
+}
+import ./samples { expect_same_but_for_tip, expect_thread_hole }
+
+with test_tabs
+
+const switch = "Hole for a thread"
+
+// The outlines of Olivia, Mia and Zoë at laciness 0, as the page drew them before it had the
+// switch.
+const bare_hashes: List<u64> = [2416994560937346687, 2777694467829197590, 6746475526542849193]
+
+fn pane_hashes(tab: BrowserTab) -> List<u64> { pane_paths(tab).map(it => fnv.hash_64(it.bytes)) }
+
+fn plain_class(names: Str = "Olivia, Mia, Zoë") -> BrowserTab {
+  tab = open_tab("/")
+  tab.type("Laciness", "0")
+  paste_names(tab, names)
+  settle()
+  tab
+}
+
+fn flip(tab: BrowserTab, label: Str) {
+  tab.click(label)
+  settle()
+}
+
+test "the switch comes after Scissors only, and is off on a first visit" {
+  set_time_limit(120s)
+  tab = plain_class()
+  expect tab.texts(css("label:has([role=switch])")) == ["Scissors only", switch]
+  expect not tab.is_checked(switch) and pane_hashes(tab) == bare_hashes
+  tab.set_printing(true)
+  expect not tab.has_text(css("#printout"), "thread")
+}
+
+test "with it on, each flake gains a hole at its tip and nothing else, on either paper" {
+  set_time_limit(120s)
+  (paper, mm_per_step, label) =
+    each(("standard", 0.5, "A4 or Letter"), ("large", 0.675, "A3 or Tabloid"))
+  tab = plain_class()
+  tab.type("Paper", paper)
+  settle()
+  (bare, figures) = (pane_paths(tab), tab.texts(css("#workbench dd")))
+  flip(tab, switch)
+  pierced = pane_paths(tab)
+  expect pierced.size == 3 and tab.texts(css("#workbench dd")) == figures
+
+  print_sheets(tab)
+  for i, path in pierced {
+    expect_thread_hole(loops_in(path), mm_per_step, 1.5)
+    expect_same_but_for_tip(loops_in(bare[i]), loops_in(path), mm_per_step)
+
+    sheet = page(i + 1)
+    expect tab.texts(css("{sheet} hgroup p"))
+      == ["{label} · Nimble", "Scissors only", "With thread holes"]
+    expect tab.count(css("{sheet} .preview .paper[d='{path}']")) == 12
+    expect tab.count(css("{sheet} .square .scrap + .keep[d='{path}']")) == 1
+    square_mm = tab.bounding_box(css("{sheet} .edge")).width / pixels_per_mm
+    expect square_mm.is_near(400.0 * mm_per_step, 0.1)
+  }
+}
+
+test "the holes are in every picture on the screen" {
+  tab = plain_class("Zoë")
+  flip(tab, switch)
+  path = template_path(tab)
+  expect_thread_hole(loops_in(path), 0.5, 1.5)
+  for (place, count) in [("#stage .paper", 12), (".pane .paper", 12), (".how-to .keep", 6)] {
+    expect tab.count(css("{place}[d='{path}']")) == count
+  }
+
+  tab.click(test_tabs.role(:tab, "Bridges"))
+  expect tab.count(css("#stage .paper[d='{path}']")) == 12
+  tab.click("Without bridges")
+  held = attribute_of(tab, "#stage svg > .layer:first-child .paper", "d")
+  expect_thread_hole(loops_in(held), 0.5, 1.5)
+}
+
+test "a card for a knife has the holes too, and says both" {
+  set_time_limit(120s)
+  tab = plain_class()
+  flip(tab, switch)
+  flip(tab, "Scissors only")
+  tab.type("Print as", "templates")
+  tab.set_printing(true)
+  for i in 1..=3 {
+    card = "#printout article:nth-of-type({i})"
+    expect tab.texts(css("{card} hgroup p"))
+      == ["A4 or Letter · Nimble", "Needs a craft knife", "With thread holes"]
+    path = attribute_of(tab, "{card} .scrap + .keep", "d")
+    expect_thread_hole(loops_in(path), 0.5, 1.5)
+    expect tab.count(css("{card} .preview .paper[d='{path}']")) == 12
+  }
+}
+
+test "a flake from before the switch was turned on is never printed" {
+  tab = plain_class()
+  tab.click(switch)
+  expect tab.is_disabled("Print 3 sheets") and tab.is_disabled("Print this one")
+  tab.set_printing(true)
+  expect tab.count(css("#printout .page")) == 0
+}
+
+test "the switch outlasts a reload and Clear, and turning it off brings the old flakes back" {
+  tab = plain_class()
+  flip(tab, switch)
+  pierced = pane_paths(tab)
+  tab.reload()
+  settle()
+  expect tab.is_checked(switch) and pane_paths(tab) == pierced
+  tab.click("Clear")
+  tab.reload()
+  expect tab.is_checked(switch) and tab.is_disabled("Clear")
+
+  paste_names(tab, "Olivia, Mia, Zoë")
+  flip(tab, switch)
+  expect not tab.is_checked(switch) and pane_hashes(tab) == bare_hashes
+}
+
+test "a class that was saved before there was a switch opens with it off, and the same flakes" {
+  tab = test_tabs.open_blank_tab()
+  tab.store(
+    :local,
+    "paper-snowflakes",
+    `{"names":"Olivia\nMia\nZoë","dials":{"laciness":0,"skill":"nimble","tool":"scissors","sheet":"standard"},"print_as":"sheets","variations":{"olivia#0":1},"finer":[]}`,
+  )
+  tab.visit("/")
+  settle()
+  expect not tab.is_checked(switch)
+  expect pane_hashes(tab)[0] == 14594935175535238144 and pane_hashes(tab)[1..] == bare_hashes[1..]
+}
+
+// These have the most to say under the label: a long name that's cut short, on the larger paper.
+test "the words about thread run into nothing on a sheet" {
+  set_time_limit(120s)
+  tab = plain_class(each("I ", "W ", "Ж-").repeat(40))
+  tab.type("Scissor skill", "3")
+  tab.type("Paper", "large")
+  flip(tab, "Scissors only")
+  flip(tab, switch)
+  print_sheets(tab)
+  expect tab.count(css("#printout hgroup p")) == 4
+  parts = tab.bounding_boxes(css("#printout :is(hgroup > *, li > *, .preview)"))
+  for i, part in parts { expect not parts[..i].any(other => other.overlaps(part)) }
+}
+
+fn card_heights(tab: BrowserTab) -> List<F64> {
+  tab.set_printing(true)
+  heights = tab.bounding_boxes(css("#printout article")).map(box => box.height.round())
+  tab.set_printing(false)
+  heights
+}
+
+test "a card is no taller for the words about thread, so as many fit on a page" {
+  set_time_limit(120s)
+  tab = plain_class("Ada, Maħmud")
+  tab.type("Print as", "templates")
+  before = card_heights(tab)
+  flip(tab, switch)
+  expect before.size == 2 and card_heights(tab) == before
+}
