@@ -34,10 +34,10 @@ await withTab(process.env.SITE, async (send, address) => {
     while (!(await run(condition))) await sleep(50);
   }
 
-  async function open(names, sheet, growing = 0) {
+  async function open(names, dials, growing = 0) {
     await send("Page.navigate", { url: `${address}icon.svg` });
     await until(`document.documentElement?.tagName === "svg"`);
-    await run(`localStorage["paper-snowflakes"] = ${JSON.stringify(JSON.stringify({ names: names.join("\n"), dials: { sheet } }))}`);
+    await run(`localStorage["paper-snowflakes"] = ${JSON.stringify(JSON.stringify({ names: names.join("\n"), dials }))}`);
     await send("Page.navigate", { url: address });
     await until(`document.querySelectorAll(".pane").length === ${names.length}
       && document.querySelectorAll(".growing").length === ${growing}`);
@@ -63,13 +63,16 @@ await withTab(process.env.SITE, async (send, address) => {
   }
 
   for (const sheet of ["standard", "large"]) {
-    await open(["Olivia", "Noah", "Leo"], sheet);
+    await open(["Olivia", "Noah", "Leo"], { sheet });
     await expectPages(sheet, 3);
-    await open(["Wim".repeat(100), "Wim".repeat(100)], sheet);
+    await open(["Wim".repeat(100), "Wim".repeat(100)], { sheet });
     await expectPages(sheet, 2);
+    await open(["Olivia", "Mia", "Zoë"], { sheet, laciness: 0, has_thread_hole: true });
+    assert.equal(await run(`document.querySelector("#printout").textContent.split("With thread holes").length - 1`), 3);
+    await expectPages(sheet, 3);
   }
 
-  await open(["Noah", ...others], "standard");
+  await open(["Noah", ...others], { sheet: "standard" });
   await expectPages("standard", 28);
 
   // From here on, the worker is never asked for Noah's flake.
@@ -81,8 +84,8 @@ await withTab(process.env.SITE, async (send, address) => {
         if (!text.includes("Noah")) post.apply(this, args);
       };`,
   });
-  await open([...others, "Noah"], "standard", 1);
+  await open([...others, "Noah"], { sheet: "standard" }, 1);
   await expectPages("standard", 27, 1);
-  await open(["Noah"], "standard", 1);
+  await open(["Noah"], { sheet: "standard" }, 1);
   await expectPages("standard", 0, 1);
 });

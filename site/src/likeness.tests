@@ -1,5 +1,6 @@
 import test_tabs { BrowserTab, css }
-import ./reading { open_class, pane_hatchings, pane_paths, paste_names, settle }
+import ./reading { loops_in, open_class, pane_hatchings, pane_paths, paste_names, settle }
+import ./samples { expect_same_but_for_tip, expect_thread_hole }
 
 fn class_at(names: Str, skill: Str = "2", laciness: Str = "6") -> BrowserTab {
   tab = open_class("")
@@ -137,4 +138,22 @@ test "a class's flakes don't depend on what was typed or turned while they grew"
   tab.reload()
   settle()
   expect pane_paths(tab) == hurried
+}
+
+// At 6 the second Ella has a substitute, but her own design would differ enough from the first's
+// with a hole. At 7 her own just differs enough, until both have holes.
+test "thread holes change nobody's design, and a pane says if they make two look alike"
+    with test_tabs {
+  set_time_limit(120s)
+  (laciness, warning_count) = each(("6", 0), ("7", 1))
+  tab = class_at("Ella, Ella", skill: "0", laciness: laciness)
+  bare = pane_paths(tab)
+  expect expect_true_warnings(tab, ["ELLA", "ELLA"]) == 0
+  tab.click("Hole for a thread")
+  settle()
+  expect expect_true_warnings(tab, ["ELLA", "ELLA"]) == warning_count
+  for i, path in pane_paths(tab) {
+    expect_thread_hole(loops_in(path), 0.5, 2.5)
+    expect_same_but_for_tip(loops_in(bare[i]), loops_in(path), 0.5)
+  }
 }
