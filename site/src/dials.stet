@@ -45,7 +45,7 @@ pub fn Dials.lace(self) -> F64 { F64(@laciness) / 10.0 }
 
 // How many millimeters a width comes to, once it's printed for this sheet.
 spec fn printed_mm(width: Int, sheet: Sheet) -> F64 {
-  require 0 <= width <= 1000
+  require 0 <= width <= 2000
 
   F64(width) * sheet.radius_mm / F64(arm_steps * per_step)
 }
@@ -61,6 +61,14 @@ pub fn Dials.min_width(self) -> Width {
 const thread_hole_mm = 3.0
 
 pub fn Dials.eyelet(self) -> Eyelet {
+  claim 2.99 <= printed_mm(2 * result.radius, @sheet) <= 3.01 and result.width == @min_width()
+
+  // No tip is further out than the rim's corner. So the hole is within 12 mm of the tip, and all
+  // that the eyelet changes is within 20.
+  claim result.center().side == 0
+    and printed_mm((arm_steps - result.center().main) * per_step, @sheet) <= 12.0
+    and printed_mm(result.reach(), @sheet) <= 8.0
+
   steps = thread_hole_mm / 2.0 / @sheet.mm_per_step()
   Eyelet { radius: (steps * F64(per_step)).round().to_int_clamped(), width: @min_width() }
 }

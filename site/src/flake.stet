@@ -3,6 +3,7 @@ import fnv
 import ./cutout { Cutout }
 import ./design { Design }
 import ./dials { Dials, Skill }
+import ./eyelet { whole_eyelet_opens_into_six }
 import ./gap { Gap }
 import ./lettering
 import ./likeness { Look }
@@ -78,6 +79,16 @@ spec fn Recipe.is_met_by(self, id: DesignId, cutout: Cutout) -> Bool {
     and cutout.design == @design(id).wedge
 }
 
+// The same, with an eyelet in the design, and six holes that keep a thread in what's left of it.
+spec fn Recipe.is_met_with_holes_by(self, id: DesignId, cutout: Cutout) -> Bool {
+  spec eyelet = @dials.eyelet()
+  cutout.width == @dials.min_width()
+    and cutout.tool == @dials.tool
+    and cutout.design == eyelet.set_in(@design(id).wedge)
+    and eyelet.is_on_every_arm(cutout.paper)
+    and eyelet.keeps_a_thread(cutout.paper)
+}
+
 // What would stay and what would fall if there were no bridges.
 pub data Unbridged { held: List<Loop>, loose: List<Loop> }
 
@@ -118,11 +129,17 @@ pub fn Plan.of(recipe: Recipe, choice: Choice = 0) -> Plan? {
 // A design with an eyelet at its tip. Its slits and bridges are found afresh, so all of a cutout's
 // rules hold with the hole there. There's none if one of those would spoil the eyelet.
 pub fn Plan.with_hole(recipe: Recipe, design_id: DesignId) -> Plan? {
+  claim if result is some(plan) {
+    plan.design_id == design_id and recipe.is_met_with_holes_by(design_id, plan.cutout)
+  }
+
   eyelet = recipe.dials.eyelet()
   var design = recipe.design(design_id)
   design.wedge = eyelet.set_in(design.wedge)
   cutout = try Cutout.of(design.wedge, recipe.dials.min_width(), recipe.dials.tool)
-  if eyelet.is_whole_in(cutout.paper) { Plan { design_id, design, cutout } } else { none }
+  if not eyelet.is_whole_in(cutout.paper) { return none }
+  proof whole_eyelet_opens_into_six(eyelet, cutout.paper)
+  Plan { design_id, design, cutout }
 }
 
 // A crowded name starts the same way whatever the seed, so each attempt also sets it a little
@@ -153,19 +170,36 @@ spec fn Flake.is_grown_from(self, recipe: Recipe, choice: Choice) -> Bool {
   }
 }
 
+spec fn Flake.is_grown_with_holes_from(self, recipe: Recipe, id: DesignId) -> Bool {
+  opaque
+
+  any cutout: Cutout {
+    recipe.is_met_with_holes_by(id, cutout) and @is_traced_from(cutout)
+  }
+}
+
 fn Flake.is_unlike(self, others: [Look]) -> Bool { not others.any(other => @look.is_like(other)) }
 
 // This is what the page draws and prints. The design is settled before any thread hole is added, so
 // `others` are bare looks.
 pub fn Flake.make(recipe: Recipe, others: [Look]) -> Flake? {
+  claim if not recipe.dials.has_thread_hole { identical(result, Flake.grow_unlike(recipe, others)) }
+  claim if recipe.dials.has_thread_hole and result is some(flake) {
+    flake.recipe == recipe
+      and Flake.grow_unlike(recipe.without_hole(), others) is some(bare)
+      and flake.is_grown_with_holes_from(bare.recipe, bare.design_id)
+  }
+
   bare = try Flake.grow_unlike(recipe.without_hole(), others)
   if recipe.dials.has_thread_hole { bare.with_hole() } else { bare }
 }
 
 pub fn Flake.with_hole(self) -> Flake? {
+  claim if result is some(flake) { flake.is_grown_with_holes_from(@recipe, @design_id) }
+
   plan = try Plan.with_hole(@recipe, @design_id)
   recipe = Recipe { ..@recipe, dials: Dials { ..@recipe.dials, has_thread_hole: true } }
-  Flake { ..Flake.traced(recipe, plan), bare_look: @look }
+  Flake { ..Flake.traced(@recipe, plan), recipe, bare_look: @look }
 }
 
 // The first choice that looks like none of the others, or else the child's own design.

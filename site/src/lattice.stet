@@ -64,3 +64,8 @@ pub fn squared_distance(a: Point, b: Point) -> Int {
   (main, side) = (a.main - b.main, a.side - b.side)
   main * main + 3 * main * side + 3 * side * side
 }
+
+// Whether two points are no more than so many hundredths of a step apart.
+pub fn are_within(a: Point, b: Point, distance: Int) -> Bool {
+  per_step * per_step * squared_distance(a, b) <= distance * distance
+}

@@ -1,14 +1,14 @@
 // The folded paper, while it's being shaped.
 import ./gap { Gap }
 import ./grid { Grid }
-import ./lattice { Point, center, per_step, squared_distance }
+import ./lattice { Point, are_within, center, per_step, squared_distance }
 import ./region { Region }
 import ./shape { Shape }
 import ./strip { covers, width_to_cover }
 import ./vector { Vector }
 
 // Nothing depends on how deep a point is beyond this.
-const deepest = 4 * per_step
+pub const deepest = 4 * per_step
 
 // The least width of paper that can be trusted to hold.
 pub type Width = Int where 1 <= it <= 2 * deepest
@@ -95,7 +95,16 @@ pub fn Wedge.without_strip(self, line: Gap, width: StripWidth) -> Wedge {
 
 // Adds a disc of the outer radius, and cuts out one of the inner. Both are in hundredths of a step.
 pub fn Wedge.with_ring(self, middle: Point, inner: Int, outer: Int) -> Wedge {
+  require middle.is_in_wedge(), 0 <= inner <= outer <= 20 * per_step
+  claim every point: Point {
+    every depth: Depth {
+      are_within(point, middle, outer + deepest)
+        or (result.depth(point) >= depth) == (@depth(point) >= depth)
+    }
+  }
+
   var depths = Grid.of(point => {
+    if not are_within(point, middle, outer + deepest) { return @depth(point) }
     distance = (per_step * per_step * squared_distance(point, middle)).isqrt()
     min(max(@depth(point), outer - distance), distance - inner)
   })
