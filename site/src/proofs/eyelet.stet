@@ -30,7 +30,6 @@ proof fn arm_is_like_the_wedge(eyelet: Eyelet, paper: Region, arm: Arm, point: P
 
   spec (center, middle) = (eyelet.center(), turned(eyelet.center(), arm))
   spec squared = squared_size(point.main - middle.main, point.side - middle.side)
-  prove squared <= 144
   offset_is_small(point.main - middle.main, point.side - middle.side)
   spec back = turned(point, (6 - arm) % 6)
   spec folded = if back.side < 0 { mirrored(back) } else { back }
@@ -38,7 +37,6 @@ proof fn arm_is_like_the_wedge(eyelet: Eyelet, paper: Region, arm: Arm, point: P
   prove squared_size(folded.main - center.main, folded.side) == squared
   offset_is_small(folded.main - center.main, folded.side)
   ring_is_inside_rim(folded.main - center.main, folded.side, eyelet.radius + eyelet.width)
-  prove folded.is_in_wedge()
   copy_is_like_the_wedge(paper, arm, point, folded)
   prove squared_distance(folded, center) == squared
   prove eyelet.is_met_at(folded, paper)
@@ -71,6 +69,7 @@ proof fn ring_is_inside_rim(main: Int, side: Int, radius: Int) {
   require 10000 * squared_size(main, side) <= radius * radius, radius >= 0
   claim 100_000 * (main + 2 * side) <= 1155 * radius
 
+  // 1.155 is just over the root of 4 / 3.
   spec outward = main + 2 * side
   prove 3 * outward * outward <= 4 * squared_size(main, side)
 }
@@ -113,7 +112,6 @@ proof fn cosine_is_at_most_one(main: Int, side: Int, by_main: Int, by_side: Int)
   claim along * along <= 4 * squared_size(main, side)
 
   spec across = main * by_side - side * by_main
-  prove along == 2 * main * by_main + 3 * main * by_side + 3 * side * by_main + 6 * side * by_side
   prove along * along + 3 * across * across
     == 4 * squared_size(main, side) * squared_size(by_main, by_side)
 }
