@@ -20,8 +20,8 @@ has yet folded or cut one of its printouts in real paper.
 The paper is modeled as a triangular lattice, with 200 steps from the center to a tip, so a step is
 0.5 mm on A4. Paper is *firm* where it's at least half the minimum width from any cut. The proofs
 are about that lattice, and hold for any design at all. Most are claims on the type `Cutout`, in
-[cutout.stet](site/src/cutout.stet). `Flake.grow_unlike` is proved to trace its flake from a cutout
-of one of that child's designs, with the width and the tool in its recipe.
+[cutout.stet](site/src/cutout.stet). `Flake.make` is proved to trace its flake from a cutout of one
+of that child's designs, with the width and the tool in its recipe, and any thread holes.
 
 **The opened paper is exactly one piece, with twelve copies of the wedge.**
 - Proved: from any paper in any of the twelve copies, there's a walk over paper to the center. The
@@ -70,6 +70,7 @@ If a child's design looks like an earlier child's, the page tries up to eleven s
 the first that looks like none of them. Failing that she keeps her own, and her pane says whose it
 looks like. She's compared with the earlier children's flakes as they'd be with no regrowths, and at
 her own skill, so a regrowth, finer cuts or a name at the end changes nobody else's flake.
+Designs are chosen as they'd look without thread holes, but a pane goes by the flakes as they're drawn.
 - Proved: given the flakes to keep clear of, a child keeps her own design if it looks like none of
   them, and gets a look-alike only if none of her twelve choices would do. Given the class's flakes,
   a child is matched with an earlier one just when some earlier flake looks alike, and with the first.
@@ -96,10 +97,10 @@ are as short the higher is cut. The tests leave out an O with a dot below (see L
 growing it panics, the page names that child and offers to regrow it, and the rest can be printed.
 
 **What's drawn and printed is only tested.** For generated names and dials, the outline that
-`Flake.grow` returns is one shape that never crosses itself, has no hole in scissors-only mode, is
-wide enough at each bridge, and shows the name's strokes and the cuts round them. Page tests check
-that the dials reach the flake, read the drawings and figures back, and measure a printed template
-in Chromium.
+a flake is drawn with is one shape that never crosses itself, has no closed hole in scissors-only
+mode, is wide enough at each bridge, and shows the name's strokes and the cuts round them. Page tests
+check that the dials reach the flake, read the drawings and figures back, and measure a printed
+template in Chromium.
 
 **After Clear, the browser holds only the dials and "Print as".** This is only tested. The names go,
 with every regrowth and finer cut, even those of a child who was already off the list. Undo brings
@@ -142,17 +143,35 @@ a ring of paper round a 3 mm hole. It's on the fold under the name, so a child c
 the edge. It's as far out as the paper allows, where it's clear of the letters. It may take the end
 off a notch, and isn't counted as one. Each sheet or card says "With thread holes".
 
+The eyelet goes into the design, and then the slits and bridges are found again, so the rules above
+hold with it there. That about doubles the time that a class takes to grow.
+
 **With the switch on, every flake has its six holes, and a thread can't slip out of one.**
+- Checked on every flake: all of the hole is cut, and none of the paper within the minimum width of
+  it. A flake that failed would be reported as one that couldn't be grown.
+- Proved, on the lattice, in [eyelet.stet](site/src/eyelet.stet): a flake that passes has that hole
+  and ring on each of its six arms, and every step out of a hole is onto paper. The hole is 3 mm
+  across on both papers, on the arm's middle line, and within 12 mm of the furthest that a tip can be.
+- Only tested: that every flake passes, as each of 60,000 did in a trial where most names filled
+  their arms. So are the ring's being firm, and the drawn hole, a polygon from 2.9 to 3.1 mm across.
 
 **A flake keeps its design and its letters,** and changes only within 20 mm of a tip.
+- Proved: it's cut from the design that it has with the switch off, which is unchanged further than
+  8 mm from the hole's center.
+- Only tested: that it gets the same slits and bridges, as all in that trial did, and that its outline
+  stays within 0.1 mm of the old one beyond those 20 mm.
 
-**With the switch off, every flake is what it was before there was a switch.**
+**With the switch off, every flake is what it was before there was a switch.** It's proved that no
+eyelet is added. That the rest is the same is only tested, on 36 outlines recorded from the old code.
 
 ## Limits
 
 - **An O with a dot below can't sit in the spine,** so it's bridged to a neighbor, as in Ngọc, Thọ and
   Lộc. At the end of a name and after an L, as in Lộ, it keeps its dot and its shortest bridge, which
   goes to the dot and looks like a stalk.
+- **Thread holes can make two namesakes look alike,** if they only just differed, since the eyelets
+  are paper that they share. Both keep their designs, and the later child's pane says so.
+- **An eyelet can leave little of a small notch** that's right at the tip. That still counts as one.
 - **A sheet needs the print dialog's default margins,** since it sets its own. With wider ones the
   browser may shrink it, which the ruler shows.
 - **A packet's label has room for about 25 letters.** Two longer names that begin alike differ only
@@ -187,7 +206,7 @@ It's all in site/src.
 | Files | What they do |
 |-|-|
 | lattice, grid, region, unfolding, gap, strip | The lattice, walks over it, its twelve copies, the shortest gap and what a strip covers. Lemmas are in proofs/ |
-| vector, shape, wedge, bridges, slits, cutout | Shape the paper, and make a design fit to cut |
+| vector, shape, wedge, bridges, slits, cutout, eyelet | Shape the paper, and make a design fit to cut |
 | alphabet, spelling, lettering, arm, ornaments, notches, design | Compose a snowflake round a name |
 | roster, dials, outline, flake | Go from what's typed to lines that can be drawn |
 | silhouette, likeness | Say which flakes look alike |
