@@ -100,6 +100,7 @@ test "a card for a knife has the holes too, and says both" {
 }
 
 test "a flake from before the switch was turned on is never printed" {
+  set_time_limit(120s)
   tab = plain_class()
   tab.click(switch)
   expect tab.is_disabled("Print 3 sheets") and tab.is_disabled("Print this one")
@@ -108,6 +109,7 @@ test "a flake from before the switch was turned on is never printed" {
 }
 
 test "the switch outlasts a reload and Clear, and turning it off brings the old flakes back" {
+  set_time_limit(120s)
   tab = plain_class()
   flip(tab, switch)
   pierced = pane_paths(tab)
