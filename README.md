@@ -17,11 +17,14 @@ has yet folded or cut one of its printouts in real paper.
 
 ## The rules
 
-The paper is modeled as a triangular lattice, with 200 steps from the center to a tip, so a step is
-0.5 mm on A4. Paper is *firm* where it's at least half the minimum width from any cut. The proofs
-are about that lattice, and hold for any design at all. Most are claims on the type `Cutout`, in
-[cutout.stet](site/src/cutout.stet). `Flake.make` is proved to trace its flake from a cutout of one
-of that child's designs, with the width and the tool in its recipe, and any thread holes.
+A flake starts as a *design*, which is a name and its ornaments on one wedge of the folded paper. The
+page then adds *bridges*, which are strips of paper that hold loose parts, and *slits*, which let
+scissors into closed holes. Paper is *firm* where it's at least half the minimum width from any cut.
+
+The proofs treat the paper as a lattice of points, a *step* apart, which is 0.5 mm on A4. They hold
+for any design at all, and each flake is proved to come from one of that child's designs, at her
+dials. **They stop at the lattice: turning it into the lines that are drawn and printed is only
+tested.** Most of the claims are in [cutout.stet](site/src/cutout.stet).
 
 **The opened paper is exactly one piece, with twelve copies of the wedge.**
 - Proved: from any paper in any of the twelve copies, there's a walk over paper to the center. The
@@ -29,32 +32,31 @@ of that child's designs, with the width and the tool in its recipe, and any thre
 - Only tested: the twelve copies cover the sheet, and the page draws all twelve.
 
 **Loose parts are joined by the shortest bridge that meets the minimum width.**
-- Proved: each of a flake's bridges, when it was laid, was the shortest line from firm paper that
-  was held to firm paper that was loose, and no line across a fold was shorter. It joins those two.
-  Bridging comes to an end, with all firm paper joined to the center through firm paper, so a part
-  that hung by a thread has a bridge too.
+- Proved: bridges are laid one at a time, and each is the shortest line from firm paper that's held
+  to firm paper that's loose, even counting lines across a fold. In the end all firm paper is joined
+  to the center through firm paper, so a part that hung by too thin a neck has a bridge too.
 - Proved: no point within half the minimum width of a bridge's middle line is cut. That width is the
   dial's millimeters, rounded up to a hundredth of a step, for each skill and paper size.
-- Only tested: the distances inside a design's own shapes, which say which of its paper is firm.
-  So is the width of a bridge near the rim, since the proof ignores what would stick out past it.
+- Only tested: measuring which of a design's paper is firm, and the width of a bridge near the rim.
 
 **In scissors-only mode, every cut can be reached from an edge.**
 - Proved: from every cut, there's a way through other cuts to a fold or the rim of the folded paper.
-  Each slit, when it was cut, was the shortest way into a hole, such as an O's or one that bridges
-  would wall in. For a knife there are no slits.
-- Checked on every flake: no hole is still closed, unless it's a pinprick. Sometimes the shortest
-  bridge goes back over a slit, and then that design is refused and another is tried, up to ten.
-  The last five have no frame round the name.
+  That way can be as narrow as a single snip, at any skill. Each slit, when it was cut, was the
+  shortest way into a hole, such as an O's or one that bridges would wall in. A knife gets no slits.
+- Checked on every flake: no hole is still closed, unless it's a *pinprick*, less than a step wide,
+  which is left uncut. Sometimes the shortest bridge goes back over a slit, and then that design is
+  refused and another is tried, up to ten. The last five have no frame round the name.
 - Only tested: one of the ten passes, as it did for each of 24,000 random names in a trial. A knife
   is proved to need only one.
 
 **Making a design fit to cut doesn't lose the name.**
-- Proved: away from the slits, all of the design's firm paper is kept, and so is any of its paper
-  that touches some that's kept. The only paper that's added is the bridges and, for scissors, the
-  pinpricks that they can't reach, which are less than half a step from paper.
+- Proved: only the slits, and loose crumbs with no firm paper in them, are taken from a design. Only
+  the bridges, and pinpricks that scissors can't reach, are added.
 - Only tested: the design has the name's strokes in it. On sixteen names, the slits are short, and
   the pinpricks and the dropped crumbs each come to twelve points or fewer. Other names can lose
   more, and the most that was seen is 44 points of a thin rib, between slits.
+- Not proved: that the name can still be read. A bridge can make one letter look like another, and
+  today a Ú reads as a G (see [REVIEWS.md](REVIEWS.md)). Look at each flake before you print.
 
 **A name that doesn't fit is cut as its first words, or else its initial.**
 - Proved: given how many letters there's room for, a name that's shortened stops at the end of a
@@ -69,14 +71,15 @@ has. Letters that are cut the same, such as a Latin and a Cyrillic M, are the sa
 If a child's design looks like an earlier child's, the page tries up to eleven substitutes, and takes
 the first that looks like none of them. Failing that she keeps her own, and her pane says whose it
 looks like. She's compared with the earlier children's flakes as they'd be with no regrowths, and at
-her own skill, so a regrowth, finer cuts or a name at the end changes nobody else's flake.
+her own skill, so a regrowth, finer cuts or a name at the end changes nobody else's flake. Adding,
+renaming or removing an earlier child who's cut with the same letters can change hers.
 Designs are chosen as they'd look without thread holes, but a pane goes by the flakes as they're drawn.
-- Proved: given the flakes to keep clear of, a child keeps her own design if it looks like none of
-  them, and gets a look-alike only if none of her twelve choices would do. Given the class's flakes,
-  a child is matched with an earlier one just when some earlier flake looks alike, and with the first.
-- Only tested: measuring the drawn outlines, which agrees with another ruler to a tenth of a percent.
-  So are which flakes are compared, what the pane says, and that a reload or a change to one child
-  leaves the rest alone.
+- Proved: a child keeps her own design if it looks like none that it's compared with, and gets a
+  look-alike only if all her substitutes are look-alikes too, or can't be grown. The search for whose
+  flake hers looks like finds the first such earlier child, whenever there is one.
+- Only tested: measuring how alike two flakes are, which agrees with a second method to a tenth of a
+  percent. So are which flakes are compared, what the pane says, and that a reload, a regrowth, finer
+  cuts or a name at the end leaves the other flakes alone.
 
 A name that fills its arm has few unlike designs: about three for Daniel at Beginner. Each child who
 finds none costs twelve flakes' work, so thirty Daniels take some eight seconds, in place of one.
@@ -119,9 +122,9 @@ at once, so none can stop short of it.
 
 **Folding a sheet as its steps say, and cutting away the gray, gives exactly the flake in its
 preview.**
-- Proved, on the lattice, in [folds.stet](site/src/folds.stet): the four folds never move the
-  template, and put each of its twelve copies exactly behind it. Cutting through them all leaves the
-  opened flake's paper and no other. No fold moves the line of a later one, from the center out.
+- Proved, in [folds.stet](site/src/folds.stet), for exact folds in paper of no thickness: the template
+  stays on the outside, with the other eleven layers exactly behind it. Cutting through them all
+  leaves the opened flake's paper and no other. Each fold's line is still in sight at its turn.
 - Only tested: that the printed sheet has those folds. A test reads the lines and numbers off it,
   folds by them, and compares the layers with the preview. It also checks that each line and number
   is in sight at its turn, and the label after the last.
@@ -149,17 +152,17 @@ hold with it there. That about doubles the time that a class takes to grow.
 **With the switch on, every flake has its six holes, and a thread can't slip out of one.**
 - Checked on every flake: all of the hole is cut, and none of the paper within the minimum width of
   it. A flake that failed would be reported as one that couldn't be grown.
-- Proved, on the lattice, in [eyelet.stet](site/src/eyelet.stet): a flake that passes has that hole
-  and ring on each of its six arms, and every step out of a hole is onto paper. The hole is 3 mm
-  across on both papers, on the arm's middle line, and within 12 mm of the furthest that a tip can be.
+- Proved, in [eyelet.stet](site/src/eyelet.stet): a flake that passes has that hole on each of its six
+  arms, with no gap in the ring round it. The hole is 3 mm across on both papers, and its center is on
+  the arm's middle line, within 12 mm of the tip.
 - Only tested: that every flake passes, as each of 60,000 did in a trial where most names filled
   their arms. So are the ring's being firm, and the drawn hole, a polygon from 2.9 to 3.1 mm across.
 
 **A flake keeps its design and its letters,** and changes only within 20 mm of a tip.
-- Proved: it's cut from the design that it has with the switch off, which is unchanged further than
-  8 mm from the hole's center.
-- Only tested: that it gets the same slits and bridges, as all in that trial did, and that its outline
-  stays within 0.1 mm of the old one beyond those 20 mm.
+- Proved: it's cut from the design that it has with the switch off, and the eyelet changes that design
+  only within 8 mm of the hole's center.
+- Only tested: that the eyelet stays clear of the letters, that the flake gets the same slits and
+  bridges, as all in that trial did, and that its outline moves by 0.1 mm at most beyond those 20 mm.
 
 **With the switch off, every flake is what it was before there was a switch.** It's proved that no
 eyelet is added. That the rest is the same is only tested, on 36 outlines recorded from the old code.
