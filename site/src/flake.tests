@@ -156,3 +156,10 @@ test "a name whose accents read well is drawn as it was before any accent was mo
 
   expect fnv.hash_64(drawn.bytes) == 7482182636935271470
 }
+
+test "Greek capitals have no accent, but keep their two dots" {
+  shown = ["Ζωή", "Ειρήνη", "Δημήτρης", "Λύδια", "Αγλαΐα", "Zoë", "José"].map(name => grown(name))
+  expect shown.map(flake => flake.lettering)
+    == ["ΖΩΗ", "ΕΙΡΗΝΗ", "ΔΗΜΗΤΡΗΣ", "ΛΥΔΙΑ", "ΑΓΛΑΪΑ", "ZOË", "JOSÉ"]
+  expect shown.all(flake => flake.fit == :whole)
+}

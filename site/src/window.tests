@@ -57,3 +57,10 @@ test "a list's numbers and bullets aren't part of the names" {
   expect [1, 2, 3].map(position => pane_path(tab, position)) == unmarked
   expect tab.value("Names") == typed
 }
+
+test "a Greek name is cut without its accent, and that needs no note" {
+  tab = open_class("")
+  paste_names(tab, "Ζωή, Ειρήνη, Δημήτρης, Λύδια, Αγλαΐα, Zoë, José")
+  settle()
+  expect tab.count(css(".pane")) == 7 and tab.count(css(".shortfall, .caution, .cut-as")) == 0
+}
