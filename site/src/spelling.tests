@@ -18,6 +18,22 @@ test "every Latin, Greek and Russian letter can be cut" {
   }
 }
 
+test "the Greek accent makes no difference to a name, on any vowel and however it's typed" {
+  accented = List
+    .filled_by(0x2000, code => u32(code))
+    .filter_map(code => Char.of(code))
+    .filter(char => unicode.script(char) == :greek and unicode.is_letter(char))
+    .filter(char => unicode.nfd("{char}").contains("\u{301}"))
+  expect accented.size > 16
+  for vowel in accented {
+    plain = unicode.nfd("Ζ{vowel}ς é").replace("\u{301}", "") + "\u{301}"
+    for typed in ["Ζ{vowel}ς é", unicode.nfd("Ζ{vowel}ς é")] {
+      expect spell(typed) == spell(plain) and spelled(typed).ends_with("É")
+      expect is_complete(spell(typed), typed) == is_complete(spell(plain), plain)
+    }
+  }
+}
+
 test "any apostrophe is cut, and is never taken for an initial" {
   apostrophe = each("'", "’", "‘", "ʻ")
   expect is_complete(spell("O{apostrophe}Brien"), "O{apostrophe}Brien")
