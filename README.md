@@ -195,7 +195,8 @@ eyelet is added. That the rest is the same is only tested, on 36 outlines record
   just that child if they would help.
 - **The alphabet** has the English, Greek and Russian capitals, a few others such as Ø, Ł, Ə, Ґ
   and Љ, digits, apostrophes and the common accents. A letter can have one accent above it and one below. Any other accent,
-  emoji or mark is left out, and the page says so.
+  emoji or mark is left out, and the page says so. Greek capitals are written without their accent, so
+  that's left out with no note. The two dots of Ϊ and Ϋ stay.
 - **Names** are separated by lines, commas or semicolons, and a tab counts as a space. One list
   marker is dropped from the start of each: digits and then "." or ")", or one of - – • *.
 - **A flake depends on** the name, the dials, its regrowths, and the earlier names that are cut with

@@ -32,8 +32,17 @@ fn is_alphabetic(char: Char) -> Bool {
   unicode.is_letter(char) and unicode.category(char) != :modifier_letter
 }
 
-// Each accent comes after its letter, as a character of its own.
-fn capitals(text: Str) -> Text { unicode.nfkd(unicode.upper(text)) }
+// Each accent comes after its letter, as a character of its own. Greek capitals are written without
+// the acute.
+fn capitals(text: Str) -> Text {
+  var written = ""
+  for grapheme in unicode.graphemes(unicode.nfkd(unicode.upper(text))) {
+    is_greek = grapheme.chars.list().any(char => unicode.script(char) == :greek)
+    written.add(if is_greek { grapheme.replace("\u{301}", "") } else { grapheme })
+  }
+
+  written
+}
 
 fn letters_in(text: Str) -> List<Letter> {
   var letters = List<Letter>()
@@ -131,5 +140,5 @@ pub fn text_of(letters: [Letter]) -> Text {
 
 // Whether these letters show all of the name.
 pub fn is_complete(letters: [Letter], name: Str) -> Bool {
-  text_of(letters) == unicode.nfkc(unicode.upper(name))
+  text_of(letters) == unicode.nfc(capitals(name))
 }

@@ -4,7 +4,7 @@ test "a name is spelled in capitals, with its accents" {
   expect spelled("Zoë") == "ZOË" and spelled("François") == "FRANÇOIS"
   expect spelled("D’Arcy-Jo B.") == "D’ARCY-JO B."
   expect spelled("Strauß") == "STRAUSS"
-  expect spelled("Андрей") == "АНДРЕЙ" and spelled("Ζωή") == "ΖΩΉ"
+  expect spelled("Андрей") == "АНДРЕЙ" and spelled("Ζωή") == "ΖΩΗ"
   expect spell("Ç")[0].below is not none and spell("Ç")[0].above is none
 }
 
