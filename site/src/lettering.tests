@@ -1,5 +1,6 @@
 import ./dials { Dials, Skill }
-import ./flake { Choice, Recipe }
+import ./flake { Choice, Plan, Recipe }
+import ./region { Region }
 import ./samples { drawn_depth, flake_for, plan_for, recipe_for }
 import ./spelling { spell, text_of }
 
@@ -189,4 +190,49 @@ test "an O's or a D's slit stays clear of its foot, however the letter falls on 
     recipe_for("OAQOACRDB", dials: Dials { skill: :expert }, variation: 3338),
   )
   expect feet_of(recipe).all(foot => foot.letter is not "O" | "D" or not foot.has_slit)
+}
+
+// The letters that have a roof, which is paper that grows from a letter and lies across the middle
+// of its top. An accent that hangs from something else isn't one.
+fn roofed_letters(recipe: Recipe) -> List<Text> {
+  Plan { design, cutout, .. } = plan_for(recipe)
+  (band, pen) = (design.band, design.band.pen)
+  var roofed = List<Text>(), left = band.start
+  for letter in band.letters {
+    right = left + advance(letter, pen, band.stretch) - pen.gap
+    middle = (left + right) / 2.0
+    top = if letter.glyph.is_seated {
+      min(band.top(left + pen.stroke / 2.0), band.top(right - pen.stroke / 2.0))
+    } else {
+      band.top(middle)
+    }
+
+    // The ground is taken to reach the letter's foot, wherever its bridge may be.
+    own = Region.of(point => {
+      Vector { x, y } = Vector.of(point)
+      y < pen.half_spine() + pen.pitch()
+        or (left <= x <= right and y <= top + 1.0 and cutout.paper.has(point))
+    })
+
+    high = own.joined_to(:center).points().map(Vector.of).filter(it => it.y >= top - pen.stroke)
+    if [-1.0, 1.0].all(side => high.any(it => 0.0 <= side * (it.x - middle) <= 1.0)) {
+      roofed.push(letter.text)
+    }
+
+    left = right + pen.gap
+  }
+
+  roofed
+}
+
+test "the roofs are found on the letters that have them" {
+  expect roofed_letters(recipe_for("HAUL OUT", dials: Dials { skill: each(:nimble, :expert) }))
+    == ["A", "O", "T"]
+}
+
+// With a roof, it reads as a G or an O.
+test "the U in Raúl, Rūta and the like is open at the top" {
+  name = each("Úna", "Raúl", "Júlia", "Jesús", "Rūta", "Yūki", "Dũng", "Lütfü")
+  roofed = roofed_letters(recipe_for(name, dials: Dials { skill: each(:nimble, :beginner) }))
+  expect not roofed.any(letter => letter.starts_with("U"))
 }
