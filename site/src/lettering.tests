@@ -236,3 +236,33 @@ test "the U in Raúl, Rūta and the like is open at the top" {
   roofed = roofed_letters(recipe_for(name, dials: Dials { skill: each(:nimble, :beginner) }))
   expect not roofed.any(letter => letter.starts_with("U"))
 }
+
+const accents: List<Char> = List
+  .filled_by(0x70, i => u32(0x300 + i))
+  .filter_map(code => Char.of(code))
+  .filter(char => alphabet.mark_of(char) is not none)
+
+// The last few are only neighbors, which an accent may or may not be able to hang from.
+const open_and_other = ["U", "U", "H", "L", "J", "O", "D", "T", "I", " "]
+
+// A roof makes a U into a G, an H into an A, and an L or a J into a C. A stalk makes a U into a Y,
+// and an O or a D into a Q. README.md gives a dot below those two as a limit.
+test "under any accent, an open letter has no roof and a round one has no stalk" (
+  name: MixedName,
+  marks: [u8; 14],
+  dials: Dials,
+  variation: u32,
+) {
+  set_time_limit(240s)
+  pieces = List.filled_by(min(name.length, 8), i => {
+    accent = if name.picks[i] < 7 { "{accents[Int(marks[i]) % accents.size]}" } else { "" }
+    open_and_other[name.picks[i]] + accent
+  })
+
+  recipe = recipe_for(pieces.join(""), dials: dials, variation: variation)
+  expect roofed_letters(recipe).all(letter => letter[0] is not 'U' | 'H' | 'L' | 'J')
+  for foot in feet_of(recipe) {
+    is_round = foot.letter[0] is 'O' | 'D' and not foot.letter.contains("\u{323}")
+    if is_round or foot.letter[0] == 'U' { expect foot.stalk == 0.0 }
+  }
+}
