@@ -55,8 +55,7 @@ tested.** Most of the claims are in [cutout.stet](site/src/cutout.stet).
 - Only tested: the design has the name's strokes in it. On sixteen names, the slits are short, and
   the pinpricks and the dropped crumbs each come to twelve points or fewer. Other names can lose
   more, and the most that was seen is 44 points of a thin rib, between slits.
-- Not proved: that the name can still be read. A bridge can make one letter look like another, and
-  today a Ú reads as a G (see [REVIEWS.md](REVIEWS.md)). Look at each flake before you print.
+- Not proved: that the name can still be read (see Limits). Look at each flake before you print.
 
 **A name that doesn't fit is cut as its first words, or else its initial.**
 - Proved: given how many letters there's room for, a name that's shortened stops at the end of a
@@ -95,6 +94,15 @@ before the initial goes with it.
 **An O or a D has no tail, and a Q has one.** This is only tested, by measuring the outline at the
 foot of each. O, D, U and their kin sit in the spine, so they need no bridge, and of two slits that
 are as short the higher is cut. The tests leave out an O with a dot below (see Limits).
+
+**An accent doesn't turn its letter into another.** Its bridge can make one line of the two, so some
+accents are drawn another way. Those of Ú, Ù and Ќ stand over one stroke, and those of Ć, Ĉ, Č, Ź and Ẑ
+are narrow. Others are left out, and the page says how the name is cut, as in "Cut as RUTA". Those are
+any other on a U but its two dots, any above an H, a J, an L or a Г, any below a V, a tail under an O or
+a D, and a circumflex or a bar on a Y or a У.
+- Only tested: under any accent, no paper grows from a U, an H, an L or a J across the middle of its
+  top, and a U has no stalk. Nor has an O or a D, unless it has a dot below.
+- Judged by eye: which other letters needed this, and that the rest can be read.
 
 **One child's flake never holds up the class.** This is only tested. If a flake can't be grown, or
 growing it panics, the page names that child and offers to regrow it, and the rest can be printed.

@@ -95,12 +95,19 @@ pub table glyph_of(letter: Char) -> Glyph? {
   else                      => none
 }
 
-// An accent, which is drawn in a low box above or below its letter.
-pub data Mark { is_below: Bool, strokes: Text }
+// An accent, which is drawn in a low box above or below its letter. The box is as broad as the
+// letter, within these limits. `shift` moves it to the right, by a share of the letter's breadth.
+pub data Mark {
+  is_below: Bool,
+  strokes: Text,
+  least_breadth: F64 = 0.5,
+  most_breadth: F64 = 1.3,
+  shift: F64 = 0.0,
+}
 
 fn above(strokes: Str) -> Mark { Mark { is_below: false, strokes } }
 
-pub table mark_of(combining: Char) -> Mark? {
+table mark_of(combining: Char) -> Mark? {
   '\u{300}'              => above("28 60")                             // À
   '\u{301}'              => above("20 68")                             // Á
   '\u{302}'              => above("00 48 80")                          // Â
@@ -116,6 +123,29 @@ pub table mark_of(combining: Char) -> Mark? {
   '\u{326}' or '\u{327}' => Mark { is_below: true, strokes: "58 30" }  // Ș and Ç
   '\u{328}'              => Mark { is_below: true, strokes: "68 80" }  // Ą
   else                   => none
+}
+
+// A bridge can make one line of an accent and its letter. Where that would read as another letter,
+// the accent is drawn another way, or else there's none.
+pub fn mark_on(letter: Char, combining: Char) -> Mark? {
+  mark = try mark_of(combining)
+  narrow = Mark { ..mark, most_breadth: mark.least_breadth }
+  match (letter, combining) {
+    // A roof would make a G or an O of a U, and an R of a K. So a slanting accent stands over one
+    // stroke. Two dots leave the top open, and any other accent would be a roof or a Y's stalk.
+    ('U', '\u{300}') => Mark { ..narrow, shift: -0.5 }
+    ('U' | 'K' | 'К', '\u{301}') => Mark { ..narrow, shift: 0.5 }
+    ('U', _) if combining != '\u{308}' => none
+    // A broad accent would be another bar, which makes an E of a C, and an S of a Z.
+    ('C' | 'С', '\u{301}' | '\u{302}' | '\u{30C}') | ('Z', '\u{301}' | '\u{302}') => narrow
+    // These would read as A, C, Ɔ and F.
+    ('H' | 'Η' | 'Н' | 'L' | 'J' | 'Ј' | 'Γ' | 'Г', _) if not mark.is_below => none
+    // These would read as P, Q and Y.
+    ('Y' | 'У', '\u{302}' | '\u{304}') => none
+    ('O' | 'О' | 'D', '\u{326}' | '\u{327}' | '\u{328}') => none
+    ('V', _) if mark.is_below => none
+    else => mark
+  }
 }
 
 // The straight pieces of some strokes, in a box that goes from 0 to 1 each way.

@@ -1,6 +1,6 @@
 // Bends a name into the wedge. Its letters stand in a row above the main fold, and each is
 // stretched up to a line that rises with the side fold and then tapers toward the tip.
-import ./alphabet
+import ./alphabet { Mark }
 import ./dials { Pen }
 import ./lattice { arm_steps }
 import ./shape { Shape }
@@ -192,21 +192,27 @@ fn Band.letter_strokes(self, letter: Letter, left: F64, breadth: F64) -> List<Sh
     body.highest = min(@top(left), @top(left + breadth))
   }
 
-  mark_breadth = breadth.clamp(0.5 * @pen.pitch(), 1.3 * @pen.pitch())
-  mark = Slot { ..body, left: left + (breadth - mark_breadth) / 2.0, breadth: mark_breadth }
-
   var shapes = List<Shape>()
   if letter.above is some(above) {
+    mark = @slot_for(above, body)
     shapes.append(@drawn(above.strokes, Slot { ..mark, floor: :from_top(mark_height) }))
     body.ceiling = :from_top(mark_room)
   }
 
   if letter.below is some(below) {
+    mark = @slot_for(below, body)
     shapes.append(@drawn(below.strokes, Slot { ..mark, ceiling: :from_base(mark_height) }))
     body.floor = :from_base(mark_room)
   }
 
   shapes + @drawn(letter.glyph.strokes, body)
+}
+
+// The part of a letter's slot that its accent takes up, from left to right.
+fn Band.slot_for(self, mark: Mark, body: Slot) -> Slot {
+  breadth = body.breadth.clamp(mark.least_breadth * @pen.pitch(), mark.most_breadth * @pen.pitch())
+  left = body.left + (body.breadth - breadth) / 2.0 + mark.shift * body.breadth
+  Slot { ..body, left, breadth }
 }
 
 fn Band.drawn(self, strokes: Str, slot: Slot) -> List<Shape> {

@@ -240,7 +240,7 @@ test "the U in Raúl, Rūta and the like is open at the top" {
 const accents: List<Char> = List
   .filled_by(0x70, i => u32(0x300 + i))
   .filter_map(code => Char.of(code))
-  .filter(char => alphabet.mark_of(char) is not none)
+  .filter(char => alphabet.mark_on('A', char) is not none)
 
 // The last few are only neighbors, which an accent may or may not be able to hang from.
 const open_and_other = ["U", "U", "H", "L", "J", "O", "D", "T", "I", " "]

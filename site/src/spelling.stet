@@ -13,7 +13,7 @@ pub data Letter {
 
 // It stops short of any letter that the alphabet lacks, since a word without it could be somebody
 // else's name. Anything else that it lacks is left out, and so is an accent that there's no room
-// for.
+// for, or that would make its letter read as another.
 pub fn spell(name: Str) -> List<Letter> {
   (known, rest) = unicode.split_prefix_where(name, char => not is_lacking(char))
   letters = letters_in(known)
@@ -66,7 +66,7 @@ fn letter_for(grapheme: Str) -> Letter? {
   }
 
   for combining in chars[at + 1..] {
-    mark = alphabet.mark_of(combining) else continue
+    mark = alphabet.mark_on(base, combining) else continue
     edit place = if mark.is_below { letter.below } else { letter.above }
     if place is none {
       place = mark

@@ -47,6 +47,13 @@ test "what can't be cut is left out, and that can be told" {
   expect spell("小明").is_empty() and spell("小明 Ming").is_empty()
 }
 
+// Which these are was judged by eye.
+test "an accent is left out only where it would make its letter read as another" {
+  expect spelled("ûũūŭůűǔụų ĥĵĺľ ŷȳ ǫḑṿ ѓӯ") == "UUUUUUUUU HJLL YY ODV ГУ"
+  kept = "úùü ćčĉçźžќ ḥļọḍ ýỹÿ ñйў"
+  expect is_complete(spell(kept), kept)
+}
+
 test "a long name is shortened to whole words, or else to its initial" {
   letters = spell("Mary-Jane Lee")
   expect [13, 12, 9, 8, 4, 3, 0].map(most => text_of(shortened(letters, Size(most))))

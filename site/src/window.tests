@@ -64,3 +64,13 @@ test "a Greek name is cut without its accent, and that needs no note" {
   settle()
   expect tab.count(css(".pane")) == 7 and tab.count(css(".shortfall, .caution, .cut-as")) == 0
 }
+
+test "a U keeps its accent, or else the pane and the sheet say how the name is cut" {
+  tab = open_class("")
+  tab.type("Scissor skill", each("0", "2"))
+  paste_names(tab, "Úna, Raúl, Júlia, Jesús, Rūta, Yūki, Dũng")
+  settle()
+  expect tab.texts(css(".shortfall")) == ["is cut as RUTA", "is cut as YUKI", "is cut as DUNG"]
+  tab.set_printing(true)
+  expect tab.texts(css(".cut-as")) == ["Cut as RUTA", "Cut as YUKI", "Cut as DUNG"]
+}
