@@ -47,7 +47,7 @@ tested.** Most of the claims are in [cutout.stet](site/src/cutout.stet).
   which is left uncut. Sometimes the shortest bridge goes back over a slit, and then that design is
   refused and another is tried, up to ten. The last five have no frame round the name.
 - Only tested: one of the ten passes, as it did for each of 24,000 random names in a trial. A knife
-  is proved to need only one.
+  is proved always to get a design.
 
 **Making a design fit to cut doesn't lose the name.**
 - Proved: only the slits, and loose crumbs with no firm paper in them, are taken from a design. Only
@@ -100,6 +100,8 @@ accents are drawn another way. Those of Ú, Ù and Ќ stand over one stroke, and
 are narrow. Others are left out, and the page says how the name is cut, as in "Cut as RUTA". Those are
 any other on a U but its two dots, any above an H, a J, an L or a Г, any below a V, a tail under an O or
 a D, and a circumflex or a bar on a Y or a У.
+- Checked on the first five designs that are tried: bridges haven't made a roof of a Ü's dots. If they
+  have, that design is refused. The last five have the dots further apart.
 - Only tested: under any accent, no paper grows from a U, an H, an L or a J across the middle of its
   top, and a U has no stalk. Nor has an O or a D, unless it has a dot below.
 - Judged by eye: which other letters needed this, and that the rest can be read.

@@ -148,6 +148,9 @@ pub fn mark_on(letter: Char, combining: Char) -> Mark? {
   }
 }
 
+// These are much nearer to a U's strokes than to each other, so no bridge goes between them.
+pub const parted_dots = Mark { ..above("00 00, 80 80"), least_breadth: 1.3, most_breadth: 1.6 }
+
 // The straight pieces of some strokes, in a box that goes from 0 to 1 each way.
 pub fn segments(strokes: Str) -> List<(Vector, Vector)> {
   var found = List<(Vector, Vector)>()

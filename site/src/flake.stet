@@ -102,11 +102,15 @@ pub data Plan { design_id: DesignId, design: Design, cutout: Cutout }
 const choice_count = 12
 pub type Choice = Int where 0 <= it < choice_count
 
-// A few designs are no good for scissors.
+// A few designs are no good for scissors, or for a Ü.
 const most_designs = 10
 pub type Attempt = Int where 0 <= it < most_designs
 
 pub data DesignId { choice: Choice, attempt: Attempt }
+
+// Every frame round a tall name has the same thin neck, and every narrow Ü the same dots. So the
+// later attempts do without a frame, and part those dots.
+fn DesignId.is_cautious(self) -> Bool { @attempt >= most_designs / 2 }
 
 // If a design can't be made fit to cut, this tries another. It has no thread hole yet.
 pub fn Plan.of(recipe: Recipe, choice: Choice = 0) -> Plan? {
@@ -120,6 +124,7 @@ pub fn Plan.of(recipe: Recipe, choice: Choice = 0) -> Plan? {
     design_id = DesignId { choice, attempt }
     design = recipe.design(design_id)
     cutout = Cutout.of(design.wedge, recipe.dials.min_width(), recipe.dials.tool) else continue
+    if not design_id.is_cautious() and design.band.has_roof_of_dots(cutout.paper) { continue }
     return Plan { design_id, design, cutout }
   }
 
@@ -143,18 +148,18 @@ pub fn Plan.with_hole(recipe: Recipe, design_id: DesignId) -> Plan? {
 }
 
 // A crowded name starts the same way whatever the seed, so each attempt also sets it a little
-// differently on the lattice. Every frame round a tall name has the same thin neck, so the later
-// attempts do without one.
+// differently on the lattice.
 fn Recipe.design(self, id: DesignId) -> Design {
   DesignId { choice, attempt } = id
   suffix = if choice == 0 { "" } else { "/{choice}" }
   seed = fnv.hash_64("{@child.id()}#{@variation}{suffix}".bytes)
+  letters = letters_for(@child, @dials)
   Design.of(
-    letters_for(@child, @dials),
+    if id.is_cautious() { spelling.with_parted_dots(letters) } else { letters },
     @dials,
     seed +% u64(attempt),
     nudge: 0.1 * F64(attempt),
-    may_frame: attempt < most_designs / 2,
+    may_frame: not id.is_cautious(),
     is_substitute: choice > 0,
   )
 }

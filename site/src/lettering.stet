@@ -3,6 +3,7 @@
 import ./alphabet { Mark }
 import ./dials { Pen }
 import ./lattice { arm_steps }
+import ./region { Region }
 import ./shape { Shape }
 import ./spelling { Letter }
 import ./vector { Vector, slope, vector }
@@ -164,15 +165,41 @@ pub fn Band.top(self, x: F64) -> F64 {
 data Slot { left: F64, breadth: F64, floor: Edge, ceiling: Edge, highest: F64 = F64.infinity() }
 type Edge = in_spine | from_base(F64) | from_top(F64)
 
-pub fn Band.strokes(self) -> List<Shape> {
-  var shapes = List<Shape>(), left = @start + @pen.stroke / 2.0
+pub fn Band.strokes(self) -> List<Shape> { @strokes_by_letter().flat_map(shapes => shapes) }
+
+// Each letter's accents come first.
+fn Band.strokes_by_letter(self) -> List<List<Shape>> {
+  var shapes = List<List<Shape>>(), left = @start + @pen.stroke / 2.0
   for letter in @letters {
     breadth = letter.glyph.breadth * @stretch * @pen.pitch()
-    shapes.append(@letter_strokes(letter, left, breadth))
+    shapes.push(@letter_strokes(letter, left, breadth))
     left += breadth + @pen.pitch()
   }
 
   shapes
+}
+
+// Whether bridges have joined a Ü's dots to each other and to the U, which makes it a G or an O.
+pub fn Band.has_roof_of_dots(self, paper: Region) -> Bool {
+  for i, shapes in @strokes_by_letter() {
+    if not @letters[i].is_dotted_u() { continue }
+    [:line(left_dot, _, _), :line(right_dot, _, _), :line(left, _, _), .., :line(_, right, _)] =
+      shapes else panic("a Ü is two dots, and then a line from one top to the other")
+
+    // The way from a dot to the U may be straight down, or round by a neighbor's dot.
+    aside = vector(@pen.stroke, 0.0)
+    is_on_u = are_joined(left_dot, left, paper)
+      or are_joined(left_dot, left - aside, paper)
+      or are_joined(right_dot, right, paper)
+      or are_joined(right_dot, right + aside, paper)
+    if is_on_u and are_joined(left_dot, right_dot, paper) { return true }
+  }
+
+  false
+}
+
+fn are_joined(one: Vector, other: Vector, paper: Region) -> Bool {
+  paper.has(((one + other) / 2.0).nearest_point())
 }
 
 // Strokes that go on from the seated letters down through the spine. They add no paper, but a wedge

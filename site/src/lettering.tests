@@ -1,6 +1,5 @@
 import ./dials { Dials, Skill }
 import ./flake { Choice, Plan, Recipe }
-import ./region { Region }
 import ./samples { drawn_depth, flake_for, plan_for, recipe_for }
 import ./spelling { spell, text_of }
 
@@ -235,6 +234,15 @@ test "the U in Raúl, Rūta and the like is open at the top" {
   name = each("Úna", "Raúl", "Júlia", "Jesús", "Rūta", "Yūki", "Dũng", "Lütfü")
   roofed = roofed_letters(recipe_for(name, dials: Dials { skill: each(:nimble, :beginner) }))
   expect not roofed.any(letter => letter.starts_with("U"))
+}
+
+test "two dots make no roof on a broad U, or by way of a neighbor's dots" {
+  recipe = each(
+    recipe_for("Ü", dials: Dials { skill: :beginner }, variation: 3),
+    recipe_for("ÚTMVÜÜ", dials: Dials { laciness: 5, skill: :steady }, variation: 19),
+    recipe_for("DLÙÜÜGANDP", dials: Dials { laciness: 9 }, variation: 24),
+  )
+  expect not roofed_letters(recipe).any(letter => letter.starts_with("U"))
 }
 
 const accents: List<Char> = List
