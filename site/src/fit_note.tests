@@ -1,5 +1,6 @@
 import test_tabs { BrowserTab, css }
-import ./reading { open_class, settle, template_path }
+import ./dials { Sheet, Skill }
+import ./reading { open_class, paste_names, settle, template_path }
 
 with test_tabs
 
@@ -53,4 +54,44 @@ test "letters that can't be cut are owned up to" {
   tab.click("Show 小明’s snowflake")
   expect notes(tab)
     == ["This flake has no name in it. The page can cut Latin, Greek and Cyrillic letters."]
+}
+
+fn pane_notes(tab: BrowserTab) -> List<Text> { tab.texts(css(".pane small")) }
+
+// The skill that the first child's sheet gives.
+fn printed_skill(tab: BrowserTab) -> Skill {
+  line = tab.texts(css("#printout hgroup p")).join(" ")
+  Skill.all.first_where(skill => line.contains(skill.label)) else panic("no skill is printed")
+}
+
+fn turn(tab: BrowserTab, dial: Str, position: Str) {
+  tab.type(dial, position)
+  settle()
+}
+
+fn press(tab: BrowserTab, button: Str) {
+  tab.click(button)
+  settle()
+}
+
+fn class_at(names: Str, skill: Skill, sheet: Sheet) -> BrowserTab {
+  tab = open_class("")
+  tab.type("Scissor skill", "{Int(skill)}")
+  tab.type("Paper", sheet.name)
+  paste_names(tab, names)
+  settle()
+  tab
+}
+
+test "a child who's allowed Steady is never cut at Nimble, and his pane gives his skill" {
+  tab = class_at("Mohammed", :beginner, :large)
+  press(tab, "Cut just this one at Steady")
+  at_steady = template_path(tab)
+  turn(tab, "Paper", "standard")
+  expect pane_notes(tab) == ["is cut as M"] and printed_skill(tab) == :beginner
+  expect tab.is_visible("Cut just this one at Nimble")
+
+  tab.reload()
+  turn(tab, "Paper", "large")
+  expect pane_notes(tab) == ["is cut at Steady"] and template_path(tab) == at_steady
 }
