@@ -1,6 +1,10 @@
 import test_tabs { BrowserTab, css }
-import ./dials { Sheet, Skill }
+import ./dials { Dials, Sheet, Skill }
+import ./drawing
+import ./lettering
 import ./reading { open_class, paste_names, settle, template_path }
+import ./samples { flake_for, recipe_for }
+import ./spelling
 
 with test_tabs
 
@@ -58,10 +62,8 @@ test "letters that can't be cut are owned up to" {
 
 fn pane_notes(tab: BrowserTab) -> List<Text> { tab.texts(css(".pane small")) }
 
-// The skill that the first child's sheet gives.
-fn printed_skill(tab: BrowserTab) -> Skill {
-  line = tab.texts(css("#printout hgroup p")).join(" ")
-  Skill.all.first_where(skill => line.contains(skill.label)) else panic("no skill is printed")
+fn outline_at(name: Str, skill: Skill, sheet: Sheet) -> Text {
+  drawing.path_of(flake_for(recipe_for(name, dials: Dials { skill, sheet })).loops)
 }
 
 fn turn(tab: BrowserTab, dial: Str, position: Str) {
@@ -88,10 +90,79 @@ test "a child who's allowed Steady is never cut at Nimble, and his pane gives hi
   press(tab, "Cut just this one at Steady")
   at_steady = template_path(tab)
   turn(tab, "Paper", "standard")
-  expect pane_notes(tab) == ["is cut as M"] and printed_skill(tab) == :beginner
+  expect pane_notes(tab) == ["is cut as M"]
+  expect template_path(tab) == outline_at("Mohammed", :beginner, :standard)
   expect tab.is_visible("Cut just this one at Nimble")
 
   tab.reload()
   turn(tab, "Paper", "large")
   expect pane_notes(tab) == ["is cut at Steady"] and template_path(tab) == at_steady
+}
+
+fn cut_as(name: Str, skill: Skill, sheet: Sheet) -> Text {
+  spelling.text_of(lettering.fitting(spelling.spell(name), Dials { skill, sheet }.pen()))
+}
+
+// The skill on the button that offers finer cuts.
+fn offered(tab: BrowserTab) -> Skill? {
+  Skill.all.first_where(skill => tab.is_visible("Cut just this one at {skill.label}"))
+}
+
+type Move = set_skill(Skill) | swap_paper | take_offer | match_class | reload | clear_and_undo
+
+const moves: List<Move> = [
+  :set_skill(:steady), :set_skill(:expert), :swap_paper, :take_offer, :match_class, :reload,
+  :clear_and_undo,
+]
+
+// What the teacher has agreed to, going only by what she pressed.
+data Agreed { class: Skill, sheet: Sheet, allowed: Skill = :beginner }
+
+fn Agreed.make(edit self, move: Move, tab: BrowserTab) {
+  match move {
+    :set_skill(skill) => {
+      @class = skill
+      tab.type("Scissor skill", "{Int(skill)}")
+    }
+    :swap_paper => {
+      @sheet = if @sheet == :large { :standard } else { :large }
+      tab.type("Paper", @sheet.name)
+    }
+    :take_offer => {
+      @allowed = offered(tab) else return
+      tab.click("Cut just this one at {@allowed.label}")
+    }
+    :match_class => {
+      if not tab.is_visible("Match the class") { return }
+      @allowed = :beginner
+      tab.click("Match the class")
+    }
+    :reload => tab.reload()
+    :clear_and_undo => for button in ["Clear", "Undo"] { tab.click(button) }
+  }
+
+  settle()
+}
+
+test "whatever is pressed, a child has the easiest agreed skill that cuts the most of her name" {
+  set_time_limit(240s)
+  name = each("Mohammed", "Charlotte Williams")
+  var agreed = Agreed { class: :beginner, sheet: :large }
+  tab = class_at(name, agreed.class, agreed.sheet)
+  for move in [Move.take_offer, each(moves), :swap_paper, :set_skill(:beginner), :swap_paper] {
+    agreed.make(move, tab)
+    var best = agreed.class
+    for skill in Skill.all.filter(it => Int(agreed.class) < Int(it) <= Int(agreed.allowed)) {
+      if cut_as(name, skill, agreed.sheet).size > cut_as(name, best, agreed.sheet).size {
+        best = skill
+      }
+    }
+
+    expect template_path(tab) == outline_at(name, best, agreed.sheet)
+    letters = cut_as(name, best, agreed.sheet)
+    var expected = List<Text>()
+    if letters.size < name.size { expected.push("is cut as {letters}") }
+    if best != agreed.class { expected.push("is cut at {best.label}") }
+    expect pane_notes(tab) == expected
+  }
 }
