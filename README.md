@@ -63,6 +63,16 @@ tested.** Most of the claims are in [cutout.stet](site/src/cutout.stet).
 - Only tested: how many letters there's room for, that it keeps as many words as fit, and that each
   letter is tall enough for its accents, with at least half the usual cut between an E's bars.
 
+**No child is cut finer than the class's skill, or than the one that the teacher allowed her.** "Cut
+just this one at Steady" allows Steady, and nothing finer. Of the skills from the class's to that one,
+she's cut at the easiest that gives the most of her name, or at the class's if that's finer. Her pane
+names her skill whenever it's finer than the class's, and "Match the class" takes back all that was
+allowed. In a class that was saved before the skill was kept, the one that she had counts as allowed.
+- Proved, in [finer_cuts.stet](site/src/finer_cuts.stet) and classroom.stet: given what's saved as
+  allowed, that's the skill which is chosen, and her flake is ordered at no finer one.
+- Only tested: that the buttons, Clear and Undo save what they say, how an old class opens, and what
+  the pane says.
+
 **Two children's flakes never look alike unless the page says so.** They look alike if they're cut
 with the same letters, or none, and the paper that only one has is under 15% of the paper that either
 has. Letters that are cut the same, such as a Latin and a Cyrillic M, are the same.
@@ -222,7 +232,7 @@ It's all in site/src.
 | lattice, grid, region, unfolding, gap, strip | The lattice, walks over it, its twelve copies, the shortest gap and what a strip covers. Lemmas are in proofs/ |
 | vector, shape, wedge, bridges, slits, cutout, eyelet | Shape the paper, and make a design fit to cut |
 | alphabet, spelling, lettering, arm, ornaments, notches, design | Compose a snowflake round a name |
-| roster, dials, outline, flake | Go from what's typed to lines that can be drawn |
+| roster, dials, finer_cuts, outline, flake | Go from what's typed to lines that can be drawn |
 | silhouette, likeness | Say which flakes look alike |
 | folds | Fold a sheet into twelve layers |
 | classroom, nursery, grower | The page's state, and the worker that grows the flakes |

@@ -2,7 +2,8 @@
 import json { Json }
 import storage
 import widgets/toasts
-import ./dials { Dials, PrintAs }
+import ./dials { Dials, PrintAs, Skill }
+import ./finer_cuts
 import ./flake { Recipe }
 import ./roster { Child }
 
@@ -14,11 +15,56 @@ data Saved {
   print_as: PrintAs = :sheets,
   // How often each child's flake has been regrown, by the child's id.
   variations: Map<Text, u32> = Map(),
-  // The ids of children who may have finer cuts than the dial says, if their names need that.
+  // The finest skill that the teacher has allowed each child, if her name needs it, by her id.
+  allowed: Map<Text, Skill> = Map(),
+}
+
+Saved is Json {
+  is_saved = true
+  version = 2
+
+  // The skill that a child had counts as the one allowed.
+  fn upgrade(take old: SavedV1) -> Saved {
+    var allowed = Map<Text, Skill>()
+    for child in roster.children_in(old.names) {
+      if old.finer.has(child.id()) {
+        allowed[child.id()] = finer_cuts.skill_to_fit(child.name, old.dials) else old.dials.skill
+      }
+    }
+
+    Saved {
+      names: old.names,
+      dials: old.dials,
+      print_as: old.print_as,
+      variations: old.variations,
+      allowed,
+    }
+  }
+}
+
+// The children in `finer` were cut at whatever skill had room for their whole names.
+data SavedV1 {
+  names: Text = sample_class,
+  dials: Dials = Dials {},
+  print_as: PrintAs = :sheets,
+  variations: Map<Text, u32> = Map(),
   finer: List<Text> = [],
 }
 
-Saved is Json
+SavedV1 is Json
+
+fn Saved.recipe_for(self, child: Child) -> Recipe {
+  // No child is cut finer than the class, or than the teacher has allowed her.
+  claim result.dials.skill == @dials.skill
+    or (@allowed.get(child.id()) is some(finest) and Int(result.dials.skill) <= Int(finest))
+
+  allowed = @allowed.get(child.id()) else @dials.skill
+  Recipe {
+    child,
+    variation: @variations.get(child.id()) else 0,
+    dials: Dials { ..@dials, skill: finer_cuts.skill_for(child.name, @dials, allowed) },
+  }
+}
 
 // Only the dials and what to print say nothing about any child.
 fn Saved.without_children(self) -> Saved { Saved { names: "", dials: @dials, print_as: @print_as } }
@@ -37,9 +83,9 @@ fn Saved.with_children_back(self, cleared: Saved) -> Saved {
   for i, child in typed {
     id = all[all.size - typed.size + i].id()
     both.variations.retain((other, _) => other != id)
-    both.finer.retain(other => other != id)
+    both.allowed.retain((other, _) => other != id)
     if @variations.get(child.id()) is some(variation) { both.variations[id] = variation }
-    if @finer.has(child.id()) { both.finer.push(id) }
+    if @allowed.get(child.id()) is some(skill) { both.allowed[id] = skill }
   }
 
   both
@@ -58,24 +104,10 @@ live children = roster.children_in(@names)
 // A child's choices outlast the name in the list, so even an empty list may leave some.
 pub live can_clear = @saved.value != @saved.value.without_children()
 
-pub live recipes = flake.with_rivals(@children.map(child => recipe_for(child)))
+pub live recipes = flake.with_rivals(@children.map(child => @saved.value.recipe_for(child)))
 
 // The list may have got shorter since the choice was made, perhaps in another tab.
 pub live selected: Recipe? = @recipes.get(@chosen) else @recipes.last()
-
-fn recipe_for(child: Child) -> Recipe {
-  needed = if @saved.value.finer.has(child.id()) {
-    flake.skill_to_fit(child.name, @dials)
-  } else {
-    none
-  }
-
-  Recipe {
-    child,
-    variation: @saved.value.variations.get(child.id()) else 0,
-    dials: Dials { ..@dials, skill: needed else @dials.skill },
-  }
-}
 
 pub fn select(position: Int) { @chosen = position }
 
@@ -121,9 +153,10 @@ pub fn undo_regrow(child: Child) {
   })
 }
 
-pub fn allow_finer_cuts(child: Child, is_allowed: Bool) {
-  @saved.change(it => {
-    it.finer.retain(id => id != child.id())
-    if is_allowed { it.finer.push(child.id()) }
-  })
+pub fn allow_finer_cuts(child: Child, skill: Skill) {
+  @saved.change(it => it.allowed[child.id()] = skill)
+}
+
+pub fn match_class(child: Child) {
+  @saved.change(it => it.allowed.retain((id, _) => id != child.id()))
 }

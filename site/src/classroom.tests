@@ -120,7 +120,7 @@ test "after Undo, a namesake who was typed since the Clear has only her own choi
   cleared = Saved {
     names: "Al\nBo",
     variations: Map.of([("bo#0", u32(1)), ("cy#0", u32(5))], entry => entry),
-    finer: ["bo#0", "cy#0"],
+    allowed: Map.of([("bo#0", Skill.steady), ("cy#0", Skill.expert)], entry => entry),
   }
 
   since = Saved {
@@ -128,7 +128,7 @@ test "after Undo, a namesake who was typed since the Clear has only her own choi
     dials: Dials { laciness: 2 },
     print_as: :templates,
     variations: Map.of([("al#0", u32(2))], entry => entry),
-    finer: ["al#0"],
+    allowed: Map.of([("al#0", Skill.nimble)], entry => entry),
   }
 
   expect since.with_children_back(cleared) == Saved {
@@ -136,7 +136,7 @@ test "after Undo, a namesake who was typed since the Clear has only her own choi
     dials: Dials { laciness: 2 },
     print_as: :templates,
     variations: Map.of([("bo#0", u32(1)), ("al#1", u32(2))], entry => entry),
-    finer: ["bo#0", "al#1"],
+    allowed: Map.of([("bo#0", Skill.steady), ("al#1", Skill.nimble)], entry => entry),
   }
 }
 
@@ -153,6 +153,38 @@ test "a class that was saved before there were sheets opens with its flakes, and
   expect pane_paths(tab) == [("Olivia", 1), ("Noah", 0), ("Leo", 0)].map(((name, variation)) => {
     drawing.path_of(samples.flake_for(samples.recipe_for(name, variation: variation)).loops)
   })
+}
+
+fn old_class(names: Str, skill: Skill, finer: Str) -> Text {
+  `{"names":"NAMES","dials":{"skill":"SKILL"},"variations":{"mohammed#0":2},"finer":[FINER]}`
+    .replace("NAMES", names)
+    .replace("SKILL", skill.name)
+    .replace("FINER", finer)
+}
+
+test "a class that was saved with finer cuts opens with the same skills, and allows no finer" {
+  tab = test_tabs.open_blank_tab()
+  saved_text = old_class("Mohammed,Isabella,Mohammed", :beginner, `"mohammed#0","isabella#0"`)
+  tab.store(:local, "paper-snowflakes", saved_text)
+  tab.visit("/")
+  settle()
+  at_nimble = samples.flake_for(samples.recipe_for("Mohammed", variation: 2))
+  for _ in 0..2 {
+    expect pane_paths(tab)[0] == drawing.path_of(at_nimble.loops)
+    expect tab.texts(css(".pane small")) == ["is cut at Nimble", "is cut at Steady", "is cut as M"]
+
+    // This saves the class in the new way.
+    tab.type("Print as", "templates")
+    tab.reload()
+    settle()
+  }
+}
+
+test "of an old class, only a child who had finer cuts is allowed the skill that she had" {
+  finer = `"mohammed#0","al#0","charlotte williams#0","gone#0"`
+  opened = json.decode_saved<Saved>(old_class("Mohammed,Al,Charlotte Williams,Bo", :steady, finer))
+  expect opened.allowed.keys() == ["mohammed#0", "al#0", "charlotte williams#0"]
+  expect opened.allowed.values() == [:nimble, :steady, :steady]
 }
 
 test "what to print is kept as a dial is, but no flake grows again for it" {

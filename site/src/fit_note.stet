@@ -1,6 +1,7 @@
 // Says when a flake doesn't show a child's whole name, and what can be done about it.
 import ./classroom
-import ./flake { Flake, skill_to_fit }
+import ./finer_cuts { skill_to_fit }
+import ./flake { Flake }
 
 pub view FitNote(flake: Flake) {
   live child = flake.recipe.child
@@ -21,12 +22,11 @@ pub view FitNote(flake: Flake) {
       </p>
     }
     if @is_finer {
+      share = if flake.fit == :too_long { "more of the" } else { "the whole" }
       <p>
-        "To fit the whole name, this one is cut at {@skill.label}, with bridges of {@skill.paper_mm} mm or more."
+        "To fit {share} name, this one is cut at {@skill.label}, with bridges of {@skill.paper_mm} mm or more."
       </p>
-      <button class="small" on.click={classroom.allow_finer_cuts(@child, false)}>
-        "Match the class"
-      </button>
+      <button class="small" on.click={classroom.match_class(@child)}>"Match the class"</button>
     }
   </div>
 }
@@ -36,7 +36,7 @@ view TooLong(flake: Flake) {
 
   <p>"The whole name doesn’t fit, so it’s cut as {flake.lettering}."</p>
   if skill_to_fit(@child.name, flake.recipe.dials) is some(skill) {
-    <button class="small" on.click={classroom.allow_finer_cuts(@child, true)}>
+    <button class="small" on.click={classroom.allow_finer_cuts(@child, skill)}>
       "Cut just this one at {skill.label}"
     </button>
   } else if flake.recipe.dials.sheet == :standard {

@@ -2,7 +2,7 @@
 import fnv
 import ./cutout { Cutout }
 import ./design { Design }
-import ./dials { Dials, Skill }
+import ./dials { Dials }
 import ./eyelet { whole_eyelet_opens_into_six }
 import ./gap { Gap }
 import ./lettering
@@ -262,17 +262,6 @@ fn Flake.traced(recipe: Recipe, plan: Plan) -> Flake {
     notch_count: design.notch_count,
     unbridged: Unbridged.of(cutout),
   }
-}
-
-// The least skill, from the one on the dial upward, that has room for all of a name.
-pub fn skill_to_fit(name: Str, dials: Dials) -> Skill? {
-  claim if result is some(skill) { Int(skill) >= Int(dials.skill) }
-
-  spelled = spelling.spell(name)
-  Skill.all.first_where(skill => {
-    Int(skill) >= Int(dials.skill)
-      and lettering.fitting(spelled, Dials { ..dials, skill }.pen()).size == spelled.size
-  })
 }
 
 fn fit_of(name: Str, letters: [Letter]) -> Fit {

@@ -1,4 +1,4 @@
-import ./dials { Sheet }
+import ./dials { Sheet, Skill }
 import ./drawing
 import ./reading { Hatching }
 import ./samples { flake_for, plan_for, recipe_for }

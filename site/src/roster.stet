@@ -56,6 +56,8 @@ fn number_namesakes(names: [Text]) -> List<Child> {
 
   var children = List<Child>(), counts = Map<Text, Int>()
   for name in names {
+    invariant every _, count in counts { 0 <= count <= children.size }
+
     key = unicode.name_key(name)
     namesakes = counts.get(key) else 0
     counts[key] = namesakes + 1

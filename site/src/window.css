@@ -36,7 +36,7 @@ li { margin: 0; box-shadow: 3px 3px 0 3px var(--wood), inset 0 0 24px #0004; }
 .name { padding: 0.1rem 0.8rem; border-radius: 1rem; background: #0f2050; font: 1.1rem var(--font-heading); overflow-wrap: anywhere; }
 [aria-pressed=true] .name { background: var(--candle); color: #14233f; }
 
-.shortfall, .twin { padding: 0 0.6rem; border-radius: 1rem; background: #0f2050; color: #ffc4a8; overflow-wrap: anywhere; }
+.shortfall, .finer, .twin { padding: 0 0.6rem; border-radius: 1rem; background: #0f2050; color: #ffc4a8; overflow-wrap: anywhere; }
 
 @media (prefers-reduced-motion: reduce) {
   .pane:hover .hanger { rotate: none; }
