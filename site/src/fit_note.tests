@@ -166,3 +166,53 @@ test "whatever is pressed, a child has the easiest agreed skill that cuts the mo
     expect pane_notes(tab) == expected
   }
 }
+
+test "finer cuts are offered for more of a name, even if not for all of it" {
+  set_time_limit(120s)
+  tab = class_at(
+    "Charlotte Williams, Christopher Robinson, Isabella Rodriguez",
+    :beginner,
+    :standard,
+  )
+  for (name, skill) in [
+    ("Charlotte Williams", "Nimble"),
+    ("Christopher Robinson", "Nimble"),
+    ("Isabella Rodriguez", "Steady"),
+  ] {
+    tab.click("Show {name}’s snowflake")
+    press(tab, "Cut just this one at {skill}")
+    expect offered(tab) is none
+  }
+
+  expect pane_notes(tab) == [
+    "is cut as CHARLOTTE", "is cut at Nimble", "is cut as CHRISTOPHER", "is cut at Nimble",
+    "is cut as ISABELLA", "is cut at Steady",
+  ]
+}
+
+test "once one offer is taken there's the next, and Match the class takes back both" {
+  tab = class_at("Charlotte Williams", :beginner, :large)
+  expect pane_notes(tab) == ["is cut as C"]
+  press(tab, "Cut just this one at Steady")
+  expect notes(tab) == [
+    "The whole name doesn’t fit, so it’s cut as CHARLOTTE.",
+    "To fit more of the name, this one is cut at Steady, with bridges of 2 mm or more.",
+  ]
+
+  press(tab, "Cut just this one at Expert")
+  expect pane_notes(tab) == ["is cut at Expert"] and offered(tab) is none
+  press(tab, "Match the class")
+  expect pane_notes(tab) == ["is cut as C"] and offered(tab) == :steady
+  expect template_path(tab) == outline_at("Charlotte Williams", :beginner, :large)
+}
+
+test "larger paper is suggested only to a child whom it would help" {
+  (name, skill, letters, advice) = each(
+    ("Charlotte Williams", Skill.expert, "CHARLOTTE", "Try a shorter name, or larger paper."),
+    ("Christopher Robinson", Skill.expert, "CHRISTOPHER", "Try a shorter name."),
+    ("Wolfeschlegelsteinhausen", Skill.beginner, "W", "Try a shorter name."),
+  )
+  tab = class_at(name, skill, :standard)
+  expect notes(tab) == ["The whole name doesn’t fit, so it’s cut as {letters}.", advice]
+  expect offered(tab) is none
+}
