@@ -2,7 +2,7 @@ import test_tabs { BrowserTab, css }
 import ./dials { Dials, Sheet, Skill }
 import ./drawing
 import ./lettering
-import ./reading { open_class, paste_names, settle, template_path }
+import ./reading { open_class, paste_names, settle, shown_name, template_path }
 import ./samples { flake_for, recipe_for }
 import ./spelling
 
@@ -215,4 +215,25 @@ test "larger paper is suggested only to a child whom it would help" {
   tab = class_at(name, skill, :standard)
   expect notes(tab) == ["The whole name doesn’t fit, so it’s cut as {letters}.", advice]
   expect offered(tab) is none
+}
+
+const long_names = [
+  "Ada", "Isabella", "Charlotte Williams", "Christopher Robinson", "Al Bo Cy Di Ed Flo Gus Hal",
+  "Mary-Jane Lee Ħili", "Ζωή Παπαδοπούλου", "- ------- Bob",
+]
+
+test "at any dials, the advice is the easiest way to cut more of a name, if there is one" {
+  set_time_limit(240s)
+  (skill, sheet) = (each(Skill.all), each(Sheet.all))
+  tab = class_at(long_names.join("\n"), skill, sheet)
+  for i in 1..=long_names.size {
+    tab.click(css(".panes li:nth-child({i}) .pane"))
+    name = shown_name(tab)
+    now = cut_as(name, skill, sheet).size
+    helpful =
+      Skill.all.filter(it => Int(it) > Int(skill) and cut_as(name, it, sheet).size > now).first()
+    expect offered(tab) == helpful
+    expect tab.has_text(css("#workbench"), "larger paper")
+      == (helpful is none and cut_as(name, skill, :large).size > now)
+  }
 }
