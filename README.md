@@ -73,6 +73,13 @@ allowed. In a class that was saved before the skill was kept, the one that she h
 - Only tested: that the buttons, Clear and Undo save what they say, how an old class opens, and what
   the pane says.
 
+**Finer cuts or larger paper, when they're suggested, do cut more of the name.** A child is offered the
+easiest finer skill that cuts more than she has now, even if that isn't all of it, and then the next.
+If there's none, larger paper is suggested, but only if it would cut more at her present skill.
+- Proved: given how many letters fit at each skill and paper, that's the advice, and there's some
+  whenever either would help.
+- Only tested: that the page shows it, and that taking an offer cuts those letters.
+
 **Two children's flakes never look alike unless the page says so.** They look alike if they're cut
 with the same letters, or none, and the paper that only one has is under 15% of the paper that either
 has. Letters that are cut the same, such as a Latin and a Cyrillic M, are the same.
@@ -211,8 +218,7 @@ eyelet is added. That the rest is the same is only tested, on 36 outlines record
 - **A hole is never filled in** to make a design suit scissors, unless it's a pinprick. The child
   gets another design instead.
 - **The room for a name** on A4 is about six letters at Beginner, and thirteen at Expert. The page
-  says when a name isn't cut in full, on the screen and on its sheet or card, and offers finer cuts for
-  just that child if they would help.
+  says when a name isn't cut in full, on the screen and on its sheet or card.
 - **The alphabet** has the English, Greek and Russian capitals, a few others such as Ø, Ł, Ə, Ґ
   and Љ, digits, apostrophes and the common accents. A letter can have one accent above it and one below. Any other accent,
   emoji or mark is left out, and the page says so. Greek capitals are written without their accent, so

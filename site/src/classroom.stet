@@ -6,6 +6,7 @@ import ./dials { Dials, PrintAs, Skill }
 import ./finer_cuts
 import ./flake { Recipe }
 import ./roster { Child }
+import ./spelling { spell }
 
 const sample_class = "Freya\nOliver\nZoë\nAmara\nMateo\nSophia\nKai\nNoah"
 
@@ -28,7 +29,8 @@ Saved is Json {
     var allowed = Map<Text, Skill>()
     for child in roster.children_in(old.names) {
       if old.finer.has(child.id()) {
-        allowed[child.id()] = finer_cuts.skill_to_fit(child.name, old.dials) else old.dials.skill
+        needed = finer_cuts.skill_to_fit(spell(child.name), old.dials)
+        allowed[child.id()] = needed else old.dials.skill
       }
     }
 
@@ -58,11 +60,15 @@ fn Saved.recipe_for(self, child: Child) -> Recipe {
   claim result.dials.skill == @dials.skill
     or (@allowed.get(child.id()) is some(finest) and Int(result.dials.skill) <= Int(finest))
 
-  allowed = @allowed.get(child.id()) else @dials.skill
+  skill = match @allowed.get(child.id()) {
+    some(allowed) => finer_cuts.skill_for(spell(child.name), @dials, allowed)
+    none => @dials.skill
+  }
+
   Recipe {
     child,
     variation: @variations.get(child.id()) else 0,
-    dials: Dials { ..@dials, skill: finer_cuts.skill_for(child.name, @dials, allowed) },
+    dials: Dials { ..@dials, skill },
   }
 }
 

@@ -1,7 +1,8 @@
 // Says when a flake doesn't show a child's whole name, and what can be done about it.
 import ./classroom
-import ./finer_cuts { skill_to_fit }
+import ./finer_cuts { advice_for }
 import ./flake { Flake }
+import ./spelling { spell }
 
 pub view FitNote(flake: Flake) {
   live child = flake.recipe.child
@@ -13,13 +14,23 @@ pub view FitNote(flake: Flake) {
   <div id="fit-note" role="status">
     match flake.fit {
       :whole => {}
-      :too_long => <TooLong flake={flake}/>
+      :too_long => <p>"The whole name doesn’t fit, so it’s cut as {flake.lettering}."</p>
       :missing_letters => <p>
         "Some of this name isn’t in the page’s alphabet, so it’s cut as {flake.lettering}."
       </p>
       :no_letters => <p>
         "This flake has no name in it. The page can cut Latin, Greek and Cyrillic letters."
       </p>
+    }
+    match advice_for(spell(@child.name), flake.recipe.dials) {
+      some(:finer_cuts(finer)) => <button
+        class="small"
+        on.click={classroom.allow_finer_cuts(@child, finer)}
+      >
+        "Cut just this one at {finer.label}"
+      </button>
+      some(:larger_paper) => <p>"Try a shorter name, or larger paper."</p>
+      none => if flake.fit == :too_long { <p>"Try a shorter name."</p> }
     }
     if @is_finer {
       share = if flake.fit == :too_long { "more of the" } else { "the whole" }
@@ -29,19 +40,4 @@ pub view FitNote(flake: Flake) {
       <button class="small" on.click={classroom.match_class(@child)}>"Match the class"</button>
     }
   </div>
-}
-
-view TooLong(flake: Flake) {
-  live child = flake.recipe.child
-
-  <p>"The whole name doesn’t fit, so it’s cut as {flake.lettering}."</p>
-  if skill_to_fit(@child.name, flake.recipe.dials) is some(skill) {
-    <button class="small" on.click={classroom.allow_finer_cuts(@child, skill)}>
-      "Cut just this one at {skill.label}"
-    </button>
-  } else if flake.recipe.dials.sheet == :standard {
-    <p>"Try a shorter name, or larger paper."</p>
-  } else {
-    <p>"Try a shorter name."</p>
-  }
 }

@@ -43,8 +43,7 @@ test "a name that's too long gets its initial, until it's allowed finer cuts" {
 
 test "a name that no skill has room for keeps its first words" {
   tab = open_class("Mary Wollstonecraft Shelley")
-  expect notes(tab)
-    == ["The whole name doesn’t fit, so it’s cut as MARY.", "Try a shorter name, or larger paper."]
+  expect notes(tab) == ["The whole name doesn’t fit, so it’s cut as MARY.", "Try a shorter name."]
   tab.type("Paper", "large")
   settle()
   expect notes(tab)[1] == "Try a shorter name."
