@@ -1,5 +1,7 @@
 import test_tabs { css, wait }
-import ./reading { attribute_of, open_class, paste_names, settle, shown_name, template_path }
+import ./reading {
+  attribute_of, open_class, pane_paths, paste_names, settle, shown_name, template_path,
+}
 
 with test_tabs
 
@@ -73,4 +75,16 @@ test "a U keeps its accent, or else the pane and the sheet say how the name is c
   expect tab.texts(css(".shortfall")) == ["is cut as RUTA", "is cut as YUKI", "is cut as DUNG"]
   tab.set_printing(true)
   expect tab.texts(css(".cut-as")) == ["Cut as RUTA", "Cut as YUKI", "Cut as DUNG"]
+}
+
+test "Chinese and Arabic commas and semicolons separate names" {
+  tab = open_class("Olivia, Mia, Noah; Leo")
+  flakes = pane_paths(tab)
+  paste_names(tab, "Olivia，Mia、Noah؛ Leo")
+  settle()
+  expect flakes.size == 4 and pane_paths(tab) == flakes
+  paste_names(tab, "أحمد، علي، سارة")
+  expect tab.texts(css(".pane .name")) == ["أحمد", "علي", "سارة"]
+  paste_names(tab, "李明；王芳")
+  expect tab.texts(css(".pane .name")) == ["李明", "王芳"]
 }
