@@ -26,6 +26,17 @@ test "any kind of line break parts two names" {
   expect labels("Di{line_break}Ed") == ["Di", "Ed"]
 }
 
+test "the commas, semicolons and line breaks are the only characters that part two names" {
+  parting = List
+    .filled_by(0x10000, code => u32(code))
+    .filter_map(code => Char.of(code))
+    .filter(char => children_in("Di{char}Ed").size > 1)
+  expect parting == ",，、،;；؛\n\r\u{b}\u{c}\u{85}\u{2028}\u{2029}".chars.list().sorted()
+  for char in parting {
+    expect labels("1. Di {char}{char} 2. Ed{char}") == ["Di", "Ed"]
+  }
+}
+
 test "spaces and marks that can't be seen make no difference to a name" {
   expect labels("Mary Jo\nMary\u{a0} Jo\n\u{200e}Mary Jo")
     == ["Mary Jo", "Mary Jo (2)", "Mary Jo (3)"]
