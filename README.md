@@ -223,8 +223,9 @@ eyelet is added. That the rest is the same is only tested, on 36 outlines record
   and Љ, digits, apostrophes and the common accents. A letter can have one accent above it and one below. Any other accent,
   emoji or mark is left out, and the page says so. Greek capitals are written without their accent, so
   that's left out with no note. The two dots of Ϊ and Ϋ stay.
-- **Names** are separated by lines, commas or semicolons, and a tab counts as a space. One list
-  marker is dropped from the start of each: digits and then "." or ")", or one of - – • *.
+- **Names** are separated by lines, commas or semicolons, including the Chinese and Arabic ones
+  (， 、 ； ، ؛), and a tab counts as a space. One list marker is dropped from the start of each:
+  digits and then "." or ")", or one of - – • *.
 - **A flake depends on** the name, the dials, its regrowths, and the earlier names that are cut with
   the same letters. Children who share a name are numbered in order.
 - **The center is never cut,** since that's where the twelve layers meet.

@@ -65,11 +65,7 @@ fn Saved.recipe_for(self, child: Child) -> Recipe {
     none => @dials.skill
   }
 
-  Recipe {
-    child,
-    variation: @variations.get(child.id()) else 0,
-    dials: Dials { ..@dials, skill },
-  }
+  Recipe { child, variation: @variations.get(child.id()) else 0, dials: Dials { ..@dials, skill } }
 }
 
 // Only the dials and what to print say nothing about any child.

@@ -32,9 +32,11 @@ fn without_marker(name: Str) -> Str {
   name
 }
 
-// A pasted list can have any of Unicode's line breaks.
+// A list may be typed on a Chinese or an Arabic keyboard, or pasted with any of Unicode's line
+// breaks.
 fn is_separator(char: Char) -> Bool {
-  char is ',' | ';' | '\n' | '\u{b}' | '\u{c}' | '\r' | '\u{85}' | '\u{2028}' | '\u{2029}'
+  char is ',' | ';' | '，' | '、' | '；' | '\u{60c}' | '\u{61b}'
+    or char is '\n' | '\u{b}' | '\u{c}' | '\r' | '\u{85}' | '\u{2028}' | '\u{2029}'
 }
 
 // The words with single spaces between them, and nothing invisible round them.
