@@ -34,23 +34,37 @@ await withTab(process.env.SITE, async (send, address) => {
     while (!(await run(condition))) await sleep(50);
   }
 
-  async function open(names, dials, growing = 0) {
+  async function open(names, dials, growing = 0, print_as = "sheets") {
     await send("Page.navigate", { url: `${address}icon.svg` });
     await until(`document.documentElement?.tagName === "svg"`);
-    await run(`localStorage["paper-snowflakes"] = ${JSON.stringify(JSON.stringify({ names: names.join("\n"), dials }))}`);
+    await run(`localStorage["paper-snowflakes"] = ${JSON.stringify(JSON.stringify({ names: names.join("\n"), dials, print_as }))}`);
     await send("Page.navigate", { url: address });
     await until(`document.querySelectorAll(".pane").length === ${names.length}
       && document.querySelectorAll(".growing").length === ${growing}`);
   }
 
+  // Whichever way up the dialog has the paper, each page is upright and of that paper's size.
+  async function* printouts(sheet) {
+    for (const [name, [width, height]] of Object.entries(papers[sheet].sizes)) {
+      for (const landscape of [false, true]) {
+        const { data } = await send("Page.printToPDF", {
+          paperWidth: width / 25.4, paperHeight: height / 25.4, landscape,
+          preferCSSPageSize: landscape, printBackground: true, displayHeaderFooter: true,
+        });
+        const [paper, pages] = [landscape ? `${name} in landscape` : name, pagesOf(Buffer.from(data, "base64"))];
+        for (const page of pages) {
+          assert.ok(Math.abs(page.width - width) < 0.5 && Math.abs(page.height - height) < 0.5,
+            `a page on ${paper} is ${page.width} by ${page.height} mm`);
+        }
+        yield [paper, pages];
+      }
+    }
+  }
+
   // Whichever of the dialog's boxes are ticked, and on both papers, it comes to so many pages.
   async function expectPages(sheet, sheetCount, noticeCount = 0) {
-    const { side, sizes } = papers[sheet];
-    for (const [paper, [width, height]] of Object.entries(sizes)) {
-      const { data } = await send("Page.printToPDF", {
-        paperWidth: width / 25.4, paperHeight: height / 25.4, printBackground: true, displayHeaderFooter: true,
-      });
-      const pages = pagesOf(Buffer.from(data, "base64"));
+    const { side } = papers[sheet];
+    for await (const [paper, pages] of printouts(sheet)) {
       assert.equal(pages.length, sheetCount + noticeCount, `the pages on ${paper}`);
       for (const [i, page] of pages.entries()) {
         const where = `page ${i + 1} on ${paper}`;
@@ -70,6 +84,8 @@ await withTab(process.env.SITE, async (send, address) => {
     await open(["Olivia", "Mia", "Zoë"], { sheet, laciness: 0, has_thread_hole: true });
     assert.equal(await run(`document.querySelector("#printout").textContent.split("With thread holes").length - 1`), 3);
     await expectPages(sheet, 3);
+    await open(["Olivia", "Mia", "Zoë"], { sheet }, 0, "templates");
+    for await (const [paper, pages] of printouts(sheet)) assert.equal(pages.length, 1, `the templates on ${paper}`);
   }
 
   await open(["Noah", ...others], { sheet: "standard" });
