@@ -139,7 +139,8 @@ meantime.
 
 ## Fold-and-cut sheets
 
-"Print as" chooses sheets, which are the default, or tape-on templates. It changes no flake. A sheet
+"Print as" chooses sheets, which are the default, or tape-on templates. It changes no flake. Both ask
+for upright paper, and leave its size to the teacher, which is only tested, in Chromium's PDFs. A sheet
 is one page, with a square of 20 or 27 cm that has the template, four numbered fold lines and the
 child's label. Above it are her card's words, the preview, the ruler and the steps.
 

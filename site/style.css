@@ -55,7 +55,8 @@ main { max-width: 88rem; margin: 0 auto; padding: 1.5rem clamp(1rem, 3vw, 2.5rem
 /* A printed preview is blue on white, which takes less ink than white on blue. */
 .preview { --snow: #5f86c4; --candle: #1d3d78; }
 
-@page { margin: 12mm; }
+/* Both printouts ask for upright paper, and leave its size to the teacher. */
+@page { size: portrait; margin: 12mm; }
 @page sheet { margin: 0; }
 
 @media print {
