@@ -121,7 +121,8 @@ a D, and a circumflex or a bar on a Y or a У.
   have, that design is refused. The last five have the dots further apart.
 - Only tested: under any accent, no paper grows from a U, an H, an L or a J across the middle of its
   top, and a U has no stalk. Nor has an O or a D, unless it has a dot below.
-- Judged by eye: which other letters needed this, and that the rest can be read.
+- Judged by eye: which other letters needed this, and that the rest can be read. That those are drawn
+  as they always were is only tested, on sixteen names.
 
 **One child's flake never holds up the class.** This is only tested. If a flake can't be grown, or
 growing it panics, the page names that child and offers to regrow it, and the rest can be printed.
@@ -193,10 +194,16 @@ hold with it there. That about doubles the time that a class takes to grow.
   bridges, as all in that trial did, and that its outline moves by 0.1 mm at most beyond those 20 mm.
 
 **With the switch off, every flake is what it was before there was a switch.** It's proved that no
-eyelet is added. That the rest is the same is only tested, on 36 outlines recorded from the old code.
+eyelet is added. That the rest is the same is only tested, on 34 outlines recorded from the old code.
 
 ## Limits
 
+- **Whether a letter reads well is judged by eye.** A bridge can blur one, as the stem under a C, an S
+  or a V does.
+- **A child is known by her name and her place among her namesakes.** So regrowths and finer cuts can
+  pass to a namesake when the list is edited, or typed over without Clear.
+- **A pasted register needs one plain name to a child:** "Smith, Olivia" is two.
+- **Laciness does little for a name that fills its arm.**
 - **An O with a dot below can't sit in the spine,** so it's bridged to a neighbor, as in Ngọc, Thọ and
   Lộc. At the end of a name and after an L, as in Lộ, it keeps its dot and its shortest bridge, which
   goes to the dot and looks like a stalk.
@@ -221,9 +228,9 @@ eyelet is added. That the rest is the same is only tested, on 36 outlines record
 - **The room for a name** on A4 is about six letters at Beginner, and thirteen at Expert. The page
   says when a name isn't cut in full, on the screen and on its sheet or card.
 - **The alphabet** has the English, Greek and Russian capitals, a few others such as Ø, Ł, Ə, Ґ
-  and Љ, digits, apostrophes and the common accents. A letter can have one accent above it and one below. Any other accent,
-  emoji or mark is left out, and the page says so. Greek capitals are written without their accent, so
-  that's left out with no note. The two dots of Ϊ and Ϋ stay.
+  and Љ, digits, apostrophes and the common accents. A letter can have one accent above it and one
+  below. Any other accent, emoji or mark is left out, and the page says so. Greek capitals are written
+  without their accent, so that's left out with no note. The two dots of Ϊ and Ϋ stay.
 - **Names** are separated by lines, commas or semicolons, including the Chinese and Arabic ones
   (， 、 ； ، ؛), and a tab counts as a space. One list marker is dropped from the start of each:
   digits and then "." or ")", or one of - – • *.
