@@ -141,8 +141,8 @@ pub fn mark_on(letter: Char, combining: Char) -> Mark? {
     // These would read as A, C, Ɔ and F.
     ('H' | 'Η' | 'Н' | 'L' | 'J' | 'Ј' | 'Γ' | 'Г', _) if not mark.is_below => none
     // These would read as P, Q and Y.
-    ('Y' | 'У', '\u{302}' | '\u{304}') => none
-    ('O' | 'О' | 'D', '\u{326}' | '\u{327}' | '\u{328}') => none
+    ('Y' | 'Υ' | 'У', '\u{302}' | '\u{304}') => none
+    ('O' | 'Ο' | 'О' | 'D', '\u{326}' | '\u{327}' | '\u{328}') => none
     ('V', _) if mark.is_below => none
     else => mark
   }

@@ -49,7 +49,7 @@ test "what can't be cut is left out, and that can be told" {
 
 // Which these are was judged by eye.
 test "an accent is left out only where it would make its letter read as another" {
-  expect spelled("ûũūŭůűǔụų ĥĵĺľ ŷȳ ǫḑṿ ѓӯ") == "UUUUUUUUU HJLL YY ODV ГУ"
+  expect spelled("ûũūŭůűǔụų ĥĵĺľ ŷȳ ǫḑṿ ѓӯ ὴῡ") == "UUUUUUUUU HJLL YY ODV ГУ ΗΥ"
   kept = "úùü ćčĉçźžќ ḥļọḍ ýỹÿ ñйў"
   expect is_complete(spell(kept), kept)
 }
