@@ -68,10 +68,11 @@ just this one at Steady" allows Steady, and nothing finer. Of the skills from th
 she's cut at the easiest that gives the most of her name, or at the class's if that's finer. Her pane
 names her skill whenever it's finer than the class's, and "Match the class" takes back all that was
 allowed. In a class that was saved before the skill was kept, the one that she had counts as allowed.
-- Proved, in [finer_cuts.stet](site/src/finer_cuts.stet) and classroom.stet: given what's saved as
-  allowed, that's the skill which is chosen, and her flake is ordered at no finer one.
-- Only tested: that the buttons, Clear and Undo save what they say, how an old class opens, and what
-  the pane says.
+- Proved, in [finer_cuts.stet](site/src/finer_cuts.stet): given how many letters fit at each skill,
+  that's the one which is chosen. It's also proved that no flake is asked for at a skill finer than the
+  class's, or than the one that's saved as allowed.
+- Only tested: that the buttons, Clear and Undo save what they say, that her flake gets the skill which
+  was chosen, how an old class opens, and what her pane says.
 
 **Finer cuts or larger paper, when they're suggested, do cut more of the name.** A child is offered the
 easiest finer skill that cuts more than she has now, even if that isn't all of it, and then the next.
