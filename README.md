@@ -120,8 +120,8 @@ any other on a U but its two dots, any above an H, a J, an L or a Г, any below 
 a D, and a circumflex or a bar on a Y or a У.
 - Checked on the first five designs that are tried: bridges haven't made a roof of a Ü's dots. If they
   have, that design is refused. The last five have the dots further apart.
-- Only tested: under any accent, no paper grows from a U, an H, an L or a J across the middle of its
-  top, and a U has no stalk. Nor has an O or a D, unless it has a dot below.
+- Only tested: no accent makes a roof across the middle of a U, an H, an L or a J, and a U has no
+  stalk. Nor has an O or a D, unless it has a dot below.
 - Judged by eye: which other letters needed this, and that the rest can be read. That those are drawn
   as they always were is only tested, on sixteen names.
 

@@ -268,7 +268,12 @@ test "under any accent, an open letter has no roof and a round one has no stalk"
   })
 
   recipe = recipe_for(pieces.join(""), dials: dials, variation: variation)
-  expect roofed_letters(recipe).all(letter => letter[0] is not 'U' | 'H' | 'L' | 'J')
+  for letter in roofed_letters(recipe) {
+    // A plain L at the tip can be bridged to the frame, which is no accent's doing.
+    is_under_accent = spell(letter).any(it => it.above is not none)
+    expect letter[0] != 'U' and not (letter[0] is 'H' | 'L' | 'J' and is_under_accent)
+  }
+
   for foot in feet_of(recipe) {
     is_round = foot.letter[0] is 'O' | 'D' and not foot.letter.contains("\u{323}")
     if is_round or foot.letter[0] == 'U' { expect foot.stalk == 0.0 }
