@@ -1,8 +1,7 @@
 import test_tabs { BrowserTab, css }
 import unicode
-import ./drawing
 import ./reading { open_class, pane_paths, paste_names, settle }
-import ./samples
+import ./specimens { outline_of }
 
 with test_tabs
 
@@ -150,9 +149,8 @@ test "a class that was saved before there were sheets opens with its flakes, and
   tab.visit("/")
   settle()
   expect tab.value("Print as") == "sheets" and tab.is_enabled("Print 3 sheets")
-  expect pane_paths(tab) == [("Olivia", 1), ("Noah", 0), ("Leo", 0)].map(((name, variation)) => {
-    drawing.path_of(samples.flake_for(samples.recipe_for(name, variation: variation)).loops)
-  })
+  expect pane_paths(tab)
+    == [outline_of("Olivia", variation: 1), outline_of("Noah"), outline_of("Leo")]
 }
 
 fn old_class(names: Str, skill: Skill, finer: Str) -> Text {
@@ -168,9 +166,9 @@ test "a class that was saved with finer cuts opens with the same skills, and all
   tab.store(:local, "paper-snowflakes", saved_text)
   tab.visit("/")
   settle()
-  at_nimble = samples.flake_for(samples.recipe_for("Mohammed", variation: 2))
+  at_nimble = outline_of("Mohammed", variation: 2)
   for _ in 0..2 {
-    expect pane_paths(tab)[0] == drawing.path_of(at_nimble.loops)
+    expect pane_paths(tab)[0] == at_nimble
     expect tab.texts(css(".pane small")) == ["is cut at Nimble", "is cut at Steady", "is cut as M"]
 
     // This saves the class in the new way.

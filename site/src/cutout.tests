@@ -1,7 +1,7 @@
 import fnv
 import ./design { Design }
 import ./dials { Dials }
-import ./samples { Scribble, disc, hub_with, is_walled_in, point, scribbled }
+import ./samples { Scribble, disc, hub_with, point, scribbled }
 import ./shape { Shape }
 import ./spelling
 import ./vector { Vector }
@@ -90,6 +90,13 @@ test "scissors take a small hole whose slit is left open by the bridges" {
     ),
   )
   expect not cutout_of(hub_with(shapes), width, :scissors).slits.is_empty()
+}
+
+// Whether a hole is closed once the design has had its first slits, and then its bridges.
+fn is_walled_in(take wedge: Wedge, width: Width) -> Bool {
+  _ = slits.open_holes(edit wedge)
+  _ = bridges.join_loose_parts(edit wedge, width)
+  slits.next_slit(wedge) is not none
 }
 
 // A cutout that refused everything for scissors would meet the claims.

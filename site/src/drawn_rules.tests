@@ -4,11 +4,9 @@ import ./dials { Dials, Sheet, Skill }
 import ./flake { Flake, Plan, Recipe }
 import ./gap { Gap }
 import ./lettering { Band }
+import ./measuring { distance_to_cut, drawn_depth, expect_same_but_for_tip, expect_thread_hole }
 import ./outline { Loop, area }
-import ./samples {
-  distance_to_cut, drawn_depth, expect_same_but_for_tip, expect_thread_hole, flake_for, plan_for,
-  recipe_for,
-}
+import ./specimens { flake_for, grown, plan_for, recipe_for }
 import ./spelling
 import ./vector { Vector, slope, vector }
 
@@ -188,5 +186,5 @@ test "the eyelet stays clear of a name that runs right to the tip" {
   set_time_limit(240s)
   name = each("I ".repeat(40), "L ".repeat(20), "D ".repeat(20), "B ".repeat(20), "ỆWNZULЩΨUÅQ")
   dials = Dials { skill: each(Skill.all), sheet: each(Sheet.all) }
-  expect_only_a_hole_is_added(flake_for(recipe_for(name, dials: dials)))
+  expect_only_a_hole_is_added(grown(name, dials: dials))
 }

@@ -1,10 +1,7 @@
 import test_tabs { BrowserTab, css }
 import ./dials { Dials, Sheet, Skill }
-import ./drawing
-import ./lettering
 import ./reading { open_class, paste_names, settle, shown_name, template_path }
-import ./samples { flake_for, recipe_for }
-import ./spelling
+import ./specimens { cut_as, outline_of }
 
 with test_tabs
 
@@ -61,10 +58,6 @@ test "letters that can't be cut are owned up to" {
 
 fn pane_notes(tab: BrowserTab) -> List<Text> { tab.texts(css(".pane small")) }
 
-fn outline_at(name: Str, skill: Skill, sheet: Sheet) -> Text {
-  drawing.path_of(flake_for(recipe_for(name, dials: Dials { skill, sheet })).loops)
-}
-
 fn turn(tab: BrowserTab, dial: Str, position: Str) {
   tab.type(dial, position)
   settle()
@@ -90,16 +83,12 @@ test "a child who's allowed Steady is never cut at Nimble, and his pane gives hi
   at_steady = template_path(tab)
   turn(tab, "Paper", "standard")
   expect pane_notes(tab) == ["is cut as M"]
-  expect template_path(tab) == outline_at("Mohammed", :beginner, :standard)
+  expect template_path(tab) == outline_of("Mohammed", dials: Dials { skill: :beginner })
   expect tab.is_visible("Cut just this one at Nimble")
 
   tab.reload()
   turn(tab, "Paper", "large")
   expect pane_notes(tab) == ["is cut at Steady"] and template_path(tab) == at_steady
-}
-
-fn cut_as(name: Str, skill: Skill, sheet: Sheet) -> Text {
-  spelling.text_of(lettering.fitting(spelling.spell(name), Dials { skill, sheet }.pen()))
 }
 
 // The skill on the button that offers finer cuts.
@@ -116,6 +105,8 @@ const moves: List<Move> = [
 
 // What the teacher has agreed to, going only by what she pressed.
 data Agreed { class: Skill, sheet: Sheet, allowed: Skill = :beginner }
+
+fn Agreed.dials_at(self, skill: Skill) -> Dials { Dials { skill, sheet: @sheet } }
 
 fn Agreed.make(edit self, move: Move, tab: BrowserTab) {
   match move {
@@ -152,13 +143,13 @@ test "whatever is pressed, a child has the easiest agreed skill that cuts the mo
     agreed.make(move, tab)
     var best = agreed.class
     for skill in Skill.all.filter(it => Int(agreed.class) < Int(it) <= Int(agreed.allowed)) {
-      if cut_as(name, skill, agreed.sheet).size > cut_as(name, best, agreed.sheet).size {
+      if cut_as(name, agreed.dials_at(skill)).size > cut_as(name, agreed.dials_at(best)).size {
         best = skill
       }
     }
 
-    expect template_path(tab) == outline_at(name, best, agreed.sheet)
-    letters = cut_as(name, best, agreed.sheet)
+    expect template_path(tab) == outline_of(name, dials: agreed.dials_at(best))
+    letters = cut_as(name, agreed.dials_at(best))
     var expected = List<Text>()
     if letters.size < name.size { expected.push("is cut as {letters}") }
     if best != agreed.class { expected.push("is cut at {best.label}") }
@@ -202,7 +193,8 @@ test "once one offer is taken there's the next, and Match the class takes back b
   expect pane_notes(tab) == ["is cut at Expert"] and offered(tab) is none
   press(tab, "Match the class")
   expect pane_notes(tab) == ["is cut as C"] and offered(tab) == :steady
-  expect template_path(tab) == outline_at("Charlotte Williams", :beginner, :large)
+  expect template_path(tab)
+    == outline_of("Charlotte Williams", dials: Dials { skill: :beginner, sheet: :large })
 }
 
 test "larger paper is suggested only to a child whom it would help" {
@@ -228,11 +220,12 @@ test "at any dials, the advice is the easiest way to cut more of a name, if ther
   for i in 1..=long_names.size {
     tab.click(css(".panes li:nth-child({i}) .pane"))
     name = shown_name(tab)
-    now = cut_as(name, skill, sheet).size
-    helpful =
-      Skill.all.filter(it => Int(it) > Int(skill) and cut_as(name, it, sheet).size > now).first()
+    now = cut_as(name, Dials { skill, sheet }).size
+    helpful = Skill.all
+      .filter(it => Int(it) > Int(skill) and cut_as(name, Dials { skill: it, sheet }).size > now)
+      .first()
     expect offered(tab) == helpful
     expect tab.has_text(css("#workbench"), "larger paper")
-      == (helpful is none and cut_as(name, skill, :large).size > now)
+      == (helpful is none and cut_as(name, Dials { skill, sheet: :large }).size > now)
   }
 }

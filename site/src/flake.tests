@@ -1,10 +1,8 @@
 import ./dials { Sheet, Skill }
 import ./drawing
-import ./reading { Hatching }
-import ./samples { flake_for, plan_for, recipe_for }
+import ./measuring { Hatching }
+import ./specimens { flake_for, grown, plan_for, recipe_for }
 import ./vector { Vector }
-
-fn grown(name: Str, dials: Dials = Dials {}) -> Flake { flake_for(recipe_for(name, dials: dials)) }
 
 test "a class of thirty Emmas gets thirty different flakes, even at the plainest setting" {
   dials = Dials { laciness: 0, skill: :beginner }

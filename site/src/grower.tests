@@ -1,6 +1,6 @@
 import runs
 import sim
-import ./samples { flake_for, recipe_for }
+import ./specimens { flake_for, recipe_for }
 
 data PanicsOnBen {}
 

@@ -1,9 +1,8 @@
 import ./dials { Dials, Skill }
 import ./flake { Choice, Plan, Recipe }
-import ./samples { drawn_depth, flake_for, plan_for, recipe_for }
-import ./spelling { spell, text_of }
-
-fn fitted(name: Str, dials: Dials) -> Text { text_of(fitting(spell(name), dials.pen())) }
+import ./measuring { drawn_depth }
+import ./specimens { cut_as, flake_for, plan_for, recipe_for }
+import ./spelling { spell }
 
 fn ends_of(name: Str, pen: Pen, is_substitute: Bool = false) -> List<Vector> {
   // These are as high as a child's own design and a substitute ever draw a name.
@@ -19,10 +18,10 @@ fn ends_of(name: Str, pen: Pen, is_substitute: Bool = false) -> List<Vector> {
 test "finer scissors and larger paper each make room for longer names" {
   names = ["Oliver", "Isabella", "Christopher", "Bartholomew"]
   expect Skill.all.map(
-    skill => names.count(name => fitted(name, Dials { skill }).size == name.size)
+    skill => names.count(name => cut_as(name, Dials { skill }).size == name.size)
   ) == [1, 2, 3, 4]
-  expect fitted("Bartholomew", Dials {}) == "B"
-  expect fitted("Bartholomew", Dials { sheet: :large }) == "BARTHOLOMEW"
+  expect cut_as("Bartholomew", Dials {}) == "B"
+  expect cut_as("Bartholomew", Dials { sheet: :large }) == "BARTHOLOMEW"
 }
 
 test "every stroke is above the spine, or else seated on it, and inside the wedge" {

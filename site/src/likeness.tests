@@ -1,6 +1,6 @@
 import test_tabs { BrowserTab, css }
+import ./measuring { expect_same_but_for_tip, expect_thread_hole }
 import ./reading { loops_in, open_class, pane_hatchings, pane_paths, paste_names, settle }
-import ./samples { expect_same_but_for_tip, expect_thread_hole }
 
 fn class_at(names: Str, skill: Str = "2", laciness: Str = "6") -> BrowserTab {
   tab = open_class("")

@@ -1,5 +1,6 @@
 // Reads the page's drawings back, as a person with a ruler would.
 import test_tabs { BrowserTab, css, open_tab, wait }
+import ./measuring { Hatching }
 import ./vector { Vector, vector }
 
 // Long enough for a class of thirty to finish growing.
@@ -51,40 +52,6 @@ pub fn pane_paths(tab: BrowserTab) -> List<Text> {
     tab.count(css(".pane")),
     i => attribute_of(tab, ".panes li:nth-child({i + 1}) .readable", "d"),
   )
-}
-
-// The heights at which an outline crosses each of many parallel lines. Those lean a little, so that
-// no stroke runs along one.
-pub data Hatching { lines: List<List<F64>> }
-
-pub fn Hatching.of(loops: [List<Vector>]) -> Hatching {
-  var lines = List.filled(1000, List<F64>())
-  for corners in loops {
-    for i, start in corners {
-      end = corners[(i + 1) % corners.size]
-      (from, to) = (4.0 * (start.x + 0.27 * start.y), 4.0 * (end.x + 0.27 * end.y))
-      for line in min(from, to).ceil().to_int_clamped()..max(from, to).ceil().to_int_clamped() {
-        lines[line].push(start.y + (end.y - start.y) * (F64(line) - from) / (to - from))
-      }
-    }
-  }
-
-  Hatching { lines }
-}
-
-fn length_inside(crossings: [F64]) -> F64 {
-  crossings.sorted().chunks(2).list().sum(it => it[1] - it[0])
-}
-
-// The paper that only one has, as a percentage of the paper that either has.
-pub fn Hatching.percent_from(self, other: Hatching) -> F64 {
-  var only_one = 0.0, both_areas = 0.0
-  for i, line in @lines {
-    only_one += length_inside(line + other.lines[i])
-    both_areas += length_inside(line) + length_inside(other.lines[i])
-  }
-
-  200.0 * only_one / (both_areas + only_one)
 }
 
 pub fn pane_hatchings(tab: BrowserTab) -> List<Hatching> {

@@ -1,6 +1,6 @@
 import ./dials { Dials }
-import ./reading { Hatching }
-import ./samples { flake_for, recipe_for }
+import ./measuring { Hatching }
+import ./specimens { grown }
 import ./vector { vector }
 
 fn box(left: F64, right: F64, bottom: F64 = 10.0, top: F64 = 30.0) -> Loop {
@@ -27,9 +27,8 @@ test "paper at the center and along the folds is counted" {
 
 test "two flakes' difference is what a ruler gives" (dials: Dials, variations: [u32; 2]) {
   set_time_limit(240s)
-  [a, b] = variations.map(variation => {
-    flake_for(recipe_for("Bob", dials: dials, variation: variation)).loops
-  }) else panic("there are two")
+  [a, b] = variations.map(variation => grown("Bob", dials: dials, variation: variation).loops)
+    else panic("there are two")
 
   expect percent(a, b).is_near(Hatching.of(a).percent_from(Hatching.of(b)), 0.1)
 }

@@ -1,11 +1,11 @@
 // These fold the printed square with plain geometry, going only by what's drawn on it.
 import math { pi }
 import test_tabs { BoundingBox, BrowserTab, css }
+import ./measuring { distance_to_cut }
 import ./reading {
   attribute_of, loops_in, number, open_class, page, paste_names, pixels_per_mm, print_sheets,
   settle,
 }
-import ./samples
 import ./shape { depth_in_polygon }
 
 with test_tabs
@@ -194,7 +194,7 @@ test "every cut is outlined, and no fold is" {
   for corners in loops {
     for i, start in corners {
       middle = (start + corners[(i + 1) % corners.size]) / 2.0
-      expect drawn.has(middle) == (samples.distance_to_cut(middle, loops) < 0.001)
+      expect drawn.has(middle) == (distance_to_cut(middle, loops) < 0.001)
     }
   }
 }

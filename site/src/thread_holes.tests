@@ -1,11 +1,11 @@
 // The switch, and the holes wherever the page shows a flake.
 import fnv
 import test_tabs { BrowserTab, css, open_tab }
+import ./measuring { expect_same_but_for_tip, expect_thread_hole }
 import ./reading {
   attribute_of, loops_in, page, pane_paths, paste_names, pixels_per_mm, print_sheets, settle,
   template_path,
 }
-import ./samples { expect_same_but_for_tip, expect_thread_hole }
 
 with test_tabs
 

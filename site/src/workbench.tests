@@ -1,7 +1,7 @@
 import test_tabs { BrowserTab, css }
+import ./measuring { distance_to_cut }
 import ./outline
-import ./reading { attribute_of, loops_in, number, open_class, settle, template_path }
-import ./samples { distance_to_cut }
+import ./reading { attribute_of, loops_in, open_class, settle, template_path }
 import ./shape
 import ./vector { Vector, vector }
 
