@@ -1,7 +1,7 @@
 import test_tabs { css, open_tab, wait }
-import ./reading {
-  attribute_of, loops_in, open_class, paste_names, settle, shown_name, template_path,
-}
+import ./dials { Dials }
+import ./driving { open_class, paste_names, press, set_skill, settle, turn_dials }
+import ./reading { attribute_of, loops_in, shown_name, template_path }
 
 with test_tabs
 
@@ -50,14 +50,13 @@ test "an empty list asks for a name, and taking the last name off shows the one 
 }
 
 test "each dial regrows the flake, and turning it back brings the old one back" {
-  (dial, turned, usual) =
-    each(("Laciness", "1", "6"), ("Scissor skill", "0", "2"), ("Paper", "large", "standard"))
+  turned = each(Dials { laciness: 1 }, Dials { skill: :beginner }, Dials { sheet: :large })
   tab = open_class("Isabel")
   before = template_path(tab)
-  tab.type(dial, turned)
+  turn_dials(tab, turned)
   settle()
   expect template_path(tab) != before
-  tab.type(dial, usual)
+  turn_dials(tab, Dials {})
   settle()
   expect template_path(tab) == before
 }
@@ -65,7 +64,7 @@ test "each dial regrows the flake, and turning it back brings the old one back" 
 test "the dials say what they're set to" {
   tab = open_class("Ada")
   expect tab.is_visible("No bridge is narrower than 1.5 mm.")
-  tab.type("Scissor skill", "0")
+  set_skill(tab, :beginner)
   tab.type("Laciness", "10")
   tab.type("Paper", "large")
   expect tab.texts(css(".dial .caption span")) == ["Gossamer", "Beginner"]
@@ -76,8 +75,7 @@ test "the dials say what they're set to" {
 test "a template has closed holes only when a knife is allowed" {
   tab = open_class("Bob")
   expect tab.is_checked("Scissors only") and loops_in(template_path(tab)).size == 1
-  tab.click("Scissors only")
-  settle()
+  press(tab, "Scissors only")
 
   // The outside, two holes in each B, and one in the O.
   expect loops_in(template_path(tab)).size >= 6
@@ -102,8 +100,7 @@ test "the names, the dials and a regrown flake are all there after a reload" {
   tab.type("Laciness", "3")
   settle()
   first = template_path(tab)
-  tab.click("Regrow")
-  settle()
+  press(tab, "Regrow")
   regrown = template_path(tab)
   expect regrown != first
 

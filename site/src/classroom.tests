@@ -1,6 +1,7 @@
 import test_tabs { BrowserTab, css }
 import unicode
-import ./reading { open_class, pane_paths, paste_names, settle }
+import ./driving { open_class, open_saved, paste_names, press, set_skill, settle }
+import ./reading { pane_notes, pane_paths }
 import ./specimens { outline_of }
 
 with test_tabs
@@ -16,12 +17,11 @@ fn stored_text(tab: BrowserTab) -> Text {
 // At Beginner, Olivia is regrown once, and Charlotte has finer cuts.
 fn class_with_choices() -> BrowserTab {
   tab = open_class("Olivia\nCharlotte")
-  tab.type("Scissor skill", "0")
+  set_skill(tab, :beginner)
   settle()
   tab.click("Cut just this one at Nimble")
   tab.click("Show Olivia’s snowflake")
-  tab.click("Regrow")
-  settle()
+  press(tab, "Regrow")
   tab
 }
 
@@ -31,15 +31,13 @@ test "Clear takes the names out of the browser, and Undo brings back the same fl
   expect ["olivia", "charlotte"].all(name => stored_text(tab).contains(name))
   tab.click("Clear")
   expect not ["olivia", "charlotte"].any(name => stored_text(tab).contains(name))
-  tab.click("Undo")
-  settle()
+  press(tab, "Undo")
   expect pane_paths(tab) == before and tab.count(css(".shortfall")) == 0
 }
 
 test "children who are typed again after Clear start afresh" {
   tab = class_with_choices()
-  tab.click("Back to the one before")
-  settle()
+  press(tab, "Back to the one before")
   first = pane_paths(tab)[0]
   tab.click("Regrow")
   tab.click("Clear")
@@ -73,7 +71,7 @@ fn click_if_offered(tab: BrowserTab, button: Str) {
 test "whatever was done, Clear leaves only the dials, and Undo puts back all the rest" {
   set_time_limit(240s)
   tab = open_class("")
-  tab.type("Scissor skill", "0")
+  set_skill(tab, :beginner)
   only_dials = stored_text(tab)
   take_step(tab, :paste("Isabella"))
   for step in [each(steps), each(steps)] { take_step(tab, step) }
@@ -89,17 +87,13 @@ test "whatever was done, Clear leaves only the dials, and Undo puts back all the
 }
 
 test "Clear takes the names out of what another version of the page saved" {
-  tab = test_tabs.open_blank_tab()
-  tab.store(
-    :local,
-    "paper-snowflakes",
+  tab = open_saved(
     each(
       `{"names":"1. Olivia","variations":{"1. olivia#0":1},"finer":["olivia#1"]}`,
       `{"names":"Olivia","colors":{"olivia#0":"red"}}`,
       `{"names":["Olivia"]}`,
-    ),
+    )
   )
-  tab.visit("/")
   if each(false, true) { paste_names(tab, "Olivia\nAl") }
   tab.click("Clear")
   expect not stored_text(tab).contains("olivia")
@@ -140,14 +134,9 @@ test "after Undo, a namesake who was typed since the Clear has only her own choi
 }
 
 test "a class that was saved before there were sheets opens with its flakes, and with sheets" {
-  tab = test_tabs.open_blank_tab()
-  tab.store(
-    :local,
-    "paper-snowflakes",
-    `{"names":"Olivia\nNoah\nLeo","dials":{"laciness":6,"skill":"nimble","tool":"scissors","sheet":"standard"},"variations":{"olivia#0":1},"finer":[]}`,
+  tab = open_saved(
+    `{"names":"Olivia\nNoah\nLeo","dials":{"laciness":6,"skill":"nimble","tool":"scissors","sheet":"standard"},"variations":{"olivia#0":1},"finer":[]}`
   )
-  tab.visit("/")
-  settle()
   expect tab.value("Print as") == "sheets" and tab.is_enabled("Print 3 sheets")
   expect pane_paths(tab)
     == [outline_of("Olivia", variation: 1), outline_of("Noah"), outline_of("Leo")]
@@ -161,15 +150,12 @@ fn old_class(names: Str, skill: Skill, finer: Str) -> Text {
 }
 
 test "a class that was saved with finer cuts opens with the same skills, and allows no finer" {
-  tab = test_tabs.open_blank_tab()
   saved_text = old_class("Mohammed,Isabella,Mohammed", :beginner, `"mohammed#0","isabella#0"`)
-  tab.store(:local, "paper-snowflakes", saved_text)
-  tab.visit("/")
-  settle()
+  tab = open_saved(saved_text)
   at_nimble = outline_of("Mohammed", variation: 2)
   for _ in 0..2 {
     expect pane_paths(tab)[0] == at_nimble
-    expect tab.texts(css(".pane small")) == ["is cut at Nimble", "is cut at Steady", "is cut as M"]
+    expect pane_notes(tab) == ["is cut at Nimble", "is cut at Steady", "is cut as M"]
 
     // This saves the class in the new way.
     tab.type("Print as", "templates")

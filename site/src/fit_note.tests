@@ -1,24 +1,22 @@
 import test_tabs { BrowserTab, css }
 import ./dials { Dials, Sheet, Skill }
-import ./reading { open_class, paste_names, settle, shown_name, template_path }
+import ./driving { open_class, open_pasted, press, set_skill, settle }
+import ./reading { notes, offered, pane_notes, shown_name, template_path }
 import ./specimens { cut_as, outline_of }
 
 with test_tabs
-
-fn notes(tab: BrowserTab) -> List<Text> { tab.texts(css("#fit-note p")) }
 
 test "a name that's too long gets its initial, until it's allowed finer cuts" {
   tab = open_class("Ada\nIsabella")
   expect notes(tab).is_empty()
   whole_at_nimble = template_path(tab)
-  tab.type("Scissor skill", "0")
+  set_skill(tab, :beginner)
   settle()
   expect notes(tab) == ["The whole name doesn’t fit, so it’s cut as I."]
   expect tab.texts(css(".shortfall")) == ["is cut as I"]
   expect tab.is_visible("1 name isn’t cut in full. See the window below.")
 
-  tab.click("Cut just this one at Steady")
-  settle()
+  press(tab, "Cut just this one at Steady")
   expect notes(tab)
     == ["To fit the whole name, this one is cut at Steady, with bridges of 2 mm or more."]
   expect tab.count(css(".shortfall")) == 0
@@ -27,14 +25,13 @@ test "a name that's too long gets its initial, until it's allowed finer cuts" {
   )
 
   // Once the class's own skill has room for the name, that's what it's cut at.
-  tab.type("Scissor skill", "2")
+  set_skill(tab, :nimble)
   settle()
   expect notes(tab).is_empty() and template_path(tab) == whole_at_nimble
 
-  tab.type("Scissor skill", "0")
+  set_skill(tab, :beginner)
   settle()
-  tab.click("Match the class")
-  settle()
+  press(tab, "Match the class")
   expect tab.texts(css(".shortfall")) == ["is cut as I"]
 }
 
@@ -56,44 +53,20 @@ test "letters that can't be cut are owned up to" {
     == ["This flake has no name in it. The page can cut Latin, Greek and Cyrillic letters."]
 }
 
-fn pane_notes(tab: BrowserTab) -> List<Text> { tab.texts(css(".pane small")) }
-
-fn turn(tab: BrowserTab, dial: Str, position: Str) {
-  tab.type(dial, position)
-  settle()
-}
-
-fn press(tab: BrowserTab, button: Str) {
-  tab.click(button)
-  settle()
-}
-
-fn class_at(names: Str, skill: Skill, sheet: Sheet) -> BrowserTab {
-  tab = open_class("")
-  tab.type("Scissor skill", "{Int(skill)}")
-  tab.type("Paper", sheet.name)
-  paste_names(tab, names)
-  settle()
-  tab
-}
-
 test "a child who's allowed Steady is never cut at Nimble, and his pane gives his skill" {
-  tab = class_at("Mohammed", :beginner, :large)
+  tab = open_pasted("Mohammed", dials: Dials { skill: :beginner, sheet: :large })
   press(tab, "Cut just this one at Steady")
   at_steady = template_path(tab)
-  turn(tab, "Paper", "standard")
+  tab.type("Paper", "standard")
+  settle()
   expect pane_notes(tab) == ["is cut as M"]
   expect template_path(tab) == outline_of("Mohammed", dials: Dials { skill: :beginner })
   expect tab.is_visible("Cut just this one at Nimble")
 
   tab.reload()
-  turn(tab, "Paper", "large")
+  tab.type("Paper", "large")
+  settle()
   expect pane_notes(tab) == ["is cut at Steady"] and template_path(tab) == at_steady
-}
-
-// The skill on the button that offers finer cuts.
-fn offered(tab: BrowserTab) -> Skill? {
-  Skill.all.first_where(skill => tab.is_visible("Cut just this one at {skill.label}"))
 }
 
 type Move = set_skill(Skill) | swap_paper | take_offer | match_class | reload | clear_and_undo
@@ -112,7 +85,7 @@ fn Agreed.make(edit self, move: Move, tab: BrowserTab) {
   match move {
     :set_skill(skill) => {
       @class = skill
-      tab.type("Scissor skill", "{Int(skill)}")
+      set_skill(tab, skill)
     }
     :swap_paper => {
       @sheet = if @sheet == :large { :standard } else { :large }
@@ -138,7 +111,7 @@ test "whatever is pressed, a child has the easiest agreed skill that cuts the mo
   set_time_limit(240s)
   name = each("Mohammed", "Charlotte Williams")
   var agreed = Agreed { class: :beginner, sheet: :large }
-  tab = class_at(name, agreed.class, agreed.sheet)
+  tab = open_pasted(name, dials: agreed.dials_at(agreed.class))
   for move in [Move.take_offer, each(moves), :swap_paper, :set_skill(:beginner), :swap_paper] {
     agreed.make(move, tab)
     var best = agreed.class
@@ -159,11 +132,10 @@ test "whatever is pressed, a child has the easiest agreed skill that cuts the mo
 
 test "finer cuts are offered for more of a name, even if not for all of it" {
   set_time_limit(120s)
-  tab = class_at(
-    "Charlotte Williams, Christopher Robinson, Isabella Rodriguez",
-    :beginner,
-    :standard,
-  )
+  tab = open_pasted("Charlotte Williams, Christopher Robinson, Isabella Rodriguez", dials: Dials {
+    skill: :beginner,
+  })
+
   for (name, skill) in [
     ("Charlotte Williams", "Nimble"),
     ("Christopher Robinson", "Nimble"),
@@ -181,7 +153,7 @@ test "finer cuts are offered for more of a name, even if not for all of it" {
 }
 
 test "once one offer is taken there's the next, and Match the class takes back both" {
-  tab = class_at("Charlotte Williams", :beginner, :large)
+  tab = open_pasted("Charlotte Williams", dials: Dials { skill: :beginner, sheet: :large })
   expect pane_notes(tab) == ["is cut as C"]
   press(tab, "Cut just this one at Steady")
   expect notes(tab) == [
@@ -203,7 +175,7 @@ test "larger paper is suggested only to a child whom it would help" {
     ("Christopher Robinson", Skill.expert, "CHRISTOPHER", "Try a shorter name."),
     ("Wolfeschlegelsteinhausen", Skill.beginner, "W", "Try a shorter name."),
   )
-  tab = class_at(name, skill, :standard)
+  tab = open_pasted(name, dials: Dials { skill })
   expect notes(tab) == ["The whole name doesn’t fit, so it’s cut as {letters}.", advice]
   expect offered(tab) is none
 }
@@ -216,7 +188,7 @@ const long_names = [
 test "at any dials, the advice is the easiest way to cut more of a name, if there is one" {
   set_time_limit(240s)
   (skill, sheet) = (each(Skill.all), each(Sheet.all))
-  tab = class_at(long_names.join("\n"), skill, sheet)
+  tab = open_pasted(long_names.join("\n"), dials: Dials { skill, sheet })
   for i in 1..=long_names.size {
     tab.click(css(".panes li:nth-child({i}) .pane"))
     name = shown_name(tab)

@@ -1,7 +1,6 @@
 import test_tabs { BoundingBox, BrowserTab, css, wait }
-import ./reading {
-  attribute_of, open_class, page, pane_paths, paste_names, pixels_per_mm, print_sheets, settle,
-}
+import ./driving { open_class, open_pasted, press, print_sheets, set_skill, settle }
+import ./reading { attribute_of, page, pane_paths, pixels_per_mm }
 
 with test_tabs
 
@@ -40,7 +39,7 @@ fn sheet_texts(tab: BrowserTab, part: Str) -> List<Text> {
 test "a sheet says all that a card does, and finer cuts change only that child's" {
   set_time_limit(120s)
   tab = open_class("Olivia, Charlotte, Mia, Mia, 李明")
-  tab.type("Scissor skill", "0")
+  set_skill(tab, :beginner)
   settle()
   print_sheets(tab)
   expect sheet_texts(tab, ".packet-label") == ["Olivia", "Charlotte", "Mia", "Mia (2)", "李明"]
@@ -57,8 +56,7 @@ test "a sheet says all that a card does, and finer cuts change only that child's
 
   tab.set_printing(false)
   tab.click("Show Charlotte’s snowflake")
-  tab.click("Cut just this one at Nimble")
-  settle()
+  press(tab, "Cut just this one at Nimble")
   tab.set_printing(true)
   expected[1] = "Charlotte / A4 or Letter · Nimble / Scissors only"
   expect sheet_texts(tab, "hgroup > *") == expected
@@ -96,9 +94,7 @@ fn is_within(inner: BoundingBox, outer: BoundingBox) -> Bool {
 test "a label of any length keeps its namesake's number, and stays in its own place" {
   set_time_limit(120s)
   name = each("Wim".repeat(100), "Wim ".repeat(75).trim(), "李".repeat(300), "مريم".repeat(75))
-  tab = open_class("")
-  paste_names(tab, "Al\n{name}\n{name}")
-  settle()
+  tab = open_pasted("Al\n{name}\n{name}")
   print_sheets(tab)
   expect size_mm(tab, page(3)) == size_mm(tab, page(1))
   for (part, room) in [("h2", "hgroup"), (".square .packet-label", ".square foreignObject")] {
@@ -117,9 +113,7 @@ test "a label of any length keeps its namesake's number, and stays in its own pl
 }
 
 test "a long name is made smaller before it's cut short" {
-  tab = open_class("")
-  paste_names(tab, "Alexandra Hernandez Ruiz, MOHAMMED, Christopher, Christopher")
-  settle()
+  tab = open_pasted("Alexandra Hernandez Ruiz, MOHAMMED, Christopher, Christopher")
   print_sheets(tab)
   for sheet in [1, 2, 3, 4].map(page) {
     expect not tab.overflows_horizontally(css("{sheet} h2 bdi"))

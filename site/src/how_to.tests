@@ -1,5 +1,6 @@
 import test_tabs { BrowserTab, css }
-import ./reading { attribute_of, open_class, pane_paths, settle }
+import ./driving { open_class, press }
+import ./reading { attribute_of, pane_paths }
 
 with test_tabs
 
@@ -28,8 +29,7 @@ test "the steps show the chosen child's own sheet, and what's in front after eac
 test "the steps follow the choice of what to print, and the tool" {
   tab = open_class("Olivia")
   expect tab.is_visible("From sheet to snowflake") and not tab.has_text(css(step(5)), "An adult")
-  tab.click("Scissors only")
-  settle()
+  press(tab, "Scissors only")
   expect tab.has_text(css(step(5)), "An adult cuts the closed holes.")
 
   tab.type("Print as", "templates")

@@ -1,27 +1,20 @@
 import test_tabs { BrowserTab, css }
+import ./dials { Dials }
+import ./driving { open_pasted, paste_names, press, set_skill, settle, turn_dials }
 import ./measuring { expect_same_but_for_tip, expect_thread_hole }
-import ./reading { loops_in, open_class, pane_hatchings, pane_paths, paste_names, settle }
-
-fn class_at(names: Str, skill: Str = "2", laciness: Str = "6") -> BrowserTab {
-  tab = open_class("")
-  tab.type("Scissor skill", skill)
-  tab.type("Laciness", laciness)
-  paste_names(tab, names)
-  settle()
-  tab
-}
+import ./reading { loops_in, pane_hatchings, pane_paths }
 
 const three_pairs = "Mia, Mia, Mohammed, Mohammed, Christopher, Christopher"
 
 test "namesakes get flakes that differ by 15% or more" with test_tabs {
-  tab = class_at(three_pairs)
+  tab = open_pasted(three_pairs)
   flakes = pane_hatchings(tab)
   for i in [0, 2, 4] { expect flakes[i].percent_from(flakes[i + 1]) >= 15.0 }
   expect tab.count(css(".shortfall")) == 0
 }
 
 test "so do children who are cut as the same initial" with test_tabs {
-  tab = class_at("Matthew, Maximilian", skill: "0", laciness: "1")
+  tab = open_pasted("Matthew, Maximilian", dials: Dials { skill: :beginner, laciness: 1 })
   flakes = pane_hatchings(tab)
   expect flakes[0].percent_from(flakes[1]) >= 15.0
   expect tab.texts(css(".shortfall")) == ["is cut as M", "is cut as M"]
@@ -59,19 +52,18 @@ test "a pane names the first flake that it looks like, whatever is regrown" with
     ("李明, Ħanna, 小明, ❄, Al", ["", "", "", "", "AL"]),
     ("O'Neil, O’Neil, O‘Neil", ["O'NEIL", "O'NEIL", "O'NEIL"]),
   )
-  tab = class_at(names, skill: "0", laciness: each("0", "6"))
+  tab = open_pasted(names, dials: Dials { skill: :beginner, laciness: each(0, 6) })
   _ = expect_true_warnings(tab, letters)
   for position in [1, 2, 1] {
     tab.click(css(".panes li:nth-child({position}) .pane"))
-    tab.click("Regrow")
-    settle()
+    press(tab, "Regrow")
     _ = expect_true_warnings(tab, letters)
   }
 }
 
 test "thirty Daniels can all be printed, and those that look alike say so" with test_tabs {
   set_time_limit(600s)
-  tab = class_at("Daniel\n".repeat(30), skill: "0", laciness: "0")
+  tab = open_pasted("Daniel\n".repeat(30), dials: Dials { skill: :beginner, laciness: 0 })
   expect 0 < expect_true_warnings(tab, ["DANIEL"; 30]) < 29
   expect tab.is_enabled("Print 30 sheets") and tab.is_enabled("Print this one")
   tab.set_printing(true)
@@ -80,7 +72,7 @@ test "thirty Daniels can all be printed, and those that look alike say so" with 
 
 test "a reload, a name at the end and a regrowth change nobody else's flake" with test_tabs {
   set_time_limit(240s)
-  tab = class_at("Mia")
+  tab = open_pasted("Mia")
   alone = pane_paths(tab)[0]
   paste_names(tab, three_pairs)
   settle()
@@ -96,8 +88,7 @@ test "a reload, a name at the end and a regrowth change nobody else's flake" wit
   expect seven[..6] == six
 
   tab.click("Show Mia’s snowflake")
-  tab.click("Regrow")
-  settle()
+  press(tab, "Regrow")
   regrown = pane_paths(tab)
   expect regrown[0] != seven[0] and regrown[1..] == seven[1..]
   tab.reload()
@@ -108,12 +99,11 @@ test "a reload, a name at the end and a regrowth change nobody else's flake" wit
 test "namesakes with finer cuts differ too, and one's finer cuts don't change another's flake"
     with test_tabs {
   set_time_limit(240s)
-  tab = class_at("Isabella, Isabella", skill: "0")
+  tab = open_pasted("Isabella, Isabella", dials: Dials { skill: :beginner })
   for position in each([1, 2], [2, 1]) {
     other = pane_paths(tab)[2 - position]
     tab.click(css(".panes li:nth-child({position}) .pane"))
-    tab.click("Cut just this one at Steady")
-    settle()
+    press(tab, "Cut just this one at Steady")
     expect pane_paths(tab)[2 - position] == other
   }
 
@@ -123,16 +113,20 @@ test "namesakes with finer cuts differ too, and one's finer cuts don't change an
 test "a class's flakes don't depend on what was typed or turned while they grew" with test_tabs {
   set_time_limit(240s)
   names = "Matthew, Mia, Maximilian, Mohammed"
-  tab = class_at("Mohammed, Mabelline", skill: "0", laciness: "1")
+  tab = open_pasted("Mohammed, Mabelline", dials: Dials { skill: :beginner, laciness: 1 })
   pause = each(4ms, 15ms, 25ms)
-  for (dial, position) in [("Laciness", "5"), ("Scissor skill", "1"), ("Laciness", "1")] {
-    paste_names(tab, if position == "1" { names } else { "Maximilian, Matthew, Mohammed" })
+  for (pasted, dials) in [
+    ("Maximilian, Matthew, Mohammed", Dials { skill: :beginner, laciness: 5 }),
+    (names, Dials { skill: :steady, laciness: 5 }),
+    (names, Dials { skill: :steady, laciness: 1 }),
+  ] {
+    paste_names(tab, pasted)
     test_tabs.wait(pause)
-    tab.type(dial, position)
+    turn_dials(tab, dials)
     test_tabs.wait(pause)
   }
 
-  tab.type("Scissor skill", "0")
+  set_skill(tab, :beginner)
   settle()
   hurried = pane_paths(tab)
   tab.reload()
@@ -145,12 +139,11 @@ test "a class's flakes don't depend on what was typed or turned while they grew"
 test "thread holes change nobody's design, and a pane says if they make two look alike"
     with test_tabs {
   set_time_limit(120s)
-  (laciness, warning_count) = each(("6", 0), ("7", 1))
-  tab = class_at("Ella, Ella", skill: "0", laciness: laciness)
+  (laciness, warning_count) = each((6, 0), (7, 1))
+  tab = open_pasted("Ella, Ella", dials: Dials { skill: :beginner, laciness })
   bare = pane_paths(tab)
   expect expect_true_warnings(tab, ["ELLA", "ELLA"]) == 0
-  tab.click("Hole for a thread")
-  settle()
+  press(tab, "Hole for a thread")
   expect expect_true_warnings(tab, ["ELLA", "ELLA"]) == warning_count
   for i, path in pane_paths(tab) {
     expect_thread_hole(loops_in(path), 0.5, 2.5)

@@ -1,7 +1,8 @@
 import test_tabs { css }
+import ./driving { open_class, open_pasted, press }
 import ./flake { Recipe }
 import ./grower { Grower }
-import ./reading { open_class, paste_names, settle, shown_name }
+import ./reading { shown_name }
 
 // Ben's first flake can't be grown for scissors.
 data HardOnBen {}
@@ -38,29 +39,24 @@ test "a flake that couldn't be grown says so on the workbench, and can be regrow
   expect tab.count(css("#workbench .template")) == 0
   expect tab.count(css(".how-to .template")) == 0
 
-  tab.click("Regrow")
-  settle()
+  press(tab, "Regrow")
   expect shown_name(tab) == "Ben" and tab.count(css("#workbench .template")) == 1
   expect tab.is_enabled("Print 3 sheets") and tab.count(css(".caution, .shortfall")) == 0
 }
 
 test "a flake for a knife doesn't stand in for one that failed for scissors" {
   tab = open_class("Ben")
-  tab.click("Scissors only")
-  settle()
+  press(tab, "Scissors only")
   expect tab.count(css(".pane .readable")) == 1 and tab.is_enabled("Print 1 sheet")
 
-  tab.click("Scissors only")
-  settle()
+  press(tab, "Scissors only")
   expect tab.count(css(".readable")) == 0 and tab.is_disabled("Print 0 sheets")
 }
 
 test "in a class of 28 with one failure, there are 27 sheets and then a notice" {
   set_time_limit(240s)
-  tab = open_class("")
   others = List.filled_by(27, i => "Al {i + 1}")
-  paste_names(tab, (others[..1] + ["Ben"] + others[1..]).join("\n"))
-  settle()
+  tab = open_pasted((others[..1] + ["Ben"] + others[1..]).join("\n"))
   tab.click("Print 27 sheets")
   tab.set_printing(true)
   expect tab.texts(css("#printout h2")) == others and tab.count(css("#printout .template")) == 27

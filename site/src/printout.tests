@@ -1,9 +1,8 @@
 // Tape-on templates. The sheets are in handout.tests and square.tests.
 import test_tabs { BrowserTab, css, wait }
+import ./driving { open_for_templates, open_pasted, print_templates, settle }
 import ./flake
-import ./reading {
-  attribute_of, loops_in, open_for_templates, paste_names, pixels_per_mm, settle, template_path,
-}
+import ./reading { attribute_of, loops_in, pixels_per_mm, template_path }
 import ./vector
 
 with test_tabs
@@ -28,10 +27,7 @@ test "a template is printed at its true size, and fits across the page" {
   tab = open_for_templates("Ada")
   tab.type("Paper", sheet)
   settle()
-
-  // This is A4's width between the margins.
-  tab.resize(703, 1000)
-  tab.set_printing(true)
+  print_templates(tab)
 
   // The gray sector is 206 units long.
   scrap_mm = tab.bounding_box(css("#printout .scrap")).width / pixels_per_mm
@@ -70,24 +66,17 @@ test "there's nothing to print without names" {
   expect open_for_templates("").is_disabled("Print 0 templates")
 }
 
-// The window is as wide as A4 between the margins.
-fn printing(names: Str) -> BrowserTab {
-  tab = open_for_templates("")
-  paste_names(tab, names)
-  settle()
-  tab.resize(703, 1000)
-  tab.set_printing(true)
-  tab
-}
-
 test "a child's full name isn't cut off on the template" {
-  expect not printing("Alexandra Hernandez Ruiz").overflows_horizontally(css("#printout h2"))
+  tab = open_pasted("Alexandra Hernandez Ruiz")
+  print_templates(tab)
+  expect not tab.overflows_horizontally(css("#printout h2"))
 }
 
 test "a name of any length is printed in full, clear of its template and within the page" {
   set_time_limit(120s)
   names = [1, 4, 9, 40].flat_map(count => ["Wim ".repeat(count), "Wim".repeat(count)])
-  tab = printing(names.join("\n"))
+  tab = open_pasted(names.join("\n"))
+  print_templates(tab)
   expect not tab.overflows_horizontally(css("html"))
   for i in 1..=names.size {
     card = "#printout article:nth-of-type({i})"
@@ -108,7 +97,8 @@ fn headings(tab: BrowserTab) -> List<Text> {
 }
 
 test "a card says when its name isn't cut in full, and only then" {
-  tab = printing("Ґанна, Əli, O‘Brien, Maħmud, Ana Ħili, Hương, Ħanna, 李明")
+  tab = open_pasted("Ґанна, Əli, O‘Brien, Maħmud, Ana Ħili, Hương, Ħanna, 李明")
+  print_templates(tab)
   expect headings(tab) == [
     "Ґанна", "Əli", "O‘Brien", "Maħmud: Cut as M", "Ana Ħili: Cut as ANA", "Hương: Cut as HUONG",
     "Ħanna: No name in this flake", "李明: No name in this flake",
@@ -128,9 +118,8 @@ test "for every way that a name can fit, the card agrees with the pane" {
     :no_letters => "李明"
   }
 
-  tab = open_for_templates("")
-  paste_names(tab, name)
-  settle()
+  tab = open_pasted(name)
+  tab.type("Print as", "templates")
   on_paper = tab.texts(css(".shortfall")).map(note => {
     note.replace("is cut as", ": Cut as").replace("has no letters", ": No name in this flake")
   })
@@ -141,7 +130,8 @@ test "for every way that a name can fit, the card agrees with the pane" {
 }
 
 test "a card is no taller for saying how its name is cut, so as many fit on a page" {
-  tab = printing("Ada, Maħmud")
+  tab = open_pasted("Ada, Maħmud")
+  print_templates(tab)
   heights = [1, 2].map(i => tab.bounding_box(css("#printout article:nth-of-type({i})")).height)
   expect heights[0].is_near(heights[1], 0.5)
 }

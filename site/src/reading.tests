@@ -1,29 +1,8 @@
 // Reads the page's drawings back, as a person with a ruler would.
-import test_tabs { BrowserTab, css, open_tab, wait }
+import test_tabs { BrowserTab, css }
+import ./dials { Skill }
 import ./measuring { Hatching }
 import ./vector { Vector, vector }
-
-// Long enough for a class of thirty to finish growing.
-pub fn settle() { wait(2s) }
-
-pub fn open_class(names: Str) -> BrowserTab {
-  tab = open_tab("/")
-  tab.type("Names", names)
-  settle()
-  tab
-}
-
-pub fn open_for_templates(names: Str) -> BrowserTab {
-  tab = open_class(names)
-  tab.type("Print as", "templates")
-  tab
-}
-
-// Replaces the list in one edit, where `type` would go a key at a time.
-pub fn paste_names(tab: BrowserTab, names: Str) {
-  tab.press_in("Names", "ctrl+a")
-  tab.paste("Names", names)
-}
 
 pub fn attribute_of(tab: BrowserTab, selector: Str, name: Str) -> Text {
   tab.attribute(css(selector), name) else panic("{selector} has no {name}")
@@ -46,6 +25,20 @@ pub fn template_path(tab: BrowserTab) -> Text { attribute_of(tab, "#workbench .k
 
 pub fn shown_name(tab: BrowserTab) -> Text { tab.texts(css("#workbench h2")).join("") }
 
+// The paragraphs under the name on the workbench.
+pub fn notes(tab: BrowserTab) -> List<Text> { tab.texts(css("#fit-note p")) }
+
+// The workbench's counts of loose pieces, bridges, notches and slits.
+pub fn figures(tab: BrowserTab) -> List<Text> { tab.texts(css("#workbench dd")) }
+
+// The skill on the button that offers finer cuts.
+pub fn offered(tab: BrowserTab) -> Skill? {
+  Skill.all.first_where(skill => tab.is_visible("Cut just this one at {skill.label}"))
+}
+
+// All that the window's panes say under their names.
+pub fn pane_notes(tab: BrowserTab) -> List<Text> { tab.texts(css(".pane small")) }
+
 // The outline in each pane of the window.
 pub fn pane_paths(tab: BrowserTab) -> List<Text> {
   List.filled_by(
@@ -56,12 +49,6 @@ pub fn pane_paths(tab: BrowserTab) -> List<Text> {
 
 pub fn pane_hatchings(tab: BrowserTab) -> List<Hatching> {
   pane_paths(tab).map(path => Hatching.of(loops_in(path)))
-}
-
-// Shows the printout in a window as wide as the narrower of the dial's two papers.
-pub fn print_sheets(tab: BrowserTab) {
-  tab.resize(if tab.value("Paper") == "large" { 1056 } else { 794 }, 1000)
-  tab.set_printing(true)
 }
 
 // The selector for a printed sheet, counting from 1.

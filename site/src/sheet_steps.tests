@@ -1,5 +1,5 @@
 import test_tabs { css }
-import ./reading { open_class, print_sheets, settle }
+import ./driving { open_class, print_sheets, settle }
 
 with test_tabs
 

@@ -1,11 +1,9 @@
 // These fold the printed square with plain geometry, going only by what's drawn on it.
 import math { pi }
 import test_tabs { BoundingBox, BrowserTab, css }
+import ./driving { open_class, paste_names, print_sheets, settle }
 import ./measuring { distance_to_cut }
-import ./reading {
-  attribute_of, loops_in, number, open_class, page, paste_names, pixels_per_mm, print_sheets,
-  settle,
-}
+import ./reading { attribute_of, loops_in, number, page, pixels_per_mm }
 import ./shape { depth_in_polygon }
 
 with test_tabs

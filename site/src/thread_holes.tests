@@ -1,15 +1,18 @@
 // The switch, and the holes wherever the page shows a flake.
 import fnv
-import test_tabs { BrowserTab, css, open_tab }
-import ./measuring { expect_same_but_for_tip, expect_thread_hole }
-import ./reading {
-  attribute_of, loops_in, page, pane_paths, paste_names, pixels_per_mm, print_sheets, settle,
-  template_path,
+import test_tabs { BrowserTab, css }
+import ./dials { Dials }
+import ./driving {
+  open_class, open_pasted, open_saved, paste_names, press, print_sheets, set_skill, settle,
 }
+import ./measuring { expect_same_but_for_tip, expect_thread_hole }
+import ./reading { attribute_of, figures, loops_in, page, pane_paths, pixels_per_mm, template_path }
 
 with test_tabs
 
 const switch = "Hole for a thread"
+const three_names = "Olivia, Mia, Zoë"
+const plain = Dials { laciness: 0 }
 
 // The outlines of Olivia, Mia and Zoë at laciness 0, as the page drew them before it had the
 // switch.
@@ -17,22 +20,11 @@ const bare_hashes: List<u64> = [2416994560937346687, 2777694467829197590, 674647
 
 fn pane_hashes(tab: BrowserTab) -> List<u64> { pane_paths(tab).map(it => fnv.hash_64(it.bytes)) }
 
-fn plain_class(names: Str = "Olivia, Mia, Zoë") -> BrowserTab {
-  tab = open_tab("/")
-  tab.type("Laciness", "0")
-  paste_names(tab, names)
-  settle()
-  tab
-}
-
-fn flip(tab: BrowserTab, label: Str) {
-  tab.click(label)
-  settle()
-}
-
 test "the switch comes after Scissors only, and is off on a first visit" {
   set_time_limit(120s)
-  tab = plain_class()
+  tab = open_class(three_names)
+  tab.type("Laciness", "0")
+  settle()
   expect tab.texts(css("label:has([role=switch])")) == ["Scissors only", switch]
   expect not tab.is_checked(switch) and pane_hashes(tab) == bare_hashes
   tab.set_printing(true)
@@ -43,13 +35,13 @@ test "with it on, each flake gains a hole at its tip and nothing else, on either
   set_time_limit(120s)
   (paper, mm_per_step, label) =
     each(("standard", 0.5, "A4 or Letter"), ("large", 0.675, "A3 or Tabloid"))
-  tab = plain_class()
+  tab = open_pasted(three_names, dials: plain)
   tab.type("Paper", paper)
   settle()
-  (bare, figures) = (pane_paths(tab), tab.texts(css("#workbench dd")))
-  flip(tab, switch)
+  (bare, bare_figures) = (pane_paths(tab), figures(tab))
+  press(tab, switch)
   pierced = pane_paths(tab)
-  expect pierced.size == 3 and tab.texts(css("#workbench dd")) == figures
+  expect pierced.size == 3 and figures(tab) == bare_figures
 
   print_sheets(tab)
   for i, path in pierced {
@@ -67,8 +59,8 @@ test "with it on, each flake gains a hole at its tip and nothing else, on either
 }
 
 test "the holes are in every picture on the screen" {
-  tab = plain_class("Zoë")
-  flip(tab, switch)
+  tab = open_pasted("Zoë", dials: plain)
+  press(tab, switch)
   path = template_path(tab)
   expect_thread_hole(loops_in(path), 0.5, 1.5)
   for (place, count) in [("#stage .paper", 12), (".pane .paper", 12), (".how-to .keep", 6)] {
@@ -84,9 +76,9 @@ test "the holes are in every picture on the screen" {
 
 test "a card for a knife has the holes too, and says both" {
   set_time_limit(120s)
-  tab = plain_class()
-  flip(tab, switch)
-  flip(tab, "Scissors only")
+  tab = open_pasted(three_names, dials: plain)
+  press(tab, switch)
+  press(tab, "Scissors only")
   tab.type("Print as", "templates")
   tab.set_printing(true)
   for i in 1..=3 {
@@ -101,7 +93,7 @@ test "a card for a knife has the holes too, and says both" {
 
 test "a flake from before the switch was turned on is never printed" {
   set_time_limit(120s)
-  tab = plain_class()
+  tab = open_pasted(three_names, dials: plain)
   tab.click(switch)
   expect tab.is_disabled("Print 3 sheets") and tab.is_disabled("Print this one")
   tab.set_printing(true)
@@ -110,8 +102,8 @@ test "a flake from before the switch was turned on is never printed" {
 
 test "the switch outlasts a reload and Clear, and turning it off brings the old flakes back" {
   set_time_limit(120s)
-  tab = plain_class()
-  flip(tab, switch)
+  tab = open_pasted(three_names, dials: plain)
+  press(tab, switch)
   pierced = pane_paths(tab)
   tab.reload()
   settle()
@@ -120,20 +112,15 @@ test "the switch outlasts a reload and Clear, and turning it off brings the old 
   tab.reload()
   expect tab.is_checked(switch) and tab.is_disabled("Clear")
 
-  paste_names(tab, "Olivia, Mia, Zoë")
-  flip(tab, switch)
+  paste_names(tab, three_names)
+  press(tab, switch)
   expect not tab.is_checked(switch) and pane_hashes(tab) == bare_hashes
 }
 
 test "a class that was saved before there was a switch opens with it off, and the same flakes" {
-  tab = test_tabs.open_blank_tab()
-  tab.store(
-    :local,
-    "paper-snowflakes",
-    `{"names":"Olivia\nMia\nZoë","dials":{"laciness":0,"skill":"nimble","tool":"scissors","sheet":"standard"},"print_as":"sheets","variations":{"olivia#0":1},"finer":[]}`,
+  tab = open_saved(
+    `{"names":"Olivia\nMia\nZoë","dials":{"laciness":0,"skill":"nimble","tool":"scissors","sheet":"standard"},"print_as":"sheets","variations":{"olivia#0":1},"finer":[]}`
   )
-  tab.visit("/")
-  settle()
   expect not tab.is_checked(switch)
   expect pane_hashes(tab)[0] == 14594935175535238144 and pane_hashes(tab)[1..] == bare_hashes[1..]
 }
@@ -141,11 +128,11 @@ test "a class that was saved before there was a switch opens with it off, and th
 // These have the most to say under the label: a long name that's cut short, on the larger paper.
 test "the words about thread run into nothing on a sheet" {
   set_time_limit(120s)
-  tab = plain_class(each("I ", "W ", "Ж-").repeat(40))
-  tab.type("Scissor skill", "3")
+  tab = open_pasted(each("I ", "W ", "Ж-").repeat(40), dials: plain)
+  set_skill(tab, :expert)
   tab.type("Paper", "large")
-  flip(tab, "Scissors only")
-  flip(tab, switch)
+  press(tab, "Scissors only")
+  press(tab, switch)
   print_sheets(tab)
   expect tab.count(css("#printout hgroup p")) == 4
   parts = tab.bounding_boxes(css("#printout :is(hgroup > *, li > *, .preview)"))
@@ -161,9 +148,9 @@ fn card_heights(tab: BrowserTab) -> List<F64> {
 
 test "a card is no taller for the words about thread, so as many fit on a page" {
   set_time_limit(120s)
-  tab = plain_class("Ada, Maħmud")
+  tab = open_pasted("Ada, Maħmud", dials: plain)
   tab.type("Print as", "templates")
   before = card_heights(tab)
-  flip(tab, switch)
+  press(tab, switch)
   expect before.size == 2 and card_heights(tab) == before
 }

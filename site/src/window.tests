@@ -1,33 +1,29 @@
 import test_tabs { css, wait }
-import ./reading {
-  attribute_of, open_class, pane_paths, paste_names, settle, shown_name, template_path,
-}
+import ./dials { Dials }
+import ./driving { open_class, open_pasted, paste_names, settle }
+import ./reading { pane_paths, shown_name, template_path }
 
 with test_tabs
-
-fn pane_path(tab: test_tabs.BrowserTab, position: Int) -> Text {
-  attribute_of(tab, ".panes li:nth-child({position}) .readable", "d")
-}
 
 test "each child has a pane, and choosing one puts that flake on the workbench" {
   tab = open_class("Emma\nLeo\nEmma")
   expect tab.texts(css(".pane .name")) == ["Emma", "Leo", "Emma (2)"]
-  expect pane_path(tab, 1) != pane_path(tab, 3)
+  expect pane_paths(tab)[0] != pane_paths(tab)[2]
 
   tab.click("Show Leo’s snowflake")
-  expect shown_name(tab) == "Leo" and template_path(tab) == pane_path(tab, 2)
+  expect shown_name(tab) == "Leo" and template_path(tab) == pane_paths(tab)[1]
   expect tab.texts(css("[aria-pressed=true] .name")) == ["Leo"]
 }
 
 test "regrowing one flake, or adding a child, leaves the others as they were" {
   tab = open_class("Emma\nLeo\nEmma")
-  before = [1, 2, 3].map(position => pane_path(tab, position))
+  before = pane_paths(tab)
   tab.click("Show Emma (2)’s snowflake")
   tab.click("Regrow")
   paste_names(tab, "Ada\nEmma\nLeo\nEmma")
   settle()
-  expect pane_path(tab, 2) == before[0] and pane_path(tab, 3) == before[1]
-  expect pane_path(tab, 4) != before[2]
+  after = pane_paths(tab)
+  expect after[1] == before[0] and after[2] == before[1] and after[3] != before[2]
 }
 
 test "the window counts the flakes as they grow, starting with the chosen one" {
@@ -47,31 +43,25 @@ test "with no names the window is empty" {
 
 test "a list's numbers and bullets aren't part of the names" {
   plain = open_class("Olivia\nNoah\nLeo")
-  unmarked = [1, 2, 3].map(position => pane_path(plain, position))
+  unmarked = pane_paths(plain)
   plain.close()
 
   typed = "1. Olivia\n2) Noah\n• Leo\n3.\n- Olivia\nMary-Jane\n2Pac"
-  tab = open_class("")
-  paste_names(tab, typed)
-  settle()
+  tab = open_pasted(typed)
   expect tab.texts(css(".pane .name"))
     == ["Olivia", "Noah", "Leo", "Olivia (2)", "Mary-Jane", "2Pac"]
-  expect [1, 2, 3].map(position => pane_path(tab, position)) == unmarked
+  expect pane_paths(tab)[..3] == unmarked
   expect tab.value("Names") == typed
 }
 
 test "a Greek name is cut without its accent, and that needs no note" {
-  tab = open_class("")
-  paste_names(tab, "Ζωή, Ειρήνη, Δημήτρης, Λύδια, Αγλαΐα, Zoë, José")
-  settle()
+  tab = open_pasted("Ζωή, Ειρήνη, Δημήτρης, Λύδια, Αγλαΐα, Zoë, José")
   expect tab.count(css(".pane")) == 7 and tab.count(css(".shortfall, .caution, .cut-as")) == 0
 }
 
 test "a U keeps its accent, or else the pane and the sheet say how the name is cut" {
-  tab = open_class("")
-  tab.type("Scissor skill", each("0", "2"))
-  paste_names(tab, "Úna, Raúl, Júlia, Jesús, Rūta, Yūki, Dũng")
-  settle()
+  dials = Dials { skill: each(:beginner, :nimble) }
+  tab = open_pasted("Úna, Raúl, Júlia, Jesús, Rūta, Yūki, Dũng", dials: dials)
   expect tab.texts(css(".shortfall")) == ["is cut as RUTA", "is cut as YUKI", "is cut as DUNG"]
   tab.set_printing(true)
   expect tab.texts(css(".cut-as")) == ["Cut as RUTA", "Cut as YUKI", "Cut as DUNG"]

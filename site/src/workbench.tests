@@ -1,13 +1,13 @@
 import test_tabs { BrowserTab, css }
+import ./dials { Skill }
+import ./driving { open_class, press, set_skill, settle }
 import ./measuring { distance_to_cut }
 import ./outline
-import ./reading { attribute_of, loops_in, open_class, settle, template_path }
+import ./reading { attribute_of, figures, loops_in, template_path }
 import ./shape
 import ./vector { Vector, vector }
 
 with test_tabs
-
-fn figures(tab: BrowserTab) -> List<Text> { tab.texts(css("#workbench dd")) }
 
 // The two ends of each bridge or slit that's marked on the template.
 fn marks(tab: BrowserTab, kind: Str) -> List<List<Vector>> {
@@ -22,17 +22,16 @@ test "the figures count what's in the wedge" {
 
   // The plainest flake has two notches.
   tab.type("Laciness", "0")
-  tab.click("Scissors only")
-  settle()
+  press(tab, "Scissors only")
   expect figures(tab) == ["5", "5", "2", "0"]
 }
 
 test "each marked bridge is paper, and measures at least the width on the dial" {
   set_time_limit(120s)
-  (skill, width_mm) = each(("0", 2.5), ("3", 1.0))
+  (skill, width_mm) = each((Skill.beginner, 2.5), (Skill.expert, 1.0))
   (sheet, mm_per_unit) = each(("standard", 0.5), ("large", 0.675))
   tab = open_class("Zoë")
-  tab.type("Scissor skill", skill)
+  set_skill(tab, skill)
   tab.type("Paper", sheet)
   settle()
   tab.click(test_tabs.role(:tab, "Bridges"))
@@ -75,8 +74,7 @@ test "a regrowth can be taken back, and no further than the first flake" {
   tab = open_class("Ada")
   first = template_path(tab)
   expect tab.is_disabled("Back to the one before")
-  tab.click("Regrow")
-  settle()
+  press(tab, "Regrow")
   expect template_path(tab) != first
 
   tab.double_click("Back to the one before")
@@ -101,8 +99,7 @@ test "the tinted layer is the one that reads the right way round" {
 
 test "the button that's only an icon says what it does when the keyboard reaches it" {
   tab = open_class("Ada")
-  tab.click("Regrow")
-  settle()
+  press(tab, "Regrow")
   tab.press_in("Regrow", "tab")
   settle()
   expect tab.texts(test_tabs.role(:tooltip)) == ["Back to the one before"]
