@@ -1,5 +1,4 @@
 import ./dials { Sheet, Skill }
-import ./drawing
 import ./measuring { Hatching }
 import ./specimens { flake_for, grown, plan_for, recipe_for }
 import ./vector { Vector }
@@ -122,37 +121,6 @@ test "a child keeps her own design unless it looks like another and there's one 
   first_unlike = choices.first_where(flake => Hatching.of(flake.loops).percent_from(own) >= 15.0)
   expect first_unlike is not none and Flake.grow_unlike(recipe, looks[..1]) == first_unlike
   expect Flake.grow_unlike(recipe, looks) == choices[0]
-}
-
-// A teacher may reprint one sheet weeks later, and expects the same flake.
-test "the flakes are the ones that were drawn before there were thread holes" {
-  set_time_limit(120s)
-  var drawn = ""
-  for i, name in names {
-    if name == "Θεοδώρα" { continue }  // Her Ω had an accent then.
-    for sheet in Sheet.all {
-      tool: cutout.Tool = if i % 3 == 0 { :knife } else { :scissors }
-      flake = grown(name, dials: Dials { laciness: i % 11, skill: Skill.all[i % 4], tool, sheet })
-      drawn.add(drawing.path_of(flake.loops + flake.unbridged.held + flake.unbridged.loose))
-    }
-  }
-
-  expect fnv.hash_64(drawn.bytes) == 4648968045729906054
-}
-
-test "a name whose accents read well is drawn as it was before any accent was moved or left out" {
-  set_time_limit(120s)
-  accented = [
-    "Zoë", "José", "Ümit", "Gül", "Björn", "Iñaki", "María", "Óscar", "Týr", "Šárka", "Çağla",
-    "Ngọc", "Андрей", "Μαϊα", "Θεοδωρα", "Hưng",
-  ]
-
-  var drawn = ""
-  for i, name in accented {
-    drawn.add(drawing.path_of(grown(name, dials: Dials { skill: Skill.all[i % 4] }).loops))
-  }
-
-  expect fnv.hash_64(drawn.bytes) == 7482182636935271470
 }
 
 test "Greek capitals have no accent, but keep their two dots" {

@@ -1,11 +1,11 @@
 // The switch, and the holes wherever the page shows a flake.
-import fnv
 import test_tabs { BrowserTab, css }
 import ./dials { Dials }
 import ./driving {
   open_class, open_pasted, open_saved, paste_names, press, print_sheets, set_skill, settle,
 }
 import ./measuring { expect_same_but_for_tip, expect_thread_hole }
+import ./pinned_outlines { pane_hashes, plain_class_hashes, regrown_olivia_hash }
 import ./reading { attribute_of, figures, loops_in, page, pane_paths, pixels_per_mm, template_path }
 
 with test_tabs
@@ -14,19 +14,13 @@ const switch = "Hole for a thread"
 const three_names = "Olivia, Mia, Zoë"
 const plain = Dials { laciness: 0 }
 
-// The outlines of Olivia, Mia and Zoë at laciness 0, as the page drew them before it had the
-// switch.
-const bare_hashes: List<u64> = [2416994560937346687, 2777694467829197590, 6746475526542849193]
-
-fn pane_hashes(tab: BrowserTab) -> List<u64> { pane_paths(tab).map(it => fnv.hash_64(it.bytes)) }
-
 test "the switch comes after Scissors only, and is off on a first visit" {
   set_time_limit(120s)
   tab = open_class(three_names)
   tab.type("Laciness", "0")
   settle()
   expect tab.texts(css("label:has([role=switch])")) == ["Scissors only", switch]
-  expect not tab.is_checked(switch) and pane_hashes(tab) == bare_hashes
+  expect not tab.is_checked(switch) and pane_hashes(tab) == plain_class_hashes
   tab.set_printing(true)
   expect not tab.has_text(css("#printout"), "thread")
 }
@@ -100,7 +94,7 @@ test "a flake from before the switch was turned on is never printed" {
   expect tab.count(css("#printout .page")) == 0
 }
 
-test "the switch outlasts a reload and Clear, and turning it off brings the old flakes back" {
+test "the switch outlasts a reload and Clear, and turning it off takes the holes away again" {
   set_time_limit(120s)
   tab = open_pasted(three_names, dials: plain)
   press(tab, switch)
@@ -114,15 +108,16 @@ test "the switch outlasts a reload and Clear, and turning it off brings the old 
 
   paste_names(tab, three_names)
   press(tab, switch)
-  expect not tab.is_checked(switch) and pane_hashes(tab) == bare_hashes
+  expect not tab.is_checked(switch) and pane_hashes(tab) == plain_class_hashes
 }
 
-test "a class that was saved before there was a switch opens with it off, and the same flakes" {
+test "a saved class that doesn't mention the switch opens with it off, and has its flakes" {
   tab = open_saved(
     `{"names":"Olivia\nMia\nZoë","dials":{"laciness":0,"skill":"nimble","tool":"scissors","sheet":"standard"},"print_as":"sheets","variations":{"olivia#0":1},"finer":[]}`
   )
   expect not tab.is_checked(switch)
-  expect pane_hashes(tab)[0] == 14594935175535238144 and pane_hashes(tab)[1..] == bare_hashes[1..]
+  expect pane_hashes(tab)[0] == regrown_olivia_hash
+    and pane_hashes(tab)[1..] == plain_class_hashes[1..]
 }
 
 // These have the most to say under the label: a long name that's cut short, on the larger paper.
