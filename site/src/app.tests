@@ -72,6 +72,17 @@ test "the dials say what they're set to" {
   expect tab.is_visible("Each flake opens to about 27 cm across.")
 }
 
+test "laciness has four words" {
+  tab = open_class("")
+  var words = List<Text>()
+  for laciness in [0, 1, 2, 4, 5, 7, 8, 10] {
+    tab.type("Laciness", "{laciness}")
+    words.push(tab.texts(css(".dial .caption span"))[0])
+  }
+
+  expect words == ["Plain", "Plain", "Frosted", "Frosted", "Lacy", "Lacy", "Gossamer", "Gossamer"]
+}
+
 test "a template has closed holes only when a knife is allowed" {
   tab = open_class("Bob")
   expect tab.is_checked("Scissors only") and loops_in(template_path(tab)).size == 1

@@ -1,7 +1,7 @@
 import test_tabs { BrowserTab, css }
 import unicode
-import ./driving { open_class, open_saved, paste_names, press, set_skill, settle }
-import ./reading { pane_notes, pane_paths }
+import ./driving { open_class, open_pasted, open_saved, paste_names, press, set_skill, settle }
+import ./reading { page, pane_notes, pane_paths, template_path }
 import ./specimens { outline_of }
 
 with test_tabs
@@ -45,6 +45,40 @@ test "children who are typed again after Clear start afresh" {
   paste_names(tab, "Olivia\nCharlotte")
   settle()
   expect pane_paths(tab)[0] == first and tab.texts(css(".shortfall")) == ["is cut as C"]
+}
+
+test "a child's finer cuts wait for her while she's off the list" {
+  tab = open_pasted("Charlotte", dials: Dials { skill: :beginner })
+  press(tab, "Cut just this one at Nimble")
+  hers = template_path(tab)
+  for names in ["Ben", "Ben\nCharlotte"] {
+    paste_names(tab, names)
+    settle()
+  }
+
+  expect pane_notes(tab) == ["is cut at Nimble"] and pane_paths(tab)[1] == hers
+  press(tab, "Hole for a thread")
+  tab.set_printing(true)
+  for (position, skill) in [(1, "Beginner"), (2, "Nimble")] {
+    expect tab.texts(css("{page(position)} hgroup p"))
+      == ["A4 or Letter · {skill}", "Scissors only", "With thread holes"]
+  }
+}
+
+test "a regrowth outlasts retyping the name in capitals, or misspelling it for a while" {
+  tab = open_class("Olivia")
+  press(tab, "Regrow")
+  regrown = template_path(tab)
+  expect regrown != outline_of("Olivia")
+  for (name, outline) in [
+    ("OLIVIA", regrown),
+    ("Oliva", outline_of("Oliva")),
+    ("Olivia", regrown),
+  ] {
+    tab.type("Names", name)
+    settle()
+    expect template_path(tab) == outline
+  }
 }
 
 type Step = paste(Text) | regrow | go_back | allow_finer
@@ -140,6 +174,19 @@ test "a class that was saved before there were sheets opens with its flakes, and
   expect tab.value("Print as") == "sheets" and tab.is_enabled("Print 3 sheets")
   expect pane_paths(tab)
     == [outline_of("Olivia", variation: 1), outline_of("Noah"), outline_of("Leo")]
+}
+
+const saved_today = `{"stet_version":2,"names":"Mohammed","dials":{"laciness":6,"skill":"beginner","tool":"scissors","has_thread_hole":false,"sheet":"large"},"print_as":"templates","variations":{"mohammed#0":1},"allowed":{"mohammed#0":"steady"}}`
+
+test "a saved class opens with its dials, regrowths and finer cuts, and is saved in the same words" {
+  tab = open_saved(saved_today)
+  expect tab.texts(css(".dial .caption span")) == ["Lacy", "Beginner"]
+  expect tab.value("Paper") == "large" and tab.is_enabled("Print 1 template")
+  expect pane_notes(tab) == ["is cut at Steady"]
+  press(tab, "Back to the one before")
+  expect tab.is_disabled("Back to the one before")
+  tab.click("Regrow")
+  expect tab.stored(:local, "paper-snowflakes") == saved_today
 }
 
 fn old_class(names: Str, skill: Skill, finer: Str) -> Text {

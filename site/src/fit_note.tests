@@ -169,6 +169,14 @@ test "once one offer is taken there's the next, and Match the class takes back b
     == outline_of("Charlotte Williams", dials: Dials { skill: :beginner, sheet: :large })
 }
 
+test "once all of a name's letters fit, the note is only about what the alphabet lacks" {
+  tab = open_pasted("Isabella ❄", dials: Dials { skill: :beginner })
+  expect pane_notes(tab) == ["is cut as I"]
+  press(tab, "Cut just this one at Steady")
+  expect notes(tab)[0] == "Some of this name isn’t in the page’s alphabet, so it’s cut as ISABELLA."
+  expect offered(tab) is none and pane_notes(tab) == ["is cut as ISABELLA", "is cut at Steady"]
+}
+
 test "larger paper is suggested only to a child whom it would help" {
   (name, skill, letters, advice) = each(
     ("Charlotte Williams", Skill.expert, "CHARLOTTE", "Try a shorter name, or larger paper."),

@@ -1,7 +1,7 @@
 import test_tabs { css, wait }
 import ./dials { Dials }
 import ./driving { open_class, open_pasted, paste_names, settle }
-import ./reading { pane_paths, shown_name, template_path }
+import ./reading { notes, pane_notes, pane_paths, shown_name, template_path }
 
 with test_tabs
 
@@ -65,6 +65,16 @@ test "a U keeps its accent, or else the pane and the sheet say how the name is c
   expect tab.texts(css(".shortfall")) == ["is cut as RUTA", "is cut as YUKI", "is cut as DUNG"]
   tab.set_printing(true)
   expect tab.texts(css(".cut-as")) == ["Cut as RUTA", "Cut as YUKI", "Cut as DUNG"]
+}
+
+test "an accent that's moved or narrowed needs no note, and one that's left out has one" {
+  tab = open_pasted("Ćira, Ќиро, Lù")
+  expect tab.count(css(".pane")) == 3 and pane_notes(tab).is_empty() and notes(tab).is_empty()
+  paste_names(tab, "Ľubo, Thụy, Ѓорѓи")
+  settle()
+  expect pane_notes(tab) == ["is cut as LUBO", "is cut as THUY", "is cut as ГОРГИ"]
+  tab.set_printing(true)
+  expect tab.texts(css("#printout .cut-as")) == ["Cut as LUBO", "Cut as THUY", "Cut as ГОРГИ"]
 }
 
 test "Chinese and Arabic commas and semicolons separate names" {

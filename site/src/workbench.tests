@@ -1,9 +1,9 @@
 import test_tabs { BrowserTab, css }
-import ./dials { Skill }
-import ./driving { open_class, press, set_skill, settle }
+import ./dials { Dials, Skill }
+import ./driving { open_class, open_pasted, press, set_skill, settle }
 import ./measuring { distance_to_cut }
 import ./outline
-import ./reading { attribute_of, figures, loops_in, template_path }
+import ./reading { attribute_of, figures, loops_in, notes, template_path }
 import ./shape
 import ./vector { Vector, vector }
 
@@ -24,6 +24,16 @@ test "the figures count what's in the wedge" {
   tab.type("Laciness", "0")
   press(tab, "Scissors only")
   expect figures(tab) == ["5", "5", "2", "0"]
+}
+
+test "a name with two Üs needs no note, and has the same figures with thread holes" {
+  tab = open_pasted("Lütfü", dials: Dials { skill: :beginner })
+  first = template_path(tab)
+  for has_holes in [true, false] {
+    expect notes(tab).is_empty() and figures(tab) == ["7", "7", "2", "0"]
+    press(tab, "Hole for a thread")
+    expect (template_path(tab) != first) == has_holes
+  }
 }
 
 test "each marked bridge is paper, and measures at least the width on the dial" {
