@@ -4,7 +4,7 @@ import storage
 import widgets/toasts
 import ./dials { Dials, PrintAs, Skill }
 import ./finer_cuts
-import ./flake { Recipe }
+import ./recipe { Recipe, with_rivals }
 import ./roster { Child }
 import ./spelling { spell }
 
@@ -106,7 +106,7 @@ live children = roster.children_in(@names)
 // A child's choices outlast the name in the list, so even an empty list may leave some.
 pub live can_clear = @saved.value != @saved.value.without_children()
 
-pub live recipes = flake.with_rivals(@children.map(child => @saved.value.recipe_for(child)))
+pub live recipes = with_rivals(@children.map(child => @saved.value.recipe_for(child)))
 
 // The list may have got shorter since the choice was made, perhaps in another tab.
 pub live selected: Recipe? = @recipes.get(@chosen) else @recipes.last()

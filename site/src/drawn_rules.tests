@@ -1,11 +1,13 @@
 // The claims are about points of the lattice. These tests hold the lines of a grown flake, which
 // are what the page draws and prints, to the same rules, using plain geometry.
 import ./dials { Dials, Sheet, Skill }
-import ./flake { Flake, Plan, Recipe }
+import ./flake { Flake }
 import ./gap { Gap }
 import ./lettering { Band }
 import ./measuring { distance_to_cut, drawn_depth, expect_same_but_for_tip, expect_thread_hole }
 import ./outline { Loop, area }
+import ./plan { Plan }
+import ./recipe { Recipe }
 import ./specimens { flake_for, grown, plan_for, recipe_for }
 import ./spelling
 import ./vector { Vector, slope, vector }

@@ -1,8 +1,9 @@
 // Where a flake is grown. It's a port so that a test can have one child's flake fail.
 import tasks
 import worker
-import ./flake { Flake, Recipe }
+import ./flake { Flake }
 import ./likeness { Look }
+import ./recipe { Recipe }
 
 pub port Grower {
   grow(recipe: Recipe, others: List<Look>) within forever -> grown(Flake) | failed

@@ -1,6 +1,7 @@
 import ./dials { Dials, Skill }
-import ./flake { Choice, Plan, Recipe }
 import ./measuring { drawn_depth }
+import ./plan { Choice, Plan }
+import ./recipe { Recipe }
 import ./specimens { cut_as, flake_for, plan_for, recipe_for }
 import ./spelling { spell }
 

@@ -1,9 +1,10 @@
 // Grows the flakes one at a time, and keeps them.
 import ./classroom
 import ./dials { Skill }
-import ./flake { Flake, Recipe }
+import ./flake { Flake }
 import ./grower
 import ./likeness { Look }
+import ./recipe { Recipe }
 import ./roster { Child }
 
 // `flake` is none if the recipe couldn't be grown.

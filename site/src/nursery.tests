@@ -1,6 +1,5 @@
 import test_tabs { css }
 import ./driving { open_class, open_pasted, press }
-import ./flake { Recipe }
 import ./grower { Grower }
 import ./reading { shown_name }
 

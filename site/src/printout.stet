@@ -4,10 +4,11 @@ import icons { Icon }
 import ./card_lines { CardLines }
 import ./classroom
 import ./drawing { Opened, Template, template_width }
-import ./flake { Flake, Recipe }
+import ./flake { Flake }
 import ./folding { FoldingSteps }
 import ./handout { Handout }
 import ./nursery
+import ./recipe { Recipe }
 import ./roster { Child }
 import ./square
 

@@ -1,7 +1,7 @@
 // Tape-on templates. The sheets are in handout.tests and square.tests.
 import test_tabs { BrowserTab, css, wait }
 import ./driving { open_for_templates, open_pasted, print_templates, settle }
-import ./flake
+import ./fit { Fit }
 import ./reading { attribute_of, loops_in, pixels_per_mm, template_path }
 import ./vector
 
@@ -111,7 +111,7 @@ test "a card says when its name isn't cut in full, and only then" {
 
 test "for every way that a name can fit, the card agrees with the pane" {
   set_time_limit(120s)
-  name = match each(flake.Fit.all) {
+  name = match each(Fit.all) {
     :whole => "Ada"
     :too_long => "Christopher Robin"
     :missing_letters => "Mia ❄"

@@ -2,8 +2,10 @@
 import unicode
 import ./dials { Dials }
 import ./drawing
-import ./flake { Choice, Flake, Plan, Recipe }
+import ./flake { Flake }
 import ./lettering
+import ./plan { Choice, Plan }
+import ./recipe { Recipe }
 import ./roster { Child }
 import ./spelling
 

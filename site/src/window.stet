@@ -2,8 +2,8 @@
 import icons { Icon }
 import ./classroom
 import ./drawing { Opened }
-import ./flake { Recipe }
 import ./nursery
+import ./recipe { Recipe }
 import ./roster { Child }
 
 pub view ClassWindow() {
