@@ -24,13 +24,11 @@ fn Order.recipe(self) -> Recipe {
   recipe_for(name, dials: @dials, variation: @variation)
 }
 
-fn Order.flake(self) -> Flake {
-  flake_for(@recipe(), choice: if @is_substitute { 1 } else { 0 })
-}
-
 fn Order.plan(self) -> Plan {
   plan_for(@recipe(), choice: if @is_substitute { 1 } else { 0 })
 }
+
+fn Order.flake(self) -> Flake { Flake.traced_from(@plan()) }
 
 fn side_of(place: Vector, start: Vector, end: Vector) -> F64 {
   (end - start).turned_left().dot(place - start)
@@ -165,7 +163,9 @@ test "a tall name shows even if no frame round it can be cut with scissors" {
 
 fn expect_only_a_hole_is_added(bare: Flake) {
   (dials, mm_per_step) = (bare.recipe.dials, bare.recipe.dials.sheet.mm_per_step())
-  flake = bare.with_hole() else panic("it couldn't take a thread hole")
+  pierced = Recipe { ..bare.recipe, dials: Dials { ..dials, has_thread_hole: true } }
+  plan = Plan.of(pierced, bare.design_id) else panic("it couldn't take a thread hole")
+  flake = Flake.traced_from(plan)
   expect_thread_hole(flake.loops, mm_per_step, dials.skill.paper_mm)
   expect_same_but_for_tip(bare.loops, flake.loops, mm_per_step)
   expect flake.bridges == bare.bridges and flake.slits == bare.slits

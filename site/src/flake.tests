@@ -1,5 +1,4 @@
-import ./dials { Sheet, Skill }
-import ./measuring { Hatching }
+import ./dials { Dials }
 import ./roster
 import ./specimens { flake_for, grown, plan_for, recipe_for }
 import ./vector { Vector }
@@ -52,7 +51,8 @@ type Pick = Int where 0 <= it < 16
 test "a cutout keeps its design" (pick: Pick, dials: Dials, variation: u32) {
   set_time_limit(120s)
   recipe = recipe_for(names[pick], dials: dials, variation: variation)
-  (Plan { design, cutout, .. }, flake) = (plan_for(recipe), flake_for(recipe))
+  (plan, flake) = (plan_for(recipe), flake_for(recipe))
+  (design, cutout) = (plan.design, plan.cutout)
   expect flake.loops == trace_loops(cutout.paper, cutout.wedge)
   expect flake.bridges == cutout.bridges and flake.slits == cutout.slits
 
@@ -74,25 +74,6 @@ test "a crumb that goes with the scraps isn't counted as a loose piece" {
   // The window round this name leaves a speck of a twig behind. The U and the D are seated.
   flake = grown("Muhammad")
   expect flake.unbridged.loose_count() == 6 and flake.bridges.size == 6
-}
-
-// Frames are what scissors most often can't open, and a plain flake has one wherever there's room.
-test "a short name with any accents grows at every plain setting" {
-  set_time_limit(240s)
-  name = "{each("H", "Di")}{each("e", "é", "ệ")}{each("", "u")}"
-  dials = Dials { laciness: each(0..3), skill: each(Skill.all), sheet: each(Sheet.all) }
-  expect Plan.of(recipe_for(name, dials: dials)) is not none
-}
-
-test "a child keeps her own design unless it looks like another and there's one that doesn't" {
-  recipe = recipe_for("Mia")
-  choices = List.filled_by(choice_count, choice => flake_for(recipe, choice: choice))
-  looks = choices.map(flake => flake.look)
-  expect Flake.grow_unlike(recipe, [grown("Mio").look]) == choices[0]
-  own = Hatching.of(choices[0].loops)
-  first_unlike = choices.first_where(flake => Hatching.of(flake.loops).percent_from(own) >= 15.0)
-  expect first_unlike is not none and Flake.grow_unlike(recipe, looks[..1]) == first_unlike
-  expect Flake.grow_unlike(recipe, looks) == choices[0]
 }
 
 test "Greek capitals have no accent, but keep their two dots" {

@@ -1,13 +1,13 @@
 import runs
 import sim
-import ./specimens { flake_for, recipe_for }
+import ./specimens { recipe_for }
 
 data PanicsOnBen {}
 
 PanicsOnBen is Grower {
   fn grow(self, recipe: Recipe, _others: List<Look>) -> Grower.grow {
     if recipe.child.name == "Ben" { panic("a mistake that only Ben's flake meets") }
-    :grown(flake_for(recipe))
+    :grown(growing.grow(recipe, []) else return :failed)
   }
 }
 
@@ -17,6 +17,6 @@ test "a panic costs just the flake that it's in" with Grower = PanicsOnBen {} {
   sim.allow_panics(1)
   runs.scope(() => {
     expect try_to_grow(recipe_for("Ben"), []) is none
-    expect try_to_grow(recipe_for("Cy"), [])?.lettering == "CY"
+    expect try_to_grow(recipe_for("Cy"), [])?.flake.lettering == "CY"
   })
 }

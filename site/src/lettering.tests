@@ -1,8 +1,9 @@
 import ./dials { Dials, Skill }
+import ./flake { Flake }
 import ./measuring { drawn_depth }
-import ./plan { Choice, Plan }
+import ./plan { Choice }
 import ./recipe { Recipe }
-import ./specimens { cut_as, flake_for, plan_for, recipe_for }
+import ./specimens { cut_as, plan_for, recipe_for }
 import ./spelling { spell }
 
 fn ends_of(name: Str, pen: Pen, is_substitute: Bool = false) -> List<Vector> {
@@ -128,7 +129,8 @@ test "tall letters stay inside the wedge too" (names: [MixedName; 20], dials: Di
 data Foot { letter: Text, stalk: F64, has_slit: Bool }
 
 fn feet_of(recipe: Recipe, choice: Choice = 0) -> List<Foot> {
-  (flake, band) = (flake_for(recipe, choice: choice), plan_for(recipe, choice: choice).design.band)
+  plan = plan_for(recipe, choice: choice)
+  (flake, band) = (Flake.traced_from(plan), plan.design.band)
   var feet = List<Foot>(), left = band.start
   for letter in band.letters {
     width = advance(letter, band.pen, band.stretch) - band.pen.gap
@@ -194,8 +196,8 @@ test "an O's or a D's slit stays clear of its foot, however the letter falls on 
 // The letters that have a roof, which is paper that grows from a letter and lies across the middle
 // of its top. An accent that hangs from something else isn't one.
 fn roofed_letters(recipe: Recipe) -> List<Text> {
-  Plan { design, cutout, .. } = plan_for(recipe)
-  (band, pen) = (design.band, design.band.pen)
+  plan = plan_for(recipe)
+  (band, pen, paper) = (plan.design.band, plan.design.band.pen, plan.cutout.paper)
   var roofed = List<Text>(), left = band.start
   for letter in band.letters {
     right = left + advance(letter, pen, band.stretch) - pen.gap
@@ -210,7 +212,7 @@ fn roofed_letters(recipe: Recipe) -> List<Text> {
     own = Region.of(point => {
       Vector { x, y } = Vector.of(point)
       y < pen.half_spine() + pen.pitch()
-        or (left <= x <= right and y <= top + 1.0 and cutout.paper.has(point))
+        or (left <= x <= right and y <= top + 1.0 and paper.has(point))
     })
 
     high = own.joined_to(:center).points().map(Vector.of).filter(it => it.y >= top - pen.stroke)

@@ -57,10 +57,11 @@ task grow_flakes {
   while next_to_grow() is some(wanted) {
     (recipe, others) = next_step(wanted)
     (was_selected, was_waiting) = (classroom.selected == recipe, @waiting.has(recipe))
-    flake = await grower.try_to_grow(recipe, others)
+    grown = await grower.try_to_grow(recipe, others)
+    flake = grown?.flake
     if was_selected { @last_selected = flake }
     if recipe.variation == 0 {
-      @firsts[key_of(recipe)] = First { recipe, look: flake?.bare_look }
+      @firsts[key_of(recipe)] = First { recipe, look: grown?.bare_look }
     }
 
     if was_waiting { @outcomes[recipe.child.id()] = Outcome { recipe, flake } }

@@ -1,6 +1,7 @@
 import test_tabs { css }
 import ./driving { open_class, open_pasted, press }
 import ./grower { Grower }
+import ./growing
 import ./reading { shown_name }
 
 // Ben's first flake can't be grown for scissors.
@@ -10,7 +11,7 @@ HardOnBen is Grower {
   fn grow(self, recipe: Recipe, others: List<Look>) -> Grower.grow {
     is_hard =
       recipe.child.name == "Ben" and recipe.variation == 0 and recipe.dials.tool == :scissors
-    if is_hard { :failed } else { :grown(Flake.make(recipe, others) else return :failed) }
+    if is_hard { :failed } else { :grown(growing.grow(recipe, others) else return :failed) }
   }
 }
 

@@ -4,11 +4,8 @@ import ./cutout { Cutout }
 import ./design { Design }
 import ./eyelet { whole_eyelet_opens_into_six }
 import ./fit { letters_for }
-import ./recipe { Recipe }
+import ./recipe { BareRecipe, Recipe }
 import ./spelling
-
-// What a flake is traced from.
-pub data Plan { design_id: DesignId, design: Design, cutout: Cutout }
 
 // A child's own design is choice 0, and the rest are substitutes for it.
 pub const choice_count = 12
@@ -24,44 +21,69 @@ pub data DesignId { choice: Choice, attempt: Attempt }
 // later attempts do without a frame, and part those dots.
 fn DesignId.is_cautious(self) -> Bool { @attempt >= most_designs / 2 }
 
-// If a design can't be made fit to cut, this tries another. It has no thread hole yet.
-pub fn Plan.of(recipe: Recipe, choice: Choice = 0) -> Plan? {
-  claim if result is some(plan) {
-    plan.design_id.choice == choice and meets(plan.cutout, recipe, plan.design_id)
+// What a flake is traced from. Every dial of its recipe is true of it, including the thread hole.
+pub type Plan {
+  pub readonly recipe: Recipe,
+  pub readonly design_id: DesignId,
+  pub readonly design: Design,
+  pub readonly cutout: Cutout,
+}
+  claim meets(@cutout, @recipe, @design_id)
+
+// Whether a cutout has the width and the tool on the dials, and a design for the child's name. With
+// the switch on, that same design has an eyelet, and six holes that keep a thread are left in it.
+pub spec fn meets(cutout: Cutout, recipe: Recipe, id: DesignId) -> Bool {
+  spec bare = design_for(recipe.without_hole(), id).wedge
+  spec eyelet = recipe.dials.eyelet()
+  cutout.width == recipe.dials.min_width()
+    and cutout.tool == recipe.dials.tool
+    and if recipe.dials.has_thread_hole {
+      cutout.design == eyelet.set_in(bare)
+        and eyelet.is_on_every_arm(cutout.paper)
+        and eyelet.keeps_a_thread(cutout.paper)
+    } else {
+      cutout.design == bare
+    }
+}
+
+// Plans just this design. An eyelet goes in before the slits and bridges are found, so all of a
+// cutout's rules hold with the hole there. There's none if scissors couldn't cut it, or if a slit
+// or a bridge would spoil the eyelet.
+pub fn Plan.of(recipe: Recipe, design_id: DesignId) -> Plan? {
+  claim if result is some(plan) { plan.recipe == recipe and plan.design_id == design_id }
+  claim if recipe.dials.tool == :knife and not recipe.dials.has_thread_hole { result is not none }
+
+  (dials, eyelet) = (recipe.dials, recipe.dials.eyelet())
+  var design = design_for(recipe.without_hole(), design_id)
+  if dials.has_thread_hole { design.wedge = eyelet.set_in(design.wedge) }
+  cutout = try Cutout.of(design.wedge, dials.min_width(), dials.tool)
+  if dials.has_thread_hole {
+    if not eyelet.is_whole_in(cutout.paper) { return none }
+    proof whole_eyelet_opens_into_six(eyelet, cutout.paper)
   }
 
+  Plan { recipe, design_id, design, cutout }
+}
+
+// Tries one design after another for this choice, until there's one that will do.
+pub fn Plan.first_workable(recipe: BareRecipe, choice: Choice) -> Plan? {
+  claim if result is some(plan) { plan.recipe == recipe and plan.design_id.choice == choice }
   claim if recipe.dials.tool == :knife { result is not none }
 
   for attempt in 0..most_designs {
     design_id = DesignId { choice, attempt }
-    design = design_for(recipe, design_id)
-    cutout = Cutout.of(design.wedge, recipe.dials.min_width(), recipe.dials.tool) else continue
-    if not design_id.is_cautious() and design.band.has_roof_of_dots(cutout.paper) { continue }
-    return Plan { design_id, design, cutout }
+    plan = Plan.of(recipe, design_id) else continue
+    if design_id.is_cautious() or not plan.design.band.has_roof_of_dots(plan.cutout.paper) {
+      return plan
+    }
   }
 
   none
 }
 
-// A design with an eyelet at its tip. Its slits and bridges are found afresh, so all of a cutout's
-// rules hold with the hole there. There's none if one of those would spoil the eyelet.
-pub fn Plan.with_hole(recipe: Recipe, design_id: DesignId) -> Plan? {
-  claim if result is some(plan) {
-    plan.design_id == design_id and meets_with_holes(plan.cutout, recipe, design_id)
-  }
-
-  eyelet = recipe.dials.eyelet()
-  var design = design_for(recipe, design_id)
-  design.wedge = eyelet.set_in(design.wedge)
-  cutout = try Cutout.of(design.wedge, recipe.dials.min_width(), recipe.dials.tool)
-  if not eyelet.is_whole_in(cutout.paper) { return none }
-  proof whole_eyelet_opens_into_six(eyelet, cutout.paper)
-  Plan { design_id, design, cutout }
-}
-
 // A crowded name starts the same way whatever the seed, so each attempt also sets it a little
 // differently on the lattice.
-fn design_for(recipe: Recipe, id: DesignId) -> Design {
+fn design_for(recipe: BareRecipe, id: DesignId) -> Design {
   DesignId { choice, attempt } = id
   suffix = if choice == 0 { "" } else { "/{choice}" }
   seed = fnv.hash_64("{recipe.child.id()}#{recipe.variation}{suffix}".bytes)
@@ -74,21 +96,4 @@ fn design_for(recipe: Recipe, id: DesignId) -> Design {
     may_frame: not id.is_cautious(),
     is_substitute: choice > 0,
   )
-}
-
-// Whether a cutout has the width and the tool on the dials, and a design for the child's name.
-pub spec fn meets(cutout: Cutout, recipe: Recipe, id: DesignId) -> Bool {
-  cutout.width == recipe.dials.min_width()
-    and cutout.tool == recipe.dials.tool
-    and cutout.design == design_for(recipe, id).wedge
-}
-
-// The same, with an eyelet in the design, and six holes that keep a thread in what's left of it.
-pub spec fn meets_with_holes(cutout: Cutout, recipe: Recipe, id: DesignId) -> Bool {
-  spec eyelet = recipe.dials.eyelet()
-  cutout.width == recipe.dials.min_width()
-    and cutout.tool == recipe.dials.tool
-    and cutout.design == eyelet.set_in(design_for(recipe, id).wedge)
-    and eyelet.is_on_every_arm(cutout.paper)
-    and eyelet.keeps_a_thread(cutout.paper)
 }

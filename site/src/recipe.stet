@@ -14,7 +14,10 @@ pub fn Recipe.rival(self, position: Int) -> Recipe {
   Recipe { child: @rivals[position], variation: 0, dials: @dials, rivals: @rivals[..position] }
 }
 
-pub fn Recipe.without_hole(self) -> Recipe {
+// Designs are chosen with no thread hole, so that the switch changes nobody's.
+pub type BareRecipe = Recipe where not it.dials.has_thread_hole
+
+pub fn Recipe.without_hole(self) -> BareRecipe {
   Recipe { ..self, dials: Dials { ..@dials, has_thread_hole: false } }
 }
 

@@ -3,6 +3,7 @@ import unicode
 import ./dials { Dials }
 import ./drawing
 import ./flake { Flake }
+import ./growing
 import ./lettering
 import ./plan { Choice, Plan }
 import ./recipe { Recipe }
@@ -13,16 +14,15 @@ pub fn recipe_for(name: Str, dials: Dials = Dials {}, variation: Int = 0) -> Rec
   Recipe { child: Child { name, key: unicode.name_key(name), namesakes: 0 }, variation, dials }
 }
 
-pub fn flake_for(recipe: Recipe, choice: Choice = 0) -> Flake {
-  bare = Flake.grow(recipe.without_hole(), choice: choice) else panic("it couldn't be grown")
-  if not recipe.dials.has_thread_hole { return bare }
-  bare.with_hole() else panic("it couldn't take a thread hole")
+// As the page grows it, for a child who has no rivals.
+pub fn flake_for(recipe: Recipe) -> Flake {
+  growing.grow(recipe, [])?.flake else panic("it couldn't be grown")
 }
 
 pub fn plan_for(recipe: Recipe, choice: Choice = 0) -> Plan {
-  bare = Plan.of(recipe, choice: choice) else panic("it couldn't be planned")
+  bare = Plan.first_workable(recipe.without_hole(), choice) else panic("it couldn't be planned")
   if not recipe.dials.has_thread_hole { return bare }
-  Plan.with_hole(recipe, bare.design_id) else panic("it couldn't take a thread hole")
+  Plan.of(recipe, bare.design_id) else panic("it couldn't take a thread hole")
 }
 
 pub fn grown(name: Str, dials: Dials = Dials {}, variation: Int = 0) -> Flake {
