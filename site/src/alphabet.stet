@@ -132,7 +132,8 @@ pub fn mark_on(letter: Char, combining: Char) -> Mark? {
   narrow = Mark { ..mark, most_breadth: mark.least_breadth }
   match (letter, combining) {
     // A roof would make a G or an O of a U, and an R of a K. So a slanting accent stands over one
-    // stroke. Two dots leave the top open, and any other accent would be a roof or a Y's stalk.
+    // stroke. Two dots are seen to in dotted_u.stet, and any other accent would be a roof or a Y's
+    // stalk.
     ('U', '\u{300}') => Mark { ..narrow, shift: -0.5 }
     ('U' | 'K' | 'К', '\u{301}') => Mark { ..narrow, shift: 0.5 }
     ('U', _) if combining != '\u{308}' => none
@@ -147,9 +148,6 @@ pub fn mark_on(letter: Char, combining: Char) -> Mark? {
     else => mark
   }
 }
-
-// These are much nearer to a U's strokes than to each other, so no bridge goes between them.
-pub const parted_dots = Mark { ..above("00 00, 80 80"), least_breadth: 1.3, most_breadth: 1.6 }
 
 // The straight pieces of some strokes, in a box that goes from 0 to 1 each way.
 pub fn segments(strokes: Str) -> List<(Vector, Vector)> {

@@ -3,7 +3,6 @@
 import ./alphabet { Mark }
 import ./dials { Pen }
 import ./lattice { arm_steps }
-import ./region { Region }
 import ./shape { Shape }
 import ./spelling { Letter }
 import ./vector { Vector, slope, vector }
@@ -165,41 +164,25 @@ pub fn Band.top(self, x: F64) -> F64 {
 data Slot { left: F64, breadth: F64, floor: Edge, ceiling: Edge, highest: F64 = F64.infinity() }
 type Edge = in_spine | from_base(F64) | from_top(F64)
 
-pub fn Band.strokes(self) -> List<Shape> { @strokes_by_letter().flat_map(shapes => shapes) }
+// A letter where it stands in the band. Each line is the middle of a stroke.
+pub data PlacedLetter { letter: Letter, accents: List<Line>, body: List<Line> }
+pub type Line = (Vector, Vector)
 
-// Each letter's accents come first.
-fn Band.strokes_by_letter(self) -> List<List<Shape>> {
-  var shapes = List<List<Shape>>(), left = @start + @pen.stroke / 2.0
+pub fn Band.placed_letters(self) -> List<PlacedLetter> {
+  var placed = List<PlacedLetter>(), left = @start + @pen.stroke / 2.0
   for letter in @letters {
     breadth = letter.glyph.breadth * @stretch * @pen.pitch()
-    shapes.push(@letter_strokes(letter, left, breadth))
+    placed.push(@placed(letter, left, breadth))
     left += breadth + @pen.pitch()
   }
 
-  shapes
+  placed
 }
 
-// Whether bridges have joined a Ü's dots to each other and to the U, which makes it a G or an O.
-pub fn Band.has_roof_of_dots(self, paper: Region) -> Bool {
-  for i, shapes in @strokes_by_letter() {
-    if not @letters[i].is_dotted_u() { continue }
-    [:line(left_dot, _, _), :line(right_dot, _, _), :line(left, _, _), .., :line(_, right, _)] =
-      shapes else panic("a Ü is two dots, and then a line from one top to the other")
-
-    // The way from a dot to the U may be straight down, or round by a neighbor's dot.
-    aside = vector(@pen.stroke, 0.0)
-    is_on_u = are_joined(left_dot, left, paper)
-      or are_joined(left_dot, left - aside, paper)
-      or are_joined(right_dot, right, paper)
-      or are_joined(right_dot, right + aside, paper)
-    if is_on_u and are_joined(left_dot, right_dot, paper) { return true }
-  }
-
-  false
-}
-
-fn are_joined(one: Vector, other: Vector, paper: Region) -> Bool {
-  paper.has(((one + other) / 2.0).nearest_point())
+pub fn Band.strokes(self) -> List<Shape> {
+  @placed_letters()
+    .flat_map(placed => placed.accents + placed.body)
+    .map(((from, to)) => :line(from, to, @pen.stroke))
 }
 
 // Strokes that go on from the seated letters down through the spine. They add no paper, but a wedge
@@ -211,7 +194,7 @@ pub fn Band.roots(self) -> List<Shape> {
   })
 }
 
-fn Band.letter_strokes(self, letter: Letter, left: F64, breadth: F64) -> List<Shape> {
+fn Band.placed(self, letter: Letter, left: F64, breadth: F64) -> PlacedLetter {
   (mark_height, mark_room) = (mark_rows * @pen.pitch(), mark_room_rows * @pen.pitch())
   var body = Slot { left, breadth, floor: :from_base(0.0), ceiling: :from_top(0.0) }
   if letter.glyph.is_seated {
@@ -219,20 +202,20 @@ fn Band.letter_strokes(self, letter: Letter, left: F64, breadth: F64) -> List<Sh
     body.highest = min(@top(left), @top(left + breadth))
   }
 
-  var shapes = List<Shape>()
+  var accents = List<Line>()
   if letter.above is some(above) {
     mark = @slot_for(above, body)
-    shapes.append(@drawn(above.strokes, Slot { ..mark, floor: :from_top(mark_height) }))
+    accents.append(@drawn(above.strokes, Slot { ..mark, floor: :from_top(mark_height) }))
     body.ceiling = :from_top(mark_room)
   }
 
   if letter.below is some(below) {
     mark = @slot_for(below, body)
-    shapes.append(@drawn(below.strokes, Slot { ..mark, ceiling: :from_base(mark_height) }))
+    accents.append(@drawn(below.strokes, Slot { ..mark, ceiling: :from_base(mark_height) }))
     body.floor = :from_base(mark_room)
   }
 
-  shapes + @drawn(letter.glyph.strokes, body)
+  PlacedLetter { letter, accents, body: @drawn(letter.glyph.strokes, body) }
 }
 
 // The part of a letter's slot that its accent takes up, from left to right.
@@ -242,9 +225,8 @@ fn Band.slot_for(self, mark: Mark, body: Slot) -> Slot {
   Slot { ..body, left, breadth }
 }
 
-fn Band.drawn(self, strokes: Str, slot: Slot) -> List<Shape> {
-  alphabet.segments(strokes)
-    .map(((from, to)) => :line(@place(slot, from), @place(slot, to), @pen.stroke))
+fn Band.drawn(self, strokes: Str, slot: Slot) -> List<Line> {
+  alphabet.segments(strokes).map(((from, to)) => (@place(slot, from), @place(slot, to)))
 }
 
 fn Band.place(self, slot: Slot, at: Vector) -> Vector {

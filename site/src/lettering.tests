@@ -3,6 +3,7 @@ import ./flake { Flake }
 import ./measuring { drawn_depth }
 import ./plan { Choice }
 import ./recipe { Recipe }
+import ./region { Region }
 import ./specimens { cut_as, plan_for, recipe_for }
 import ./spelling { spell }
 
@@ -63,9 +64,9 @@ test "an accent is drawn clear of its letter, on the right side of it" {
 fn rooms_in_es(band: Band) -> List<F64> {
   lines = band.strokes()
   var rooms = List<F64>(), drawn = 0
-  for letter in band.letters {
-    drawn += band.letter_strokes(letter, 0.0, 0.0).size
-    if not letter.text.starts_with("E") { continue }
+  for placed in band.placed_letters() {
+    drawn += placed.accents.size + placed.body.size
+    if not placed.letter.text.starts_with("E") { continue }
 
     // A letter's own strokes come after its accents.
     [:line(a, b, _), _, :line(c, d, _), :line(_, bar_end, _)] =

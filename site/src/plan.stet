@@ -2,10 +2,10 @@
 import fnv
 import ./cutout { Cutout }
 import ./design { Design }
+import ./dotted_u
 import ./eyelet { whole_eyelet_opens_into_six }
 import ./fit { letters_for }
 import ./recipe { BareRecipe, Recipe }
-import ./spelling
 
 // A child's own design is choice 0, and the rest are substitutes for it.
 pub const choice_count = 12
@@ -15,11 +15,10 @@ pub type Choice = Int where 0 <= it < choice_count
 const most_designs = 10
 pub type Attempt = Int where 0 <= it < most_designs
 
-pub data DesignId { choice: Choice, attempt: Attempt }
+// Every frame round a tall name has the same thin neck, so the later attempts do without one.
+const attempts_with_frames = 5
 
-// Every frame round a tall name has the same thin neck, and every narrow Ü the same dots. So the
-// later attempts do without a frame, and part those dots.
-fn DesignId.is_cautious(self) -> Bool { @attempt >= most_designs / 2 }
+pub data DesignId { choice: Choice, attempt: Attempt }
 
 // What a flake is traced from. Every dial of its recipe is true of it, including the thread hole.
 pub type Plan {
@@ -71,11 +70,8 @@ pub fn Plan.first_workable(recipe: BareRecipe, choice: Choice) -> Plan? {
   claim if recipe.dials.tool == :knife { result is not none }
 
   for attempt in 0..most_designs {
-    design_id = DesignId { choice, attempt }
-    plan = Plan.of(recipe, design_id) else continue
-    if design_id.is_cautious() or not plan.design.band.has_roof_of_dots(plan.cutout.paper) {
-      return plan
-    }
+    plan = Plan.of(recipe, DesignId { choice, attempt }) else continue
+    if not dotted_u.refuses(attempt, plan.design.band, plan.cutout.paper) { return plan }
   }
 
   none
@@ -87,13 +83,12 @@ fn design_for(recipe: BareRecipe, id: DesignId) -> Design {
   DesignId { choice, attempt } = id
   suffix = if choice == 0 { "" } else { "/{choice}" }
   seed = fnv.hash_64("{recipe.child.id()}#{recipe.variation}{suffix}".bytes)
-  letters = letters_for(recipe.child, recipe.dials)
   Design.of(
-    if id.is_cautious() { spelling.with_parted_dots(letters) } else { letters },
+    dotted_u.with_dots_for(attempt, letters_for(recipe.child, recipe.dials)),
     recipe.dials,
     seed +% u64(attempt),
     nudge: 0.1 * F64(attempt),
-    may_frame: not id.is_cautious(),
+    may_frame: attempt < attempts_with_frames,
     is_substitute: choice > 0,
   )
 }

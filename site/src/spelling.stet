@@ -86,16 +86,6 @@ pub fn forms_of(letters: [Letter]) -> List<Form> {
 
 pub fn Letter.mark_count(self) -> Int { [@above, @below].count(mark => mark is not none) }
 
-pub fn Letter.is_dotted_u(self) -> Bool { @text == "U\u{308}" }
-
-pub fn with_parted_dots(letters: [Letter]) -> List<Letter> {
-  letters.map(it => if it.is_dotted_u() {
-    Letter { ..it, above: alphabet.parted_dots }
-  } else {
-    it
-  })
-}
-
 fn Letter.is_space(self) -> Bool { @text == " " }
 fn Letter.is_break(self) -> Bool { not @is_alphabetic and (@is_space() or @text == "-") }
 
