@@ -58,7 +58,7 @@ SavedV1 is Json
 fn Saved.recipe_for(self, child: Child) -> Recipe {
   // No child is cut finer than the class, or than the teacher has allowed her.
   claim result.dials.skill == @dials.skill
-    or (@allowed.get(child.id()) is some(finest) and Int(result.dials.skill) <= Int(finest))
+    or (@allowed.get(child.id()) is some(finest) and not result.dials.skill.is_finer_than(finest))
 
   skill = match @allowed.get(child.id()) {
     some(allowed) => finer_cuts.skill_for(spell(child.name), @dials, allowed)
@@ -110,6 +110,9 @@ pub live recipes = with_rivals(@children.map(child => @saved.value.recipe_for(ch
 
 // The list may have got shorter since the choice was made, perhaps in another tab.
 pub live selected: Recipe? = @recipes.get(@chosen) else @recipes.last()
+
+// Whether a child's recipe has finer cuts than the rest of the class.
+pub fn is_cut_finer(recipe: Recipe) -> Bool { recipe.dials.skill.is_finer_than(@dials.skill) }
 
 pub fn select(position: Int) { @chosen = position }
 

@@ -36,7 +36,7 @@ table lace_word(laciness: Laciness) -> Str {
 
 pub view DialPanel() {
   live dials = classroom.dials
-  live has_finer_cuts = classroom.recipes.any(recipe => recipe.dials != @dials)
+  live has_finer_cuts = classroom.recipes.any(recipe => classroom.is_cut_finer(recipe))
 
   <Dial
     id="laciness"

@@ -14,6 +14,13 @@ pub table Skill | label: Str | paper_mm: F64 | cut_mm: F64 {
   expert        | "Expert"   | 1.0           | 1.0
 }
 
+// The skills are listed from the easiest to the finest.
+pub fn Skill.is_finer_than(self, other: Skill) -> Bool {
+  claim result == (@paper_mm < other.paper_mm)
+
+  Int(self) > Int(other)
+}
+
 // Each flake fits a square cut from the smaller of the two sheets that are named.
 pub table Sheet | label: Str      | radius_mm: F64 {
   standard      | "A4 or Letter"  | 100.0

@@ -8,24 +8,28 @@ fn letter_count(name: [Letter], dials: Dials, skill: Skill) -> Size {
   lettering.fitting(name, Dials { ..dials, skill }.pen()).size
 }
 
+spec fn is_between(skill: Skill, easiest: Skill, finest: Skill) -> Bool {
+  not easiest.is_finer_than(skill) and not skill.is_finer_than(finest)
+}
+
 // Of the skills from the class's to the one that's allowed, the easiest that cuts the most.
 pub fn skill_for(name: [Letter], dials: Dials, allowed: Skill) -> Skill {
-  claim result == dials.skill or Int(dials.skill) < Int(result) <= Int(allowed)
+  claim result == dials.skill or is_between(result, dials.skill, allowed)
   claim every other: Skill {
-    if Int(dials.skill) <= Int(other) <= Int(allowed) {
+    if is_between(other, dials.skill, allowed) {
       letter_count(name, dials, other) <= letter_count(name, dials, result)
     }
   }
 
   claim every easier: Skill {
-    if Int(dials.skill) <= Int(easier) < Int(result) {
+    if is_between(easier, dials.skill, result) and easier != result {
       letter_count(name, dials, easier) < letter_count(name, dials, result)
     }
   }
 
   var best = dials.skill
   for skill in Skill.all {
-    is_agreed = Int(dials.skill) < Int(skill) <= Int(allowed)
+    is_agreed = skill.is_finer_than(dials.skill) and not skill.is_finer_than(allowed)
     if is_agreed and letter_count(name, dials, skill) > letter_count(name, dials, best) {
       best = skill
     }
@@ -41,12 +45,12 @@ pub fn advice_for(name: [Letter], dials: Dials) -> Advice? {
   spec now = letter_count(name, dials, dials.skill)
   spec on_larger = letter_count(name, Dials { ..dials, sheet: :large }, dials.skill)
   claim if result is some(:finer_cuts(skill)) {
-    Int(skill) > Int(dials.skill) and letter_count(name, dials, skill) > now
+    skill.is_finer_than(dials.skill) and letter_count(name, dials, skill) > now
   }
 
   claim every finer: Skill {
-    if Int(finer) > Int(dials.skill) and letter_count(name, dials, finer) > now {
-      result is some(:finer_cuts(skill)) and Int(skill) <= Int(finer)
+    if finer.is_finer_than(dials.skill) and letter_count(name, dials, finer) > now {
+      result is some(:finer_cuts(skill)) and not skill.is_finer_than(finer)
     }
   }
 
@@ -55,7 +59,7 @@ pub fn advice_for(name: [Letter], dials: Dials) -> Advice? {
 
   count = letter_count(name, dials, dials.skill)
   for skill in Skill.all {
-    if Int(skill) > Int(dials.skill) and letter_count(name, dials, skill) > count {
+    if skill.is_finer_than(dials.skill) and letter_count(name, dials, skill) > count {
       return :finer_cuts(skill)
     }
   }

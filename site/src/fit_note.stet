@@ -9,7 +9,7 @@ pub view FitNote(flake: Flake) {
   live skill = flake.recipe.dials.skill
 
   // Right after the dial is turned, the flake on show is still from before.
-  live is_finer = classroom.selected == flake.recipe and @skill != classroom.dials.skill
+  live is_finer = classroom.selected == flake.recipe and classroom.is_cut_finer(flake.recipe)
 
   <div id="fit-note" role="status">
     match flake.fit {

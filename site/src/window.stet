@@ -59,7 +59,7 @@ view Pane(recipe: Recipe, twin: Child?, on.choose) {
     } else if nursery.has_failed(recipe) {
       <small class="shortfall">"couldn’t be grown"</small>
     }
-    if recipe.dials.skill != classroom.dials.skill {
+    if classroom.is_cut_finer(recipe) {
       <small class="finer">"is cut at {recipe.dials.skill.label}"</small>
     }
     if twin is some(earlier) { <small class="twin">"looks like {earlier.label()}'s"</small> }
