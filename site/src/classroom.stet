@@ -1,97 +1,10 @@
-// What the teacher has entered, which is kept in the browser.
-import json { Json }
+// The class that's on the page, and what the buttons do to it. Every change is saved at once.
 import storage
 import widgets/toasts
 import ./dials { Dials, PrintAs, Skill }
-import ./finer_cuts
 import ./recipe { Recipe, with_rivals }
 import ./roster { Child }
-import ./spelling { spell }
-
-const sample_class = "Freya\nOliver\nZoë\nAmara\nMateo\nSophia\nKai\nNoah"
-
-data Saved {
-  names: Text = sample_class,
-  dials: Dials = Dials {},
-  print_as: PrintAs = :sheets,
-  // How often each child's flake has been regrown, by the child's id.
-  variations: Map<Text, u32> = Map(),
-  // The finest skill that the teacher has allowed each child, if her name needs it, by her id.
-  allowed: Map<Text, Skill> = Map(),
-}
-
-Saved is Json {
-  is_saved = true
-  version = 2
-
-  // The skill that a child had counts as the one allowed.
-  fn upgrade(take old: SavedV1) -> Saved {
-    var allowed = Map<Text, Skill>()
-    for child in roster.children_in(old.names) {
-      if old.finer.has(child.id()) {
-        needed = finer_cuts.skill_to_fit(spell(child.name), old.dials)
-        allowed[child.id()] = needed else old.dials.skill
-      }
-    }
-
-    Saved {
-      names: old.names,
-      dials: old.dials,
-      print_as: old.print_as,
-      variations: old.variations,
-      allowed,
-    }
-  }
-}
-
-// The children in `finer` were cut at whatever skill had room for their whole names.
-data SavedV1 {
-  names: Text = sample_class,
-  dials: Dials = Dials {},
-  print_as: PrintAs = :sheets,
-  variations: Map<Text, u32> = Map(),
-  finer: List<Text> = [],
-}
-
-SavedV1 is Json
-
-fn Saved.recipe_for(self, child: Child) -> Recipe {
-  // No child is cut finer than the class, or than the teacher has allowed her.
-  claim result.dials.skill == @dials.skill
-    or (@allowed.get(child.id()) is some(finest) and not result.dials.skill.is_finer_than(finest))
-
-  skill = match @allowed.get(child.id()) {
-    some(allowed) => finer_cuts.skill_for(spell(child.name), @dials, allowed)
-    none => @dials.skill
-  }
-
-  Recipe { child, variation: @variations.get(child.id()) else 0, dials: Dials { ..@dials, skill } }
-}
-
-// Only the dials and what to print say nothing about any child.
-fn Saved.without_children(self) -> Saved { Saved { names: "", dials: @dials, print_as: @print_as } }
-
-// Children who were typed since the Clear go last. That can renumber them, so their choices move
-// too.
-fn Saved.with_children_back(self, cleared: Saved) -> Saved {
-  var both = Saved {
-    ..cleared,
-    names: "{cleared.names.trim()}\n{@names}".trim(),
-    dials: @dials,
-    print_as: @print_as,
-  }
-
-  (typed, all) = (roster.children_in(@names), roster.children_in(both.names))
-  for i, child in typed {
-    id = all[all.size - typed.size + i].id()
-    both.variations.retain((other, _) => other != id)
-    both.allowed.retain((other, _) => other != id)
-    if @variations.get(child.id()) is some(variation) { both.variations[id] = variation }
-    if @allowed.get(child.id()) is some(skill) { both.allowed[id] = skill }
-  }
-
-  both
-}
+import ./saved_class { Saved }
 
 const slot_key = "paper-snowflakes"
 

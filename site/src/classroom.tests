@@ -143,81 +143,6 @@ test "a tab that's open beside the one that's cleared doesn't put the names back
   expect second.value("Names") == "" and not stored_text(second).contains("olivia")
 }
 
-test "after Undo, a namesake who was typed since the Clear has only her own choices" {
-  cleared = Saved {
-    names: "Al\nBo",
-    variations: Map.of([("bo#0", u32(1)), ("cy#0", u32(5))], entry => entry),
-    allowed: Map.of([("bo#0", Skill.steady), ("cy#0", Skill.expert)], entry => entry),
-  }
-
-  since = Saved {
-    names: "Bo\nAl\nCy",
-    dials: Dials { laciness: 2 },
-    print_as: :templates,
-    variations: Map.of([("al#0", u32(2))], entry => entry),
-    allowed: Map.of([("al#0", Skill.nimble)], entry => entry),
-  }
-
-  expect since.with_children_back(cleared) == Saved {
-    names: "Al\nBo\nBo\nAl\nCy",
-    dials: Dials { laciness: 2 },
-    print_as: :templates,
-    variations: Map.of([("bo#0", u32(1)), ("al#1", u32(2))], entry => entry),
-    allowed: Map.of([("bo#0", Skill.steady), ("al#1", Skill.nimble)], entry => entry),
-  }
-}
-
-test "a class that was saved before there were sheets opens with its flakes, and with sheets" {
-  tab = open_saved(
-    `{"names":"Olivia\nNoah\nLeo","dials":{"laciness":6,"skill":"nimble","tool":"scissors","sheet":"standard"},"variations":{"olivia#0":1},"finer":[]}`
-  )
-  expect tab.value("Print as") == "sheets" and tab.is_enabled("Print 3 sheets")
-  expect pane_paths(tab)
-    == [outline_of("Olivia", variation: 1), outline_of("Noah"), outline_of("Leo")]
-}
-
-const saved_today = `{"stet_version":2,"names":"Mohammed","dials":{"laciness":6,"skill":"beginner","tool":"scissors","has_thread_hole":false,"sheet":"large"},"print_as":"templates","variations":{"mohammed#0":1},"allowed":{"mohammed#0":"steady"}}`
-
-test "a saved class opens with its dials, regrowths and finer cuts, and is saved in the same words" {
-  tab = open_saved(saved_today)
-  expect tab.texts(css(".dial .caption span")) == ["Lacy", "Beginner"]
-  expect tab.value("Paper") == "large" and tab.is_enabled("Print 1 template")
-  expect pane_notes(tab) == ["is cut at Steady"]
-  press(tab, "Back to the one before")
-  expect tab.is_disabled("Back to the one before")
-  tab.click("Regrow")
-  expect tab.stored(:local, "paper-snowflakes") == saved_today
-}
-
-fn old_class(names: Str, skill: Skill, finer: Str) -> Text {
-  `{"names":"NAMES","dials":{"skill":"SKILL"},"variations":{"mohammed#0":2},"finer":[FINER]}`
-    .replace("NAMES", names)
-    .replace("SKILL", skill.name)
-    .replace("FINER", finer)
-}
-
-test "a class that was saved with finer cuts opens with the same skills, and allows no finer" {
-  saved_text = old_class("Mohammed,Isabella,Mohammed", :beginner, `"mohammed#0","isabella#0"`)
-  tab = open_saved(saved_text)
-  at_nimble = outline_of("Mohammed", variation: 2)
-  for _ in 0..2 {
-    expect pane_paths(tab)[0] == at_nimble
-    expect pane_notes(tab) == ["is cut at Nimble", "is cut at Steady", "is cut as M"]
-
-    // This saves the class in the new way.
-    tab.type("Print as", "templates")
-    tab.reload()
-    settle()
-  }
-}
-
-test "of an old class, only a child who had finer cuts is allowed the skill that she had" {
-  finer = `"mohammed#0","al#0","charlotte williams#0","gone#0"`
-  opened = json.decode_saved<Saved>(old_class("Mohammed,Al,Charlotte Williams,Bo", :steady, finer))
-  expect opened.allowed.keys() == ["mohammed#0", "al#0", "charlotte williams#0"]
-  expect opened.allowed.values() == [:nimble, :steady, :steady]
-}
-
 test "what to print is kept as a dial is, but no flake grows again for it" {
   tab = open_class("Olivia\nNoah\nLeo")
   before = pane_paths(tab)

@@ -67,13 +67,3 @@ pub fn advice_for(name: [Letter], dials: Dials) -> Advice? {
   larger = Dials { ..dials, sheet: :large }
   if letter_count(name, larger, dials.skill) > count { :larger_paper } else { none }
 }
-
-// The least skill, from the one on the dial upward, that has room for all of a name. It's needed to
-// open a class that was saved without the skills that were allowed.
-pub fn skill_to_fit(name: [Letter], dials: Dials) -> Skill? {
-  claim if result is some(skill) { Int(skill) >= Int(dials.skill) }
-
-  Skill.all.first_where(skill => {
-    Int(skill) >= Int(dials.skill) and letter_count(name, dials, skill) == name.size
-  })
-}

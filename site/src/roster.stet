@@ -1,4 +1,5 @@
-// Reads the list of names that a teacher types or pastes.
+// Reads the list of names that a teacher types or pastes. A change here can alter how an old class
+// opens (see saved_class_v1.stet).
 import unicode
 
 // `key` is the name without its case, and `namesakes` counts those with the same key who are

@@ -1,4 +1,5 @@
-// Works out which letters of the alphabet spell a name.
+// Works out which letters of the alphabet spell a name. A change here can alter how an old class
+// opens (see saved_class_v1.stet).
 import unicode
 import ./alphabet { Glyph, Mark }
 

@@ -1,11 +1,9 @@
 // The switch, and the holes wherever the page shows a flake.
 import test_tabs { BrowserTab, css }
 import ./dials { Dials }
-import ./driving {
-  open_class, open_pasted, open_saved, paste_names, press, print_sheets, set_skill, settle,
-}
+import ./driving { open_class, open_pasted, paste_names, press, print_sheets, set_skill, settle }
 import ./measuring { expect_same_but_for_tip, expect_thread_hole }
-import ./pinned_outlines { pane_hashes, plain_class_hashes, regrown_olivia_hash }
+import ./pinned_outlines { pane_hashes, plain_class_hashes }
 import ./reading { attribute_of, figures, loops_in, page, pane_paths, pixels_per_mm, template_path }
 
 with test_tabs
@@ -109,15 +107,6 @@ test "the switch outlasts a reload and Clear, and turning it off takes the holes
   paste_names(tab, three_names)
   press(tab, switch)
   expect not tab.is_checked(switch) and pane_hashes(tab) == plain_class_hashes
-}
-
-test "a saved class that doesn't mention the switch opens with it off, and has its flakes" {
-  tab = open_saved(
-    `{"names":"Olivia\nMia\nZoë","dials":{"laciness":0,"skill":"nimble","tool":"scissors","sheet":"standard"},"print_as":"sheets","variations":{"olivia#0":1},"finer":[]}`
-  )
-  expect not tab.is_checked(switch)
-  expect pane_hashes(tab)[0] == regrown_olivia_hash
-    and pane_hashes(tab)[1..] == plain_class_hashes[1..]
 }
 
 // These have the most to say under the label: a long name that's cut short, on the larger paper.
