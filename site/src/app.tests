@@ -50,7 +50,7 @@ test "an empty list asks for a name, and taking the last name off shows the one 
 }
 
 test "each dial regrows the flake, and turning it back brings the old one back" {
-  turned = each(Dials { laciness: 1 }, Dials { skill: :beginner }, Dials { sheet: :large })
+  turned = each(Dials { laciness: 1 }, Dials { skill: :beginner }, Dials { paper_size: :large })
   tab = open_class("Isabel")
   before = template_path(tab)
   turn_dials(tab, turned)

@@ -9,7 +9,7 @@ pub view CardLines(flake: Flake) {
     :too_long | :missing_letters => <p class="cut-as">"Cut as {flake.lettering}"</p>
     :no_letters => <p class="cut-as">"No name in this flake"</p>
   }
-  <p>"{@dials.sheet.label} · {@dials.skill.label}"</p>
+  <p>"{@dials.paper_size.label} · {@dials.skill.label}"</p>
   <p>
     if @dials.tool == :scissors { "Scissors only" } else { "Needs a craft knife" }
   </p>

@@ -1,6 +1,6 @@
 // The names and the dials.
 import ./classroom
-import ./dials { Dials, Laciness, PrintAs, Sheet, Skill }
+import ./dials { Dials, Laciness, PaperSize, PrintAs, Skill }
 
 fn clear_names() {
   classroom.clear()
@@ -92,19 +92,19 @@ pub view DialPanel() {
   </label>
   <div class="field">
     <div class="caption">
-      <label for="sheet">"Paper"</label>
+      <label for="paper-size">"Paper"</label>
       <select
-        id="sheet"
-        value={@dials.sheet}
-        on.change={classroom.set_dials(Dials { ..@dials, sheet: value })}
+        id="paper-size"
+        value={@dials.paper_size}
+        on.change={classroom.set_dials(Dials { ..@dials, paper_size: value })}
       >
-        for sheet in Sheet.all {
-          <option value={sheet.name}>{sheet.label}</option>
+        for paper_size in PaperSize.all {
+          <option value={paper_size.name}>{paper_size.label}</option>
         }
       </select>
     </div>
-    <small id="sheet-hint">
-      "Each flake opens to about {@dials.sheet.radius_mm / 5.0} cm across."
+    <small id="paper-hint">
+      "Each flake opens to about {@dials.paper_size.radius_mm / 5.0} cm across."
     </small>
   </div>
   <div class="caption">

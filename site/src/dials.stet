@@ -21,13 +21,13 @@ pub fn Skill.is_finer_than(self, other: Skill) -> Bool {
   Int(self) > Int(other)
 }
 
-// Each flake fits a square cut from the smaller of the two sheets that are named.
-pub table Sheet | label: Str      | radius_mm: F64 {
-  standard      | "A4 or Letter"  | 100.0
-  large         | "A3 or Tabloid" | 135.0
+// Each flake fits a square cut from the smaller of the two papers that are named.
+pub table PaperSize | label: Str      | radius_mm: F64 {
+  standard          | "A4 or Letter"  | 100.0
+  large             | "A3 or Tabloid" | 135.0
 }
 
-pub fn Sheet.mm_per_step(self) -> F64 { @radius_mm / F64(arm_steps) }
+pub fn PaperSize.mm_per_step(self) -> F64 { @radius_mm / F64(arm_steps) }
 
 // This is kept as a dial is, but it's not in Dials, since it changes no flake.
 pub table PrintAs | label: Str            | noun: Str {
@@ -42,41 +42,42 @@ pub data Dials {
   skill: Skill = :nimble,
   tool: Tool = :scissors,
   has_thread_hole: Bool = false,
-  sheet: Sheet = :standard,
+  paper_size: PaperSize = :standard,
 }
 
-pub Dials is Json
+// Browsers already hold the paper size under this name.
+pub Dials is Json { paper_size as "sheet" }
 
 // The laciness, from 0 to 1.
 pub fn Dials.lace(self) -> F64 { F64(@laciness) / 10.0 }
 
-// How many millimeters a width comes to, once it's printed for this sheet.
-spec fn printed_mm(width: Int, sheet: Sheet) -> F64 {
+// How many millimeters a width comes to, once it's printed for this paper.
+spec fn printed_mm(width: Int, paper_size: PaperSize) -> F64 {
   require 0 <= width <= 2000
 
-  F64(width) * sheet.radius_mm / F64(arm_steps * per_step)
+  F64(width) * paper_size.radius_mm / F64(arm_steps * per_step)
 }
 
 pub fn Dials.min_width(self) -> Width {
   // It's the least width that's no narrower than the dial says.
-  claim printed_mm(result - 1, @sheet) < @skill.paper_mm <= printed_mm(result, @sheet)
+  claim printed_mm(result - 1, @paper_size) < @skill.paper_mm <= printed_mm(result, @paper_size)
 
-  steps = @skill.paper_mm / @sheet.mm_per_step()
+  steps = @skill.paper_mm / @paper_size.mm_per_step()
   (steps * F64(per_step)).ceil().to_int_clamped()
 }
 
 const thread_hole_mm = 3.0
 
 pub fn Dials.eyelet(self) -> Eyelet {
-  claim 2.99 <= printed_mm(2 * result.radius, @sheet) <= 3.01 and result.width == @min_width()
+  claim 2.99 <= printed_mm(2 * result.radius, @paper_size) <= 3.01 and result.width == @min_width()
 
   // No tip is further out than the rim's corner. So the hole is within 12 mm of the tip, and all
   // that the eyelet changes is within 20.
   claim result.center().side == 0
-    and printed_mm((arm_steps - result.center().main) * per_step, @sheet) <= 12.0
-    and printed_mm(result.reach(), @sheet) <= 8.0
+    and printed_mm((arm_steps - result.center().main) * per_step, @paper_size) <= 12.0
+    and printed_mm(result.reach(), @paper_size) <= 8.0
 
-  steps = thread_hole_mm / 2.0 / @sheet.mm_per_step()
+  steps = thread_hole_mm / 2.0 / @paper_size.mm_per_step()
   Eyelet { radius: (steps * F64(per_step)).round().to_int_clamped(), width: @min_width() }
 }
 
@@ -92,5 +93,5 @@ pub fn Pen.half_spine(self) -> F64 { 0.8 * @stroke }
 pub fn Pen.scaled(self, by: F64) -> Pen { Pen { stroke: @stroke * by, gap: @gap * by } }
 
 pub fn Dials.pen(self) -> Pen {
-  Pen { stroke: bridges.firm_strip(@min_width()), gap: @skill.cut_mm / @sheet.mm_per_step() }
+  Pen { stroke: bridges.firm_strip(@min_width()), gap: @skill.cut_mm / @paper_size.mm_per_step() }
 }

@@ -29,34 +29,38 @@ view InLayer(layer: Layer, children: view()) {
   </g>
 }
 
-view Sheet(label: Str, children: view(), ...svg) {
+// It has room for any opened flake.
+view FlakePicture(label: Str, children: view(), ...svg) {
   <svg viewBox="-200 -178 400 356" role="img" aria-label={label} ...>children()</svg>
 }
 
 pub view Opened(flake: Flake, is_unfolding: Bool = false) {
   live path = path_of(flake.loops)
 
-  <Sheet label="{flake.recipe.child.label()}’s snowflake, opened" class.unfolding={is_unfolding}>
+  <FlakePicture
+    label="{flake.recipe.child.label()}’s snowflake, opened"
+    class.unfolding={is_unfolding}
+  >
     // The layer that reads the right way round is drawn last, and tinted.
     for layer in Layer.all.reversed() {
       <InLayer layer={layer}>
         <path class="paper" class.readable={layer == :first} d={@path}/>
       </InLayer>
     }
-  </Sheet>
+  </FlakePicture>
 }
 
 pub view WithBridgesMarked(flake: Flake) {
   live path = path_of(flake.loops)
 
-  <Sheet label="{flake.recipe.child.label()}’s snowflake, with its bridges marked">
+  <FlakePicture label="{flake.recipe.child.label()}’s snowflake, with its bridges marked">
     for layer in Layer.all {
       <InLayer layer={layer}><path class="paper" d={@path}/></InLayer>
     }
     for layer in Layer.all {
       <InLayer layer={layer}><Bridges flake={flake}/></InLayer>
     }
-  </Sheet>
+  </FlakePicture>
 }
 
 // The loose pieces drop out, a layer at a time, and leave their ghosts behind.
@@ -64,7 +68,7 @@ pub view WithoutBridges(flake: Flake) {
   live held = path_of(flake.unbridged.held)
   live loose = path_of(flake.unbridged.loose)
 
-  <Sheet label="{flake.recipe.child.label()}’s snowflake, falling apart without its bridges">
+  <FlakePicture label="{flake.recipe.child.label()}’s snowflake, falling apart without its bridges">
     for layer in Layer.all {
       <InLayer layer={layer}>
         <path class="paper" d={@held}/>
@@ -76,7 +80,7 @@ pub view WithoutBridges(flake: Flake) {
         <InLayer layer={layer}><path class="loose" d={@loose}/></InLayer>
       </g>
     }
-  </Sheet>
+  </FlakePicture>
 }
 
 view Bridges(flake: Flake) {
@@ -85,7 +89,7 @@ view Bridges(flake: Flake) {
   <path class="bridges" stroke-width={width} d={lines_of(flake.bridges)}/>
 }
 
-// The folded paper reaches at least this far, on the smallest sheet.
+// The folded paper reaches at least this far, on the smallest paper.
 const folded_reach = 206.0
 
 // The template's whole picture is this many steps wide.

@@ -1,6 +1,6 @@
 // The claims are about points of the lattice. These tests hold the lines of a grown flake, which
 // are what the page draws and prints, to the same rules, using plain geometry.
-import ./dials { Dials, Sheet, Skill }
+import ./dials { Dials, PaperSize, Skill }
 import ./flake { Flake }
 import ./gap { Gap }
 import ./lettering { Band }
@@ -63,7 +63,7 @@ test "every bridge is drawn at least as many millimeters wide as the dial says" 
     for tenths in 0..=10 {
       share = F64(tenths) / 10.0
       place = Vector.of(bridge.from) * (1.0 - share) + Vector.of(bridge.to) * share
-      expect 2.0 * distance_to_cut(place, flake.loops) * order.dials.sheet.mm_per_step()
+      expect 2.0 * distance_to_cut(place, flake.loops) * order.dials.paper_size.mm_per_step()
         >= order.dials.skill.paper_mm
     }
   }
@@ -134,8 +134,8 @@ test "a name shows even if its first design can't be cut with scissors" {
   expect_design_is_drawn(
     each(
       recipe_for("Inès", dials: Dials { laciness: 2, skill: :steady }),
-      recipe_for("Inès", dials: Dials { laciness: 3, skill: :beginner, sheet: :large }),
-      recipe_for("Nuño", dials: Dials { laciness: 4, skill: :beginner, sheet: :large }),
+      recipe_for("Inès", dials: Dials { laciness: 3, skill: :beginner, paper_size: :large }),
+      recipe_for("Nuño", dials: Dials { laciness: 4, skill: :beginner, paper_size: :large }),
     )
   )
 }
@@ -154,7 +154,7 @@ test "a tall name shows even if no frame round it can be cut with scissors" {
       recipe_for("WẬNM", dials: Dials { laciness: 0, skill: :steady }, variation: 6),
       recipe_for(
         "GẬR",
-        dials: Dials { laciness: 1, skill: :beginner, sheet: :large },
+        dials: Dials { laciness: 1, skill: :beginner, paper_size: :large },
         variation: 5,
       ),
     )
@@ -162,7 +162,7 @@ test "a tall name shows even if no frame round it can be cut with scissors" {
 }
 
 fn expect_only_a_hole_is_added(bare: Flake) {
-  (dials, mm_per_step) = (bare.recipe.dials, bare.recipe.dials.sheet.mm_per_step())
+  (dials, mm_per_step) = (bare.recipe.dials, bare.recipe.dials.paper_size.mm_per_step())
   pierced = Recipe { ..bare.recipe, dials: Dials { ..dials, has_thread_hole: true } }
   plan = Plan.of(pierced, bare.design_id) else panic("it couldn't take a thread hole")
   flake = Flake.traced_from(plan)
@@ -187,6 +187,6 @@ test "any flake takes a thread hole that's round and closed, and changes only at
 test "the eyelet stays clear of a name that runs right to the tip" {
   set_time_limit(240s)
   name = each("I ".repeat(40), "L ".repeat(20), "D ".repeat(20), "B ".repeat(20), "ỆWNZULЩΨUÅQ")
-  dials = Dials { skill: each(Skill.all), sheet: each(Sheet.all) }
+  dials = Dials { skill: each(Skill.all), paper_size: each(PaperSize.all) }
   expect_only_a_hole_is_added(grown(name, dials: dials))
 }

@@ -56,7 +56,7 @@ pub fn set_skill(tab: BrowserTab, skill: Skill) { set_field(tab, "Scissor skill"
 pub fn turn_dials(tab: BrowserTab, dials: Dials) {
   set_skill(tab, dials.skill)
   set_field(tab, "Laciness", "{dials.laciness}")
-  set_field(tab, "Paper", dials.sheet.name)
+  set_field(tab, "Paper", dials.paper_size.name)
   set_switch(tab, "Scissors only", dials.tool == :scissors)
   set_switch(tab, "Hole for a thread", dials.has_thread_hole)
 }

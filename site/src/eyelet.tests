@@ -1,5 +1,5 @@
 import ./cutout { Cutout }
-import ./dials { Dials, Sheet, Skill }
+import ./dials { Dials, PaperSize, Skill }
 import ./samples { disc, hub_with, point }
 import ./vector { Vector }
 
@@ -8,7 +8,7 @@ const usual = Dials {}.eyelet()
 
 test "an eyelet is as near the corner as its ring allows" {
   expect usual == Eyelet { radius: 300, width: 300 }
-  expect Dials { sheet: :large }.eyelet() == Eyelet { radius: 222, width: 223 }
+  expect Dials { paper_size: :large }.eyelet() == Eyelet { radius: 222, width: 223 }
   expect Skill.all.map(skill => Dials { skill }.eyelet().center().main) == [189, 191, 192, 193]
 }
 
@@ -27,7 +27,7 @@ test "an eyelet isn't whole with one point of its ring cut, or one of its hole l
 }
 
 test "a ring is firm all the way round, so it needs no bridge of its own" {
-  dials = Dials { skill: each(Skill.all), sheet: each(Sheet.all) }
+  dials = Dials { skill: each(Skill.all), paper_size: each(PaperSize.all) }
   eyelet = dials.eyelet()
   spine = hub_with([:line(Vector.of(lattice.center), Vector.of(eyelet.center()), 10.0)])
   cutout = Cutout.of(eyelet.set_in(spine), dials.min_width(), :scissors) else panic("no cutout")

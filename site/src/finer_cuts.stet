@@ -43,7 +43,7 @@ pub type Advice = finer_cuts(Skill) | larger_paper
 // A way to cut more of a name than these dials do. Finer cuts come first, at the easiest skill.
 pub fn advice_for(name: [Letter], dials: Dials) -> Advice? {
   spec now = letter_count(name, dials, dials.skill)
-  spec on_larger = letter_count(name, Dials { ..dials, sheet: :large }, dials.skill)
+  spec on_larger = letter_count(name, Dials { ..dials, paper_size: :large }, dials.skill)
   claim if result is some(:finer_cuts(skill)) {
     skill.is_finer_than(dials.skill) and letter_count(name, dials, skill) > now
   }
@@ -64,6 +64,6 @@ pub fn advice_for(name: [Letter], dials: Dials) -> Advice? {
     }
   }
 
-  larger = Dials { ..dials, sheet: :large }
+  larger = Dials { ..dials, paper_size: :large }
   if letter_count(name, larger, dials.skill) > count { :larger_paper } else { none }
 }

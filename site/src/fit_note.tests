@@ -1,5 +1,5 @@
 import test_tabs { BrowserTab, css }
-import ./dials { Dials, Sheet, Skill }
+import ./dials { Dials, PaperSize, Skill }
 import ./driving { open_class, open_pasted, press, set_skill, settle }
 import ./reading { notes, offered, pane_notes, shown_name, template_path }
 import ./specimens { cut_as, outline_of }
@@ -54,7 +54,7 @@ test "letters that can't be cut are owned up to" {
 }
 
 test "a child who's allowed Steady is never cut at Nimble, and his pane gives his skill" {
-  tab = open_pasted("Mohammed", dials: Dials { skill: :beginner, sheet: :large })
+  tab = open_pasted("Mohammed", dials: Dials { skill: :beginner, paper_size: :large })
   press(tab, "Cut just this one at Steady")
   at_steady = template_path(tab)
   tab.type("Paper", "standard")
@@ -77,9 +77,9 @@ const moves: List<Move> = [
 ]
 
 // What the teacher has agreed to, going only by what she pressed.
-data Agreed { class: Skill, sheet: Sheet, allowed: Skill = :beginner }
+data Agreed { class: Skill, paper_size: PaperSize, allowed: Skill = :beginner }
 
-fn Agreed.dials_at(self, skill: Skill) -> Dials { Dials { skill, sheet: @sheet } }
+fn Agreed.dials_at(self, skill: Skill) -> Dials { Dials { skill, paper_size: @paper_size } }
 
 fn Agreed.make(edit self, move: Move, tab: BrowserTab) {
   match move {
@@ -88,8 +88,8 @@ fn Agreed.make(edit self, move: Move, tab: BrowserTab) {
       set_skill(tab, skill)
     }
     :swap_paper => {
-      @sheet = if @sheet == :large { :standard } else { :large }
-      tab.type("Paper", @sheet.name)
+      @paper_size = if @paper_size == :large { :standard } else { :large }
+      tab.type("Paper", @paper_size.name)
     }
     :take_offer => {
       @allowed = offered(tab) else return
@@ -110,7 +110,7 @@ fn Agreed.make(edit self, move: Move, tab: BrowserTab) {
 test "whatever is pressed, a child has the easiest agreed skill that cuts the most of her name" {
   set_time_limit(240s)
   name = each("Mohammed", "Charlotte Williams")
-  var agreed = Agreed { class: :beginner, sheet: :large }
+  var agreed = Agreed { class: :beginner, paper_size: :large }
   tab = open_pasted(name, dials: agreed.dials_at(agreed.class))
   for move in [Move.take_offer, each(moves), :swap_paper, :set_skill(:beginner), :swap_paper] {
     agreed.make(move, tab)
@@ -153,7 +153,7 @@ test "finer cuts are offered for more of a name, even if not for all of it" {
 }
 
 test "once one offer is taken there's the next, and Match the class takes back both" {
-  tab = open_pasted("Charlotte Williams", dials: Dials { skill: :beginner, sheet: :large })
+  tab = open_pasted("Charlotte Williams", dials: Dials { skill: :beginner, paper_size: :large })
   expect pane_notes(tab) == ["is cut as C"]
   press(tab, "Cut just this one at Steady")
   expect notes(tab) == [
@@ -166,7 +166,7 @@ test "once one offer is taken there's the next, and Match the class takes back b
   press(tab, "Match the class")
   expect pane_notes(tab) == ["is cut as C"] and offered(tab) == :steady
   expect template_path(tab)
-    == outline_of("Charlotte Williams", dials: Dials { skill: :beginner, sheet: :large })
+    == outline_of("Charlotte Williams", dials: Dials { skill: :beginner, paper_size: :large })
 }
 
 test "once all of a name's letters fit, the note is only about what the alphabet lacks" {
@@ -195,17 +195,19 @@ const long_names = [
 
 test "at any dials, the advice is the easiest way to cut more of a name, if there is one" {
   set_time_limit(240s)
-  (skill, sheet) = (each(Skill.all), each(Sheet.all))
-  tab = open_pasted(long_names.join("\n"), dials: Dials { skill, sheet })
+  (skill, paper_size) = (each(Skill.all), each(PaperSize.all))
+  tab = open_pasted(long_names.join("\n"), dials: Dials { skill, paper_size })
   for i in 1..=long_names.size {
     tab.click(css(".panes li:nth-child({i}) .pane"))
     name = shown_name(tab)
-    now = cut_as(name, Dials { skill, sheet }).size
+    now = cut_as(name, Dials { skill, paper_size }).size
     helpful = Skill.all
-      .filter(it => Int(it) > Int(skill) and cut_as(name, Dials { skill: it, sheet }).size > now)
+      .filter(
+        it => Int(it) > Int(skill) and cut_as(name, Dials { skill: it, paper_size }).size > now
+      )
       .first()
     expect offered(tab) == helpful
     expect tab.has_text(css("#workbench"), "larger paper")
-      == (helpful is none and cut_as(name, Dials { skill, sheet: :large }).size > now)
+      == (helpful is none and cut_as(name, Dials { skill, paper_size: :large }).size > now)
   }
 }

@@ -24,7 +24,7 @@ test "finer scissors and larger paper each make room for longer names" {
     skill => names.count(name => cut_as(name, Dials { skill }).size == name.size)
   ) == [1, 2, 3, 4]
   expect cut_as("Bartholomew", Dials {}) == "B"
-  expect cut_as("Bartholomew", Dials { sheet: :large }) == "BARTHOLOMEW"
+  expect cut_as("Bartholomew", Dials { paper_size: :large }) == "BARTHOLOMEW"
 }
 
 test "every stroke is above the spine, or else seated on it, and inside the wedge" {
@@ -92,7 +92,7 @@ test "a letter with accents above and below isn't squashed into a blob" {
 test "an accented letter has room near the start of a crowded name" {
   (name, dials) = each(
     ("'ÉEE", Dials { skill: :beginner }),
-    ("ỆWỘWEEEEEEWEEỆ", Dials { skill: :expert, sheet: :large }),
+    ("ỆWỘWEEEEEEWEEỆ", Dials { skill: :expert, paper_size: :large }),
   )
   rooms = rooms_in_es(lowest_band(name, dials.pen()))
   expect rooms.size > 2 and rooms.all(room => room >= 0.5)

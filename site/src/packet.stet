@@ -1,8 +1,8 @@
 // Pictures of the square as it's folded. Their outlines come from making the folds.
 import ./drawing { coordinates, path_of }
-import ./folds { Fold, FoldCount, folded, is_in_sight }
 import ./lattice { Point }
 import ./outline { Loop }
+import ./sheet_folds { Fold, FoldCount, folded, is_in_sight }
 import ./square { edge_toward, line_of, toward }
 import ./unfolding { Layer }
 import ./vector { Vector, vector }

@@ -6,7 +6,7 @@
 // to alter those flakes.
 import fnv
 import test_tabs { BrowserTab }
-import ./dials { Dials, Sheet, Skill }
+import ./dials { Dials, PaperSize, Skill }
 import ./drawing
 import ./reading { pane_paths }
 import ./specimens { grown, outline_of }
@@ -34,8 +34,8 @@ test "flakes keep their outlines at all sorts of dials, with their bridges and w
   set_time_limit(120s)
   var drawn = ""
   for (name, dials) in dialed_names {
-    for sheet in Sheet.all {
-      flake = grown(name, dials: Dials { ..dials, sheet })
+    for paper_size in PaperSize.all {
+      flake = grown(name, dials: Dials { ..dials, paper_size })
       drawn.add(drawing.path_of(flake.loops + flake.unbridged.held + flake.unbridged.loose))
     }
   }

@@ -5,12 +5,12 @@ import ./card_lines { CardLines }
 import ./classroom
 import ./drawing { Opened, Template, template_width }
 import ./flake { Flake }
-import ./folding { FoldingSteps }
-import ./handout { Handout }
 import ./nursery
 import ./recipe { Recipe }
 import ./roster { Child }
+import ./sheet { Sheet }
 import ./square
+import ./tape_on_steps { TapeOnSteps }
 
 // If this is none, the whole class is printed, as it is from the browser's own menu.
 var only: Child? = none
@@ -42,9 +42,9 @@ pub view PrintClassButton() {
   >
     <Icon name={icons.printer}/>"Print {@count.with_noun(classroom.print_as.noun)}"
   </button>
-  if classroom.print_as == :sheets and classroom.dials.sheet == :large {
+  if classroom.print_as == :sheets and classroom.dials.paper_size == :large {
     <small class="caution">
-      "These sheets need {classroom.dials.sheet.label} paper in the printer. Tape-on templates don’t."
+      "These sheets need {classroom.dials.paper_size.label} paper in the printer. Tape-on templates don’t."
     </small>
   }
   if not nursery.failed.is_empty() {
@@ -82,8 +82,8 @@ fn printable(recipe: Recipe) -> Flake? {
 view Sheets() {
   for recipe in @wanted key recipe.child.id() {
     if printable(recipe) is some(flake) {
-      <div class="page" style.width="{square.side_mm(recipe.dials.sheet)}mm">
-        <Handout flake={flake}/>
+      <div class="page" style.width="{square.side_mm(recipe.dials.paper_size)}mm">
+        <Sheet flake={flake}/>
       </div>
     }
   }
@@ -97,7 +97,7 @@ view Templates() {
     <h1>"Names in Paper Snowflakes"</h1>
     <p class="scale">"Print at 100%, so this is 5 cm long." <span id="ruler"></span></p>
   </header>
-  <FoldingSteps/>
+  <TapeOnSteps/>
   for recipe in @wanted key recipe.child.id() {
     if printable(recipe) is some(flake) {
       <Card flake={flake}/>
@@ -123,7 +123,7 @@ view Card(flake: Flake) {
   <article>
     <div
       class="true-size"
-      style.width="{(template_width * @dials.sheet.mm_per_step()).round_to(2)}mm"
+      style.width="{(template_width * @dials.paper_size.mm_per_step()).round_to(2)}mm"
     >
       <hgroup>
         <h2>{flake.recipe.child.label()}</h2>

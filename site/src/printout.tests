@@ -1,4 +1,4 @@
-// Tape-on templates. The sheets are in handout.tests and square.tests.
+// Tape-on templates. The sheets are in sheet.tests and square.tests.
 import test_tabs { BrowserTab, css, wait }
 import ./driving { open_for_templates, open_pasted, print_templates, settle }
 import ./fit { Fit }
@@ -23,9 +23,9 @@ test "the printout has each child's own template beside its preview, and nothing
 }
 
 test "a template is printed at its true size, and fits across the page" {
-  (sheet, mm_per_unit) = each(("standard", 0.5), ("large", 0.675))
+  (paper, mm_per_unit) = each(("standard", 0.5), ("large", 0.675))
   tab = open_for_templates("Ada")
-  tab.type("Paper", sheet)
+  tab.type("Paper", paper)
   settle()
   print_templates(tab)
 

@@ -2,8 +2,8 @@
 import icons { Icon }
 import ./cutout { Tool }
 import ./flake { Flake }
-import ./folds { Fold }
 import ./packet { AfterFold, Packet }
+import ./sheet_folds { Fold }
 import ./square { Marks }
 
 table words_for(fold: Fold) -> Str {

@@ -2,17 +2,17 @@
 //
 // The main fold runs to the top right corner. That leaves room outside the flake for a number by
 // each line, and for the label on the face that ends up outside.
-import ./dials { Sheet }
+import ./dials { PaperSize }
 import ./drawing { BareTemplate, Scrap, coordinates }
 import ./flake { Flake }
-import ./folds { Fold, FoldCount }
 import ./lattice { Point, arm_steps }
 import ./name_tag { NameTag }
+import ./sheet_folds { Fold, FoldCount }
 import ./vector { Vector, vector }
 
 const half_side = F64(arm_steps)
 
-pub fn side_mm(sheet: Sheet) -> F64 { 2.0 * sheet.radius_mm }
+pub fn side_mm(paper_size: PaperSize) -> F64 { 2.0 * paper_size.radius_mm }
 
 // Which way a point of the lattice lies from the square's center.
 pub fn toward(point: Point) -> Vector {

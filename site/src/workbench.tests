@@ -39,10 +39,10 @@ test "a name with two Üs needs no note, and has the same figures with thread ho
 test "each marked bridge is paper, and measures at least the width on the dial" {
   set_time_limit(120s)
   (skill, width_mm) = each((Skill.beginner, 2.5), (Skill.expert, 1.0))
-  (sheet, mm_per_unit) = each(("standard", 0.5), ("large", 0.675))
+  (paper, mm_per_unit) = each(("standard", 0.5), ("large", 0.675))
   tab = open_class("Zoë")
   set_skill(tab, skill)
-  tab.type("Paper", sheet)
+  tab.type("Paper", paper)
   settle()
   tab.click(test_tabs.role(:tab, "Bridges"))
 

@@ -1,5 +1,5 @@
-// The four folds that turn a sheet into a packet of twelve layers. Each takes a flap behind the
-// rest, so whatever hasn't moved yet is in sight.
+// The four folds that turn a fold-and-cut sheet into a packet of twelve layers. Each takes a flap
+// behind the rest, so whatever hasn't moved yet is in sight.
 //
 // The last fold is the one under the name. It takes every layer at once, so none can stop short of
 // the spine, even if the thirds were a little out.

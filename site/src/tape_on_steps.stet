@@ -10,7 +10,7 @@ table Step | words: Str                                  | before: Str          
   cut      | "Tape on the template, point to point, and cut away the gray." | "M6 58H96L63 25Z"        | "M6 58H30L35 54 40 58H78L66 50 62 40 55 46 48 40 46 35Z" | ""
 }
 
-pub view FoldingSteps() {
+pub view TapeOnSteps() {
   <ol>
     for step in Step.all {
       <li>

@@ -8,8 +8,8 @@ import ./square { Square }
 
 const ruler_mm = 50.0
 
-pub view Handout(flake: Flake) {
-  live ruler_percent = 100.0 * ruler_mm / square.side_mm(flake.recipe.dials.sheet)
+pub view Sheet(flake: Flake) {
+  live ruler_percent = 100.0 * ruler_mm / square.side_mm(flake.recipe.dials.paper_size)
 
   <article>
     <div class="head">
