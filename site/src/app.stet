@@ -3,7 +3,8 @@ import widgets/tooltips
 import ./controls { DialPanel, Names }
 import ./grower { BackgroundGrower, Grower }
 import ./how_to { HowTo }
-import ./printout { PrintClassButton, Printout }
+import ./print_buttons { PrintClassButton }
+import ./printout { Printout }
 import ./window { ClassWindow }
 import ./workbench { Workbench }
 

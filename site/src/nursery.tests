@@ -2,7 +2,7 @@ import test_tabs { css }
 import ./driving { open_class, open_pasted, press }
 import ./grower { Grower }
 import ./growing
-import ./reading { shown_name }
+import ./reading { printed_names, shown_name }
 
 // Ben's first flake can't be grown for scissors.
 data HardOnBen {}
@@ -27,7 +27,7 @@ test "the rest of the class is grown and printed when one flake can't be" {
 
   tab.click("Print 2 {print_as}")
   tab.set_printing(true)
-  expect tab.texts(css("#printout h2")) == ["Ada", "Cy"]
+  expect printed_names(tab) == ["Ada", "Cy"]
   expect tab.texts(css("#printout .missing"))
     == ["Ben’s snowflake couldn’t be grown. Regrow it, and print that one."]
 }
@@ -59,7 +59,7 @@ test "in a class of 28 with one failure, there are 27 sheets and then a notice" 
   tab = open_pasted((others[..1] + ["Ben"] + others[1..]).join("\n"))
   tab.click("Print 27 sheets")
   tab.set_printing(true)
-  expect tab.texts(css("#printout h2")) == others and tab.count(css("#printout .template")) == 27
+  expect printed_names(tab) == others and tab.count(css("#printout .template")) == 27
   expect tab.texts(css("#printout > :nth-child(n+28)"))
     == ["Ben’s snowflake couldn’t be grown. Regrow it, and print that one."]
 }

@@ -53,3 +53,6 @@ pub fn pane_hatchings(tab: BrowserTab) -> List<Hatching> {
 
 // The selector for a printed sheet, counting from 1.
 pub fn page(position: Int) -> Text { "#printout .page:nth-child({position})" }
+
+// The label on each sheet or card.
+pub fn printed_names(tab: BrowserTab) -> List<Text> { tab.texts(css("#printout h2")) }

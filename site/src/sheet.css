@@ -24,4 +24,4 @@ hgroup :global(p) { font-size: inherit; line-height: inherit; }
 .preview { grid-area: preview; align-self: center; }
 
 .scale { grid-area: scale; align-self: end; display: grid; justify-items: end; margin: 0; font-size: 1.25cqw; }
-.ruler { box-sizing: border-box; height: 1cqw; border: 0.3mm solid black; border-top: none; }
+.scale :global(.ruler) { height: 1cqw; }

@@ -3,14 +3,11 @@ import ./card_lines { CardLines }
 import ./drawing { Opened }
 import ./flake { Flake }
 import ./name_tag { NameTag }
+import ./ruler { Ruler }
 import ./sheet_steps { PlainSquare, SheetSteps }
 import ./square { Square }
 
-const ruler_mm = 50.0
-
 pub view Sheet(flake: Flake) {
-  live ruler_percent = 100.0 * ruler_mm / square.side_mm(flake.recipe.dials.paper_size)
-
   <article>
     <div class="head">
       <hgroup>
@@ -26,10 +23,7 @@ pub view Sheet(flake: Flake) {
         <span class="dashed">"Fold on dashed lines. Never cut along them."</span>
       </p>
       <div class="preview"><Opened flake={flake}/></div>
-      <p class="scale">
-        "Print at 100%, so this is 5 cm long."
-        <span class="ruler" style.width="{@ruler_percent.round_to(3)}cqw"></span>
-      </p>
+      <Ruler class="scale" sheet_mm={square.side_mm(flake.recipe.dials.paper_size)}/>
     </div>
     <Square flake={flake}/>
   </article>

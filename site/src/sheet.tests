@@ -1,6 +1,6 @@
 import test_tabs { BoundingBox, BrowserTab, css, wait }
 import ./driving { open_class, open_pasted, press, print_sheets, set_skill, settle }
-import ./reading { attribute_of, page, pane_paths, pixels_per_mm }
+import ./reading { attribute_of, page, pane_paths, pixels_per_mm, printed_names }
 
 with test_tabs
 
@@ -18,7 +18,7 @@ test "each child gets one sheet, in order, with her own flake and a square and a
   flakes = pane_paths(tab)
   tab.click("Print 3 sheets")
   print_sheets(tab)
-  expect tab.texts(css("#printout h2")) == ["Olivia", "Noah", "Leo"]
+  expect printed_names(tab) == ["Olivia", "Noah", "Leo"]
   expect tab.count(css("#printout > *")) == 3 and tab.count(css("#printout .keep")) == 3
   for i, flake in flakes {
     expect attribute_of(tab, "{page(i + 1)} .keep", "d") == flake

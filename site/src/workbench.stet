@@ -6,7 +6,7 @@ import ./drawing { Opened, Template, WithBridgesMarked, WithoutBridges }
 import ./fit_note { FitNote }
 import ./flake { Flake }
 import ./nursery
-import ./printout { PrintOneButton }
+import ./print_buttons { PrintOneButton }
 import ./roster { Child }
 
 table Picture | label: Str {

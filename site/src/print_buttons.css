@@ -1,0 +1,1 @@
+.caution { margin-top: -0.4rem; color: #ffc4a8; }
