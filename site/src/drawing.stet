@@ -89,8 +89,8 @@ view Bridges(flake: Flake) {
   <path class="bridges" stroke-width={width} d={lines_of(flake.bridges)}/>
 }
 
-// The folded paper reaches at least this far, on the smallest paper.
-const folded_reach = 206.0
+// How far the gray goes. Even the smallest paper reaches this far once it's folded.
+pub const folded_reach = 206.0
 
 // The template's whole picture is this many steps wide.
 pub const template_width = 214.0

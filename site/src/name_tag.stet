@@ -11,9 +11,10 @@ fn width_of(text: Str) -> F64 {
   })
 }
 
-// `room` is the width that there is, in ems at full size.
-pub view NameTag(child: Child, room: F64) {
-  live scale = (room / width_of(child.label())).clamp(0.5, 1.0)
+// `width` is that of the box that it's in, and `font_size` is the box's type, in the same units.
+pub view NameTag(child: Child, width: F64, font_size: F64) {
+  live room_in_ems = (width / font_size).round_to(1)
+  live scale = (@room_in_ems / width_of(child.label())).clamp(0.5, 1.0)
 
   <span class="name-tag" style.font-size="{@scale.round_to(2)}em">
     <bdi>{child.name}</bdi>

@@ -3,7 +3,7 @@ import ./drawing { coordinates, path_of }
 import ./lattice { Point }
 import ./outline { Loop }
 import ./sheet_folds { Fold, FoldCount, folded, is_in_sight }
-import ./square { edge_toward, line_of, toward }
+import ./square { edge_toward, half_side, line_of, toward }
 import ./unfolding { Layer }
 import ./vector { Vector, vector }
 
@@ -72,22 +72,42 @@ view Paper(count: FoldCount, children: view()) {
   children()
 }
 
-// Where a picture has the fold's number, as how far along the line that is and how far from it.
-table number_at(fold: Fold) -> (F64, F64) {
-  :half         => (85.0, 135.0)
-  :first_third  => (150.0, 130.0)
-  :second_third => (188.0, 120.0)
-  :spine        => (215.0, 82.0)
+// Where a picture has the fold's number, as how far along the line that is and how far from it, in
+// shares of `half_side`. The arrow starts there, and crosses the line squarely.
+//
+// These are by eye, to put each number near its flap's outer edge, so they must be chosen again if
+// a fold changes. packet.tests checks that it's inside the picture and covers nothing that's
+// printed.
+table number_shares(fold: Fold) -> (F64, F64) {
+  :half         => (0.425, 0.675)
+  :first_third  => (0.75, 0.65)
+  :second_third => (0.94, 0.6)
+  :spine        => (1.075, 0.41)
+}
+
+// The place on the line that the arrow crosses, and the number's.
+fn number_at(fold: Fold) -> (Vector, Vector) {
+  (along, across) = number_shares(fold)
+  on_line = toward(fold.along) * (along * half_side)
+  (on_line, on_line + square.flapward(fold) * (across * half_side))
+}
+
+// In hundredths of the picture's size.
+const number_radius = 9.0
+
+// It has the paper both before the fold and after.
+fn Frame.for_fold(fold: Fold) -> Frame {
+  Frame.round(stages[fold.number() - 1].layers + stages[fold.number()].layers)
 }
 
 // The paper after a fold, over a pale picture of how it was. An arrow slips behind it, where it's
 // faint.
 pub view AfterFold(fold: Fold, children: view()) {
   before = stages[fold.number() - 1]
-  frame = Frame.round(before.layers + stages[fold.number()].layers)
+  frame = Frame.for_fold(fold)
   (along, flapward, unit) = (toward(fold.along), square.flapward(fold), frame.size / 100.0)
-  on_line = along * number_at(fold).0
-  (start, tip) = (on_line + flapward * number_at(fold).1, on_line - flapward * (11.0 * unit))
+  (on_line, start) = number_at(fold)
+  tip = on_line - flapward * (11.0 * unit)
   barbs = [-1.0, 1.0].map(side => tip + (flapward * 6.0 + along * (5.0 * side)) * unit)
   arrow = "M{coordinates(start)} {coordinates(tip)}M{[barbs[0], tip, barbs[1]].map(coordinates).join(" ")}"
 
@@ -103,7 +123,7 @@ pub view AfterFold(fold: Fold, children: view()) {
     <Paper count={fold.number()}>children()</Paper>
     <path class="arrow hidden" stroke-width={2.4 * unit} d={arrow}/>
     <g transform="translate({coordinates(start)}) scale({unit})">
-      <circle r="9"/>
+      <circle r={number_radius}/>
       <text y="4.6">{fold.number()}</text>
     </g>
   </svg>

@@ -3,8 +3,7 @@ article { container-type: inline-size; color: black; }
 
 .head {
   display: grid;
-  grid-template: "title preview" 7.5cqw "steps preview" minmax(0, 1fr) "key scale" 3.5cqw / minmax(0, 1fr) 25cqw;
-  column-gap: 1.5cqw;
+  grid-template: "title preview" 7.5cqw "steps preview" minmax(0, 1fr) "key scale" 3.5cqw / minmax(0, 1fr) var(--preview-width);
   height: 33.5cqw;
   margin-bottom: 1cqw;
   font-size: 1.5cqw;
@@ -12,7 +11,9 @@ article { container-type: inline-size; color: black; }
 }
 
 hgroup { grid-area: title; display: flex; flex-wrap: wrap; align-content: start; gap: 0 2cqw; }
-h2 { width: 100%; margin: 0; font: 500 3.6cqw/4.8cqw var(--font-heading); }
+
+/* sheet.stet sets the size of this type, since a long name is fitted by it. */
+h2 { width: 100%; margin: 0; font: 500 1em/4.8cqw var(--font-heading); }
 hgroup :global(p) { font-size: inherit; line-height: inherit; }
 
 .small-steps { grid-area: steps; }

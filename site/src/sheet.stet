@@ -7,11 +7,19 @@ import ./ruler { Ruler }
 import ./sheet_steps { PlainSquare, SheetSteps }
 import ./square { Square }
 
+// These are in hundredths of that width, and are by eye. The title has what the preview leaves.
+const preview_width = 25.0
+const column_gap = 1.5
+const title_width = 100.0 - preview_width - column_gap
+const title_font_size = 3.6
+
 pub view Sheet(flake: Flake) {
   <article>
-    <div class="head">
+    <div class="head" style.--preview-width="{preview_width}cqw" style.column-gap="{column_gap}cqw">
       <hgroup>
-        <h2><NameTag child={flake.recipe.child} room={20.4}/></h2>
+        <h2 style.font-size="{title_font_size}cqw">
+          <NameTag child={flake.recipe.child} width={title_width} font_size={title_font_size}/>
+        </h2>
         <CardLines flake={flake}/>
       </hgroup>
       // These pictures have no flake, so that the sheet has its template just once.
