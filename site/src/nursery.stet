@@ -58,11 +58,10 @@ task grow_flakes {
     (recipe, others) = next_step(wanted)
     (was_selected, was_waiting) = (classroom.selected == recipe, @waiting.has(recipe))
     grown = await grower.try_to_grow(recipe, others)
+    bare_look = grown?.bare_look
     flake = grown?.flake
     if was_selected { @last_selected = flake }
-    if recipe.variation == 0 {
-      @firsts[key_of(recipe)] = First { recipe, look: grown?.bare_look }
-    }
+    if recipe.variation == 0 { @firsts[key_of(recipe)] = First { recipe, look: bare_look } }
 
     if was_waiting { @outcomes[recipe.child.id()] = Outcome { recipe, flake } }
     forget_leavers()
