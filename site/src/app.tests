@@ -1,7 +1,7 @@
 import test_tabs { css, open_tab, wait }
 import ./dials { Dials }
 import ./driving { open_class, paste_names, press, set_skill, settle, turn_dials }
-import ./reading { attribute_of, loops_in, shown_name, template_path }
+import ./reading { attribute_of, loops_in, pane_notes, printed_names, shown_name, template_path }
 
 with test_tabs
 
@@ -9,6 +9,28 @@ test "the page opens on a sample class" {
   tab = open_tab("/")
   settle()
   expect shown_name(tab) == "Freya" and tab.is_visible("8 children")
+}
+
+test "README.md's example runs as shown" {
+  tab = open_tab("/")
+  tab.click("Clear")
+  tab.type("Names", "Olivia\nNoah\nBartholomew")
+  settle()
+  expect tab.count(css(".pane .readable")) == 3 and pane_notes(tab) == ["is cut as B"]
+  expect shown_name(tab) == "Bartholomew" and tab.is_visible("Nimble")
+  press(tab, "Cut just this one at Expert")
+  expect pane_notes(tab) == ["is cut at Expert"]
+
+  tab.click("Show Olivia’s snowflake")
+  first = template_path(tab)
+  press(tab, "Regrow")
+  expect template_path(tab) != first
+  press(tab, "Back to the one before")
+  expect template_path(tab) == first
+
+  tab.click("Print 3 sheets")
+  tab.set_printing(true)
+  expect printed_names(tab) == ["Olivia", "Noah", "Bartholomew"]
 }
 
 test "the opened flake is twelve copies of the template, every other one mirrored" {
